@@ -1,0 +1,90 @@
+// A patent, who holds the rights to it, and how its income is split.
+import ./workshops { Workshop }
+
+pub const term_years = 14
+pub const quarters = 4
+
+// The rights are in four quarters, and `holders` has the owner of each. The first is the
+// inventor's, and is never sold. `expires` is the first year in which nothing is paid.
+pub type Patent {
+  pub readonly granted: Int,
+  pub readonly expires: Int,
+  pub readonly holders: List<Workshop>,
+}
+  claim @holders.size == quarters
+  claim @expires == @granted + term_years
+
+pub data Payout { holder: Workshop, pounds: Int }
+
+pub fn Patent.new(inventor: Workshop, year: Int) -> Patent {
+  claim result.granted == year and every holder in result.holders { holder == inventor }
+
+  Patent { granted: year, expires: year + term_years, holders: List.filled(quarters, inventor) }
+}
+
+pub fn Patent.is_in_force(self, year: Int) -> Bool { year < @expires }
+
+pub fn Patent.quarters_of(self, workshop: Workshop) -> Int {
+  @holders.count(holder => holder == workshop)
+}
+
+spec fn Patent.is_fair(self, payout: Payout, owed: Int) -> Bool {
+  exact_quarters = owed * @holders.count(holder => holder == payout.holder)
+  payout.pounds > 0
+    and @holders.has(payout.holder)
+    and (payout.pounds * quarters - exact_quarters).abs() < quarters
+}
+
+// Splits what's owed under the patent in a year. An odd pound is carried on to the next holder.
+pub fn Patent.split(self, owed: Int, year: Int) -> List<Payout> {
+  require owed >= 0
+
+  // Every pound is paid out until the stated year, and from then on nothing is.
+  claim if year < @expires {
+    result.sum(payout => payout.pounds) == owed
+  } else {
+    result.is_empty()
+  }
+
+  // Only holders are paid, each just once, and each less than a pound from its exact share.
+  claim every payout in result { @is_fair(payout, owed) }
+
+  claim every later in 0..result.size {
+    every earlier in 0..later { result[earlier].holder != result[later].holder }
+  }
+
+  var payouts = List<Payout>(), carried = 0
+  if not @is_in_force(year) { return payouts }
+  for at, holder in Workshop.all {
+    invariant 0 <= carried < quarters
+    invariant payouts.sum(payout => payout.pounds) * quarters + carried
+      == owed * @holders.count(other => Int(other) < at)
+    invariant every payout in payouts { Int(payout.holder) < at and @is_fair(payout, owed) }
+
+    prove @holders == [@holders[0], @holders[1], @holders[2], @holders[3]]
+
+    due = owed * @quarters_of(holder) + carried
+    carried = due % quarters
+    if due >= quarters { payouts.push(Payout { holder, pounds: due / quarters }) }
+  }
+
+  payouts
+}
+
+// The place of a quarter that this workshop could sell.
+pub fn Patent.spare_quarter(self, seller: Workshop) -> Int? {
+  for at in reverse 1..quarters {
+    if @holders[at] == seller { return at }
+  }
+
+  none
+}
+
+// Returns false if the seller has no quarter to spare.
+pub fn Patent.hand_over(edit self, seller: Workshop, buyer: Workshop) -> Bool {
+  claim @expires == old @expires and @holders[0] == old @holders[0]
+
+  at = @spare_quarter(seller) else return false
+  @holders[at] = buyer
+  true
+}
