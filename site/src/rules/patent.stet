@@ -22,6 +22,8 @@ pub fn Patent.new(inventor: Workshop, year: Int) -> Patent {
   Patent { granted: year, expires: year + term_years, holders: List.filled(quarters, inventor) }
 }
 
+pub fn Patent.inventor(self) -> Workshop { @holders[0] }
+
 pub fn Patent.is_in_force(self, year: Int) -> Bool { year < @expires }
 
 pub fn Patent.quarters_of(self, workshop: Workshop) -> Int {

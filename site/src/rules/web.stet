@@ -21,7 +21,7 @@ pub data Plan {
 // For a few years, the town spends half as much again on one branch's devices.
 pub data Craze { branch: Branch, from: Int, until: Int }
 
-pub type Web { pub readonly seed: Seed, plans: List<Plan>, pub readonly crazes: List<Craze> }
+pub data Web { seed: Seed, plans: List<Plan>, crazes: List<Craze> }
   where plans.size == Invention.all.size
 
 pub fn Web.new(seed: Seed) -> Web {

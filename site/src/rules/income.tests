@@ -1,0 +1,94 @@
+import ./helpers { discover, round_web }
+import ./registry { Disclosure }
+
+// What a workshop gains in a year for one reason.
+fn gain(registry: Registry, workshop: Workshop, reason: Reason, year: Int) -> Int {
+  payments(registry, :garret, year)
+    .filter(it => it.reason == reason)
+    .sum(it => it.gain_for(workshop))
+}
+
+fn with_wire(way: Disclosure?) -> Registry {
+  var registry = Registry(round_web())
+  discover(edit registry, :you, :wire, 1821, way)
+  registry
+}
+
+// The player has patented silk-covered wire and Thorne the needle gauge. The player's cell is a
+// secret, and so is Voss's telegraph.
+fn with_telegraph() -> Registry {
+  var registry = with_wire(:publish)
+  discover(edit registry, :you, :cell, 1823)
+  discover(edit registry, :you, :silk_wire, 1825, way: :patent)
+  discover(edit registry, :thorne, :galvanometer, 1827, way: :patent)
+  discover(edit registry, :voss, :telegraph, 1830)
+  registry
+}
+
+test "a secret keeps the whole market, and earns nothing else" {
+  registry = with_wire(none)
+  mine = payments(registry, :garret, 1870).filter(it => it.payee == :workshop(:you))
+  expect mine.map(it => (it.reason, it.pounds))
+    == [(:trade, Workshop.you.trade), (:sales(:wire), 100)]
+}
+
+test "a patent keeps half the market and a royalty on copies, until it expires" {
+  registry = with_wire(:patent)
+  expect [1834, 1835].map(year => gain(registry, :you, :sales(:wire), year)) == [50, 35]
+  expect [1834, 1835].map(year => gain(registry, :you, :royalty(:wire, :wire), year)) == [25, 0]
+  expect gain(registry, :you, :lectures, 1834) == 0
+}
+
+test "a publication fills lectures, and more so when rivals build on it" {
+  var registry = with_wire(:publish)
+  expect gain(registry, :you, :sales(:wire), 1821) == 35
+  expect gain(registry, :you, :lectures, 1821) == 40
+
+  discover(edit registry, :you, :cell, 1823)
+  expect renown(registry, :you) == 10
+  discover(edit registry, :voss, :silk_wire, 1823)
+  expect renown(registry, :you) == 13
+  expect payments(registry, :shop, 1823).first_where(it => it.reason == :lectures)?.pounds == 65
+}
+
+test "stale news wins less renown, but never less than half" {
+  for (year, expected) in [(1824, 7), (1860, 5)] {
+    var registry = with_wire(none)
+    expect registry.disclose(:you, :wire, :publish, year)
+    expect renown(registry, :you) == expected
+  }
+}
+
+test "a rival's invention creates demand for a device that's still a secret" {
+  expect gain(with_telegraph(), :you, :orders(:cell, :telegraph), 1830) == 150
+  expect demand_for(with_telegraph(), :cell, 1830) == 350
+}
+
+test "a craze raises the town's spending on its own branch, but not the orders" {
+  registry = with_telegraph()
+  expect [1859, 1860, 1864, 1865].map(year => demand_for(registry, :cell, year))
+    == [350, 450, 450, 350]
+  expect demand_for(registry, :silk_wire, 1860) == 200
+}
+
+test "a device pays a fifth of its takings under each patent, and each stops in its own year" {
+  registry = with_telegraph()
+  years = [1838, 1839, 1840, 1841]
+  expect years.map(year => gain(registry, :you, :royalty(:silk_wire, :telegraph), year))
+    == [60, 0, 0, 0]
+  expect years.map(year => gain(registry, :voss, :royalty(:galvanometer, :telegraph), year))
+    == [-60, -60, -60, 0]
+}
+
+test "a royalty follows the quarters that have been sold" {
+  var registry = with_telegraph()
+  expect registry.hand_over(:silk_wire, :you, :okoro)
+  expect Workshop.all.map(it => gain(registry, it, :royalty(:silk_wire, :telegraph), 1830))
+    == [45, 0, 0, 0, -60, 15]
+}
+
+test "an inventor pays no royalty to build on its own patent" {
+  var registry = with_wire(:patent)
+  discover(edit registry, :you, :cell, 1823)
+  expect not payments(registry, :garret, 1823).any(it => it.reason == :royalty(:wire, :cell))
+}

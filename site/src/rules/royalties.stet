@@ -1,0 +1,63 @@
+// What's paid under patents: a fee for a licence, and a royalty on each year's sales.
+import ./books { Party, Payment, Reason }
+import ./inventions { Invention }
+import ./registry { Registry }
+import ./workshops { Workshop }
+
+// This is a share of the patented experiment's cost.
+pub const licence_percent = 25
+
+// This is a share of the takings from a device that's built directly on the patent.
+pub const royalty_percent = 20
+
+// The prerequisites that a workshop has to pay to use. An inventor needs no licence from itself.
+pub fn licences_needed(
+  registry: Registry,
+  workshop: Workshop,
+  invention: Invention,
+  year: Int,
+) -> List<Invention> {
+  registry.web.plan(invention).needs.filter(need => {
+    registry.patent(need) is some(patent)
+      and patent.is_in_force(year)
+      and patent.inventor() != workshop
+  })
+}
+
+pub fn licence_fee(registry: Registry, patented: Invention) -> Int {
+  registry.web.plan(patented).cost * licence_percent / 100
+}
+
+// Turns a sum that's owed under a patent into a payment to each of its holders.
+pub fn to_holders(
+  registry: Registry,
+  patented: Invention,
+  payer: Party,
+  owed: Int,
+  reason: Reason,
+  year: Int,
+) -> List<Payment> {
+  require owed >= 0
+  claim if registry.patent(patented) is some(patent) and year < patent.expires {
+    result.sum(payment => payment.pounds) == owed
+  }
+
+  claim every payment in result {
+    payment.payer == payer
+      and payment.reason == reason
+      and is_due_under(registry, patented, payment)
+  }
+
+  patent = registry.patent(patented) else return []
+  patent.split(owed, year).map(payout => {
+    Payment { year, payer, payee: :workshop(payout.holder), pounds: payout.pounds, reason }
+  })
+}
+
+// The payment goes to one of the patent's holders, in a year before it expires.
+pub spec fn is_due_under(registry: Registry, patented: Invention, payment: Payment) -> Bool {
+  registry.patent(patented) is some(patent)
+    and payment.year < patent.expires
+    and payment.payee is :workshop(holder)
+    and patent.holders.has(holder)
+}
