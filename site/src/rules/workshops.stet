@@ -1,12 +1,14 @@
 // The player's laboratory and its five rivals.
+import ./inventions { Branch }
 
-pub table Workshop | label: Str        | savings: Int | trade: Int {
-  you              | "You"             | 200          | 40
-  quill            | "Quill Institute" | 260          | 130
-  thorne           | "Thorne & Sons"   | 420          | 110
-  bellamy          | "Bellamy & Co."   | 300          | 120
-  voss             | "Madame Voss"     | 200          | 120
-  okoro            | "Okoro Foundry"   | 360          | 140
+// `trade` is what a workshop earns each year from ordinary instrument making.
+pub table Workshop | label: Str        | savings: Int | trade: Int | specialty: Branch? {
+  you              | "You"             | 200          | 40         | none
+  quill            | "Quill Institute" | 260          | 130        | :science
+  thorne           | "Thorne & Sons"   | 420          | 110        | :chemistry
+  bellamy          | "Bellamy & Co."   | 300          | 120        | :signals
+  voss             | "Madame Voss"     | 200          | 120        | :light
+  okoro            | "Okoro Foundry"   | 360          | 140        | :power
 }
 
 pub const rivals: List<Workshop> = [:quill, :thorne, :bellamy, :voss, :okoro]

@@ -1,0 +1,83 @@
+// What an experiment would cost a workshop, and what it would earn in a year like this one.
+import ./books { Payment }
+import ./calendar { closing_year }
+import ./income
+import ./inventions { Invention }
+import ./registry { Disclosure, Registry }
+import ./royalties
+import ./workshops { Premises, Workshop }
+
+// A workshop pays this much of the usual cost for an experiment in its own specialty.
+pub const specialty_percent = 75
+
+fn cost_for(registry: Registry, workshop: Workshop, invention: Invention) -> Int {
+  cost = registry.web.plan(invention).cost
+  if workshop.specialty == invention.branch { cost * specialty_percent / 100 } else { cost }
+}
+
+// The experiment's cost, and the fee for each licence that it needs.
+pub fn bill(
+  registry: Registry,
+  workshop: Workshop,
+  invention: Invention,
+  year: Int,
+) -> List<Payment> {
+  pounds = cost_for(registry, workshop, invention)
+  cost = Payment {
+    year,
+    payer: :workshop(workshop),
+    payee: :town,
+    pounds,
+    reason: :experiment(invention),
+  }
+
+  fees = royalties.licences_needed(registry, workshop, invention, year).flat_map(need => {
+    fee = royalties.licence_fee(registry, need)
+    royalties.to_holders(registry, need, cost.payer, fee, :licence(need, invention), year)
+  })
+
+  [cost] + fees
+}
+
+pub fn price(registry: Registry, workshop: Workshop, invention: Invention, year: Int) -> Int {
+  bill(registry, workshop, invention, year).sum(payment => payment.pounds)
+}
+
+pub fn would_finish_in_time(registry: Registry, invention: Invention, year: Int) -> Bool {
+  year + registry.web.plan(invention).years <= closing_year
+}
+
+// The registry as it would be if the workshop had this invention today, on these terms. None stands
+// for a secret. It's unchanged if the workshop neither has the invention nor could begin it.
+pub fn supposing(
+  take registry: Registry,
+  workshop: Workshop,
+  invention: Invention,
+  terms: Disclosure?,
+  year: Int,
+) -> Registry {
+  if registry.begin(workshop, invention, year - registry.web.plan(invention).years) {
+    registry.finish(invention, year)
+  }
+
+  if terms is some(way) { _ = registry.disclose(workshop, invention, way, year) }
+  registry
+}
+
+pub fn yearly_income(registry: Registry, premises: Premises, workshop: Workshop, year: Int) -> Int {
+  income.payments(registry, premises, year).sum(payment => payment.gain_for(workshop))
+}
+
+// What the invention would add to the workshop's yearly income, after any royalties that it owed.
+pub fn yearly_gain(
+  registry: Registry,
+  premises: Premises,
+  workshop: Workshop,
+  invention: Invention,
+  terms: Disclosure?,
+  year: Int,
+) -> Int {
+  imagined = supposing(registry, workshop, invention, terms, year)
+  yearly_income(imagined, premises, workshop, year)
+    - yearly_income(registry, premises, workshop, year)
+}

@@ -1,0 +1,85 @@
+// How the rivals choose their experiments, and what they do with a discovery.
+import ./inventions { Invention, Kind }
+import ./prospects
+import ./registry { Disclosure, Registry }
+import ./workshops { Workshop }
+
+// A rival keeps a discovery secret for some years, which may be none, and then discloses it.
+pub data Habit { years_secret: Int = 0, way: Disclosure }
+
+pub table habit(rival: Workshop, kind: Kind) -> Habit {
+  :thorne  | :theory => Habit { way: :patent }
+  :thorne  | _       => Habit { years_secret: 7, way: :patent }
+  :bellamy | _       => Habit { way: :patent }
+  :voss    | :device => Habit { way: :patent }
+  :okoro   | :device => Habit { years_secret: 3, way: :publish }
+  _        | _       => Habit { way: :publish }
+}
+
+pub fn is_affordable(
+  registry: Registry,
+  rival: Workshop,
+  cash: Int,
+  invention: Invention,
+  year: Int,
+) -> Bool {
+  registry.can_begin(rival, invention)
+    and prospects.would_finish_in_time(registry, invention, year)
+    and prospects.price(registry, rival, invention, year) <= cash
+}
+
+// The return that a rival sees: what the invention would add to this year's income on the rival's
+// usual terms, as a whole percentage of its price. So it sees no craze or customer that's to come.
+pub fn return_percent(registry: Registry, rival: Workshop, invention: Invention, year: Int) -> Int {
+  usual = habit(rival, invention.kind)
+  terms = if usual.years_secret > 0 { none } else { usual.way }
+
+  // The player's premises make no difference to a rival's income.
+  gain = prospects.yearly_gain(registry, :garret, rival, invention, terms, year)
+  gain * 100 / prospects.price(registry, rival, invention, year)
+}
+
+// Of two with the same return, this picks the earlier invention.
+pub fn choose(registry: Registry, rival: Workshop, cash: Int, year: Int) -> Invention? {
+  claim is_best_choice(result, registry, rival, cash, year)
+
+  var best: Invention? = none, best_return = 0
+  for at, invention in Invention.all {
+    invariant if best is some(chosen) {
+      is_affordable(registry, rival, cash, chosen, year)
+        and best_return == return_percent(registry, rival, chosen, year)
+    }
+
+    invariant every other: Invention {
+      if Int(other) < at and is_affordable(registry, rival, cash, other, year) {
+        best is not none and return_percent(registry, rival, other, year) <= best_return
+      }
+    }
+
+    if not is_affordable(registry, rival, cash, invention, year) { continue }
+    seen = return_percent(registry, rival, invention, year)
+    if best is none or seen > best_return { (best, best_return) = (invention, seen) }
+  }
+
+  best
+}
+
+// A rival only does nothing if it can afford nothing. Otherwise it picks a project that it can
+// afford, and no other that it can afford has a better return.
+pub spec fn is_best_choice(
+  choice: Invention?,
+  registry: Registry,
+  rival: Workshop,
+  cash: Int,
+  year: Int,
+) -> Bool {
+  match choice {
+    none => every other: Invention { not is_affordable(registry, rival, cash, other, year) }
+    some(chosen) => is_affordable(registry, rival, cash, chosen, year) and every other: Invention {
+      if is_affordable(registry, rival, cash, other, year) {
+        return_percent(registry, rival, other, year)
+          <= return_percent(registry, rival, chosen, year)
+      }
+    }
+  }
+}

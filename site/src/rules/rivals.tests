@@ -1,0 +1,51 @@
+import ./helpers { discover, round_web }
+import ./web { Web }
+
+fn after_wire(take web: Web, way: Disclosure?) -> Registry {
+  var registry = Registry(web)
+  discover(edit registry, :you, :wire, 1821, way)
+  registry
+}
+
+test "a rival has nothing to pursue while the wire is a secret" {
+  expect choose(after_wire(round_web(), none), :thorne, 9999, 1821) is none
+}
+
+test "a return is a year's gain on the rival's own terms, over its own price" {
+  registry = after_wire(round_web(), :publish)
+
+  // Thorne would keep all of the £200 market, and pays £75 for chemistry.
+  expect return_percent(registry, :thorne, :silk_wire, 1821) == 200
+  expect return_percent(registry, :thorne, :cell, 1821) == 266
+
+  // Quill would publish, for £70 of sales and £40 of lectures.
+  expect return_percent(registry, :quill, :cell, 1821) == 110
+}
+
+test "a licence raises the price, and its royalty lowers the gain" {
+  registry = after_wire(round_web(), :patent)
+  expect prospects.price(registry, :thorne, :silk_wire, 1834) == 125
+  expect return_percent(registry, :thorne, :silk_wire, 1834) == 128
+  expect prospects.price(registry, :thorne, :silk_wire, 1835) == 100
+  expect prospects.price(registry, :you, :silk_wire, 1834) == 100
+}
+
+test "a rival passes over a better project that it can't afford" {
+  var web = round_web()
+  web.plans[Int(Invention.spur_wheel)].market = 1000
+  registry = after_wire(web, :publish)
+  expect [100, 99, 75, 74].map(cash => choose(registry, :thorne, cash, 1821))
+    == [:spur_wheel, :cell, :cell, none]
+}
+
+test "a rival sees a craze once it has begun, and not before" {
+  registry = after_wire(round_web(), :publish)
+  expect choose(registry, :bellamy, 500, 1859) == :silk_wire
+  expect choose(registry, :bellamy, 500, 1860) == :cell
+}
+
+test "a rival begins nothing that would end after 1871" {
+  registry = after_wire(round_web(), :publish)
+  expect choose(registry, :voss, 500, 1869) == :silk_wire
+  expect choose(registry, :voss, 500, 1870) is none
+}
