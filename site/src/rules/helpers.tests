@@ -1,6 +1,8 @@
+import ./game { Game, Move }
 import ./inventions { Invention }
+import ./prospects
 import ./registry { Disclosure, Registry }
-import ./web { Craze, Plan, Web }
+import ./web { Craze, Plan, Seed, Web }
 import ./workshops { Workshop }
 
 // Has a workshop find an invention at once, and disclose it in that year if a way is given.
@@ -27,4 +29,48 @@ pub fn round_web() -> Web {
   })
 
   Web { seed: 1, plans, crazes: [Craze { branch: :chemistry, from: 1860, until: 1865 }] }
+}
+
+pub fn pass_years(edit game: Game, years: Int) {
+  for _ in 0..years { game.play(:end_year) }
+}
+
+// How a simple player treats its discoveries. One who's `shrewd` publishes whatever doesn't sell
+// well, keeps the devices that others will have to buy, and patents the rest.
+pub type Style = secretive | patenting | publishing | shrewd
+
+fn terms_for(style: Style, game: Game, invention: Invention) -> Disclosure? {
+  match style {
+    :secretive => none
+    :patenting => :patent
+    :publishing => :publish
+    :shrewd if invention.kind != :device => :publish
+    :shrewd => if game.registry.web.customers(invention).size > 1 { none } else { :patent }
+  }
+}
+
+// The simple player funds whatever has the best return, and expands when it runs out of benches.
+pub fn next_move(game: Game, style: Style) -> Move {
+  if game.undecided.first() is some(found) {
+    way = terms_for(style, game, found) else return :keep_secret(found)
+    return :disclose(found, way)
+  }
+
+  best = Invention.all.filter(it => game.obstacle_to(it) is none).max_by(it => {
+    terms = terms_for(style, game, it)
+    gain = prospects.yearly_gain(game.registry, game.premises, :you, it, terms, game.year)
+    gain * 100 / game.price(:you, it)
+  })
+
+  if best is some(invention) { return :fund(invention) }
+
+  is_cramped = Invention.all.any(it => game.obstacle_to(it) == :no_bench)
+  can_expand = game.premises.next() is some(larger) and game.cash(:you) >= larger.price * 3 / 2
+  if is_cramped and can_expand { :expand } else { :end_year }
+}
+
+pub fn play_out(seed: Seed, style: Style) -> Game {
+  var game = Game(Web(seed))
+  while not game.is_over() { game.play(next_move(game, style)) }
+  game
 }

@@ -22,8 +22,8 @@ pub fn inventors_percent(stage: Stage, year: Int) -> Int {
   match stage {
     :underway => 0
     :secret => 100
-    :patented(patent) if patent.is_in_force(year) => 50
-    :patented(_) | :published(_) => 35
+    :patented(patent) if patent.is_in_force(year) => 60
+    :patented(_) | :published(_) => 40
   }
 }
 
@@ -53,7 +53,7 @@ pub fn payments(registry: Registry, premises: Premises, year: Int) -> List<Payme
     invariant every payment in all { respects_patents(registry, payment) }
 
     fee = if workshop == :you { premises.lecture_fee } else { workshops.rival_lecture_fee }
-    all.push(from_town(workshop, workshop.trade, :trade, year))
+    all.push(from_town(workshop, workshop.trade_in(year), :trade, year))
     all.push(from_town(workshop, renown(registry, workshop) * fee, :lectures, year))
   }
 

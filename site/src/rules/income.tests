@@ -32,23 +32,23 @@ test "a secret keeps the whole market, and earns nothing else" {
     == [(:trade, Workshop.you.trade), (:sales(:wire), 100)]
 }
 
-test "a patent keeps half the market and a royalty on copies, until it expires" {
+test "a patent keeps most of the market and a royalty on copies, until it expires" {
   registry = with_wire(:patent)
-  expect [1834, 1835].map(year => gain(registry, :you, :sales(:wire), year)) == [50, 35]
+  expect [1834, 1835].map(year => gain(registry, :you, :sales(:wire), year)) == [60, 40]
   expect [1834, 1835].map(year => gain(registry, :you, :royalty(:wire, :wire), year)) == [25, 0]
   expect gain(registry, :you, :lectures, 1834) == 0
 }
 
 test "a publication fills lectures, and more so when rivals build on it" {
   var registry = with_wire(:publish)
-  expect gain(registry, :you, :sales(:wire), 1821) == 35
-  expect gain(registry, :you, :lectures, 1821) == 40
+  expect gain(registry, :you, :sales(:wire), 1821) == 40
+  expect gain(registry, :you, :lectures, 1821) == 50
 
   discover(edit registry, :you, :cell, 1823)
   expect renown(registry, :you) == 10
   discover(edit registry, :voss, :silk_wire, 1823)
   expect renown(registry, :you) == 13
-  expect payments(registry, :shop, 1823).first_where(it => it.reason == :lectures)?.pounds == 65
+  expect payments(registry, :shop, 1823).first_where(it => it.reason == :lectures)?.pounds == 78
 }
 
 test "stale news wins less renown, but never less than half" {
@@ -71,20 +71,20 @@ test "a craze raises the town's spending on its own branch, but not the orders" 
   expect demand_for(registry, :silk_wire, 1860) == 200
 }
 
-test "a device pays a fifth of its takings under each patent, and each stops in its own year" {
+test "a device pays 30% of its takings under each patent, and each stops in its own year" {
   registry = with_telegraph()
   years = [1838, 1839, 1840, 1841]
   expect years.map(year => gain(registry, :you, :royalty(:silk_wire, :telegraph), year))
-    == [60, 0, 0, 0]
+    == [90, 0, 0, 0]
   expect years.map(year => gain(registry, :voss, :royalty(:galvanometer, :telegraph), year))
-    == [-60, -60, -60, 0]
+    == [-90, -90, -90, 0]
 }
 
 test "a royalty follows the quarters that have been sold" {
   var registry = with_telegraph()
   expect registry.hand_over(:silk_wire, :you, :okoro)
   expect Workshop.all.map(it => gain(registry, it, :royalty(:silk_wire, :telegraph), 1830))
-    == [45, 0, 0, 0, -60, 15]
+    == [67, 0, 0, 0, -90, 23]
 }
 
 test "an inventor pays no royalty to build on its own patent" {

@@ -18,14 +18,14 @@ test "a return is a year's gain on the rival's own terms, over its own price" {
   expect return_percent(registry, :thorne, :silk_wire, 1821) == 200
   expect return_percent(registry, :thorne, :cell, 1821) == 266
 
-  // Quill would publish, for £70 of sales and £40 of lectures.
-  expect return_percent(registry, :quill, :cell, 1821) == 110
+  // Quill would publish, for £80 of sales and £40 of lectures.
+  expect return_percent(registry, :quill, :cell, 1821) == 120
 }
 
 test "a licence raises the price, and its royalty lowers the gain" {
   registry = after_wire(round_web(), :patent)
-  expect prospects.price(registry, :thorne, :silk_wire, 1834) == 125
-  expect return_percent(registry, :thorne, :silk_wire, 1834) == 128
+  expect prospects.price(registry, :thorne, :silk_wire, 1834) == 140
+  expect return_percent(registry, :thorne, :silk_wire, 1834) == 100
   expect prospects.price(registry, :thorne, :silk_wire, 1835) == 100
   expect prospects.price(registry, :you, :silk_wire, 1834) == 100
 }

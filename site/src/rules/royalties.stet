@@ -5,10 +5,10 @@ import ./registry { Registry }
 import ./workshops { Workshop }
 
 // This is a share of the patented experiment's cost.
-pub const licence_percent = 25
+pub const licence_percent = 40
 
 // This is a share of the takings from a device that's built directly on the patent.
-pub const royalty_percent = 20
+pub const royalty_percent = 30
 
 // The prerequisites that a workshop has to pay to use. An inventor needs no licence from itself.
 pub fn licences_needed(

@@ -52,12 +52,12 @@ data Scale { cost: Int, years: Int, market: Int, renown: Int }
 
 table scale_of(era: Era) -> Scale {
   0    => Scale { cost: 60, years: 1, market: 40, renown: 3 }
-  1    => Scale { cost: 140, years: 2, market: 40, renown: 2 }
-  2    => Scale { cost: 450, years: 3, market: 80, renown: 4 }
-  3    => Scale { cost: 1200, years: 4, market: 200, renown: 8 }
-  4    => Scale { cost: 2600, years: 4, market: 440, renown: 14 }
-  5    => Scale { cost: 5000, years: 5, market: 900, renown: 24 }
-  else => Scale { cost: 9000, years: 5, market: 2000, renown: 40 }
+  1    => Scale { cost: 200, years: 2, market: 30, renown: 2 }
+  2    => Scale { cost: 700, years: 3, market: 70, renown: 4 }
+  3    => Scale { cost: 1800, years: 4, market: 170, renown: 8 }
+  4    => Scale { cost: 3600, years: 4, market: 400, renown: 14 }
+  5    => Scale { cost: 6500, years: 5, market: 900, renown: 24 }
+  else => Scale { cost: 10000, years: 5, market: 2200, renown: 40 }
 }
 
 table market_percent(kind: Kind) -> Int {

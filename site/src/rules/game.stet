@@ -1,0 +1,150 @@
+// A whole game: the player's moves, and what happens when a year ends.
+import ./books { Books, Party, Payment, Reason }
+import ./calendar { Year, closing_year, first_year }
+import ./income
+import ./inventions { Invention }
+import ./prospects
+import ./registry { Disclosure, Registry }
+import ./rivals
+import ./web { Web }
+import ./workshops { Premises, Workshop }
+
+// A fortune counts this many years of sales and lectures, as a buyer of the business would.
+pub const goodwill_years = 5
+
+pub type Move =
+  | fund(Invention)
+  | keep_secret(Invention)
+  | disclose(Invention, Disclosure)
+  | expand
+  | end_year
+
+pub type Refusal = game_over | taken | no_access | too_late | no_bench | too_poor | not_possible
+
+pub type Game {
+  pub readonly year: Year = first_year,
+  pub readonly registry: Registry,
+  pub readonly books: Books = Books(),
+  pub readonly premises: Premises = :garret,
+  // The player's new discoveries, which are secrets until the player says otherwise.
+  pub readonly undecided: List<Invention> = [],
+}
+
+// The player begins with the twitching wire, and nobody else knows of it.
+pub fn Game.new(take web: Web) -> Game {
+  registry = prospects.supposing(Registry(web), :you, :wire, none, first_year)
+  var game = Game { registry, undecided: [:wire] }
+  for workshop in Workshop.all {
+    game.pay(:town, :workshop(workshop), workshop.savings, :savings)
+  }
+
+  game
+}
+
+pub fn Game.is_over(self) -> Bool { @year == closing_year }
+
+pub fn Game.cash(self, workshop: Workshop) -> Int { @books.cash(workshop) }
+
+pub fn Game.benches(self, workshop: Workshop) -> Int {
+  if workshop == :you { @premises.benches } else { 1 }
+}
+
+pub fn Game.free_benches(self, workshop: Workshop) -> Int {
+  @benches(workshop) - @registry.experiments_of(workshop).size
+}
+
+pub fn Game.price(self, workshop: Workshop, invention: Invention) -> Int {
+  prospects.price(@registry, workshop, invention, @year)
+}
+
+// What will be paid when this year ends, if nothing changes before then.
+pub fn Game.payments_due(self) -> List<Payment> { income.payments(@registry, @premises, @year) }
+
+pub fn Game.fortune(self, workshop: Workshop) -> Int {
+  lasting = @payments_due().filter(it => it.reason is :lectures | :sales(_) | :orders(_, _))
+  @cash(workshop) + goodwill_years * lasting.sum(payment => payment.gain_for(workshop))
+}
+
+// Why the player can't fund this experiment, or none if they can.
+pub fn Game.obstacle_to(self, invention: Invention) -> Refusal? {
+  if @is_over() { return :game_over }
+  if @registry.works.has(invention) { return :taken }
+  if not @registry.can_begin(:you, invention) { return :no_access }
+  if not prospects.would_finish_in_time(@registry, invention, @year) { return :too_late }
+  if @free_benches(:you) <= 0 { return :no_bench }
+  if @cash(:you) < @price(:you, invention) { return :too_poor }
+  none
+}
+
+pub fn Game.play(edit self, move: Move) {
+  claim if fails { identical(self, old self) }
+  claim if (old self).is_over() { fails }
+
+  if @is_over() { fail Refusal.game_over }
+  match move {
+    :fund(invention) => {
+      if @obstacle_to(invention) is some(refusal) { fail refusal }
+      @begin(:you, invention)
+    }
+    :keep_secret(invention) => {
+      if not @undecided.has(invention) { fail Refusal.not_possible }
+      @undecided.retain(other => other != invention)
+    }
+    :disclose(invention, way) => {
+      if not @registry.disclose(:you, invention, way, @year) { fail Refusal.not_possible }
+      @undecided.retain(other => other != invention)
+    }
+    :expand => {
+      larger = @premises.next() else fail Refusal.not_possible
+      if @cash(:you) < larger.price { fail Refusal.too_poor }
+      @pay(:workshop(:you), :town, larger.price, :premises)
+      @premises = larger
+    }
+    :end_year => @end_year()
+  }
+}
+
+fn Game.pay(edit self, payer: Party, payee: Party, pounds: Int, reason: Reason) {
+  @books.pay(Payment { year: @year, payer, payee, pounds, reason })
+}
+
+fn Game.begin(edit self, workshop: Workshop, invention: Invention) {
+  claim @registry.works.get(invention)?.owner == workshop
+
+  for payment in prospects.bill(@registry, workshop, invention, @year) { @books.pay(payment) }
+  if not @registry.begin(workshop, invention, @year) { panic("this experiment can't begin") }
+}
+
+// The player has had first pick of the year's projects, and the rivals take turns to pick next.
+fn Game.end_year(edit self) {
+  for turn in 0..workshops.rivals.size {
+    @take_turn(workshops.rivals[(@year + turn) % workshops.rivals.size])
+  }
+
+  for payment in @payments_due() { @books.pay(payment) }
+  @year += 1
+  @finish_experiments()
+  @follow_habits()
+}
+
+fn Game.take_turn(edit self, rival: Workshop) {
+  if @free_benches(rival) <= 0 { return }
+  if rivals.choose(@registry, rival, @cash(rival), @year) is some(chosen) { @begin(rival, chosen) }
+}
+
+fn Game.finish_experiments(edit self) {
+  at_work = @registry.experiments_of(:you)
+  for invention in Invention.all { @registry.finish(invention, @year) }
+  @undecided = at_work.filter(it => not @is_over() and @registry.is_secret_of(:you, it))
+}
+
+fn Game.follow_habits(edit self) {
+  for rival in workshops.rivals {
+    for invention in @registry.discoveries_of(rival) {
+      habit = rivals.habit(rival, invention.kind)
+      if @year == @registry.works[invention].found + habit.years_secret {
+        _ = @registry.disclose(rival, invention, habit.way, @year)
+      }
+    }
+  }
+}

@@ -1,0 +1,120 @@
+import ./helpers { Style, next_move, pass_years, play_out, round_web }
+import ./web { Seed }
+
+test "an experiment is paid for at once, and its discovery arrives on time" {
+  var game = Game(round_web())
+  game.play(:fund(:cell))
+  expect game.cash(:you) == 500
+
+  pass_years(edit game, 1)
+  expect game.registry.discovery(:cell) is none and game.undecided.is_empty()
+  pass_years(edit game, 1)
+  expect game.undecided == [:cell]
+
+  // Each year brought £140 from the trade and £100 from the wire.
+  expect game.cash(:you) == 980
+}
+
+test "each obstacle to an experiment has its own refusal" {
+  var web = round_web()
+  web.plans[Int(Invention.spur_wheel)].cost = 601
+  var game = Game(web)
+  expect game.play(:fund(:wire)) fails Refusal.taken
+  expect game.play(:fund(:telegraph)) fails Refusal.no_access
+  expect game.play(:fund(:spur_wheel)) fails Refusal.too_poor
+  game.play(:fund(:cell))
+  expect game.play(:fund(:silk_wire)) fails Refusal.no_bench
+  pass_years(edit game, 49)
+  expect game.play(:fund(:silk_wire)) fails Refusal.too_late
+  pass_years(edit game, 1)
+  expect game.play(:end_year) fails Refusal.game_over
+}
+
+test "larger premises cost money and add a bench" {
+  var game = Game(round_web())
+  game.play(:expand)
+  expect (game.cash(:you), game.free_benches(:you)) == (350, 2)
+  expect game.play(:expand) fails Refusal.too_poor
+}
+
+test "rivals take up a published idea that year, but not what the player has picked" {
+  var game = Game(round_web())
+  game.play(:disclose(:wire, :publish))
+  game.play(:fund(:cell))
+  game.play(:end_year)
+  expect game.registry.works[:cell].owner == :you
+  expect Workshop.all.all(workshop => game.registry.experiments_of(workshop).size == 1)
+}
+
+test "each rival that builds on a patent buys a licence" {
+  var game = Game(round_web())
+  game.play(:disclose(:wire, :patent))
+  game.play(:end_year)
+
+  // There are five licences at £40, and then the trade, the sales and the royalty on copies.
+  expect game.cash(:you) == 600 + 200 + 140 + 60 + 25
+}
+
+test "Thorne hoards a device for seven years, and then patents it" {
+  var game = Game(round_web())
+  game.play(:disclose(:wire, :publish))
+  game.play(:end_year)
+  device = game.registry.experiments_of(:thorne)[0]
+  pass_years(edit game, 7)
+  expect game.registry.is_secret_of(:thorne, device)
+  pass_years(edit game, 1)
+  expect game.registry.patent(device)?.granted == 1830
+}
+
+test "a fortune is cash and five years of sales and lectures, without the trade or royalties" {
+  var game = Game(round_web())
+  game.play(:disclose(:wire, :patent))
+  expect game.fortune(:you) == 600 + 5 * 60
+}
+
+// Goes through the books, to see that the whole game kept the rules.
+fn audit(game: Game) {
+  for invention, work in game.registry.works {
+    for need in game.registry.web.plan(invention).needs {
+      source = game.registry.works[need]
+      opened = match source.stage {
+        :patented(patent) => patent.granted
+        :published(year) => year
+        :secret | :underway => closing_year
+      }
+
+      expect work.begun >= if source.owner == work.owner { source.found } else { opened }
+    }
+  }
+
+  for payment in game.books.payments {
+    if payment.reason is :royalty(patented, _) | :licence(patented, _) {
+      expect game.registry.patent(patented) is some(patent)
+        and patent.granted <= payment.year < patent.granted + 14
+    }
+  }
+
+  expect Workshop.all.all(workshop => game.free_benches(workshop) >= 0)
+}
+
+test "whole games keep the rules, however they're played" {
+  audit(play_out(each(1, 2, 3, 1821), each(Style.all)))
+}
+
+test "any move can be tried in the middle of a game" (seed: Seed, moves: List<Move>) {
+  set_time_limit(120s)
+  var game = Game(Web(seed))
+  while game.year < 1835 { game.play(next_move(game, :shrewd)) }
+  for move in moves {
+    game.play(move) catch _ {}
+  }
+
+  audit(game)
+}
+
+test "secrecy leaves the town dark, and a mixed policy earns the most" {
+  seeds = [1, 2, 3, 4, 5, 6, 7, 8]
+  expect seeds.all(seed => play_out(seed, :secretive).registry.discovery(:town_lighting) is none)
+  best = Style.all.max_by(style => seeds.sum(seed => play_out(seed, style).fortune(:you)))
+  expect best == :shrewd
+}
