@@ -1,5 +1,6 @@
 // A whole game: the player's moves, and what happens when a year ends.
 import ./books { Books, Party, Payment, Reason }
+import ./broker
 import ./calendar { Year, closing_year, first_year }
 import ./income
 import ./inventions { Invention }
@@ -17,6 +18,8 @@ pub type Move =
   | keep_secret(Invention)
   | disclose(Invention, Disclosure)
   | expand
+  | sell_quarter(Invention)
+  | buy_quarter(Invention)
   | end_year
 
 pub type Refusal = game_over | taken | no_access | too_late | no_bench | too_poor | not_possible
@@ -100,6 +103,8 @@ pub fn Game.play(edit self, move: Move) {
       @pay(:workshop(:you), :town, larger.price, :premises)
       @premises = larger
     }
+    :sell_quarter(patented) => @trade(patented, broker.bid(self, patented))
+    :buy_quarter(patented) => @trade(patented, broker.offer(self, patented))
     :end_year => @end_year()
   }
 }
@@ -115,6 +120,13 @@ fn Game.begin(edit self, workshop: Workshop, invention: Invention) {
   if not @registry.begin(workshop, invention, @year) { panic("this experiment can't begin") }
 }
 
+fn Game.trade(edit self, patented: Invention, proposed: broker.Deal?) {
+  deal = proposed else fail Refusal.not_possible
+  if @cash(deal.buyer) < deal.pounds { fail Refusal.too_poor }
+  if not @registry.hand_over(patented, deal.seller, deal.buyer) { fail Refusal.not_possible }
+  @pay(:workshop(deal.buyer), :workshop(deal.seller), deal.pounds, :quarter(patented))
+}
+
 // The player has had first pick of the year's projects, and the rivals take turns to pick next.
 fn Game.end_year(edit self) {
   for turn in 0..workshops.rivals.size {
@@ -128,6 +140,13 @@ fn Game.end_year(edit self) {
 }
 
 fn Game.take_turn(edit self, rival: Workshop) {
+  claim if (old self).free_benches(rival) > 0
+      and rivals.choose(old @registry, rival, old @cash(rival), old @year) is some(chosen) {
+    @registry.works.get(chosen)?.owner == rival
+  } else {
+    identical(self, old self)
+  }
+
   if @free_benches(rival) <= 0 { return }
   if rivals.choose(@registry, rival, @cash(rival), @year) is some(chosen) { @begin(rival, chosen) }
 }

@@ -115,6 +115,7 @@ pub fn Registry.hand_over(
   seller: Workshop,
   buyer: Workshop,
 ) -> Bool {
+  claim if not result { identical(self, old self) }
   claim keeps_expiry_dates(old self, self)
 
   var patent = @patent(invention) else return false

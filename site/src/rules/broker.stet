@@ -1,0 +1,43 @@
+// The broker, who arranges for a quarter of a patent to pass between the player and a rival.
+import ./calendar { closing_year }
+import ./game { Game }
+import ./inventions { Invention }
+import ./patent
+import ./workshops { Workshop }
+
+// A rival values a quarter as if this year's royalties would last until the patent or the game
+// ends. It bids less than that and asks more, so there's no profit in trading back and forth.
+const bid_percent = 70
+const ask_percent = 110
+
+pub data Deal { seller: Workshop, buyer: Workshop, pounds: Int }
+
+// What all the holders together get in royalties this year.
+pub fn yearly_royalties(game: Game, patented: Invention) -> Int {
+  due = game.payments_due().filter(it => it.reason is :royalty(under, _) and under == patented)
+  due.sum(payment => payment.pounds)
+}
+
+fn quarter_price(game: Game, patented: Invention, percent: Int) -> Int? {
+  rights = try game.registry.patent(patented)
+  years_left = min(rights.expires, closing_year) - game.year
+  pounds = yearly_royalties(game, patented) * years_left * percent / (100 * patent.quarters)
+  if pounds > 0 { pounds } else { none }
+}
+
+// The richest rival buys a quarter from the player, if it has the money.
+pub fn bid(game: Game, patented: Invention) -> Deal? {
+  rights = try game.registry.patent(patented)
+  if rights.spare_quarter(:you) is none { return none }
+  pounds = try quarter_price(game, patented, bid_percent)
+  buyer = try workshops.rivals.max_by(rival => game.cash(rival))
+  if game.cash(buyer) >= pounds { Deal { seller: :you, buyer, pounds } } else { none }
+}
+
+// The poorest rival with a quarter to spare offers it to the player.
+pub fn offer(game: Game, patented: Invention) -> Deal? {
+  rights = try game.registry.patent(patented)
+  sellers = workshops.rivals.filter(rival => rights.spare_quarter(rival) is not none)
+  seller = try sellers.min_by(rival => game.cash(rival))
+  Deal { seller, buyer: :you, pounds: try quarter_price(game, patented, ask_percent) }
+}

@@ -1,0 +1,52 @@
+import ./game { Refusal }
+import ./helpers { pass_years, round_web }
+
+fn with_patent() -> Game {
+  var game = Game(round_web())
+  game.play(:disclose(:wire, :patent))
+  game
+}
+
+test "the richest rival bids 70% of a quarter's remaining royalties" {
+  // That's a quarter of £25 for 14 years.
+  var game = with_patent()
+  expect bid(game, :wire) == Deal { seller: :you, buyer: :thorne, pounds: 61 }
+  game.play(:sell_quarter(:wire))
+  expect (game.cash(:you), game.cash(:thorne)) == (661, 199)
+  expect game.registry.patent(:wire)?.holders == [:you, :you, :you, :thorne]
+}
+
+test "buying a quarter back costs more than it fetched" {
+  var game = with_patent()
+  expect game.play(:buy_quarter(:wire)) fails Refusal.not_possible
+  game.play(:sell_quarter(:wire))
+  game.play(:buy_quarter(:wire))
+  expect game.cash(:you) == 600 + 61 - 96
+  expect game.registry.patent(:wire)?.quarters_of(:you) == 4
+}
+
+test "the inventor's last quarter isn't for sale" {
+  var game = with_patent()
+  for _ in 0..3 { game.play(:sell_quarter(:wire)) }
+  expect game.play(:sell_quarter(:wire)) fails Refusal.not_possible
+}
+
+test "nobody deals in a secret, or in a patent that has expired" {
+  expect bid(Game(round_web()), :wire) is none
+  var game = with_patent()
+  game.play(:sell_quarter(:wire))
+  pass_years(edit game, 13)
+  expect offer(game, :wire) is not none
+  pass_years(edit game, 1)
+  expect bid(game, :wire) is none and offer(game, :wire) is none
+}
+
+test "the player can't buy a quarter without the money" {
+  var web = round_web()
+  web.plans[Int(Invention.cell)].cost = 661
+  var game = Game(web)
+  game.play(:disclose(:wire, :patent))
+  game.play(:sell_quarter(:wire))
+  game.play(:fund(:cell))
+  expect game.play(:buy_quarter(:wire)) fails Refusal.too_poor
+}
