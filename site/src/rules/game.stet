@@ -1,4 +1,5 @@
 // A whole game: the player's moves, and what happens when a year ends.
+import json { Json }
 import ./books { Books, Party, Payment, Reason }
 import ./broker
 import ./calendar { Year, closing_year, first_year }
@@ -21,6 +22,8 @@ pub type Move =
   | sell_quarter(Invention)
   | buy_quarter(Invention)
   | end_year
+
+pub Move is Json
 
 pub type Refusal = game_over | taken | no_access | too_late | no_bench | too_poor | not_possible
 

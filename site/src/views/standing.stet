@@ -1,0 +1,53 @@
+// Where an invention stands this year, from the player's point of view.
+import icons
+import ../rules/game { Game }
+import ../rules/inventions { Invention }
+import ./words
+
+// An invention is `open` if the player has access to all that it needs, and `ready` if the player
+// could also fund it now.
+pub type Standing = locked | open | ready | underway | secret | patented | expired | published
+
+pub fn standing(game: Game, invention: Invention) -> Standing {
+  work = game.registry.works.get(invention) else return match game.obstacle_to(invention) {
+    none => :ready
+    some(:no_bench) | some(:too_poor) => :open
+    some(_) => :locked
+  }
+
+  match work.stage {
+    :underway => :underway
+    :secret => :secret
+    :patented(patent) => if patent.is_in_force(game.year) { :patented } else { :expired }
+    :published(_) => :published
+  }
+}
+
+pub table Standing.icon(self) -> icons.Drawing? {
+  :underway  => icons.hourglass
+  :secret    => icons.lock
+  :patented  => icons.stamp
+  :expired   => icons.lock_open
+  :published => icons.book_open
+  else       => none
+}
+
+// A few words for the chart, such as "Voss · to 1844" or "£200 · 3 years".
+pub fn caption(game: Game, invention: Invention) -> Text {
+  plan = game.registry.web.plan(invention)
+  work = game.registry.works.get(invention)
+    else return "{words.pounds(game.price(:you, invention))} · {words.years(plan.years)}"
+
+  terms: Text = match work.stage {
+    :underway => "due {work.found}"
+    :secret => "secret"
+    :patented(patent) => if patent.is_in_force(game.year) {
+      "until {patent.expires}"
+    } else {
+      "expired"
+    }
+    :published(_) => "published"
+  }
+
+  "{words.short_name(work.owner)} · {terms}"
+}

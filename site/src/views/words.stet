@@ -1,0 +1,37 @@
+// How the page words sums, names and refusals.
+import ../rules/game { Refusal }
+import ../rules/workshops { Workshop }
+
+pub fn pounds(amount: Int) -> Text {
+  if amount < 0 { "−£{(-amount).with_commas()}" } else { "£{amount.with_commas()}" }
+}
+
+pub fn years(count: Int) -> Text { count.with_noun("year", "years") }
+
+// Joins names as in "A, B and C".
+pub fn listed(names: [Text]) -> Text {
+  last = names.last() else return ""
+  if names.size == 1 { last } else { "{names[..names.size - 1].join(", ")} and {last}" }
+}
+
+pub table short_name(workshop: Workshop) -> Str {
+  :you     => "You"
+  :quill   => "Quill"
+  :thorne  => "Thorne"
+  :bellamy => "Bellamy"
+  :voss    => "Voss"
+  :okoro   => "Okoro"
+}
+
+pub table refusal(reason: Refusal) -> Str {
+  :game_over    => "The fifty years are over."
+  :taken        => "Someone has already taken this up."
+  :no_access    => "You need access to everything that it builds on."
+  :too_late     => "It couldn't be finished by 1871."
+  :no_bench     => "You have no free bench."
+  :too_poor     => "You can't afford it yet."
+  :not_possible => "That can't be done any more."
+}
+
+expect [0, 1250, -40].map(pounds) == ["£0", "£1,250", "−£40"]
+expect listed(["A"]) == "A" and listed(["A", "B", "C"]) == "A, B and C"
