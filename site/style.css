@@ -3,22 +3,30 @@
 @palette { color: #f2c14e; gray: cool }
 
 /* The page is always a night scene, lit by brass and paper. */
-:root, .dark {
-  color-scheme: dark;
+:root {
   --font-heading: "Iowan Old Style", "Palatino Linotype", Palatino, Georgia, "Liberation Serif", serif;
   --font-size: 15px;
   --radius: 7px;
-  --background: #0c101d;
-  --foreground: #f1ead8;
-  --muted-foreground: #a3abc2;
-  --border: #29314a;
-  --card: #151b2e;
-  --popover: #151b2e;
   --panel: #151b2e;
   --paper: #f4e9cd;
   --ink: #261b0a;
   --brass: #f2c14e;
   --copper: #f0a070;
+}
+
+html, body { background: #0c101d; }
+
+.game {
+  --background: #0c101d;
+  --foreground: #f1ead8;
+  --muted: #1d2540;
+  --muted-foreground: #a3abc2;
+  --secondary: #252e4b;
+  --accent: #252e4b;
+  --border: #29314a;
+  --card: var(--panel);
+  --popover: var(--panel);
+  color: var(--foreground);
 }
 
 [data-owner="you"] { --owner: #f2c14e; }
@@ -28,7 +36,22 @@
 [data-owner="voss"] { --owner: #c9a2ff; }
 [data-owner="okoro"] { --owner: #52dcd4; }
 
-h1, h2, h3 { font-weight: 500; letter-spacing: 0; }
+small { color: var(--muted-foreground); }
+h1, h2, h3 { font-family: var(--font-heading); font-weight: 500; letter-spacing: 0; }
+
+/* The web and the other papers are on the left of the desk, and the selected card on the right. */
+.desk { display: grid; grid-template-columns: minmax(0, 1fr) 23.5rem; gap: 1rem; align-items: start; max-width: 110rem; margin: 0 auto; padding: 0.5rem 1.2rem 1.2rem; }
+.desk > aside { display: grid; gap: 0.6rem; }
+.desk > aside > section { padding: 0.8rem 1rem; border: 1px solid var(--border); border-radius: 10px; background: var(--panel); }
+
+/* The web has room for these under the wire, where they cover no card. */
+.papers .zoomable-buttons { inset: auto auto 0.8rem 0; }
+
+/* A row of a few labelled numbers. */
+.figures { display: flex; gap: 0.4rem; margin: 0; }
+.figures > div { flex: 1; padding: 0.35rem 0.55rem; border-radius: var(--radius); background: var(--background); }
+.figures dt { font-size: 0.75rem; font-weight: 400; color: var(--muted-foreground); white-space: nowrap; }
+.figures dd { margin: 0; font: 1.2rem/1.2 var(--font-heading); font-variant-numeric: lining-nums; }
 
 @media (prefers-reduced-motion: reduce) {
   *, ::before, ::after { animation: none !important; transition: none !important; }

@@ -1,10 +1,21 @@
 // The Twitching Wire: fifty years of an early electrical laboratory.
 import widgets/toasts
+import ./session
+import ./views/invention_card { InventionCard }
+import ./views/laboratory { Laboratory }
+import ./views/top_bar { TopBar }
 import ./views/web_chart { WebChart }
 
 view Page() {
   <div class="game dark">
-    <main class="desk"><WebChart/></main>
+    <TopBar/>
+    <main class="desk">
+      <div class="papers"><WebChart/></div>
+      <aside>
+        <InventionCard invention={session.selected}/>
+        if not session.game.is_over() { <Laboratory/> }
+      </aside>
+    </main>
     <toasts.ToastList/>
   </div>
 }

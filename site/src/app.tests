@@ -1,10 +1,79 @@
 import test_tabs { css, open_tab }
+import ./helpers { figure, fund, new_tab }
 
 with test_tabs
 
+// In the first town, the wire's market is £15 and its renown is 6. The cell costs £210, takes two
+// years, and has a market of £30 and a renown of 2.
+
 test "the web begins with the wire, and six experiments that are ready" {
-  tab = open_tab("/")
+  tab = new_tab()
   expect tab.count(css(".node")) == 37
   expect tab.texts(css("[data-standing=secret] .caption")) == ["You · secret"]
   expect tab.count(css(".node[data-standing=ready]")) == 6
+  expect ["year", "cash", "income", "renown"].map(id => figure(tab, id))
+    == ["1821", "£600", "£155", "0"]
+}
+
+test "a card gives what an invention would earn, and the web marks its links" {
+  tab = new_tab()
+  tab.click("Constant cell")
+  expect tab.texts(css(".invention .figures dd")) == ["£30", "£25", "£22"]
+  expect tab.texts(css("[data-links='Leads to'] button")) == ["Law of resistance", "Silver plating"]
+  expect tab.count(css(".lead.chosen")) == 3
+    and tab.count(css(".lead.chosen[data-link='cell plating']")) == 1
+  expect tab.count(css(".tag", text: "buys it")) == 5
+
+  tab.click("Show Needle telegraph")
+  expect tab.attribute(css(".tag"), "data-invention") == "cell"
+  expect tab.texts(css("[data-links='Builds on'] button"))
+    == ["Silk-covered wire (not yet found)", "Iron magnet (not yet found)"]
+  expect tab.is_disabled(css("#fund"))
+  expect tab.is_visible("You need access to everything that it builds on.")
+}
+
+test "funding an experiment takes its price and a bench" {
+  tab = new_tab()
+  fund(tab, "Constant cell")
+  expect figure(tab, "cash") == "£390"
+  expect tab.texts(css(".benches li")) == ["Constant cell due 1823"]
+  tab.click("Iron magnet")
+  expect tab.is_disabled(css("#fund")) and tab.is_visible("You have no free bench.")
+
+  tab.click(css("#expand"))
+  expect figure(tab, "cash") == "£140"
+  expect tab.is_visible("You can't afford it yet.") and tab.is_disabled(css("#expand"))
+  expect tab.is_visible("1 free bench: nothing you can fund yet")
+}
+
+test "a year pays the income that the top bar promised" {
+  tab = new_tab()
+  tab.click("Next year")
+  expect (figure(tab, "year"), figure(tab, "cash")) == ("1822", "£755")
+}
+
+test "a move can be undone until the year ends" {
+  tab = new_tab()
+  fund(tab, "Constant cell")
+  tab.click("Undo")
+  expect figure(tab, "cash") == "£600"
+  fund(tab, "Constant cell")
+  tab.click("Next year")
+  expect tab.is_disabled("Undo")
+}
+
+test "the game is still there after a reload, and two tabs share it" {
+  tab = new_tab()
+  fund(tab, "Constant cell")
+  tab.reload()
+  other = open_tab("/")
+  other.click("Next year")
+  tab.click("Next year")
+  expect figure(tab, "cash") == "£{390 + 155 + 155}" and figure(other, "year") == "1823"
+}
+
+test "a card is chosen with the keyboard too" {
+  tab = new_tab()
+  tab.press_in("Arc lamp", "enter")
+  expect tab.texts(css(".invention h2")) == ["Arc lamp"]
 }

@@ -18,6 +18,14 @@ pub type Reason =
   | premises
   | quarter(Invention)
 
+// The device whose sales or orders this pays for.
+pub fn Reason.device(self) -> Invention? {
+  match self {
+    :sales(device) | :orders(device, _) => device
+    else => none
+  }
+}
+
 pub data Payment { year: Int, payer: Party, payee: Party, pounds: Int, reason: Reason }
 
 pub fn Payment.gain_for(self, workshop: Workshop) -> Int {

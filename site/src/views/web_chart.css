@@ -8,8 +8,8 @@
 
 .node { color: var(--owner); cursor: pointer; outline: none; }
 .plate { fill: color-mix(in srgb, var(--owner) 17%, var(--panel)); stroke: color-mix(in srgb, var(--owner) 65%, var(--panel)); transition: fill 0.4s, stroke 0.4s; }
-.name { fill: var(--foreground); font: 13.5px var(--font-heading); }
-.caption { fill: currentColor; font-size: 11px; }
+.name { fill: var(--foreground); font: 15px var(--font-heading); }
+.caption { fill: currentColor; font-size: 12px; }
 
 .node[data-standing="locked"] { color: #8690aa; }
 .node[data-standing="locked"] .plate { fill: var(--background); stroke: #2a3249; }

@@ -6,11 +6,11 @@ import ../session
 import ./emblems { emblem }
 import ./standing { caption, standing }
 
-const card_width = 134
-const card_height = 62
+const card_width = 136
+const card_height = 66
 const column_pitch = 166
-const row_pitch = 80
-const margin = 14
+const row_pitch = 85
+const margin = 12
 const chart_width = 2 * margin + inventions.last_era * column_pitch + card_width
 const chart_height = 2 * margin + (Branch.all.size - 1) * row_pitch + card_height
 
@@ -101,13 +101,13 @@ view Node(invention: Invention) {
     on.keydown.space.prevent={session.select(invention)}
   >
     <rect class="plate" width={card_width} height={card_height} rx="7"/>
-    <Icon name={emblem(invention)} x="9" y="9"/>
-    <text class="name" x="40" y="19">{@lines.0}</text>
-    <text class="name" x="40" y="34">{@lines.1 else ""}</text>
+    <Icon name={emblem(invention)} x="8" y="11"/>
+    <text class="name" x="39" y="20">{@lines.0}</text>
+    <text class="name" x="39" y="36">{@lines.1 else ""}</text>
     if @now.icon() is some(icon) {
-      <g transform="translate(9 43) scale(0.5)"><Icon name={icon}/></g>
+      <g transform="translate(9 47) scale(0.5)"><Icon name={icon}/></g>
     }
-    <text class="caption" x={if @work is none { 10 } else { 25 }} y="53">
+    <text class="caption" x={if @work is none { 10 } else { 25 }} y="57">
       {caption(session.game, invention)}
     </text>
   </g>

@@ -1,0 +1,135 @@
+// All that the player knows about one invention, and what they can do with it.
+import icons { Icon }
+import ../rules/game { Game }
+import ../rules/income
+import ../rules/inventions { Invention }
+import ../rules/prospects
+import ../rules/registry { Disclosure, Work }
+import ../rules/royalties
+import ../session
+import ./emblems { emblem }
+import ./lore
+import ./words { pounds }
+
+pub view InventionCard(invention: Invention) {
+  live plan = session.game.registry.web.plan(invention)
+
+  <section class="invention" aria-label="Selected invention">
+    <header>
+      <Icon name={emblem(invention)}/>
+      <h2>{invention.label}</h2>
+      <small>"{invention.branch.label} {invention.kind.name}"</small>
+    </header>
+    <p class="blurb">{lore.blurb(invention)}</p>
+    if session.game.registry.works.get(invention) is some(work) {
+      <Progress invention={invention} work={work}/>
+    } else {
+      <Proposal invention={invention}/>
+    }
+    <dl class="links">
+      <Links title="Builds on" others={@plan.needs} shows_access/>
+      <Links title="Leads to" others={session.game.registry.web.heirs(invention)}/>
+      <Links title="Buys" others={[@plan.buys].filter_map(it => it)}/>
+      <Links title="Bought by" others={session.game.registry.web.customers(invention)}/>
+    </dl>
+  </section>
+}
+
+view Links(title: Str, others: [Invention], shows_access: Bool = false) {
+  if others.is_empty() { return }
+  <dt>{title}</dt>
+  <dd data-links={title}>
+    for other in others {
+      <button class="link" aria-label="Show {other.label}" on.click={session.select(other)}>
+        {other.label}
+        if shows_access { " ({access_to(session.game, other)})" }
+      </button>
+    }
+  </dd>
+}
+
+fn access_to(game: Game, need: Invention) -> Text {
+  work = game.registry.discovery(need) else return "not yet found"
+  if work.owner == :you { return "yours" }
+  match work.stage {
+    :patented(patent) if patent.is_in_force(game.year) => "by licence"
+    :patented(_) | :published(_) => "free to use"
+    :secret | :underway => "{words.short_name(work.owner)}'s secret"
+  }
+}
+
+// An experiment that nobody has begun.
+view Proposal(invention: Invention) {
+  live game = session.game
+  live plan = @game.registry.web.plan(invention)
+  live obstacle = @game.obstacle_to(invention)
+
+  fn gain(terms: Disclosure?) -> Text {
+    pounds(
+      prospects.yearly_gain(@game.registry, @game.premises, :you, invention, terms, @game.year)
+    )
+  }
+
+  if @game.registry.can_begin(:you, invention) {
+    <p class="heading">"At today's demand, it would add each year"</p>
+    <dl class="figures">
+      <div><dt>"Secret"</dt><dd>{gain(none)}</dd></div>
+      <div><dt>"Licensed"</dt><dd>{gain(:patent)}</dd></div>
+      <div><dt>"Published"</dt><dd>{gain(:publish)}</dd></div>
+    </dl>
+  } else {
+    <dl class="figures">
+      <div>
+        <dt>"Demand a year"</dt>
+        <dd>{pounds(income.demand_for(@game.registry, invention, @game.year))}</dd>
+      </div>
+      <div><dt>"Renown if published"</dt><dd>{@plan.renown}</dd></div>
+    </dl>
+  }
+  <button
+    id="fund"
+    class="primary"
+    disabled={@obstacle is not none}
+    on.click={session.play(:fund(invention))}
+  >
+    "Fund it for {pounds(@game.price(:you, invention))} · {words.years(@plan.years)}"
+  </button>
+  if @obstacle is some(refusal) { <p class="obstacle">{words.refusal(refusal)}</p> }
+  for need in royalties.licences_needed(@game.registry, :you, invention, @game.year) {
+    patent = @game.registry.patent(need) else continue
+    <p class="licence">
+      "That includes a {pounds(royalties.licence_fee(@game.registry, need))} licence for {need.label}. "
+      "Its holders get {royalties.royalty_percent}% of your takings until {patent.expires}."
+    </p>
+  }
+}
+
+// An experiment that's on someone's bench, or has become a discovery.
+view Progress(invention: Invention, work: Work) {
+  live game = session.game
+  live takings =
+    @game.payments_due().filter(it => it.reason.device() == invention).sum(it => it.pounds)
+
+  <p class="story" data-owner={work.owner.name}>{story(work, @game.year)}</p>
+  if work.stage is not :underway {
+    <dl class="figures">
+      <div>
+        <dt>"Demand a year"</dt>
+        <dd>{pounds(income.demand_for(@game.registry, invention, @game.year))}</dd>
+      </div>
+      <div><dt>"Inventor's part"</dt><dd>{pounds(@takings)}</dd></div>
+      <div><dt>"Renown"</dt><dd>{income.renown_from(@game.registry, invention)}</dd></div>
+    </dl>
+  }
+}
+
+fn story(work: Work, year: Int) -> Text {
+  found = "{work.owner.label} found it in {work.found}"
+  match work.stage {
+    :underway => "{work.owner.label} began it in {work.begun}, and it's due in {work.found}."
+    :secret => "{found}. It's a secret, so nobody else can build on it."
+    :patented(patent) if patent.is_in_force(year) => "{found}, and patented it in {patent.granted}."
+    :patented(patent) => "{found}. Its patent expired in {patent.expires}, so it's free to use."
+    :published(printed) => "{found}, and published it in {printed}."
+  }
+}

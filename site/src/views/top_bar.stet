@@ -1,0 +1,37 @@
+// The year, the player's figures, and the buttons that move time on.
+import icons { Icon }
+import ../rules/calendar
+import ../rules/income
+import ../rules/prospects
+import ../session
+import ./words { pounds }
+
+pub view TopBar() {
+  live game = session.game
+  live years_left = calendar.closing_year - @game.year
+  live yearly = prospects.yearly_income(@game.registry, @game.premises, :you, @game.year)
+
+  <header class="top-bar">
+    <h1>"The Twitching Wire"</h1>
+    <p class="date">
+      <strong id="year">{@game.year}</strong>
+      <small>
+        if @game.is_over() { "the end" } else { "{words.years(@years_left)} left" }
+      </small>
+    </p>
+    <dl class="purse">
+      <div><dt>"Cash"</dt><dd id="cash">{pounds(@game.cash(:you))}</dd></div>
+      <div><dt>"Income a year"</dt><dd id="income">{pounds(@yearly)}</dd></div>
+      <div><dt>"Renown"</dt><dd id="renown">{income.renown(@game.registry, :you)}</dd></div>
+    </dl>
+    if not @game.is_over() {
+      <div class="turn">
+        <button class="ghost" disabled={not session.can_undo} on.click={session.undo()}>
+          <Icon name={icons.undo_2}/>
+          "Undo"
+        </button>
+        <button class="primary" on.click={session.play(:end_year)}>"Next year"</button>
+      </div>
+    }
+  </header>
+}
