@@ -1,6 +1,7 @@
 // The Twitching Wire: fifty years of an early electrical laboratory.
 import widgets/toasts
 import ./session
+import ./views/decision { Decision }
 import ./views/invention_card { InventionCard }
 import ./views/laboratory { Laboratory }
 import ./views/top_bar { TopBar }
@@ -16,6 +17,7 @@ view Page() {
         if not session.game.is_over() { <Laboratory/> }
       </aside>
     </main>
+    if session.deciding is some(discovery) { <Decision key={discovery} invention={discovery}/> }
     <toasts.ToastList/>
   </div>
 }

@@ -1,6 +1,11 @@
 import test_tabs { BrowserTab, css, open_tab }
 
-pub fn new_tab() -> BrowserTab { open_tab("/") }
+// Opens the page, and makes this choice about the wire.
+pub fn new_tab(choice: Str = "Keep it secret") -> BrowserTab {
+  tab = open_tab("/")
+  tab.click(choice)
+  tab
+}
 
 pub fn figure(tab: BrowserTab, id: Str) -> Text { tab.texts(css("#{id}")).join("") }
 

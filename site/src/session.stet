@@ -4,6 +4,7 @@ import widgets/toasts
 import ./rules/game { Move }
 import ./rules/history { History }
 import ./rules/inventions { Invention }
+import ./rules/registry { Disclosure }
 import ./views/words
 
 const first_seed = 1821
@@ -15,6 +16,27 @@ pub live can_undo = @saved.value.can_undo()
 
 // The invention whose card is showing.
 pub var selected = Invention.wire
+
+// An older secret that the player is thinking about again.
+var reconsidered: Invention? = none
+
+// The discovery that the player is being asked about.
+pub live deciding: Invention? = match @reconsidered {
+  some(secret) if @game.registry.is_secret_of(:you, secret) and not @game.is_over() => secret
+  else => @game.undecided.first()
+}
+
+pub fn reconsider(secret: Invention) { @reconsidered = secret }
+
+// None stands for keeping it secret.
+pub fn decide(invention: Invention, terms: Disclosure?) {
+  (@selected, @reconsidered) = (invention, none)
+  if terms is some(way) {
+    play(:disclose(invention, way))
+  } else if @game.undecided.has(invention) {
+    play(:keep_secret(invention))
+  }
+}
 
 pub fn select(invention: Invention) { @selected = invention }
 

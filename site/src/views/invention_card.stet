@@ -121,6 +121,9 @@ view Progress(invention: Invention, work: Work) {
       <div><dt>"Renown"</dt><dd>{income.renown_from(@game.registry, invention)}</dd></div>
     </dl>
   }
+  if @game.registry.is_secret_of(:you, invention) and not @game.is_over() {
+    <button on.click={session.reconsider(invention)}>"License or publish it…"</button>
+  }
 }
 
 fn story(work: Work, year: Int) -> Text {

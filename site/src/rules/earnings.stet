@@ -1,0 +1,38 @@
+// The player's income for a year, sorted by the invention that brings it.
+import ./books { Payment, Reason }
+import ./income
+import ./inventions { Invention }
+import ./registry { Registry }
+import ./workshops { Premises }
+
+// `owed` is what's paid in royalties under the patents that the invention builds on.
+pub data Earnings { sales: Int, orders: Int, royalties: Int, lectures: Int, owed: Int }
+
+pub fn Earnings.total(self) -> Int { @sales + @orders + @royalties + @lectures - @owed }
+
+pub fn earnings(
+  registry: Registry,
+  premises: Premises,
+  invention: Invention,
+  year: Int,
+) -> Earnings {
+  payments = income.payments(registry, premises, year)
+  received = payments.filter(payment => payment.payee == :workshop(:you))
+  paid = payments.filter(payment => payment.payer == :workshop(:you))
+  is_yours = registry.discovery(invention)?.owner == :you
+  Earnings {
+    sales: sum_for(received, it => it == :sales(invention)),
+    orders: sum_for(received, it => it is :orders(device, _) and device == invention),
+    royalties: sum_for(received, it => it is :royalty(patented, _) and patented == invention),
+    lectures: if is_yours {
+      income.renown_from(registry, invention) * premises.lecture_fee
+    } else {
+      0
+    },
+    owed: sum_for(paid, it => it is :royalty(_, used_in) and used_in == invention),
+  }
+}
+
+fn sum_for(payments: [Payment], is_wanted: fn(Reason) -> Bool) -> Int {
+  payments.filter(payment => is_wanted(payment.reason)).sum(payment => payment.pounds)
+}

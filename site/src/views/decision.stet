@@ -1,0 +1,91 @@
+// The choice at the heart of the game: to keep a discovery secret, sell licences to it, or publish
+// it.
+import icons { Icon }
+import widgets/dialog
+import ../rules/earnings { earnings }
+import ../rules/income
+import ../rules/inventions { Invention }
+import ../rules/patent
+import ../rules/prospects
+import ../rules/registry { Disclosure }
+import ../rules/royalties
+import ../session
+import ./emblems { emblem }
+import ./lore
+import ./words { pounds }
+
+pub view Decision(invention: Invention) {
+  live game = session.game
+  live fee = royalties.licence_fee(@game.registry, invention)
+  live heirs = @game.registry.web.heirs(invention)
+  live found = @game.registry.discovery(invention)?.found else @game.year
+
+  // A stray click outside mustn't settle this, but Escape keeps the secret, which can be changed.
+  <dialog.AlertDialog
+    class="decision"
+    aria-labelledby="discovery"
+    on.close={session.decide(invention, none)}
+  >
+    <header tabindex="-1" autofocus>
+      <span class="halo"><Icon name={emblem(invention)}/></span>
+      <p class="dateline">"Your discovery of {@found}"</p>
+      <h2 id="discovery">{invention.label}</h2>
+      <p class="blurb">{lore.blurb(invention)}</p>
+    </header>
+    <div class="choices">
+      <Choice invention={invention} terms={none} title="Keep it secret" icon={icons.lock}>
+        "The whole market is yours, and no rival can build on it. You can still license or publish it later."
+      </Choice>
+      <Choice invention={invention} terms={:patent} title="Sell licences" icon={icons.stamp}>
+        "A patent, whose royalties stop in {@game.year + patent.term_years}. "
+        if not @heirs.is_empty() {
+          "A rival who builds on it pays {pounds(@fee)}, and then {royalties.royalty_percent}% of its takings."
+        }
+      </Choice>
+      <Choice invention={invention} terms={:publish} title="Publish it" icon={icons.book_open}>
+        "Renown fills your lectures for life. "
+        if not @heirs.is_empty() {
+          "Rivals build on it for free, and each invention of theirs adds {income.renown_per_heir} more."
+        }
+      </Choice>
+    </div>
+    <dl class="outlook">
+      <Outlook title="Leads to" others={@heirs}/>
+      <Outlook title="Bought by" others={@game.registry.web.customers(invention)}/>
+    </dl>
+  </dialog.AlertDialog>
+}
+
+view Outlook(title: Str, others: [Invention]) {
+  if others.is_empty() { return }
+  <div><dt>{title}</dt><dd>{words.listed(others.map(other => Text(other.label)))}</dd></div>
+}
+
+view Choice(
+  invention: Invention,
+  terms: Disclosure?,
+  title: Str,
+  icon: icons.Drawing,
+  children: view(),
+) {
+  live game = session.game
+  live imagined = prospects.supposing(@game.registry, :you, invention, terms, @game.year)
+  live earned = earnings(@imagined, @game.premises, invention, @game.year)
+  live parts = [
+    ("sales", @earned.sales + @earned.orders),
+    ("royalties", @earned.royalties),
+    ("lectures", @earned.lectures),
+    ("royalties owed", -@earned.owed),
+  ]
+    .filter(part => part.1 != 0)
+    .map(part => "{pounds(part.1)} {part.0}")
+
+  <section class="choice">
+    <p class="yield"><strong>{pounds(@earned.total())}</strong> " a year now"</p>
+    <p class="parts">
+      if @parts.is_empty() { "nothing to sell" } else { {@parts.join(" · ")} }
+    </p>
+    <p class="terms">children()</p>
+    <button on.click={session.decide(invention, terms)}><Icon name={icon}/>{title}</button>
+  </section>
+}

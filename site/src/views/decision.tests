@@ -1,0 +1,64 @@
+import test_tabs { css, open_tab }
+import ../helpers { figure, fund, new_tab }
+
+with test_tabs
+
+test "each choice gives what the discovery would earn on those terms" {
+  tab = open_tab("/")
+  expect tab.texts(css(".choice strong")) == ["£15", "£12", "£36"]
+  expect tab.texts(css(".choice .parts"))
+    == ["£15 sales", "£9 sales · £3 royalties", "£6 sales · £30 lectures"]
+  expect tab.has_text(
+    css("dialog"),
+    "royalties stop in 1835. A rival who builds on it pays £22, and then 30%",
+  )
+}
+
+test "the income becomes what the choice promised" {
+  (choice, expected) =
+    each(("Keep it secret", "£155"), ("Sell licences", "£152"), ("Publish it", "£176"))
+  expect figure(new_tab(choice), "income") == expected
+}
+
+test "rivals only set to work once the wire is out" {
+  tab = new_tab()
+  tab.click("Next year")
+  expect tab.count(css(".node[data-standing=underway]")) == 0
+
+  tab.click("License or publish it…")
+  tab.click("Publish it")
+  expect figure(tab, "renown") == "5"
+  tab.click("Next year")
+  expect tab.count(css(".node[data-standing=underway]")) == 5
+}
+
+test "Escape keeps the secret, and Undo asks again" {
+  tab = open_tab("/")
+  tab.press("escape")
+  expect not tab.is_visible(css("dialog")) and tab.is_visible("You · secret")
+  tab.click("Undo")
+  expect tab.is_visible(css("dialog"))
+}
+
+test "two discoveries in one year are asked about in turn" {
+  tab = new_tab()
+  tab.click(css("#expand"))
+  fund(tab, "Needle gauge")
+  tab.click("Next year")
+  fund(tab, "Constant cell")
+  for _ in 0..2 { tab.click("Next year") }
+  expect figure(tab, "discovery") == "Needle gauge"
+  tab.click("Publish it")
+  expect figure(tab, "discovery") == "Constant cell"
+  tab.click("Sell licences")
+  expect tab.is_visible("You · published") and tab.is_visible("You · until 1838")
+}
+
+test "a question closes when another tab answers it" {
+  tab = new_tab()
+  tab.click("License or publish it…")
+  other = open_tab("/")
+  other.click("License or publish it…")
+  other.click("Publish it")
+  expect not tab.is_visible(css("dialog"))
+}
