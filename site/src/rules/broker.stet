@@ -1,4 +1,5 @@
 // The broker, who arranges for a quarter of a patent to pass between the player and a rival.
+import ./books { Payment }
 import ./calendar { closing_year }
 import ./game { Game }
 import ./inventions { Invention }
@@ -12,10 +13,13 @@ const ask_percent = 110
 
 pub data Deal { seller: Workshop, buyer: Workshop, pounds: Int }
 
-// What all the holders together get in royalties this year.
+// The royalties that a patent's holders get this year.
+pub fn royalties_due(game: Game, patented: Invention) -> List<Payment> {
+  game.payments_due().filter(it => it.reason is :royalty(under, _) and under == patented)
+}
+
 pub fn yearly_royalties(game: Game, patented: Invention) -> Int {
-  due = game.payments_due().filter(it => it.reason is :royalty(under, _) and under == patented)
-  due.sum(payment => payment.pounds)
+  royalties_due(game, patented).sum(payment => payment.pounds)
 }
 
 fn quarter_price(game: Game, patented: Invention, percent: Int) -> Int? {

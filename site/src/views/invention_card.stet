@@ -9,6 +9,7 @@ import ../rules/royalties
 import ../session
 import ./emblems { emblem }
 import ./lore
+import ./rights { Rights }
 import ./words { pounds }
 
 pub view InventionCard(invention: Invention) {
@@ -120,6 +121,9 @@ view Progress(invention: Invention, work: Work) {
       <div><dt>"Inventor's part"</dt><dd>{pounds(@takings)}</dd></div>
       <div><dt>"Renown"</dt><dd>{income.renown_from(@game.registry, invention)}</dd></div>
     </dl>
+  }
+  if work.stage is :patented(patent) and patent.is_in_force(@game.year) {
+    <Rights invention={invention} patent={patent}/>
   }
   if @game.registry.is_secret_of(:you, invention) and not @game.is_over() {
     <button on.click={session.reconsider(invention)}>"License or publish it…"</button>

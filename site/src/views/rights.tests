@@ -1,0 +1,38 @@
+import test_tabs { css }
+import ../helpers { figure, new_tab }
+
+with test_tabs
+
+test "a quarter that's sold takes its part of the royalties with it" {
+  tab = new_tab("Sell licences")
+  expect tab.texts(css(".rights li")) == ["You all £3"]
+
+  // That's 70% of a quarter of £3 for 14 years.
+  tab.click("Sell ¼ to Thorne for £7")
+  expect tab.texts(css(".rights li")) == ["You ¾ £2", "Thorne ¼ £1"]
+  expect (figure(tab, "cash"), figure(tab, "income")) == ("£607", "£151")
+
+  tab.click("Buy ¼ from Thorne for £11")
+  expect tab.texts(css(".rights li")) == ["You all £3"] and figure(tab, "cash") == "£596"
+}
+
+test "the last quarter isn't offered for sale" {
+  tab = new_tab("Sell licences")
+  for _ in 0..3 { tab.click(css("#sell")) }
+  expect tab.texts(css(".rights li")) == ["You ¼ £0", "Thorne ¾ £3"]
+  expect not tab.is_visible(css("#sell"))
+}
+
+test "royalties stop in the year that the card states" {
+  tab = new_tab("Sell licences")
+  expect tab.is_visible("Royalties of £3 this year. They stop in 1835.")
+  for _ in 1821..1834 { tab.click("Next year") }
+  expect tab.is_visible(css(".rights"))
+
+  tab.click("Next year")
+  expect tab.is_visible("You found it in 1821. Its patent expired in 1835, so it's free to use.")
+  expect not tab.is_visible(css(".rights"))
+
+  // All that's left is the trade, and 40% of the wire's £15 market.
+  expect figure(tab, "income") == "£146"
+}
