@@ -1,5 +1,6 @@
 // The Twitching Wire: fifty years of an early electrical laboratory.
 import widgets/toasts
+import widgets/tooltips
 import ./session
 import ./views/decision { Decision }
 import ./views/invention_card { InventionCard }
@@ -19,5 +20,6 @@ view Page() {
     </main>
     if session.deciding is some(discovery) { <Decision key={discovery} invention={discovery}/> }
     <toasts.ToastList/>
+    <tooltips.Tooltips/>
   </div>
 }

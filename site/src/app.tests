@@ -52,6 +52,16 @@ test "a year pays the income that the top bar promised" {
   expect (figure(tab, "year"), figure(tab, "cash")) == ("1822", "£755")
 }
 
+test "skipping ahead stops at a discovery, and can't be undone" {
+  tab = new_tab()
+  fund(tab, "Iron magnet")
+  tab.click("Skip ahead")
+  expect (figure(tab, "year"), figure(tab, "discovery")) == ("1824", "Iron magnet")
+  tab.click("Publish it")
+  tab.click("Skip ahead")
+  expect tab.is_disabled("Undo")
+}
+
 test "a move can be undone until the year ends" {
   tab = new_tab()
   fund(tab, "Constant cell")

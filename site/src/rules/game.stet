@@ -14,6 +14,8 @@ import ./workshops { Premises, Workshop }
 // A fortune counts this many years of sales and lectures, as a buyer of the business would.
 pub const goodwill_years = 5
 
+pub const longest_skip = 5
+
 pub type Move =
   | fund(Invention)
   | keep_secret(Invention)
@@ -22,6 +24,7 @@ pub type Move =
   | sell_quarter(Invention)
   | buy_quarter(Invention)
   | end_year
+  | skip_ahead
 
 pub Move is Json
 
@@ -82,6 +85,10 @@ pub fn Game.obstacle_to(self, invention: Invention) -> Refusal? {
   none
 }
 
+pub fn Game.ready_to_fund(self) -> List<Invention> {
+  Invention.all.filter(invention => @obstacle_to(invention) is none)
+}
+
 pub fn Game.play(edit self, move: Move) {
   claim if fails { identical(self, old self) }
   claim if (old self).is_over() { fails }
@@ -109,6 +116,7 @@ pub fn Game.play(edit self, move: Move) {
     :sell_quarter(patented) => @trade(patented, broker.bid(self, patented))
     :buy_quarter(patented) => @trade(patented, broker.offer(self, patented))
     :end_year => @end_year()
+    :skip_ahead => @skip_ahead()
   }
 }
 
@@ -140,6 +148,16 @@ fn Game.end_year(edit self) {
   @year += 1
   @finish_experiments()
   @follow_habits()
+}
+
+// Ends years until the player has something new to decide.
+fn Game.skip_ahead(edit self) {
+  passed_over = @ready_to_fund()
+  for _ in 0..longest_skip {
+    @end_year()
+    has_new_choice = @ready_to_fund().any(invention => not passed_over.has(invention))
+    if @is_over() or has_new_choice or not @undecided.is_empty() { return }
+  }
 }
 
 fn Game.take_turn(edit self, rival: Workshop) {

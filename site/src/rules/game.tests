@@ -72,6 +72,25 @@ test "a fortune is cash and five years of sales and lectures, without the trade 
   expect game.fortune(:you) == 600 + 5 * 60
 }
 
+test "skipping ahead stops when an experiment becomes affordable" {
+  var web = round_web()
+  web.plans[Int(Invention.cell)].cost = 1200
+  var game = Game(web)
+
+  // At £240 a year, £600 passes £1,200 in the third year.
+  game.play(:skip_ahead)
+  expect game.year == 1824
+}
+
+test "skipping ahead takes five years at most, and stops at the end" {
+  var game = Game(round_web())
+  game.play(:skip_ahead)
+  expect game.year == 1826
+  pass_years(edit game, 43)
+  game.play(:skip_ahead)
+  expect game.year == 1871
+}
+
 // Goes through the books, to see that the whole game kept the rules.
 fn audit(game: Game) {
   for invention, work in game.registry.works {

@@ -24,7 +24,9 @@ pub fn History.add(edit self, move: Move) {
 }
 
 // Only this year's moves can be taken back, or the player could peek at what the rivals will do.
-pub fn History.can_undo(self) -> Bool { @moves.last() is some(move) and move is not :end_year }
+pub fn History.can_undo(self) -> Bool {
+  @moves.last() is some(move) and not (move is :end_year | :skip_ahead)
+}
 
 pub fn History.undo(edit self) {
   if @can_undo() { @moves.pop() }

@@ -7,7 +7,7 @@ import ./words { pounds }
 
 pub view Laboratory() {
   live game = session.game
-  live ready = Invention.all.count(invention => @game.obstacle_to(invention) is none)
+  live ready = @game.ready_to_fund().size
 
   <section class="laboratory" aria-label="Your laboratory">
     <header>

@@ -1,6 +1,7 @@
 // The year, the player's figures, and the buttons that move time on.
 import icons { Icon }
 import ../rules/calendar
+import ../rules/game { longest_skip }
 import ../rules/income
 import ../rules/prospects
 import ../session
@@ -30,7 +31,15 @@ pub view TopBar() {
           <Icon name={icons.undo_2}/>
           "Undo"
         </button>
-        <button class="primary" on.click={session.play(:end_year)}>"Next year"</button>
+        <button on.click={session.play(:end_year)}>"Next year"</button>
+        <button
+          class="primary"
+          data-tip="Until you have something new to decide, for up to {longest_skip} years"
+          on.click={session.play(:skip_ahead)}
+        >
+          "Skip ahead"
+          <Icon name={icons.fast_forward}/>
+        </button>
       </div>
     }
   </header>
