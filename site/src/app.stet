@@ -2,6 +2,7 @@
 import widgets/toasts
 import widgets/tooltips
 import ./session
+import ./town/town { Town }
 import ./views/decision { Decision }
 import ./views/invention_card { InventionCard }
 import ./views/laboratory { Laboratory }
@@ -11,6 +12,7 @@ import ./views/web_chart { WebChart }
 view Page() {
   <div class="game dark">
     <TopBar/>
+    <div class="window"><Town registry={session.game.registry} year={session.game.year}/></div>
     <main class="desk">
       <div class="papers"><WebChart/></div>
       <aside>

@@ -1,4 +1,9 @@
+import json
 import test_tabs { BrowserTab, css, open_tab }
+import ./rules/game { Game }
+import ./rules/helpers as players
+import ./rules/history { History }
+import ./rules/web { Web }
 
 // Opens the page, and makes this choice about the wire.
 pub fn new_tab(choice: Str = "Keep it secret") -> BrowserTab {
@@ -12,4 +17,23 @@ pub fn figure(tab: BrowserTab, id: Str) -> Text { tab.texts(css("#{id}")).join("
 pub fn fund(tab: BrowserTab, invention: Str) {
   tab.click(invention)
   tab.click(css("#fund"))
+}
+
+// The first town's history up to a year, as a simple player would have made it.
+pub fn history_until(year: Int, style: players.Style = :shrewd) -> History {
+  var history = History { seed: 1821 }, game = Game(Web(1821))
+  while game.year < year or not game.undecided.is_empty() {
+    move = players.next_move(game, style)
+    game.play(move)
+    history.moves.push(move)
+  }
+
+  history
+}
+
+pub fn resume(history: History) -> BrowserTab {
+  tab = open_tab("/")
+  tab.store(:local, "twitching-wire", json.encode(history))
+  tab.reload()
+  tab
 }

@@ -3,6 +3,7 @@ import icons { Icon }
 import ../rules/calendar
 import ../rules/game { longest_skip }
 import ../rules/income
+import ../rules/lighting
 import ../rules/prospects
 import ../session
 import ./words { pounds }
@@ -24,6 +25,9 @@ pub view TopBar() {
       <div><dt>"Cash"</dt><dd id="cash">{pounds(@game.cash(:you))}</dd></div>
       <div><dt>"Income a year"</dt><dd id="income">{pounds(@yearly)}</dd></div>
       <div><dt>"Renown"</dt><dd id="renown">{income.renown(@game.registry, :you)}</dd></div>
+      <div>
+        <dt>"Town lit"</dt><dd id="lit">"{lighting.percent_lit(@game.registry, @game.year)}%"</dd>
+      </div>
     </dl>
     if not @game.is_over() {
       <div class="turn">
