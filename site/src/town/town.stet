@@ -4,6 +4,7 @@ import ../rules/lighting
 import ../rules/registry { Registry }
 import ../rules/workshops { Workshop }
 import ../views/words
+import ./landmarks { Landmarks, StreetScene }
 import ./skyline { Terrace, height, street, width }
 
 pub view Town(registry: Registry, year: Int) {
@@ -22,6 +23,7 @@ pub view Town(registry: Registry, year: Int) {
   >
     <Sky seed={@seed} percent={@percent}/>
     <g class="far"><Houses terrace={@far} found={@found}/></g>
+    <Landmarks found={@found}/>
     <g class="near"><Houses terrace={@near} found={@found}/></g>
     for workshop in Workshop.all {
       <Premises
@@ -39,6 +41,7 @@ pub view Town(registry: Registry, year: Int) {
         {words.short_name(workshop)}
       </text>
     }
+    <StreetScene found={@found}/>
   </svg>
 }
 
