@@ -40,7 +40,7 @@ small { color: var(--muted-foreground); }
 h1, h2, h3 { font-family: var(--font-heading); font-weight: 500; letter-spacing: 0; }
 
 /* The window onto the town crops the sky, and on a narrow screen the outskirts. */
-.window { position: relative; height: max(8rem, 13.5vw); }
+.window { position: relative; height: max(8rem, 14.2vw); }
 
 /* The web and the other papers are on the left of the desk, and the selected card on the right. */
 .desk { display: grid; grid-template-columns: minmax(0, 1fr) 23.5rem; gap: 1rem; align-items: start; max-width: 110rem; margin: 0 auto; padding: 0.5rem 1.2rem 1.2rem; }

@@ -4,6 +4,7 @@ import widgets/tooltips
 import ./session
 import ./town/town { Town }
 import ./views/decision { Decision }
+import ./views/gazette { Gazette }
 import ./views/invention_card { InventionCard }
 import ./views/laboratory { Laboratory }
 import ./views/top_bar { TopBar }
@@ -14,7 +15,10 @@ view Page() {
     <TopBar/>
     <div class="window"><Town registry={session.game.registry} year={session.game.year}/></div>
     <main class="desk">
-      <div class="papers"><WebChart/></div>
+      <div class="papers">
+        <WebChart/>
+        <Gazette/>
+      </div>
       <aside>
         <InventionCard invention={session.selected}/>
         if not session.game.is_over() { <Laboratory/> }

@@ -1,0 +1,50 @@
+// What has happened so far, as the town's newspaper would have it.
+import ./calendar
+import ./game { Game }
+import ./inventions { Invention }
+import ./registry { Work }
+import ./web { Craze }
+
+pub type Event =
+  | began(Invention)
+  | found(Invention)
+  | patented(Invention, expires: Int)
+  | published(Invention)
+  | expired(Invention)
+  | orders(device: Invention, customer: Invention)
+  | craze(Craze)
+
+pub data Story { year: Int, event: Event }
+
+// The newest comes first.
+pub fn stories(game: Game) -> List<Story> {
+  var all = game.registry.web.crazes.map(craze => Story { year: craze.from, event: :craze(craze) })
+  for invention, work in game.registry.works { all.extend(stories_of(game, invention, work)) }
+  all.retain(story => calendar.first_year <= story.year <= game.year)
+
+  // Rivals begin their experiments last thing in a year.
+  all.sort_by(story => (story.year, story.event is :began(_)))
+  all.reversed()
+}
+
+fn stories_of(game: Game, invention: Invention, work: Work) -> List<Story> {
+  var events: List<(Int, Event)> = [
+    (work.begun, :began(invention)),
+    (work.found, :found(invention)),
+  ]
+  match work.stage {
+    :patented(patent) => {
+      events.push((patent.granted, :patented(invention, patent.expires)))
+      events.push((patent.expires, :expired(invention)))
+    }
+    :published(year) => events.push((year, :published(invention)))
+    :underway | :secret => {}
+  }
+
+  if game.registry.web.plan(invention).buys is some(device)
+      and game.registry.discovery(device) is some(supplier) {
+    events.push((max(work.found, supplier.found), :orders(device, invention)))
+  }
+
+  events.map(((year, event)) => Story { year, event })
+}
