@@ -47,6 +47,10 @@ h1, h2, h3 { font-family: var(--font-heading); font-weight: 500; letter-spacing:
 .desk > aside { display: grid; gap: 0.6rem; }
 .desk > aside > section { padding: 0.8rem 1rem; border: 1px solid var(--border); border-radius: 10px; background: var(--panel); }
 
+.papers { display: grid; grid-template-columns: minmax(0, 1fr); gap: 0.4rem; }
+.papers [role="tabpanel"] { margin: 0; padding: 0; }
+.footnote { margin: 0.5rem 0; font-size: 0.85rem; color: var(--muted-foreground); }
+
 /* The web has room for these under the wire, where they cover no card. */
 .papers .zoomable-buttons { inset: auto auto 0.8rem 0; }
 

@@ -8,7 +8,7 @@ import ./views/gazette { Gazette }
 import ./views/invention_card { InventionCard }
 import ./views/laboratory { Laboratory }
 import ./views/top_bar { TopBar }
-import ./views/web_chart { WebChart }
+import ./views/papers { Papers }
 
 view Page() {
   <div class="game dark">
@@ -16,7 +16,7 @@ view Page() {
     <div class="window"><Town registry={session.game.registry} year={session.game.year}/></div>
     <main class="desk">
       <div class="papers">
-        <WebChart/>
+        <Papers/>
         <Gazette/>
       </div>
       <aside>

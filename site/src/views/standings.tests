@@ -1,0 +1,32 @@
+import test_tabs { css }
+import ../helpers { new_tab }
+
+with test_tabs
+
+test "the standings rank the workshops by fortune" {
+  tab = new_tab("Publish it")
+  tab.click("Rivals")
+  expect tab.texts(css(".who strong"))
+    == ["You", "Thorne & Sons", "Okoro Foundry", "Quill Institute", "Bellamy & Co.", "Madame Voss"]
+
+  // The player has £600, and five years of £6 in sales and £30 in lectures.
+  expect tab.texts(css(".fortune")) == ["£780", "£260", "£220", "£200", "£180", "£140"]
+  expect tab.texts(css(".cash"))[0] == "£600" and tab.texts(css(".renown"))[0] == "6"
+}
+
+test "a rival says what it wants and why, and then does it" {
+  tab = new_tab("Publish it")
+  tab.click("Rivals")
+
+  // Thorne would get the cell's whole £30 market, for three quarters of £210.
+  expect tab.texts(css("tr:has([data-owner=thorne]) .plans"))
+    == ["Wants Constant cell, for a 19% return"]
+  tab.click("Next year")
+  expect tab.texts(css("tr:has([data-owner=thorne]) .plans")) == ["At work on Constant cell"]
+}
+
+test "rivals have nothing to pursue while the wire is a secret" {
+  tab = new_tab()
+  tab.click("Rivals")
+  expect tab.count(css(".plans", text: "Has nothing to pursue")) == 5
+}
