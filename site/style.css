@@ -14,9 +14,7 @@
   --copper: #f0a070;
 }
 
-html, body { background: #0c101d; }
-
-.game {
+:root:has(.game), .game {
   --background: #0c101d;
   --foreground: #f1ead8;
   --muted: #1d2540;
@@ -26,7 +24,6 @@ html, body { background: #0c101d; }
   --border: #29314a;
   --card: var(--panel);
   --popover: var(--panel);
-  color: var(--foreground);
 }
 
 [data-owner="you"] { --owner: #f2c14e; }

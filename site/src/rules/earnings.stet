@@ -1,5 +1,6 @@
 // The player's income for a year, sorted by the invention that brings it.
 import ./books { Payment, Reason }
+import ./calendar
 import ./income
 import ./inventions { Invention }
 import ./registry { Registry }
@@ -35,4 +36,33 @@ pub fn earnings(
 
 fn sum_for(payments: [Payment], is_wanted: fn(Reason) -> Bool) -> Int {
   payments.filter(payment => is_wanted(payment.reason)).sum(payment => payment.pounds)
+}
+
+pub table Source | label: Str {
+  trade          | "Instrument trade"
+  lectures       | "Lectures"
+  products       | "Products"
+  patents        | "Licences and royalties"
+}
+
+fn source_of(reason: Reason) -> Source? {
+  match reason {
+    :trade => :trade
+    :lectures => :lectures
+    :sales(_) | :orders(_, _) => :products
+    :royalty(_, _) | :licence(_, _) => :patents
+    :savings | :experiment(_) | :premises | :quarter(_) => none
+  }
+}
+
+// What the player received in each year of the game, from each source in the order of `Source.all`.
+pub fn receipts_by_year(payments: [Payment]) -> List<List<Int>> {
+  var years = List.filled(calendar.turns, List.filled(Source.all.size, 0))
+  for payment in payments {
+    if payment.payee == :workshop(:you) and source_of(payment.reason) is some(source) {
+      years[payment.year - calendar.first_year][Int(source)] += payment.pounds
+    }
+  }
+
+  years
 }

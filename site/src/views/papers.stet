@@ -1,10 +1,12 @@
 // The left side of the desk, which shows one paper at a time.
 import widgets/tabs
+import ./accounts { Accounts }
 import ./standings { Standings }
 import ./web_chart { WebChart }
 
 table Paper  | label: Str {
   inventions | "Inventions"
+  accounts   | "Accounts"
   rivals     | "Rivals"
 }
 
@@ -23,6 +25,7 @@ pub view Papers() {
   <tabs.Panel id="papers">
     match @shown {
       :inventions => <WebChart/>
+      :accounts => <Accounts/>
       :rivals => <Standings/>
     }
   </tabs.Panel>

@@ -1,0 +1,31 @@
+import test_tabs { css }
+import ../helpers { figure, history_until, new_tab, resume }
+
+with test_tabs
+
+test "the accounts split this year's income by invention and by kind" {
+  tab = new_tab("Sell licences")
+  tab.click("Accounts")
+  expect tab.texts(css(".accounts .amount")) == ["£9", "£0", "£3", "£0", "£0", "£12"]
+  expect tab.count(css(".receipts rect")) == 0
+}
+
+test "the chart stacks each year's receipts, and its key adds them up" {
+  tab = new_tab("Publish it")
+  for _ in 0..2 { tab.click("Next year") }
+  tab.click("Accounts")
+  expect tab.texts(css(".receipts .key"))
+    == ["Instrument trade £280", "Lectures £60", "Products £12", "Licences and royalties £0"]
+
+  // The plot is 140 high for £200 and stands at 150, and £30 of lectures go on £140 of trade.
+  lectures = css("[data-year='1822'] [data-source=lectures]")
+  expect tab.attribute(lectures, "height")?.to_float()?.round() == 21.0
+  expect tab.attribute(lectures, "y")?.to_float()?.round() == 31.0
+  expect tab.count(css("[data-year='1823'] rect")) == 0
+}
+
+test "late in a game, the accounts agree with the top bar" {
+  tab = resume(history_until(1860))
+  tab.click("Accounts")
+  expect tab.is_visible("With £140 from making instruments, that's {figure(tab, "income")} a year.")
+}
