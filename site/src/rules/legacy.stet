@@ -1,0 +1,73 @@
+// The reckoning: what each idea earned, who profited from whom, and which honours the player won.
+import ./books { Reason }
+import ./game { Game }
+import ./income
+import ./inventions { Invention }
+import ./workshops { Workshop }
+
+// What one workshop has received thanks to another. No payment is in more than one of these.
+pub data Profit {
+  // The other paid this for licences and in royalties.
+  royalties: Int = 0,
+  // The makers of the other's inventions ordered this much.
+  orders: Int = 0,
+  // The town spent this on devices that were built directly on the other's ideas.
+  sales: Int = 0,
+}
+
+pub fn Profit.total(self) -> Int { @royalties + @orders + @sales }
+
+pub fn profit(game: Game, gainer: Workshop, source: Workshop) -> Profit {
+  works = game.registry.works
+  var gained = Profit {}
+  for payment in game.books.payments {
+    if payment.payee != :workshop(gainer) { continue }
+    match payment.reason {
+      :royalty(_, _) | :licence(_, _) if payment.payer == :workshop(source) =>
+        gained.royalties += payment.pounds
+      :orders(_, customer) if works[customer].owner == source => gained.orders += payment.pounds
+      :sales(device)
+        if game.registry.web.plan(device).needs.any(need => works[need].owner == source) =>
+          gained.sales += payment.pounds
+      else => {}
+    }
+  }
+
+  gained
+}
+
+fn total_paid(game: Game, is_wanted: fn(Reason) -> Bool) -> Int {
+  game.books.payments.sum(payment => if is_wanted(payment.reason) { payment.pounds } else { 0 })
+}
+
+// All that an invention has brought its inventor in sales, and its holders in licences and
+// royalties.
+pub fn lifetime_takings(game: Game, invention: Invention) -> Int {
+  total_paid(game, reason => match reason {
+    :sales(it) | :orders(it, _) | :royalty(it, _) | :licence(it, _) => it == invention
+    else => false
+  })
+}
+
+// All that's been paid under one invention's patent for its use in another.
+pub fn tribute(game: Game, parent: Invention, child: Invention) -> Int {
+  total_paid(game, reason => reason == :royalty(parent, child) or reason == :licence(parent, child))
+}
+
+// Whether `earlier` is among an invention's prerequisites, or theirs, and so on.
+pub fn descends_from(game: Game, invention: Invention, earlier: Invention) -> Bool {
+  game.registry.web.plan(invention).needs
+    .any(need => need == earlier or descends_from(game, need, earlier))
+}
+
+pub data Honours { is_richest: Bool, is_most_renowned: Bool, is_town_lit: Bool }
+
+// A tie goes to the rival.
+pub fn honours(game: Game) -> Honours {
+  renown = income.renown(game.registry, :you)
+  Honours {
+    is_richest: workshops.rivals.all(rival => game.fortune(rival) < game.fortune(:you)),
+    is_most_renowned: workshops.rivals.all(rival => income.renown(game.registry, rival) < renown),
+    is_town_lit: game.registry.discovery(:town_lighting) is not none,
+  }
+}
