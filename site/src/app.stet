@@ -1,6 +1,7 @@
 // The Twitching Wire: fifty years of an early electrical laboratory.
 import widgets/toasts
 import widgets/tooltips
+import ./ending/ending { Ending }
 import ./session
 import ./town/town { Town }
 import ./views/decision { Decision }
@@ -13,7 +14,11 @@ import ./views/papers { Papers }
 view Page() {
   <div class="game dark">
     <TopBar/>
-    <div class="window"><Town registry={session.game.registry} year={session.game.year}/></div>
+    if session.game.is_over() {
+      <Ending game={session.game}/>
+    } else {
+      <div class="window"><Town registry={session.game.registry} year={session.game.year}/></div>
+    }
     <main class="desk">
       <div class="papers">
         <Papers/>

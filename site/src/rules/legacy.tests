@@ -1,5 +1,4 @@
 import ./helpers { pass_years, round_web }
-import ./web { Web }
 
 // The player patents the wire and keeps the cell secret, and the rivals take the rest of the first
 // era. Of the later inventions they can only afford the telegraph, which buys cells.

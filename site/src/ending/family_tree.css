@@ -1,0 +1,13 @@
+#lineage { min-height: 1.5em; margin: 0 0 0.5rem; color: #d5cdb8; }
+.tree { display: block; width: 100%; user-select: none; }
+.tree > g { transition: opacity 0.3s; }
+.faded { opacity: 0.14; }
+
+.rule { stroke: #1c2440; }
+.mark { fill: var(--muted-foreground); font-size: 12px; text-anchor: middle; }
+.descent { fill: none; stroke: var(--owner); opacity: 0.55; }
+
+.idea { color: var(--ink); cursor: pointer; outline: none; }
+.idea circle { fill: var(--owner); stroke: var(--background); stroke-width: 2; }
+.idea:hover circle, .idea:focus-visible circle, .idea[aria-pressed="true"] circle { stroke: #fff; stroke-width: 3; }
+.idea text { fill: var(--foreground); stroke: var(--background); stroke-width: 4; stroke-linejoin: round; paint-order: stroke; font: 13px var(--font-heading); text-anchor: middle; }

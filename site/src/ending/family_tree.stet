@@ -1,0 +1,119 @@
+// Every discovery, placed by its year and its branch, and joined to the ideas that it came from.
+import icons { Icon }
+import extra/zoomable { Zoomable }
+import ../rules/calendar { closing_year, first_year, turns }
+import ../rules/game { Game }
+import ../rules/inventions { Branch, Invention }
+import ../rules/legacy
+import ../rules/lighting
+import ../views/emblems { emblem }
+import ../views/words { pounds }
+
+const margin = 46
+const year_width = 25
+const lane_height = 96
+const tree_width = 2 * margin + turns * year_width
+const tree_height = Branch.all.size * lane_height + 70
+
+fn x_in(year: Int) -> Int { margin + (year - first_year) * year_width }
+
+fn place(game: Game, invention: Invention) -> (Int, Int) {
+  half_lanes = if invention == :wire { Branch.all.size - 1 } else { 2 * Int(invention.branch) }
+  (x_in(game.registry.works[invention].found), 58 + half_lanes * lane_height / 2)
+}
+
+// Discoveries after `year` aren't drawn yet.
+pub view FamilyTree(game: Game, year: Int) {
+  var chosen: Invention? = none
+  live found = lighting.found_by(game.registry, year)
+
+  fn is_faded(invention: Invention) -> Bool {
+    focus = @chosen else return false
+    not (invention == focus
+      or legacy.descends_from(game, invention, focus)
+      or legacy.descends_from(game, focus, invention))
+  }
+
+  <p id="lineage" role="status">
+    if @chosen is some(invention) {
+      {lineage(game, invention)}
+    } else {
+      "A larger idea took more money, and a thicker line carried more in licences and royalties. Choose an idea to trace its family."
+    }
+  </p>
+  <Zoomable label="Family tree of ideas" most={5.0}>
+    <svg class="tree" viewBox="0 0 {tree_width} {tree_height}">
+      for mark in 1825..closing_year by 5 {
+        <path class="rule" d="M {x_in(mark)} 20 V {tree_height}"/>
+        <text class="mark" x={x_in(mark)} y="13">{mark}</text>
+      }
+      for child in @found {
+        for parent in game.registry.web.plan(child).needs {
+          <g class.faded={is_faded(parent) or is_faded(child)}>
+            <Descent game={game} parent={parent} child={child}/>
+          </g>
+        }
+      }
+      for invention in @found {
+        <g class.faded={is_faded(invention)}>
+          <Idea
+            game={game}
+            invention={invention}
+            is_chosen={@chosen == invention}
+            on.choose={@chosen = if @chosen == invention { none } else { invention }}
+          />
+        </g>
+      }
+    </svg>
+  </Zoomable>
+}
+
+view Descent(game: Game, parent: Invention, child: Invention) {
+  live tribute = legacy.tribute(game, parent, child)
+
+  (x1, y1) = place(game, parent)
+  (x2, y2) = place(game, child)
+
+  <path
+    class="descent"
+    data-link="{parent.name} {child.name}"
+    data-owner={game.registry.works[parent].owner.name}
+    stroke-width={1.0 + F64(@tribute).sqrt() / 9.0}
+    d="M {x1} {y1} C {(x1 + x2) / 2} {y1} {(x1 + x2) / 2} {y2} {x2} {y2}"
+  />
+}
+
+view Idea(game: Game, invention: Invention, is_chosen: Bool, on.choose) {
+  live radius = 13.0 + min(F64(legacy.lifetime_takings(game, invention)).sqrt() / 11.0, 19.0)
+  live lines = invention.label.cut_last(' ')
+
+  (x, y) = place(game, invention)
+
+  <g
+    class="idea"
+    role="button"
+    tabindex="0"
+    aria-label="Trace {invention.label}"
+    aria-pressed={is_chosen}
+    data-owner={game.registry.works[invention].owner.name}
+    transform="translate({x} {y})"
+    on.click={on.choose()}
+    on.keydown.enter={on.choose()}
+    on.keydown.space.prevent={on.choose()}
+  >
+    <circle r={@radius}/>
+    <g transform="scale(0.72) translate(-12 -12)"><Icon name={emblem(invention)}/></g>
+    <text y={@radius + 14.0}>{@lines.0}</text>
+    <text y={@radius + 27.0}>{@lines.1 else ""}</text>
+  </g>
+}
+
+fn lineage(game: Game, invention: Invention) -> Text {
+  work = game.registry.works[invention]
+  takings = legacy.lifetime_takings(game, invention)
+  paid = game.registry.web.plan(invention).needs.sum(need => legacy.tribute(game, need, invention))
+  descendants = lighting.found_by(game.registry, closing_year)
+    .count(other => legacy.descends_from(game, other, invention))
+  "{work.owner.label} found {invention.label} in {work.found}. It took {pounds(takings)} from sales and patents, "
+    + "paid {pounds(paid)} to earlier patents, and led to {descendants.with_noun("invention", "inventions")}."
+}
