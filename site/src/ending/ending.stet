@@ -9,6 +9,7 @@ import ../rules/workshops { Workshop }
 import ../town/town { Town }
 import ../views/words { pounds }
 import ./family_tree { FamilyTree }
+import ./profits { Profits }
 
 table epitaph(is_richest: Bool, is_most_renowned: Bool, is_town_lit: Bool) -> Str {
   true  | true  | true  => "The Prometheus of the High Street"
@@ -54,6 +55,10 @@ pub view Ending(game: Game) {
         }
       </header>
       <FamilyTree game={game} year={@year}/>
+    </section>
+    <section>
+      <header><h2>"Who profited from whom"</h2></header>
+      <Profits game={game}/>
     </section>
   </div>
 }

@@ -1,0 +1,33 @@
+import test_tabs { BrowserTab, css }
+import ../helpers { resume }
+import ../rules/game { Move }
+import ../rules/history { History }
+
+with test_tabs
+
+// The player patents the wire in 1868, so only the quickest experiments pay anything by the end.
+fn after_late_patent() -> BrowserTab {
+  late: List<Move> = [:disclose(:wire, :patent), :skip_ahead]
+  resume(History { seed: 1821, moves: List.filled(47, Move.end_year) + late })
+}
+
+fn sums(tab: BrowserTab, other: Str) -> List<Text> { tab.texts(css("[data-other={other}] .sum")) }
+
+test "each side of a row has what that workshop made from the other" {
+  tab = after_late_patent()
+
+  // Thorne paid £22 for a licence. In 1870 it sold £30 of cells, and paid 30% of that.
+  expect sums(tab, "thorne") == ["£30", "£31"]
+  expect tab.attribute(css("[data-other=thorne] .gained i"), "data-tip")
+    == "Licences and royalties: £31"
+
+  tab.click("Follow Thorne")
+  expect sums(tab, "you") == ["£31", "£30"] and sums(tab, "voss") == ["£0", "£0"]
+  expect tab.texts(css(".totals p"))
+    == ["Others made £31 from Thorne", "Thorne made £30 from others"]
+}
+
+test "nobody profits from a secret" {
+  tab = resume(History { seed: 1821, moves: List.filled(50, Move.end_year) })
+  expect tab.texts(css(".totals strong")) == ["£0", "£0"] and tab.count(css(".exchange i")) == 0
+}
