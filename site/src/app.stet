@@ -1,4 +1,5 @@
 // The Twitching Wire: fifty years of an early electrical laboratory.
+import widgets/dialog
 import widgets/toasts
 import widgets/tooltips
 import ./ending/ending { Ending }
@@ -8,29 +9,39 @@ import ./views/decision { Decision }
 import ./views/gazette { Gazette }
 import ./views/invention_card { InventionCard }
 import ./views/laboratory { Laboratory }
+import ./views/title { Title }
 import ./views/top_bar { TopBar }
 import ./views/papers { Papers }
 
 view Page() {
   <div class="game dark">
-    <TopBar/>
-    if session.game.is_over() {
-      <Ending game={session.game}/>
+    if session.is_at_title { <Title/> } else { <Playing/> }
+    <dialog.ConfirmDialog/>
+    <toasts.ToastList/>
+    <tooltips.Tooltips/>
+  </div>
+}
+
+view Playing() {
+  live game = session.game
+
+  <TopBar/>
+  <main>
+    if @game.is_over() {
+      <Ending game={@game}/>
     } else {
-      <div class="window"><Town registry={session.game.registry} year={session.game.year}/></div>
+      <div class="window"><Town registry={@game.registry} year={@game.year}/></div>
     }
-    <main class="desk">
+    <div class="desk">
       <div class="papers">
         <Papers/>
         <Gazette/>
       </div>
       <aside>
         <InventionCard invention={session.selected}/>
-        if not session.game.is_over() { <Laboratory/> }
+        if not @game.is_over() { <Laboratory/> }
       </aside>
-    </main>
-    if session.deciding is some(discovery) { <Decision key={discovery} invention={discovery}/> }
-    <toasts.ToastList/>
-    <tooltips.Tooltips/>
-  </div>
+    </div>
+  </main>
+  if session.deciding is some(discovery) { <Decision key={discovery} invention={discovery}/> }
 }

@@ -5,9 +5,16 @@ import ./rules/helpers as players
 import ./rules/history { History }
 import ./rules/web { Web }
 
-// Opens the page, and makes this choice about the wire.
-pub fn new_tab(choice: Str = "Keep it secret") -> BrowserTab {
+// Starts a game in the first town, which begins with a question about the wire.
+pub fn started_tab() -> BrowserTab {
   tab = open_tab("/")
+  tab.click("Open the laboratory")
+  tab
+}
+
+// Starts a game, and makes this choice about the wire.
+pub fn new_tab(choice: Str = "Keep it secret") -> BrowserTab {
+  tab = started_tab()
   tab.click(choice)
   tab
 }

@@ -5,6 +5,7 @@ import ./rules/game { Move }
 import ./rules/history { History }
 import ./rules/inventions { Invention }
 import ./rules/registry { Disclosure }
+import ./rules/web { Seed }
 import ./views/words
 
 const first_seed = 1821
@@ -13,6 +14,11 @@ live saved = storage.slot("twitching-wire", History { seed: first_seed })
 
 pub live game = @saved.value.replay()
 pub live can_undo = @saved.value.can_undo()
+
+pub live has_moves = not @saved.value.moves.is_empty()
+
+// The page opens on its title, unless there's a game to go on with.
+pub var is_at_title = not @has_moves
 
 // The invention whose card is showing.
 pub var selected = Invention.wire
@@ -48,3 +54,12 @@ pub fn play(move: Move) {
 }
 
 pub fn undo() { @saved.change(history => history.undo()) }
+
+pub fn go_to_title() { @is_at_title = true }
+
+pub fn leave_title() { @is_at_title = false }
+
+pub fn start(seed: Seed) {
+  @saved.set(History { seed })
+  (@is_at_title, @selected, @reconsidered) = (false, :wire, none)
+}

@@ -5,7 +5,7 @@ import ./inventions { Branch, Era, Invention, Kind }
 
 pub const max_seed = 999_999
 
-pub type Seed = Int where 1 <= it <= max_seed, "Choose a whole number from 1 to 999999."
+pub type Seed = Int where 1 <= it <= max_seed
 
 pub data Plan {
   needs: List<Invention>,

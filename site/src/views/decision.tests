@@ -1,10 +1,10 @@
 import test_tabs { css, open_tab }
-import ../helpers { figure, fund, new_tab }
+import ../helpers { figure, fund, new_tab, started_tab }
 
 with test_tabs
 
 test "each choice gives what the discovery would earn on those terms" {
-  tab = open_tab("/")
+  tab = started_tab()
   expect tab.texts(css(".choice strong")) == ["£15", "£12", "£36"]
   expect tab.texts(css(".choice .parts"))
     == ["£15 sales", "£9 sales · £3 royalties", "£6 sales · £30 lectures"]
@@ -33,7 +33,7 @@ test "rivals only set to work once the wire is out" {
 }
 
 test "Escape keeps the secret, and Undo asks again" {
-  tab = open_tab("/")
+  tab = started_tab()
   tab.press("escape")
   expect not tab.is_visible(css("dialog")) and tab.is_visible("You · secret")
   tab.click("Undo")

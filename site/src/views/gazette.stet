@@ -12,6 +12,7 @@ pub view Gazette() {
   <section class="gazette" aria-label="The Gazette">
     <header>
       <h2>"The Gazette"</h2>
+      <small>"Town number {@game.registry.web.seed}"</small>
       if @game.registry.web.craze_in(@game.year) is some(craze) {
         <p class="craze">"A craze for {craze.branch.name}, until {craze.until}"</p>
       }

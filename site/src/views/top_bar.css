@@ -8,4 +8,4 @@ h1 { margin: 0; font-size: 1.35rem; font-style: italic; color: var(--brass); whi
 .purse dt { font-size: 0.75rem; font-weight: 400; color: var(--muted-foreground); }
 .purse dd { margin: 0; font: 1.25rem/1.1 var(--font-heading); font-variant-numeric: lining-nums; }
 
-.turn { display: flex; gap: 0.5rem; }
+.tools, .turn { display: flex; gap: 0.5rem; }

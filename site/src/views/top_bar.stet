@@ -29,6 +29,14 @@ pub view TopBar() {
         <dt>"Town lit"</dt><dd id="lit">"{lighting.percent_lit(@game.registry, @game.year)}%"</dd>
       </div>
     </dl>
+    <div class="tools">
+      <button
+        class={if @game.is_over() { "primary" } else { "ghost" }}
+        on.click={session.go_to_title()}
+      >
+        "New game"
+      </button>
+    </div>
     if not @game.is_over() {
       <div class="turn">
         <button class="ghost" disabled={not session.can_undo} on.click={session.undo()}>

@@ -1,0 +1,52 @@
+import test_tabs { css, open_tab }
+import ../helpers { figure, history_until, new_tab, resume }
+
+with test_tabs
+
+test "another town number gives another web" {
+  tab = new_tab()
+  first_prices = tab.texts(css(".node .caption"))
+  other = open_tab("/", browser: "a friend's")
+  other.type("Town number", "7")
+  other.click("Open the laboratory")
+  other.click("Keep it secret")
+  expect other.texts(css(".node .caption")) != first_prices
+  expect other.is_visible("Town number 7")
+}
+
+test "a town number that won't do is refused, with the reason" {
+  tab = open_tab("/")
+  tab.type("Town number", each("", "0", "-4", "1000000", "1.5", "seven"))
+  tab.click("Open the laboratory")
+  expect tab.is_visible("Choose a whole number from 1 to 999999.")
+}
+
+test "a game in progress is only lost once the player has agreed" {
+  tab = new_tab()
+  tab.click("Next year")
+  tab.click("New game")
+  tab.click("Open the laboratory")
+  tab.press("escape")
+  tab.click("Back to 1822")
+  expect figure(tab, "year") == "1822"
+
+  tab.click("New game")
+  tab.click("Open the laboratory")
+  tab.click("Start again")
+  expect (figure(tab, "year"), figure(tab, "discovery")) == ("1821", "Twitching wire")
+}
+
+test "a finished game gives way to a new one without a question" {
+  tab = resume(history_until(1871))
+  tab.click("New game")
+  tab.click("Open the laboratory")
+  expect figure(tab, "cash") == "£600"
+}
+
+test "a save that can't be read leaves the player at the title" {
+  tab = open_tab("/")
+  tab.store(:local, "twitching-wire", `{"seed": 0, "moves": 7}`)
+  tab.reload()
+  tab.click("Open the laboratory")
+  expect figure(tab, "year") == "1821"
+}
