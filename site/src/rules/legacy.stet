@@ -11,7 +11,8 @@ pub data Profit {
   royalties: Int = 0,
   // The makers of the other's inventions ordered this much.
   orders: Int = 0,
-  // The town spent this on devices that were built directly on the other's ideas.
+  // The town spent this on devices that were built directly on the other's ideas. A device with
+  // two prerequisites owes half of its sales to each, so that no pound is counted twice.
   sales: Int = 0,
 }
 
@@ -26,9 +27,11 @@ pub fn profit(game: Game, gainer: Workshop, source: Workshop) -> Profit {
       :royalty(_, _) | :licence(_, _) if payment.payer == :workshop(source) =>
         gained.royalties += payment.pounds
       :orders(_, customer) if works[customer].owner == source => gained.orders += payment.pounds
-      :sales(device)
-        if game.registry.web.plan(device).needs.any(need => works[need].owner == source) =>
-          gained.sales += payment.pounds
+      :sales(device) => {
+        needs = game.registry.web.plan(device).needs
+        borrowed = needs.count(need => works[need].owner == source)
+        if borrowed > 0 { gained.sales += payment.pounds * borrowed / needs.size }
+      }
       else => {}
     }
   }

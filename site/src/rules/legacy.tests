@@ -37,6 +37,16 @@ test "orders are credited to the workshop whose invention brought them" {
   expect lifetime_takings(game, :cell) == 200 * (1850 - 1823) + 150 * (1850 - telegraph.found)
 }
 
+test "a device's sales are credited to its two prerequisites by halves" {
+  game = small_story(until: 1850)
+  maker = game.registry.works[:telegraph].owner
+  sold = game.books.payments.filter(it => it.reason == :sales(:telegraph)).sum(it => it.pounds)
+  expect sold > 0
+  for need in [Invention.silk_wire, Invention.galvanometer] {
+    expect profit(game, maker, game.registry.works[need].owner).sales == sold / 2
+  }
+}
+
 test "descent follows prerequisites through any number of eras" {
   game = Game(round_web())
   expect descends_from(game, :relay, :galvanometer) and descends_from(game, :relay, :wire)
