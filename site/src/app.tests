@@ -87,3 +87,11 @@ test "a card is chosen with the keyboard too" {
   tab.press_in("Arc lamp", "enter")
   expect tab.texts(css(".invention h2")) == ["Arc lamp"]
 }
+
+test "the rules can be read in the middle of a game" {
+  tab = new_tab()
+  tab.click("How to play")
+  expect tab.has_text(css("dialog"), "A patent lasts 14 years. You keep 60% of the demand")
+  tab.click("Back to the bench")
+  expect not tab.is_visible(css("dialog"))
+}

@@ -12,18 +12,22 @@ pub const orders_percent = 50
 // it.
 pub const copying_percent = 25
 
-pub const craze_percent = 150
+// An inventor keeps this much of the demand while a patent is in force, and once anyone may copy it.
+pub const patented_percent = 60
+pub const open_percent = 40
+
+const craze_percent = 150
 
 // A publication gains this much renown for each invention that a rival builds on it.
 pub const renown_per_heir = 3
 
 // The part of a device's demand that its inventor gets. The town's other makers have the rest.
-pub fn inventors_percent(stage: Stage, year: Int) -> Int {
+fn inventors_percent(stage: Stage, year: Int) -> Int {
   match stage {
     :underway => 0
     :secret => 100
-    :patented(patent) if patent.is_in_force(year) => 60
-    :patented(_) | :published(_) => 40
+    :patented(patent) if patent.is_in_force(year) => patented_percent
+    :patented(_) | :published(_) => open_percent
   }
 }
 

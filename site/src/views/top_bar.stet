@@ -6,9 +6,11 @@ import ../rules/income
 import ../rules/lighting
 import ../rules/prospects
 import ../session
+import ./handbook { Handbook }
 import ./words { pounds }
 
 pub view TopBar() {
+  var is_reading = false
   live game = session.game
   live years_left = calendar.closing_year - @game.year
   live yearly = prospects.yearly_income(@game.registry, @game.premises, :you, @game.year)
@@ -30,6 +32,7 @@ pub view TopBar() {
       </div>
     </dl>
     <div class="tools">
+      <button class="ghost" on.click={@is_reading = true}>"How to play"</button>
       <button
         class={if @game.is_over() { "primary" } else { "ghost" }}
         on.click={session.go_to_title()}
@@ -55,4 +58,5 @@ pub view TopBar() {
       </div>
     }
   </header>
+  if @is_reading { <Handbook on.close={@is_reading = false}/> }
 }
