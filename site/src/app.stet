@@ -33,14 +33,12 @@ view Playing() {
       <div class="window"><Town registry={@game.registry} year={@game.year}/></div>
     }
     <div class="desk">
-      <div class="papers">
-        <Papers/>
-        <Gazette/>
-      </div>
+      <div class="papers"><Papers/></div>
       <aside>
         <InventionCard invention={session.selected}/>
         if not @game.is_over() { <Laboratory/> }
       </aside>
+      <Gazette/>
     </div>
   </main>
   if session.deciding is some(discovery) { <Decision key={discovery} invention={discovery}/> }

@@ -1,5 +1,5 @@
 import test_tabs { css, open_tab }
-import ./helpers { figure, fund, new_tab }
+import ./helpers { figure, fund, history_until, new_tab, resume }
 
 with test_tabs
 
@@ -43,7 +43,7 @@ test "funding an experiment takes its price and a bench" {
   tab.click(css("#expand"))
   expect figure(tab, "cash") == "£140"
   expect tab.is_visible("You can't afford it yet.") and tab.is_disabled(css("#expand"))
-  expect tab.is_visible("1 free bench: nothing you can fund yet")
+  expect tab.is_visible("1 free bench: nothing you can fund now")
 }
 
 test "a year pays the income that the top bar promised" {
@@ -94,4 +94,19 @@ test "the rules can be read in the middle of a game" {
   expect tab.has_text(css("dialog"), "A patent lasts 14 years. You keep 60% of the demand")
   tab.click("Back to the bench")
   expect not tab.is_visible(css("dialog"))
+}
+
+test "nothing spills off the side of the screen" {
+  set_time_limit(120s)
+  tab = resume(history_until(each(1865, 1871)))
+  tab.resize(each(390, 820, 1280), 800)
+  for paper in ["Inventions", "Accounts", "Rivals"] {
+    tab.click(paper)
+    expect not tab.overflows_horizontally(css("html"))
+  }
+}
+
+test "clicking about at random breaks nothing" {
+  set_time_limit(120s)
+  resume(history_until(each(1821, 1845, 1869))).run_random_steps(40)
 }

@@ -1,11 +1,11 @@
 // Every discovery, placed by its year and its branch, and joined to the ideas that it came from.
 import icons { Icon }
-import extra/zoomable { Zoomable }
 import ../rules/calendar { closing_year, first_year, turns }
 import ../rules/game { Game }
 import ../rules/inventions { Branch, Invention }
 import ../rules/legacy
 import ../rules/lighting
+import ../views/chart_frame { ChartFrame }
 import ../views/emblems { emblem }
 import ../views/words { pounds }
 
@@ -41,8 +41,8 @@ pub view FamilyTree(game: Game, year: Int) {
       "A larger idea took more money, and a thicker line carried more in licences and royalties. Choose an idea to trace its family."
     }
   </p>
-  <Zoomable label="Family tree of ideas" most={5.0}>
-    <svg class="tree" viewBox="0 0 {tree_width} {tree_height}">
+  <ChartFrame label="Family tree of ideas" width={tree_width} height={tree_height} focus_x={0}>
+    <svg class="tree" data-chart viewBox="0 0 {tree_width} {tree_height}">
       for mark in 1825..closing_year by 5 {
         <path class="rule" d="M {x_in(mark)} 20 V {tree_height}"/>
         <text class="mark" x={x_in(mark)} y="13">{mark}</text>
@@ -65,7 +65,7 @@ pub view FamilyTree(game: Game, year: Int) {
         </g>
       }
     </svg>
-  </Zoomable>
+  </ChartFrame>
 }
 
 view Descent(game: Game, parent: Invention, child: Invention) {

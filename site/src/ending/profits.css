@@ -16,3 +16,7 @@ i { height: 1.5rem; transition: width 0.4s; }
 
 .kinds { --owner: #d5cdb8; display: flex; flex-wrap: wrap; justify-content: center; gap: 0.2rem 1.5rem; margin: 0; font-size: 0.85rem; color: var(--muted-foreground); }
 .kinds i { display: inline-block; width: 1.2rem; height: 0.75rem; margin-right: 0.4rem; }
+
+@media (max-width: 46rem) {
+  .segmented button { padding-inline: 0.45rem; }
+}

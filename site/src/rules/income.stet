@@ -12,7 +12,8 @@ pub const orders_percent = 50
 // it.
 pub const copying_percent = 25
 
-// An inventor keeps this much of the demand while a patent is in force, and once anyone may copy it.
+// An inventor keeps this much of the demand while a patent is in force, and once anyone may copy
+// it.
 pub const patented_percent = 60
 pub const open_percent = 40
 

@@ -53,7 +53,7 @@ pub view Accounts() {
   live game = session.game
   live rows = rows_of(@game)
   live columns = [
-    column("invention", "In {@game.year}", width: 270),
+    column("invention", "In {@game.year}"),
     column("sales", "Sales", numeric: true),
     column("orders", "Orders", numeric: true),
     column("royalties", "Royalties in", numeric: true),
@@ -61,21 +61,10 @@ pub view Accounts() {
     column("owed", "Royalties out", numeric: true),
     column("total", "Total", numeric: true),
   ]
-  live table = data_table.table(
-    @rows,
-    row => row.invention.name,
-    @columns,
-    default_sort: "-total",
-    is_paged: false,
-  )
+  live table = data_table.table(@rows, row => row.invention.name, @columns, default_sort: "-total")
 
   <ReceiptsChart/>
-  <data_table.Table
-    table={@table}
-    label="Earnings by invention"
-    class="accounts"
-    style.max-height="22rem"
-  >
+  <data_table.Table table={@table} label="Earnings by invention" class="accounts">
     view cell(row, field) {
       if field == "invention" {
         <span>
@@ -94,6 +83,7 @@ pub view Accounts() {
       }
     }
   </data_table.Table>
+  if @table.page_count > 1 { <data_table.Footer table={@table}/> }
   <p class="footnote">
     "With {pounds(Workshop.you.trade)} from making instruments, that's {pounds(Workshop.you.trade + @rows.sum(row => row.total))} a year."
   </p>

@@ -23,3 +23,14 @@ h2 { margin: 0; font-size: 2.1rem; line-height: 1.1; }
 .outlook :global(div) { display: grid; grid-template-columns: 4.8rem 1fr; }
 .outlook dt { color: var(--muted-foreground); font-weight: 400; }
 .outlook dd { margin: 0; }
+
+@media (max-width: 46rem) {
+  .decision { padding: 0.9rem; }
+  .halo { display: none; }
+  h2 { font-size: 1.6rem; }
+  .blurb { font-size: 0.95rem; }
+  .choices { gap: 0.4rem; margin: 0.6rem 0; }
+  .choice { gap: 0.1rem; padding: 0.6rem; }
+  .yield strong { font-size: 1.3rem; }
+  .terms { margin: 0 0 0.3rem; font-size: 0.85rem; }
+}

@@ -7,3 +7,8 @@ ol { height: 8.4rem; margin: 0; padding: 0; overflow-y: auto; list-style: none; 
 li { display: grid; grid-template-columns: 2.8rem 1fr; margin: 0; }
 b { font-weight: 400; color: var(--muted-foreground); }
 .yours span { color: var(--brass); }
+
+@media (max-width: 46rem) {
+  .gazette { grid-template-columns: 1fr; padding-right: 1rem; }
+  ol { height: auto; max-height: 14rem; }
+}

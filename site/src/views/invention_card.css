@@ -1,4 +1,4 @@
-.invention { display: grid; gap: 0.6rem; align-content: start; }
+.invention { display: grid; gap: 0.6rem; align-content: start; outline: none; scroll-margin: 4.5rem; }
 p, dl { margin: 0; }
 
 header { display: grid; grid-template-columns: auto 1fr; column-gap: 0.7rem; align-items: center; }

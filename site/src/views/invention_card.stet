@@ -15,7 +15,7 @@ import ./words { pounds }
 pub view InventionCard(invention: Invention) {
   live plan = session.game.registry.web.plan(invention)
 
-  <section class="invention" aria-label="Selected invention">
+  <section id="card" class="invention" tabindex="-1" aria-label="Selected invention">
     <header>
       <Icon name={emblem(invention)}/>
       <h2>{invention.label}</h2>

@@ -22,7 +22,7 @@ pub view Laboratory() {
           if @ready > 0 {
             "{@ready.with_noun("experiment is", "experiments are")} ready to fund"
           } else {
-            "nothing you can fund yet"
+            "nothing you can fund now"
           }
         </li>
       }

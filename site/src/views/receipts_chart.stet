@@ -61,11 +61,11 @@ view Bar(turn: Int, amounts: [Int], ceiling: Int) {
   }
 }
 
-// Rounds up to a number with one significant digit, which is at least 100.
+// Rounds up to whole hundreds, or for a larger amount to whole thousands, and so on.
 fn round_ceiling(amount: Int) -> Int {
   var step = 100
-  while amount > step * 10 { step *= 10 }
+  while amount > step * 20 { step *= 10 }
   max(1, amount.ceil_div(step)) * step
 }
 
-expect [0, 200, 201, 1000, 1001, 9400].map(round_ceiling) == [100, 200, 300, 1000, 2000, 10_000]
+expect [0, 200, 201, 2000, 2001, 10_891].map(round_ceiling) == [100, 200, 300, 2000, 3000, 11_000]

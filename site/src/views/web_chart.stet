@@ -1,8 +1,8 @@
 // The web of inventions, with a column for each era and a row for each branch.
 import icons { Icon }
-import extra/zoomable { Zoomable }
 import ../rules/inventions { Branch, Invention }
 import ../session
+import ./chart_frame { ChartFrame }
 import ./emblems { emblem }
 import ./standing { caption, standing }
 
@@ -34,17 +34,28 @@ fn lead(from: Invention, to: Invention) -> Text {
 }
 
 pub view WebChart() {
-  <Zoomable label="Web of inventions" most={4.0}>
-    <svg class="web" viewBox="0 0 {chart_width} {chart_height}">
-      for invention in Invention.all {
-        for need in session.game.registry.web.plan(invention).needs {
-          <Lead from={need} to={invention}/>
-        }
+  live latest = session.game.registry.works.keys().max_by(it => it.era) else Invention.wire
+
+  <ChartFrame
+    label="Web of inventions"
+    width={chart_width}
+    height={chart_height}
+    focus_x={left(@latest)}
+  >
+    <Chart/>
+  </ChartFrame>
+}
+
+view Chart() {
+  <svg class="web" data-chart viewBox="0 0 {chart_width} {chart_height}">
+    for invention in Invention.all {
+      for need in session.game.registry.web.plan(invention).needs {
+        <Lead from={need} to={invention}/>
       }
-      for invention in Invention.all { <Node invention={invention}/> }
-      <Orders/>
-    </svg>
-  </Zoomable>
+    }
+    for invention in Invention.all { <Node invention={invention}/> }
+    <Orders/>
+  </svg>
 }
 
 // A lead takes its source's colour once someone has built on it.
@@ -85,6 +96,12 @@ view Node(invention: Invention) {
   live work = session.game.registry.works.get(invention)
   live lines = invention.label.cut_last(' ')
 
+  // On a narrow screen the invention's card is below the web, and may be out of sight.
+  fn choose() {
+    session.select(invention)
+    if Window.matches_media("(max-width: 66rem)") { Window.scroll_into_view("card") }
+  }
+
   <g
     class="node"
     role="button"
@@ -96,9 +113,9 @@ view Node(invention: Invention) {
     data-standing={@now.name}
     data-owner={@work?.owner.name}
     transform="translate({left(invention)} {top(invention)})"
-    on.click={session.select(invention)}
-    on.keydown.enter={session.select(invention)}
-    on.keydown.space.prevent={session.select(invention)}
+    on.click={choose()}
+    on.keydown.enter={choose()}
+    on.keydown.space.prevent={choose()}
   >
     <rect class="plate" width={card_width} height={card_height} rx="7"/>
     <Icon name={emblem(invention)} x="8" y="11"/>
