@@ -69,3 +69,17 @@ test "tracing an idea fades all but its family, until it's chosen again" {
   tab.click("Trace Electrotype press")
   expect tab.count(css(".faded")) == 0
 }
+
+test "an idea's size and a line's thickness follow the money" {
+  // The player patents the wire in 1868, and in 1870 Thorne sells £30 of cells under it.
+  late: List<Move> = [:disclose(:wire, :patent), :skip_ahead]
+  tab = resume(History { seed: 1821, moves: List.filled(47, Move.end_year) + late })
+  tab.click("Trace Constant cell")
+  expect tab.has_text(
+    css("#lineage"),
+    "It took £30 from sales and patents, paid £31 to earlier patents",
+  )
+  radius = tab.attribute(css("[aria-label='Trace Constant cell'] > circle"), "r")
+  thickness = tab.attribute(css(".descent[data-link='wire cell']"), "stroke-width")
+  expect [radius, thickness].map(it => it?.to_float()?.to_fixed(1) else "") == ["13.5", "1.6"]
+}

@@ -22,6 +22,8 @@ test "each side of a row has what that workshop made from the other" {
     == "Licences and royalties: £31"
 
   tab.click("Follow Thorne")
+  expect tab.attribute(css("[data-other=you] .given i"), "style")?.contains("width: 80") == true
+  expect tab.attribute(css("[data-other=you] .gained i"), "style")?.contains("width: 77.4") == true
   expect sums(tab, "you") == ["£31", "£30"] and sums(tab, "voss") == ["£0", "£0"]
   expect tab.texts(css(".totals p"))
     == ["Others made £31 from Thorne", "Thorne made £30 from others"]

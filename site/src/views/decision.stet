@@ -18,6 +18,7 @@ pub view Decision(invention: Invention) {
   live game = session.game
   live fee = royalties.licence_fee(@game.registry, invention)
   live heirs = @game.registry.web.heirs(invention)
+  live published = prospects.supposing(@game.registry, :you, invention, :publish, @game.year)
   live found = @game.registry.discovery(invention)?.found else @game.year
 
   // A stray click outside mustn't settle this, but Escape keeps the secret, which can be changed.
@@ -43,7 +44,7 @@ pub view Decision(invention: Invention) {
         }
       </Choice>
       <Choice invention={invention} terms={:publish} title="Publish it" icon={icons.book_open}>
-        "Renown fills your lectures for life. "
+        "You win {income.renown_from(@published, invention)} renown, which fills your lectures for life. "
         if not @heirs.is_empty() {
           "Rivals build on it for free, and each invention of theirs adds {income.renown_per_heir} more."
         }

@@ -26,6 +26,7 @@ test "rivals only set to work once the wire is out" {
   expect tab.count(css(".node[data-standing=underway]")) == 0
 
   tab.click("License or publish it…")
+  expect tab.has_text(css("dialog"), "You win 5 renown")
   tab.click("Publish it")
   expect figure(tab, "renown") == "5"
   tab.click("Next year")

@@ -99,7 +99,7 @@ view Proposal(invention: Invention) {
   for need in royalties.licences_needed(@game.registry, :you, invention, @game.year) {
     patent = @game.registry.patent(need) else continue
     <p class="licence">
-      "That includes a {pounds(royalties.licence_fee(@game.registry, need))} licence for {need.label}. "
+      "That includes {pounds(royalties.licence_fee(@game.registry, need))} for a licence to use {need.label}. "
       "Its holders get {royalties.royalty_percent}% of your takings until {patent.expires}."
     </p>
   }

@@ -30,3 +30,10 @@ test "rivals have nothing to pursue while the wire is a secret" {
   tab.click("Rivals")
   expect tab.count(css(".plans", text: "Has nothing to pursue")) == 5
 }
+
+test "a rival that can't afford what's open is saving up" {
+  tab = new_tab("Publish it")
+  for _ in 0..3 { tab.click("Next year") }
+  tab.click("Rivals")
+  expect tab.texts(css("tr:has([data-owner=voss]) .plans")) == ["Saving up"]
+}
