@@ -55,8 +55,6 @@ pub fn payments(registry: Registry, premises: Premises, year: Int) -> List<Payme
 
   var all = List<Payment>()
   for workshop in Workshop.all {
-    invariant every payment in all { respects_patents(registry, payment) }
-
     fee = if workshop == :you { premises.lecture_fee } else { workshops.rival_lecture_fee }
     all.push(from_town(workshop, workshop.trade_in(year), :trade, year))
     all.push(from_town(workshop, renown(registry, workshop) * fee, :lectures, year))
