@@ -55,6 +55,13 @@ pub fn Patent.split(self, owed: Int, year: Int) -> List<Payout> {
     every earlier in 0..later { result[earlier].holder != result[later].holder }
   }
 
+  // No holder whose exact share comes to a pound is left out.
+  claim every holder: Workshop {
+    if year < @expires and owed * @quarters_of(holder) >= quarters {
+      any payout in result { payout.holder == holder }
+    }
+  }
+
   var payouts = List<Payout>(), carried = 0
   if not @is_in_force(year) { return payouts }
   for at, holder in Workshop.all {
@@ -62,8 +69,13 @@ pub fn Patent.split(self, owed: Int, year: Int) -> List<Payout> {
     invariant payouts.sum(payout => payout.pounds) * quarters + carried
       == owed * @holders.count(other => Int(other) < at)
     invariant every payout in payouts { Int(payout.holder) < at and @is_fair(payout, owed) }
+    invariant every other: Workshop {
+      if Int(other) < at and owed * @quarters_of(other) >= quarters {
+        any payout in payouts { payout.holder == other }
+      }
+    }
 
-    prove @holders == [@holders[0], @holders[1], @holders[2], @holders[3]]
+    proof next_holder(self, holder, owed)
 
     due = owed * @quarters_of(holder) + carried
     carried = due % quarters
@@ -71,6 +83,17 @@ pub fn Patent.split(self, owed: Int, year: Int) -> List<Payout> {
   }
 
   payouts
+}
+
+// Going on to the next workshop adds just its own quarters to those that have been paid.
+proof fn next_holder(patent: Patent, holder: Workshop, owed: Int) {
+  spec before = patent.holders.count(other => Int(other) < Int(holder))
+  spec after = patent.holders.count(other => Int(other) < Int(holder) + 1)
+  claim owed * after == owed * before + owed * patent.quarters_of(holder)
+
+  prove patent.holders
+    == [patent.holders[0], patent.holders[1], patent.holders[2], patent.holders[3]]
+  prove after == before + patent.quarters_of(holder)
 }
 
 // The place of a quarter that this workshop could sell.
