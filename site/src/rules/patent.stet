@@ -90,10 +90,6 @@ proof fn next_holder(patent: Patent, holder: Workshop, owed: Int) {
   spec before = patent.holders.count(other => Int(other) < Int(holder))
   spec after = patent.holders.count(other => Int(other) < Int(holder) + 1)
   claim owed * after == owed * before + owed * patent.quarters_of(holder)
-
-  prove patent.holders
-    == [patent.holders[0], patent.holders[1], patent.holders[2], patent.holders[3]]
-  prove after == before + patent.quarters_of(holder)
 }
 
 // The place of a quarter that this workshop could sell.
