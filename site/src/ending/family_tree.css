@@ -9,5 +9,18 @@
 
 .idea { color: var(--ink); cursor: pointer; outline: none; }
 .idea circle { fill: var(--owner); stroke: var(--background); stroke-width: 2; }
-.idea:hover circle, .idea:focus-visible circle, .idea[aria-pressed="true"] circle { stroke: #fff; stroke-width: 3; }
-.idea text { fill: var(--foreground); stroke: var(--background); stroke-width: 4; stroke-linejoin: round; paint-order: stroke; font: 13px var(--font-heading); text-anchor: middle; }
+
+.idea:hover circle, .idea:focus-visible circle, .idea[aria-pressed="true"] circle {
+  stroke: #fff;
+  stroke-width: 3;
+}
+
+.idea text {
+  fill: var(--foreground);
+  stroke: var(--background);
+  stroke-width: 4;
+  stroke-linejoin: round;
+  paint-order: stroke;
+  font: 13px var(--font-heading);
+  text-anchor: middle;
+}

@@ -1,6 +1,12 @@
 .segmented { max-width: 100%; overflow-x: auto; }
 .exchanges { display: grid; gap: 0.45rem; margin: 0.8rem 0; }
-.exchange { display: grid; grid-template-columns: minmax(0, 1fr) 5rem minmax(0, 1fr); align-items: center; }
+
+.exchange {
+  display: grid;
+  grid-template-columns: minmax(0, 1fr) 5rem minmax(0, 1fr);
+  align-items: center;
+}
+
 .totals p { display: block; margin: 0; color: var(--muted-foreground); }
 .totals strong { font: 1.5rem var(--font-heading); color: var(--foreground); }
 
@@ -11,10 +17,24 @@
 
 i { height: 1.5rem; transition: width 0.4s; }
 [data-kind="royalties"] { background: var(--owner); }
-[data-kind="orders"] { background: repeating-linear-gradient(135deg, var(--owner) 0 3px, color-mix(in srgb, var(--owner) 35%, transparent) 3px 6px); }
+
+[data-kind="orders"] {
+  background: repeating-linear-gradient(135deg, var(--owner) 0 3px, color-mix(in srgb, var(--owner) 35%, transparent) 3px 6px);
+}
+
 [data-kind="sales"] { background: color-mix(in srgb, var(--owner) 38%, transparent); }
 
-.kinds { --owner: #d5cdb8; display: flex; flex-wrap: wrap; justify-content: center; gap: 0.2rem 1.5rem; margin: 0; font-size: 0.85rem; color: var(--muted-foreground); }
+.kinds {
+  --owner: #d5cdb8;
+  display: flex;
+  flex-wrap: wrap;
+  justify-content: center;
+  gap: 0.2rem 1.5rem;
+  margin: 0;
+  font-size: 0.85rem;
+  color: var(--muted-foreground);
+}
+
 .kinds i { display: inline-block; width: 1.2rem; height: 0.75rem; margin-right: 0.4rem; }
 
 @media (max-width: 46rem) {

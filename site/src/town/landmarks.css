@@ -11,7 +11,15 @@
 .cone { fill: #e6efff; opacity: 0.12; }
 .glint { opacity: 0.5; }
 
-.pulse { fill: none; stroke: #aee3ff; stroke-width: 1.8; stroke-linecap: round; stroke-dasharray: 1 6 7 6 1 379; animation: signal 3s linear infinite; }
+.pulse {
+  fill: none;
+  stroke: #aee3ff;
+  stroke-width: 1.8;
+  stroke-linecap: round;
+  stroke-dasharray: 1 6 7 6 1 379;
+  animation: signal 3s linear infinite;
+}
+
 .pulse.reply { stroke: #ffd98a; animation-direction: reverse; }
 @keyframes signal { to { stroke-dashoffset: -400; } }
 
@@ -25,9 +33,20 @@
 @keyframes travel { from { transform: translateX(-70px); } to { transform: translateX(1450px); } }
 
 .smoke { fill: #8790b0; opacity: 0; animation: drift 6s linear infinite; }
-@keyframes drift { from { transform: scale(0.4); opacity: 0.45; } to { transform: translate(26px, -34px) scale(1.8); } }
 
-.wave { fill: none; stroke: #aee3ff; opacity: 0; transform-origin: 0 -58px; animation: ripple 6s ease-out infinite; }
+@keyframes drift {
+  from { transform: scale(0.4); opacity: 0.45; }
+  to { transform: translate(26px, -34px) scale(1.8); }
+}
+
+.wave {
+  fill: none;
+  stroke: #aee3ff;
+  opacity: 0;
+  transform-origin: 0 -58px;
+  animation: ripple 6s ease-out infinite;
+}
+
 @keyframes ripple { from { transform: scale(0.05); opacity: 1; } }
 
 .later { animation-delay: -3s; }

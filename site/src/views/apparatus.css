@@ -16,7 +16,14 @@ path { stroke-linecap: round; stroke-linejoin: round; }
 .wire { stroke: #ffb37a; stroke-width: 3; }
 .spark { fill: #fff; filter: drop-shadow(0 0 6px #7fd0ff); }
 
-.current { fill: none; stroke: #e4f5ff; stroke-width: 3; stroke-dasharray: 0.1 29.9; animation: flow 0.9s linear infinite; }
+.current {
+  fill: none;
+  stroke: #e4f5ff;
+  stroke-width: 3;
+  stroke-dasharray: 0.1 29.9;
+  animation: flow 0.9s linear infinite;
+}
+
 @keyframes flow { to { stroke-dashoffset: -30; } }
 
 /* A swing from side to side, and a stretch a quarter of a turn behind it, make a circle. */

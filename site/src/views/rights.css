@@ -2,7 +2,17 @@
 p { margin: 0; }
 
 ul { display: flex; gap: 2px; margin: 0; padding: 0; list-style: none; }
-li { flex-basis: 0; margin: 0; padding: 0.2rem 0.4rem; border-top: 4px solid var(--owner); background: color-mix(in srgb, var(--owner) 14%, transparent); color: var(--owner); font-size: 0.8rem; }
+
+li {
+  flex-basis: 0;
+  margin: 0;
+  padding: 0.2rem 0.4rem;
+  border-top: 4px solid var(--owner);
+  background: color-mix(in srgb, var(--owner) 14%, transparent);
+  color: var(--owner);
+  font-size: 0.8rem;
+}
+
 strong { color: var(--foreground); }
 
 .deals { display: flex; flex-wrap: wrap; gap: 0.35rem; }

@@ -1,9 +1,32 @@
-.title { display: grid; grid-template-columns: minmax(0, 1.25fr) minmax(0, 1fr); gap: 1rem 3rem; align-items: center; max-width: 70rem; min-height: calc(100dvh - max(8rem, 14.2vw)); margin: 0 auto; padding: 1.5rem 1.5rem 0.5rem; }
+.title {
+  display: grid;
+  grid-template-columns: minmax(0, 1.25fr) minmax(0, 1fr);
+  gap: 1rem 3rem;
+  align-items: center;
+  max-width: 70rem;
+  min-height: calc(100dvh - max(8rem, 14.2vw));
+  margin: 0 auto;
+  padding: 1.5rem 1.5rem 0.5rem;
+}
+
 .pitch { display: grid; gap: 0.85rem; }
 p { margin: 0; }
 
-.dateline { font-size: 0.82rem; letter-spacing: 0.16em; text-transform: uppercase; color: var(--copper); }
-h1 { margin: 0; font-size: clamp(2.4rem, 5vw, 4.3rem); font-style: italic; line-height: 1; color: var(--brass); }
+.dateline {
+  font-size: 0.82rem;
+  letter-spacing: 0.16em;
+  text-transform: uppercase;
+  color: var(--copper);
+}
+
+h1 {
+  margin: 0;
+  font-size: clamp(2.4rem, 5vw, 4.3rem);
+  font-style: italic;
+  line-height: 1;
+  color: var(--brass);
+}
+
 .lede { font: 1.3rem/1.4 var(--font-heading); }
 .goal { font: italic 1.15rem var(--font-heading); color: #d5cdb8; }
 

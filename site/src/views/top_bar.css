@@ -1,4 +1,16 @@
-.top-bar { position: sticky; top: 0; z-index: 5; display: flex; flex-wrap: wrap; align-items: center; gap: 0.4rem 1.3rem; padding: 0.45rem 1.2rem; background: var(--background); border-bottom: 1px solid var(--border); }
+.top-bar {
+  position: sticky;
+  top: 0;
+  z-index: 5;
+  display: flex;
+  flex-wrap: wrap;
+  align-items: center;
+  gap: 0.4rem 1.3rem;
+  padding: 0.45rem 1.2rem;
+  background: var(--background);
+  border-bottom: 1px solid var(--border);
+}
+
 h1 { margin: 0; font-size: 1.35rem; font-style: italic; color: var(--brass); white-space: nowrap; }
 
 .date { display: flex; align-items: baseline; gap: 0.5rem; margin: 0; white-space: nowrap; }
@@ -17,9 +29,24 @@ h1 { margin: 0; font-size: 1.35rem; font-style: italic; color: var(--brass); whi
 
 /* On a phone the figures scroll away, and the buttons that move time on stay under the thumb. */
 @media (max-width: 46rem) {
-  .top-bar { position: static; justify-content: space-between; padding-inline: 0.7rem; column-gap: 0.4rem; }
+  .top-bar {
+    position: static;
+    justify-content: space-between;
+    padding-inline: 0.7rem;
+    column-gap: 0.4rem;
+  }
+
   .tools button { padding-inline: 0.5rem; }
   .purse { order: 1; width: 100%; justify-content: space-between; gap: 0.5rem; }
-  .turn { position: fixed; inset: auto 0 0; z-index: 5; padding: 0.5rem 0.7rem; border-top: 1px solid var(--border); background: var(--background); }
+
+  .turn {
+    position: fixed;
+    inset: auto 0 0;
+    z-index: 5;
+    padding: 0.5rem 0.7rem;
+    border-top: 1px solid var(--border);
+    background: var(--background);
+  }
+
   .turn button { flex: 1; }
 }
