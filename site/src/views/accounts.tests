@@ -1,4 +1,4 @@
-import test_tabs { css }
+import test_tabs { BrowserTab, css }
 import ../helpers { figure, history_until, new_tab, resume }
 
 with test_tabs
@@ -8,6 +8,23 @@ test "the accounts split this year's income by invention and by kind" {
   tab.click("Accounts")
   expect tab.texts(css(".accounts .amount")) == ["£9", "£0", "£3", "£0", "£0", "£12"]
   expect tab.count(css(".receipts rect")) == 0
+}
+
+fn row(tab: BrowserTab, invention: Str) -> List<Text> {
+  tab.texts(css("tr:has([aria-label='Show {invention}']) .amount"))
+}
+
+test "royalties that are owed come off a row, and a quarter of a rival's patent gets its own" {
+  // The player has just patented the engine, whose market is £60. It builds on Bellamy's patent.
+  tab = resume(history_until(1830))
+  tab.click("Constant cell")
+  tab.click("Accounts")
+  expect row(tab, "Rocking engine") == ["£36", "£0", "£15", "£0", "−£10", "£41"]
+  expect row(tab, "Constant cell").is_empty()
+
+  // The demand for Thorne's cell is £60, so its royalties are £15.
+  tab.click(css("#buy"))
+  expect row(tab, "Constant cell") == ["£0", "£0", "£3", "£0", "£0", "£3"]
 }
 
 test "the chart stacks each year's receipts, and its key adds them up" {

@@ -33,6 +33,19 @@ test "rivals only set to work once the wire is out" {
   expect tab.count(css(".node[data-standing=underway]")) == 5
 }
 
+test "an old secret's choices count the orders that it has gained since" {
+  tab = new_tab("Publish it")
+  fund(tab, "Constant cell")
+  tab.click("Skip ahead")
+  tab.click("Keep it secret")
+  for _ in 1823..1835 { tab.click("Next year") }
+  tab.click("License or publish it…")
+
+  // The demand is now £100, and the news is stale, so it wins 1 renown and not 2.
+  expect tab.texts(css(".choice .parts"))
+    == ["£100 sales", "£60 sales · £25 royalties", "£40 sales · £5 lectures"]
+}
+
 test "Escape keeps the secret, and Undo asks again" {
   tab = started_tab()
   tab.press("escape")

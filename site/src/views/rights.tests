@@ -32,6 +32,14 @@ test "royalties stop in the year that the card states" {
   tab.click("Next year")
   expect tab.is_visible("You found it in 1821. Its patent expired in 1835, so it's free to use.")
   expect not tab.is_visible(css(".rights"))
+  expect tab.attribute("Twitching wire", "data-standing") == "expired"
+    and tab.is_visible("You · expired")
+  expect tab.count(
+    css(
+      ".gazette li",
+      text: "1835 The patent on Twitching wire expired, and its royalties stopped.",
+    )
+  ) == 1
 
   // All that's left is the trade, and 40% of the wire's £15 market.
   expect figure(tab, "income") == "£146"
