@@ -15,7 +15,8 @@ test "fifty idle years end in the dark, and can't be played on" {
   tab = new_tab()
   for _ in 0..10 { tab.click("Skip ahead") }
   expect figure(tab, "epitaph") == "A Footnote in the Proceedings"
-  expect not tab.is_visible("Next year") and not tab.is_visible("License or publish it…")
+  expect ["Undo", "Next year", "Skip ahead"].all(button => tab.is_disabled(button))
+  expect not tab.is_visible("License or publish it…")
 
   // The player has £600, 50 years of £155, £35 from the craze for motion, and five more years of
   // £15. Quill has £200, and 50 years of a trade that grew from £80 to £570.

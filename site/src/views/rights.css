@@ -13,7 +13,7 @@ li {
   font-size: 0.8rem;
 }
 
-strong { color: var(--foreground); }
+strong { display: block; color: var(--foreground); }
 
 .deals { display: flex; flex-wrap: wrap; gap: 0.35rem; }
 .deals button { flex: auto; }

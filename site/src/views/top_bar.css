@@ -20,7 +20,7 @@ h1 { margin: 0; font-size: 1.35rem; font-style: italic; color: var(--brass); whi
 .purse dt { font-size: 0.75rem; font-weight: 400; color: var(--muted-foreground); }
 .purse dd { margin: 0; font: 1.25rem/1.1 var(--font-heading); font-variant-numeric: lining-nums; }
 
-.tools { display: flex; }
+.tools { display: flex; gap: 0.2rem; }
 .turn { display: flex; gap: 0.5rem; }
 
 @media (max-width: 79rem) {
@@ -49,4 +49,5 @@ h1 { margin: 0; font-size: 1.35rem; font-style: italic; color: var(--brass); whi
   }
 
   .turn button { flex: 1; }
+  .turn.over { display: none; }
 }

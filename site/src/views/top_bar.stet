@@ -40,23 +40,23 @@ pub view TopBar() {
         "New game"
       </button>
     </div>
-    if not @game.is_over() {
-      <div class="turn">
-        <button class="ghost" disabled={not session.can_undo} on.click={session.undo()}>
-          <Icon name={icons.undo_2}/>
-          "Undo"
-        </button>
-        <button on.click={session.play(:end_year)}>"Next year"</button>
-        <button
-          class="primary"
-          data-tip="Until you have something new to decide, for up to {longest_skip} years"
-          on.click={session.play(:skip_ahead)}
-        >
-          "Skip ahead"
-          <Icon name={icons.fast_forward}/>
-        </button>
-      </div>
-    }
+    // These stay when the game is over, or one click too many would land on "New game".
+    <div class="turn" class.over={@game.is_over()}>
+      <button class="ghost" disabled={not session.can_undo} on.click={session.undo()}>
+        <Icon name={icons.undo_2}/>
+        "Undo"
+      </button>
+      <button disabled={@game.is_over()} on.click={session.play(:end_year)}>"Next year"</button>
+      <button
+        class.primary={not @game.is_over()}
+        disabled={@game.is_over()}
+        data-tip="Until you have something new to decide, for up to {longest_skip} years"
+        on.click={session.play(:skip_ahead)}
+      >
+        "Skip ahead"
+        <Icon name={icons.fast_forward}/>
+      </button>
+    </div>
   </header>
   if @is_reading { <Handbook on.close={@is_reading = false}/> }
 }
