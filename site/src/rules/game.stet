@@ -92,6 +92,8 @@ pub fn Game.ready_to_fund(self) -> List<Invention> {
 pub fn Game.play(edit self, move: Move) {
   claim if fails { identical(self, old self) }
   claim if (old self).is_over() { fails }
+  claim asks_about_discoveries(old self, self)
+  claim if @is_over() { @undecided.is_empty() }
 
   if @is_over() { fail Refusal.game_over }
   match move {
@@ -118,6 +120,21 @@ pub fn Game.play(edit self, move: Move) {
     :end_year => @end_year()
     :skip_ahead => @skip_ahead()
   }
+}
+
+// Each of the player's experiments is either still on its bench, or waiting for their choice.
+spec fn asks_about_discoveries(before: Game, after: Game) -> Bool {
+  every invention: Invention {
+    if is_on_your_bench(before, invention) {
+      is_on_your_bench(after, invention) or after.undecided.has(invention)
+    }
+  }
+}
+
+spec fn is_on_your_bench(game: Game, invention: Invention) -> Bool {
+  game.registry.works.get(invention) is some(work)
+    and work.owner == :you
+    and work.stage is :underway
 }
 
 fn Game.pay(edit self, payer: Party, payee: Party, pounds: Int, reason: Reason) {
