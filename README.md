@@ -47,6 +47,17 @@ says "until 1844". It pays for 1843, and not for 1844.
   stated, even when a quarter of the patent is sold.
 - Only tested: how much is owed, and that each year's income goes into the books.
 
+**You get the choice for every discovery, even one that arrives in 1871.** Those last answers are all
+that can be done in that year, and the ending waits for them and counts them. Undo asks again, but
+never goes back to 1870. A saved game is asked whatever it hasn't answered.
+
+- Proved: an experiment only leaves your bench as a secret with a question open, which accepts any
+  of the three answers. The question stays until you answer it or end the year, and the game isn't
+  over while one is open. In 1871 every other move is refused, nobody's cash changes, and no
+  invention changes unless you were being asked about it (`play` in `rules/game.stet`).
+- Only tested: that the page puts each open question to you, that those of 1871 are just that year's
+  discoveries, that the honours count the answers, and Undo and reloading.
+
 It's also proved that a refused move changes nothing, that every move is refused once the game is
 over, and that each workshop's cash is the sum of its recorded payments. That a payer has the money
 is checked on every payment, so cash is never negative. The proofs are about calls that return, and

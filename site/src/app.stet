@@ -36,7 +36,7 @@ view Playing() {
       <div class="papers"><Papers/></div>
       <aside>
         <InventionCard invention={session.selected}/>
-        if not @game.is_over() { <Laboratory/> }
+        if not @game.is_time_up() { <Laboratory/> }
       </aside>
       <Gazette/>
     </div>

@@ -28,7 +28,7 @@ var reconsidered: Invention? = none
 
 // The discovery that the player is being asked about.
 pub live deciding: Invention? = match @reconsidered {
-  some(secret) if @game.registry.is_secret_of(:you, secret) and not @game.is_over() => secret
+  some(secret) if @game.registry.is_secret_of(:you, secret) and not @game.is_time_up() => secret
   else => @game.undecided.first()
 }
 

@@ -50,7 +50,14 @@ pub fn Game.new(take web: Web) -> Game {
   game
 }
 
-pub fn Game.is_over(self) -> Bool { @year == closing_year }
+// The fifty years have passed, and all that's left is to choose for the discoveries of 1871.
+pub fn Game.is_time_up(self) -> Bool { @year == closing_year }
+
+pub fn Game.is_over(self) -> Bool {
+  claim if result { @undecided.is_empty() }
+
+  @is_time_up() and @undecided.is_empty()
+}
 
 pub fn Game.cash(self, workshop: Workshop) -> Int { @books.cash(workshop) }
 
@@ -76,7 +83,7 @@ pub fn Game.fortune(self, workshop: Workshop) -> Int {
 
 // Why the player can't fund this experiment, or none if they can.
 pub fn Game.obstacle_to(self, invention: Invention) -> Refusal? {
-  if @is_over() { return :game_over }
+  if @is_time_up() { return :game_over }
   if @registry.works.has(invention) { return :taken }
   if not @registry.can_begin(:you, invention) { return :no_access }
   if not prospects.would_finish_in_time(@registry, invention, @year) { return :too_late }
@@ -93,9 +100,19 @@ pub fn Game.play(edit self, move: Move) {
   claim if fails { identical(self, old self) }
   claim if (old self).is_over() { fails }
   claim asks_about_discoveries(old self, self)
-  claim if @is_over() { @undecided.is_empty() }
+  claim every it: Invention {
+    if awaits_choice(old self, it) and answers(move, it) { succeeds }
+  }
 
-  if @is_over() { fail Refusal.game_over }
+  claim every it in old @undecided {
+    @undecided.has(it) or answers(move, it) or (succeeds and move is :end_year | :skip_ahead)
+  }
+
+  claim if old @year == closing_year {
+    only_answers(old self, self) and (fails or any it in old @undecided { answers(move, it) })
+  }
+
+  if @is_time_up() and not @is_answer(move) { fail Refusal.game_over }
   match move {
     :fund(invention) => {
       if @obstacle_to(invention) is some(refusal) { fail refusal }
@@ -125,16 +142,47 @@ pub fn Game.play(edit self, move: Move) {
 // Each of the player's experiments is either still on its bench, or waiting for their choice.
 spec fn asks_about_discoveries(before: Game, after: Game) -> Bool {
   every invention: Invention {
-    if is_on_your_bench(before, invention) {
-      is_on_your_bench(after, invention) or after.undecided.has(invention)
+    if is_on_your_bench(before.registry, invention) {
+      is_on_your_bench(after.registry, invention) or awaits_choice(after, invention)
     }
   }
 }
 
-spec fn is_on_your_bench(game: Game, invention: Invention) -> Bool {
-  game.registry.works.get(invention) is some(work)
-    and work.owner == :you
-    and work.stage is :underway
+spec fn awaits_choice(game: Game, invention: Invention) -> Bool {
+  game.undecided.has(invention) and game.registry.is_secret_of(:you, invention)
+}
+
+spec fn answers(move: Move, invention: Invention) -> Bool {
+  move is :keep_secret(it) | :disclose(it, _) and it == invention
+}
+
+// No money or time passes, and no work changes unless the player was being asked about it.
+spec fn only_answers(before: Game, after: Game) -> Bool {
+  identical(after.books, before.books)
+    and (after.year, after.premises) == (before.year, before.premises)
+    and every invention: Invention {
+      before.undecided.has(invention)
+        or after.registry.works.get(invention) == before.registry.works.get(invention)
+    }
+}
+
+spec fn keeps_your_work(before: Registry, after: Registry) -> Bool {
+  every invention: Invention {
+    if before.works.get(invention)?.owner == :you {
+      after.works.get(invention) == before.works.get(invention)
+    }
+  }
+}
+
+spec fn is_on_your_bench(registry: Registry, invention: Invention) -> Bool {
+  registry.works.get(invention) is some(work) and work.owner == :you and work.stage is :underway
+}
+
+fn Game.is_answer(self, move: Move) -> Bool {
+  match move {
+    :keep_secret(invention) | :disclose(invention, _) => @undecided.has(invention)
+    else => false
+  }
 }
 
 fn Game.pay(edit self, payer: Party, payee: Party, pounds: Int, reason: Reason) {
@@ -143,6 +191,7 @@ fn Game.pay(edit self, payer: Party, payee: Party, pounds: Int, reason: Reason) 
 
 fn Game.begin(edit self, workshop: Workshop, invention: Invention) {
   claim @registry.works.get(invention)?.owner == workshop
+  claim keeps_your_work(old @registry, @registry)
 
   for payment in prospects.bill(@registry, workshop, invention, @year) { @books.pay(payment) }
   if not @registry.begin(workshop, invention, @year) { panic("this experiment can't begin") }
@@ -157,7 +206,11 @@ fn Game.trade(edit self, patented: Invention, proposed: broker.Deal?) {
 
 // The player has had first pick of the year's projects, and the rivals take turns to pick next.
 fn Game.end_year(edit self) {
+  claim asks_about_discoveries(old self, self)
+
   for turn in 0..workshops.rivals.size {
+    invariant keeps_your_work(old @registry, @registry)
+
     @take_turn(workshops.rivals[(@year + turn) % workshops.rivals.size])
   }
 
@@ -169,11 +222,17 @@ fn Game.end_year(edit self) {
 
 // Ends years until the player has something new to decide.
 fn Game.skip_ahead(edit self) {
+  claim asks_about_discoveries(old self, self)
+
   passed_over = @ready_to_fund()
   for _ in 0..longest_skip {
+    invariant every it: Invention {
+      if is_on_your_bench(old @registry, it) { is_on_your_bench(@registry, it) }
+    }
+
     @end_year()
     has_new_choice = @ready_to_fund().any(invention => not passed_over.has(invention))
-    if @is_over() or has_new_choice or not @undecided.is_empty() { return }
+    if @is_time_up() or has_new_choice or not @undecided.is_empty() { return }
   }
 }
 
@@ -190,14 +249,33 @@ fn Game.take_turn(edit self, rival: Workshop) {
 }
 
 fn Game.finish_experiments(edit self) {
+  claim asks_about_discoveries(old self, self)
+
   at_work = @registry.experiments_of(:you)
-  for invention in Invention.all { @registry.finish(invention, @year) }
-  @undecided = at_work.filter(it => not @is_over() and @registry.is_secret_of(:you, it))
+  prove every it: Invention {
+    if is_on_your_bench(@registry, it) { at_work.has(it) }
+  }
+
+  for invention in Invention.all {
+    invariant every it in at_work {
+      is_on_your_bench(@registry, it) or @registry.is_secret_of(:you, it)
+    }
+
+    @registry.finish(invention, @year)
+  }
+
+  @undecided = at_work.filter(it => @registry.is_secret_of(:you, it))
 }
 
 fn Game.follow_habits(edit self) {
+  claim keeps_your_work(old @registry, @registry)
+
   for rival in workshops.rivals {
+    invariant keeps_your_work(old @registry, @registry)
+
     for invention in @registry.discoveries_of(rival) {
+      invariant keeps_your_work(old @registry, @registry)
+
       habit = rivals.habit(rival, invention.kind)
       if @year == @registry.works[invention].found + habit.years_secret {
         _ = @registry.disclose(rival, invention, habit.way, @year)

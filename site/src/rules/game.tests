@@ -137,3 +137,47 @@ test "secrecy leaves the town dark, and a mixed policy earns the most" {
   best = Style.all.max_by(style => seeds.sum(seed => play_out(seed, style).fortune(:you)))
   expect best == :shrewd
 }
+
+// The player is rich, has an older secret and a patent, and is asked about two discoveries of 1871.
+fn with_last_questions() -> Game {
+  var game = Game(round_web())
+  pass_years(edit game, 45)
+  game.play(:expand)
+  game.play(:fund(:spur_wheel))
+  pass_years(edit game, 2)
+  game.play(:disclose(:spur_wheel, :patent))
+  pass_years(edit game, 1)
+  game.play(:fund(:cell))
+  game.play(:fund(:silk_wire))
+  game.play(:skip_ahead)
+  game
+}
+
+test "in 1871 the player can answer the open questions, and do nothing else" {
+  game = with_last_questions()
+  expect (game.year, game.is_over()) == (1871, false)
+  expect game.undecided.size == 2 and game.undecided.has(:cell) and game.undecided.has(:silk_wire)
+
+  for move in [Move.expand, Move.end_year, Move.skip_ahead] { expect not allows(game, move) }
+  for it in Invention.all {
+    answers: List<Move> = [:keep_secret(it), :disclose(it, :patent), :disclose(it, :publish)]
+    others: List<Move> = [:fund(it), :sell_quarter(it), :buy_quarter(it)]
+    expect answers.all(move => allows(game, move) == (it is :cell | :silk_wire))
+    expect not others.any(move => allows(game, move))
+  }
+}
+
+fn allows(take game: Game, move: Move) -> Bool {
+  game.play(move) catch _ { return false }
+  true
+}
+
+test "an answer of 1871 is final, and the last one ends the game" {
+  var game = with_last_questions()
+  books = copy game.books
+  game.play(:keep_secret(:cell))
+  expect not game.is_over()
+  expect game.play(:disclose(:cell, :publish)) fails Refusal.game_over
+  game.play(:disclose(:silk_wire, :patent))
+  expect game.is_over() and game.books == books
+}

@@ -125,7 +125,7 @@ view Progress(invention: Invention, work: Work) {
   if work.stage is :patented(patent) and patent.is_in_force(@game.year) {
     <Rights invention={invention} patent={patent}/>
   }
-  if @game.registry.is_secret_of(:you, invention) and not @game.is_over() {
+  if @game.registry.is_secret_of(:you, invention) and not @game.is_time_up() {
     <button on.click={session.reconsider(invention)}>"License or publish it…"</button>
   }
 }

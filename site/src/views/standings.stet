@@ -23,7 +23,7 @@ pub view Standings() {
 
   live columns = [
     column("workshop", "Workshop"),
-    column("plans", if @game.is_over() { "Discoveries" } else { "This year" }, sortable: false),
+    column("plans", if @game.is_time_up() { "Discoveries" } else { "This year" }, sortable: false),
     column("cash", "Cash", numeric: true),
     column("renown", "Renown", numeric: true),
     column("fortune", "Fortune", numeric: true),
@@ -66,7 +66,7 @@ table character(rival: Workshop) -> Str {
 
 fn plans_of(game: Game, workshop: Workshop) -> Text {
   registry = game.registry
-  if game.is_over() { return "{registry.discoveries_of(workshop).size}" }
+  if game.is_time_up() { return "{registry.discoveries_of(workshop).size}" }
   at_work = registry.experiments_of(workshop).map(invention => Text(invention.label))
   if not at_work.is_empty() { return "At work on {words.listed(at_work)}" }
   if workshop == :you { return "Nothing on the bench" }

@@ -20,7 +20,7 @@ pub view TopBar() {
     <p class="date">
       <strong id="year">{@game.year}</strong>
       <small>
-        if @game.is_over() { "the end" } else { "{words.years(@years_left)} left" }
+        if @game.is_time_up() { "the end" } else { "{words.years(@years_left)} left" }
       </small>
     </p>
     <dl class="purse">
@@ -41,15 +41,15 @@ pub view TopBar() {
       </button>
     </div>
     // These stay when the game is over, or one click too many would land on "New game".
-    <div class="turn" class.over={@game.is_over()}>
+    <div class="turn" class.over={@game.is_time_up()}>
       <button class="ghost" disabled={not session.can_undo} on.click={session.undo()}>
         <Icon name={icons.undo_2}/>
         "Undo"
       </button>
-      <button disabled={@game.is_over()} on.click={session.play(:end_year)}>"Next year"</button>
+      <button disabled={@game.is_time_up()} on.click={session.play(:end_year)}>"Next year"</button>
       <button
-        class.primary={not @game.is_over()}
-        disabled={@game.is_over()}
+        class.primary={not @game.is_time_up()}
+        disabled={@game.is_time_up()}
         data-tip="Until you have something new to decide, for up to {longest_skip} years"
         on.click={session.play(:skip_ahead)}
       >
