@@ -100,3 +100,26 @@ test "a question about an older secret gives way when another tab reaches 1871" 
   expect not tab.is_visible(css("dialog"))
     and figure(tab, "epitaph") == "The Prophet by Candlelight"
 }
+
+test "a question in 1871 promises nothing that can no longer happen" {
+  tab = after_late_gauge()
+  expect tab.texts(css(".choice .yield"))
+    == ["£15 a year on paper", "£12 a year on paper", "£26 a year on paper"]
+  expect tab.texts(css(".choice .terms")) == [
+    "The whole market is yours, and it stays a secret for good.",
+    "A patent until 1885, with no time left to earn from it.",
+    "You win 4 renown, which counts toward the honours.",
+  ]
+  expect tab.has_text(css("dialog"), "nothing more is paid. Your fortune counts 5 years of these")
+  expect not tab.is_visible(css(".outlook"))
+}
+
+test "a question in 1870 still looks ahead" {
+  tab = from_1868([:fund(:cell), :skip_ahead])
+  expect ["year", "discovery"].map(id => figure(tab, id)) == ["1870", "Constant cell"]
+  for promise in ["£30 a year now", "publish it later", "stop in 1884", "lectures for life"] {
+    expect tab.has_text(css("dialog"), promise)
+  }
+
+  expect tab.is_visible(css(".outlook")) and not tab.is_visible(css(".reckoning"))
+}

@@ -75,6 +75,7 @@ h2 { margin: 0; font-size: 2.1rem; line-height: 1.1; }
 .outlook :global(div) { display: grid; grid-template-columns: 4.8rem 1fr; }
 .outlook dt { color: var(--muted-foreground); font-weight: 400; }
 .outlook dd { margin: 0; }
+.reckoning { font-size: 0.88rem; text-align: center; }
 
 @media (max-width: 46rem) {
   .decision { padding: 0.9rem; }

@@ -3,6 +3,7 @@
 import icons { Icon }
 import widgets/dialog
 import ../rules/earnings { earnings }
+import ../rules/game { goodwill_years }
 import ../rules/income
 import ../rules/inventions { Invention }
 import ../rules/patent
@@ -21,7 +22,7 @@ pub view Decision(invention: Invention) {
   live published = prospects.supposing(@game.registry, :you, invention, :publish, @game.year)
   live found = @game.registry.discovery(invention)?.found else @game.year
 
-  // A stray click outside mustn't settle this, but Escape keeps the secret, which can be changed.
+  // A stray click outside mustn't settle this, but Escape keeps the secret, which can be undone.
   <dialog.AlertDialog
     class="decision"
     aria-labelledby="discovery"
@@ -35,25 +36,45 @@ pub view Decision(invention: Invention) {
     </header>
     <div class="choices">
       <Choice invention={invention} terms={none} title="Keep it secret" icon={icons.lock}>
-        "The whole market is yours, and no rival can build on it. You can still license or publish it later."
+        if @game.is_time_up() {
+          "The whole market is yours, and it stays a secret for good."
+        } else {
+          "The whole market is yours, and no rival can build on it. You can still license or publish it later."
+        }
       </Choice>
       <Choice invention={invention} terms={:patent} title="Sell licences" icon={icons.stamp}>
-        "A patent, whose royalties stop in {@game.year + patent.term_years}. "
-        if not @heirs.is_empty() {
-          "A rival who builds on it pays {pounds(@fee)}, and then {royalties.royalty_percent}% of its takings."
+        expires = @game.year + patent.term_years
+        if @game.is_time_up() {
+          "A patent until {expires}, with no time left to earn from it."
+        } else {
+          "A patent, whose royalties stop in {expires}. "
+          if not @heirs.is_empty() {
+            "A rival who builds on it pays {pounds(@fee)}, and then {royalties.royalty_percent}% of its takings."
+          }
         }
       </Choice>
       <Choice invention={invention} terms={:publish} title="Publish it" icon={icons.book_open}>
-        "You win {income.renown_from(@published, invention)} renown, which fills your lectures for life. "
-        if not @heirs.is_empty() {
-          "Rivals build on it for free, and each invention of theirs adds {income.renown_per_heir} more."
+        renown = income.renown_from(@published, invention)
+        if @game.is_time_up() {
+          "You win {renown} renown, which counts toward the honours."
+        } else {
+          "You win {renown} renown, which fills your lectures for life. "
+          if not @heirs.is_empty() {
+            "Rivals build on it for free, and each invention of theirs adds {income.renown_per_heir} more."
+          }
         }
       </Choice>
     </div>
-    <dl class="outlook">
-      <Outlook title="Leads to" others={@heirs}/>
-      <Outlook title="Bought by" others={@game.registry.web.customers(invention)}/>
-    </dl>
+    if @game.is_time_up() {
+      <p class="reckoning">
+        "The fifty years are over, so nothing more is paid. Your fortune counts {goodwill_years} years of these sales and lectures, but no royalties."
+      </p>
+    } else {
+      <dl class="outlook">
+        <Outlook title="Leads to" others={@heirs}/>
+        <Outlook title="Bought by" others={@game.registry.web.customers(invention)}/>
+      </dl>
+    }
   </dialog.AlertDialog>
 }
 
@@ -82,7 +103,10 @@ view Choice(
     .map(part => "{pounds(part.1)} {part.0}")
 
   <section class="choice">
-    <p class="yield"><strong>{pounds(@earned.total())}</strong> " a year now"</p>
+    <p class="yield">
+      <strong>{pounds(@earned.total())}</strong>
+      if @game.is_time_up() { " a year on paper" } else { " a year now" }
+    </p>
     <p class="parts">
       if @parts.is_empty() { "nothing to sell" } else { {@parts.join(" · ")} }
     </p>
