@@ -123,3 +123,20 @@ test "a question in 1870 still looks ahead" {
 
   expect tab.is_visible(css(".outlook")) and not tab.is_visible(css(".reckoning"))
 }
+
+test "both answers of 1871 can be taken back, on a phone too" {
+  tab = from_1868([:expand, :fund(:galvanometer), :fund(:carbon_spark), :skip_ahead])
+  tab.resize(each(320, 1440), 700)
+  for _ in 0..2 { tab.press("escape") }
+  expect figure(tab, "epitaph") == "A Footnote in the Proceedings"
+  expect not tab.overflows_horizontally(css(".turn"))
+
+  tab.click("Undo")
+  expect figure(tab, "discovery") == "Carbon spark"
+  tab.click("Undo the last answer")
+  expect ["year", "discovery"].map(id => figure(tab, id)) == ["1871", "Needle gauge"]
+  expect not tab.is_visible("Undo the last answer")
+
+  for _ in 0..2 { tab.click("Publish it") }
+  expect figure(tab, "renown") == "8" and has_fortune(tab, "£8,170")
+}

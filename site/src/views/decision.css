@@ -76,6 +76,7 @@ h2 { margin: 0; font-size: 2.1rem; line-height: 1.1; }
 .outlook dt { color: var(--muted-foreground); font-weight: 400; }
 .outlook dd { margin: 0; }
 .reckoning { font-size: 0.88rem; text-align: center; }
+.back { display: flex; margin: 0.5rem auto 0; }
 
 @media (max-width: 46rem) {
   .decision { padding: 0.9rem; }

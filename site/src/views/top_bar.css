@@ -48,6 +48,6 @@ h1 { margin: 0; font-size: 1.35rem; font-style: italic; color: var(--brass); whi
     background: var(--background);
   }
 
-  .turn button { flex: 1; }
-  .turn.over { display: none; }
+  .turn button { flex: 1; padding-inline: 0.4rem; }
+  .turn.idle { display: none; }
 }

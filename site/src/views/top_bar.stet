@@ -41,7 +41,7 @@ pub view TopBar() {
       </button>
     </div>
     // These stay when the game is over, or one click too many would land on "New game".
-    <div class="turn" class.over={@game.is_time_up()}>
+    <div class="turn" class.idle={@game.is_time_up() and not session.can_undo}>
       <button class="ghost" disabled={not session.can_undo} on.click={session.undo()}>
         <Icon name={icons.undo_2}/>
         "Undo"
