@@ -1,7 +1,9 @@
 import test_tabs { BrowserTab, css, wait }
-import ../helpers { resume }
+import ../helpers { history_until, resume }
 import ../rules/game { Move }
 import ../rules/history { History }
+import ../rules/workshops { Workshop }
+import ../views/words { short_name }
 
 with test_tabs
 
@@ -59,5 +61,42 @@ test "Thorne's longest bar is the one for Okoro, on any screen" {
       length => (100.0 * length / longest).to_fixed(0)
     )
     expect (width, percents.join(" ")) == (width, "76 89")
+  }
+}
+
+// Each bar's sum, as its figure gives it, and its length.
+fn measured_bars(tab: BrowserTab, subject: Workshop) -> List<(F64, F64)> {
+  var bars = List<(F64, F64)>()
+  for other in Workshop.all.filter(it => it != subject) {
+    for at, figure in sums(tab, other.name) {
+      sum = figure.replace("£", "").replace(",", "").to_float() else panic("not a sum")
+      bars.push((sum, bar_length(tab, other.name, if at == 0 { "given" } else { "gained" })))
+    }
+  }
+
+  bars
+}
+
+test "every bar is to one scale and every figure shows whole, whoever is followed at any width" {
+  set_time_limit(120s)
+  tab = if each(true, false) { after_published_wire() } else { resume(history_until(1871)) }
+  for subject in Workshop.all {
+    tab.click("Follow {short_name(subject)}")
+    wait(1s)
+    for width in [1440, 1000, 820, 737, 736, 540, 390, 320] {
+      tab.resize(width, 800)
+      bars = measured_bars(tab, subject)
+      (largest, longest) = bars.max_by(bar => bar.0) else panic("no bars")
+      expect bars.size == 10 and longest >= F64(width) / 5.0
+      for (sum, length) in bars { expect (length - longest * sum / largest).abs() <= 2.0 }
+
+      // Nothing covers a figure, is cut off or leaves the screen.
+      figures = tab.bounding_boxes(css(".sum"))
+      others = tab.bounding_boxes(css(".exchange i, .other"))
+      expect not figures.any(figure => others.any(other => figure.overlaps(other)))
+      everything = tab.bounding_boxes(css(".exchange *, .segmented button, .kinds span"))
+      expect everything.all(box => box.x >= 0.0 and box.x + box.width <= F64(width))
+      expect not tab.overflows_horizontally(css("html, .segmented, .exchange, .exchange > *, .sum"))
+    }
   }
 }
