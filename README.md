@@ -60,13 +60,17 @@ saved game is asked whatever it hasn't answered.
   discoveries, that the honours count the answers, and Undo and reloading.
 
 It's also proved that a refused move changes nothing, that every move is refused once the game is
-over, and that each workshop's cash is the sum of its recorded payments. That a payer has the money
-is checked on every payment, so cash is never negative. The proofs are about calls that return, and
-don't rule out a panic.
+over, which leaves only Undo, and that each workshop's cash is the sum of its recorded payments. That
+a payer has the money is checked on every payment, so cash is never negative. The proofs are about
+calls that return, and don't rule out a panic.
 
 Everything that the page draws is only tested. Page tests read its figures, lists and drawings back,
 and compare them with sums worked by hand. Simulated players play whole games, which are audited
 against the first and third rules.
+
+In *Who profited from whom*, all the bars share one scale at any width from 320 pixels up, and a
+figure with no room beside its bar goes under it. That's tested by measuring them in Chromium, to
+within two pixels, at eight widths.
 
 ## Where the brief was silent
 

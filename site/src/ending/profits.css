@@ -1,21 +1,22 @@
-.segmented { max-width: 100%; overflow-x: auto; }
+.segmented { flex-wrap: wrap; max-width: 100%; height: auto; }
 .exchanges { display: grid; gap: 0.45rem; margin: 0.8rem 0; }
 
 .exchange {
   display: grid;
   grid-template-columns: minmax(0, 1fr) 5rem minmax(0, 1fr);
-  align-items: center;
+  align-items: start;
 }
 
 .totals p { display: block; margin: 0; color: var(--muted-foreground); }
 .totals strong { font: 1.5rem var(--font-heading); color: var(--foreground); }
 
-.given, .gained { display: flex; align-items: center; }
+/* A figure with no room beside its bar goes under it, so that no bar is squeezed out of scale. */
+.given, .gained { display: flex; flex-wrap: wrap; align-items: center; }
 .given { flex-direction: row-reverse; text-align: end; }
-.other { font: 1.1rem var(--font-heading); color: var(--owner); text-align: center; }
-.sum { padding: 0 0.5rem; font-size: 0.9rem; }
+.other { font: 1.1rem/1.5rem var(--font-heading); color: var(--owner); text-align: center; }
+.sum { padding: 0 0.5rem; font-size: 0.9rem; line-height: 1.5rem; }
 
-i { height: 1.5rem; transition: width 0.4s; }
+i { height: 1.5rem; }
 [data-kind="royalties"] { background: var(--owner); }
 
 [data-kind="orders"] {
@@ -39,4 +40,5 @@ i { height: 1.5rem; transition: width 0.4s; }
 
 @media (max-width: 46rem) {
   .segmented button { padding-inline: 0.45rem; }
+  .sum { flex-basis: 100%; padding: 0; }
 }

@@ -1,4 +1,4 @@
-import test_tabs { BrowserTab, css, wait }
+import test_tabs { BrowserTab, css }
 import ../helpers { history_until, resume }
 import ../rules/game { Move }
 import ../rules/history { History }
@@ -20,8 +20,7 @@ fn after_published_wire() -> BrowserTab {
 
 // In pixels. The side is "given" or "gained".
 fn bar_length(tab: BrowserTab, other: Str, side: Str) -> F64 {
-  parts = css("[data-other={other}] .{side} i")
-  if tab.count(parts) == 0 { 0.0 } else { tab.bounding_boxes(parts).sum(part => part.width) }
+  tab.bounding_boxes(css("[data-other={other}] .{side} i")).sum(part => part.width)
 }
 
 fn sums(tab: BrowserTab, other: Str) -> List<Text> { tab.texts(css("[data-other={other}] .sum")) }
@@ -55,7 +54,6 @@ test "Thorne's longest bar is the one for Okoro, on any screen" {
   expect sums(tab, "voss") == ["£11,688", "£10,170"]
   for width in [1440, 820, 390, 320] {
     tab.resize(width, 800)
-    wait(1s)
     longest = bar_length(tab, "okoro", "gained")
     percents = [bar_length(tab, "quill", "gained"), bar_length(tab, "voss", "given")].map(
       length => (100.0 * length / longest).to_fixed(0)
@@ -65,13 +63,13 @@ test "Thorne's longest bar is the one for Okoro, on any screen" {
 }
 
 // Each bar's sum, as its figure gives it, and its length.
-fn measured_bars(tab: BrowserTab, subject: Workshop) -> List<(F64, F64)> {
+fn measured_bars(tab: BrowserTab) -> List<(F64, F64)> {
+  sides = tab.bounding_boxes(css("[data-other] > div"))
+  parts = tab.bounding_boxes(css(".exchange i"))
   var bars = List<(F64, F64)>()
-  for other in Workshop.all.filter(it => it != subject) {
-    for at, figure in sums(tab, other.name) {
-      sum = figure.replace("£", "").replace(",", "").to_float() else panic("not a sum")
-      bars.push((sum, bar_length(tab, other.name, if at == 0 { "given" } else { "gained" })))
-    }
+  for at, figure in tab.texts(css(".sum")) {
+    sum = figure.replace("£", "").replace(",", "").to_float() else panic("not a sum")
+    bars.push((sum, parts.filter(part => part.overlaps(sides[at])).sum(part => part.width)))
   }
 
   bars
@@ -82,10 +80,9 @@ test "every bar is to one scale and every figure shows whole, whoever is followe
   tab = if each(true, false) { after_published_wire() } else { resume(history_until(1871)) }
   for subject in Workshop.all {
     tab.click("Follow {short_name(subject)}")
-    wait(1s)
     for width in [1440, 1000, 820, 737, 736, 540, 390, 320] {
       tab.resize(width, 800)
-      bars = measured_bars(tab, subject)
+      bars = measured_bars(tab)
       (largest, longest) = bars.max_by(bar => bar.0) else panic("no bars")
       expect bars.size == 10 and longest >= F64(width) / 5.0
       for (sum, length) in bars { expect (length - longest * sum / largest).abs() <= 2.0 }
