@@ -274,8 +274,6 @@ fn Game.follow_habits(edit self) {
     invariant keeps_your_work(old @registry, @registry)
 
     for invention in @registry.discoveries_of(rival) {
-      invariant keeps_your_work(old @registry, @registry)
-
       habit = rivals.habit(rival, invention.kind)
       if @year == @registry.works[invention].found + habit.years_secret {
         _ = @registry.disclose(rival, invention, habit.way, @year)
