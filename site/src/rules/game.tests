@@ -181,3 +181,19 @@ test "an answer of 1871 is final, and the last one ends the game" {
   game.play(:disclose(:silk_wire, :patent))
   expect game.is_over() and game.books == books
 }
+
+test "in a whole game, each discovery is asked about once, in the year that it arrives" {
+  style = each(Style.all)
+  var game = Game(Web(each(1, 2, 3, 1821))), asked = List<Invention>()
+  while not game.is_over() {
+    if game.undecided.first() is some(found) {
+      expect game.registry.works[found].found == game.year
+      asked.push(found)
+    }
+
+    game.play(next_move(game, style))
+  }
+
+  expect asked.sorted_by(it => Int(it)) == game.registry.discoveries_of(:you)
+  expect game.registry.experiments_of(:you).is_empty()
+}
