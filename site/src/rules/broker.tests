@@ -25,6 +25,29 @@ test "buying a quarter back costs more than it fetched" {
   expect game.registry.patent(:wire)?.quarters_of(:you) == 4
 }
 
+test "the poorest rival that holds a quarter is the one that offers it" {
+  // Each sale goes to whoever is richest by then. Voss is poorer than all three, but holds nothing.
+  var game = with_patent()
+  for _ in 0..3 { game.play(:sell_quarter(:wire)) }
+  expect [Workshop.thorne, :okoro, :quill].map(it => game.cash(it)) == [199, 159, 139]
+  expect offer(game, :wire) == Deal { seller: :quill, buyer: :you, pounds: 96 }
+
+  game.play(:buy_quarter(:wire))
+  expect (game.cash(:quill), game.cash(:voss)) == (235, 140)
+  expect offer(game, :wire)?.seller == :okoro
+}
+
+test "there's no bid unless the richest rival can pay it" {
+  // A market of £428 brings £107 from copies and a bid of £262, and Thorne has £260.
+  for (market, expected) in [(424, some(259)), (428, none)] {
+    var web = round_web()
+    web.plans[Int(Invention.wire)].market = market
+    var game = Game(web)
+    game.play(:disclose(:wire, :patent))
+    expect bid(game, :wire)?.pounds == expected
+  }
+}
+
 test "the inventor's last quarter isn't for sale" {
   var game = with_patent()
   for _ in 0..3 { game.play(:sell_quarter(:wire)) }

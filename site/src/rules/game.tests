@@ -37,6 +37,23 @@ test "larger premises cost money and add a bench" {
   expect game.play(:expand) fails Refusal.too_poor
 }
 
+test "each of the premises has one more bench, up to the institute's four" {
+  var game = Game(round_web())
+  pass_years(edit game, 30)
+  steps = [(Invention.cell, 250), (:silk_wire, 1200), (:spur_wheel, 5000)]
+  for (invention, price) in steps {
+    game.play(:fund(invention))
+    expect game.play(:fund(:carbon_spark)) fails Refusal.no_bench
+    cash = game.cash(:you)
+    game.play(:expand)
+    expect game.cash(:you) == cash - price
+  }
+
+  game.play(:fund(:galvanometer))
+  expect game.play(:fund(:carbon_spark)) fails Refusal.no_bench
+  expect game.play(:expand) fails Refusal.not_possible
+}
+
 test "rivals take up a published idea that year, but not what the player has picked" {
   var game = Game(round_web())
   game.play(:disclose(:wire, :publish))

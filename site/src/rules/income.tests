@@ -92,3 +92,23 @@ test "an inventor pays no royalty to build on its own patent" {
   discover(edit registry, :you, :cell, 1823)
   expect not payments(registry, :garret, 1823).any(it => it.reason == :royalty(:wire, :cell))
 }
+
+test "a maker that has bought a quarter still pays the royalty, and gets its part back" {
+  var registry = with_telegraph()
+  expect registry.hand_over(:silk_wire, :you, :voss)
+  expect Workshop.all.map(it => gain(registry, it, :royalty(:silk_wire, :telegraph), 1830))
+    == [67, 0, 0, 0, -67, 0]
+}
+
+test "a royalty is charged on a device's orders as well as its sales" {
+  var registry = with_wire(:patent)
+  discover(edit registry, :thorne, :cell, 1823)
+  expect gain(registry, :you, :royalty(:wire, :cell), 1823) == 60
+
+  // The telegraph's makers add £150 of orders to the cell's £200 of sales.
+  for it in [Invention.silk_wire, :galvanometer, :telegraph] {
+    discover(edit registry, :voss, it, 1830)
+  }
+
+  expect gain(registry, :you, :royalty(:wire, :cell), 1830) == 105
+}

@@ -22,6 +22,17 @@ test "a return is a year's gain on the rival's own terms, over its own price" {
   expect return_percent(registry, :quill, :cell, 1821) == 120
 }
 
+test "a rival that patents at once weighs a project as a patent" {
+  // That's 60% of the £200 market and 25% from copies, where a secret would keep all of it.
+  registry = after_wire(round_web(), :publish)
+  expect return_percent(registry, :bellamy, :cell, 1821) == 170
+  expect return_percent(registry, :voss, :cell, 1821) == 170
+
+  // Voss would publish a curiosity, and Okoro would hold a device back at first.
+  expect return_percent(registry, :voss, :spur_wheel, 1821) == 120
+  expect return_percent(registry, :okoro, :cell, 1821) == 200
+}
+
 test "a licence raises the price, and its royalty lowers the gain" {
   registry = after_wire(round_web(), :patent)
   expect prospects.price(registry, :thorne, :silk_wire, 1834) == 140
