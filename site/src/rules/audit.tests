@@ -5,6 +5,7 @@ import ./helpers { Style, next_move }
 import ./inventions { Invention }
 import ./model { Model }
 import ./web { Seed, Web }
+import ./workshops { Workshop }
 
 // A simple player never deals in quarters or gives up an old secret, so this one has whims too.
 // They may be refused.
@@ -26,31 +27,69 @@ fn whimsical_move(game: Game, style: Style, edit rng: random.Rng) -> Move {
   if whims.is_empty() { next_move(game, style) } else { whims[rng.below(whims.size)] }
 }
 
-fn audited_game(seed: Seed, style: Style) -> Game {
+// Something that happened in a rival's turn. Games that had none of these would test very little.
+type Turn = began | waited | passed_over_a_better | broke_a_tie
+
+// Sees that a rival began the affordable project with the best return, and begins it in the model.
+fn audit_turn(edit model: Model, rival: Workshop, after: Game, edit seen: Set<Turn>) {
+  begun = Invention.all.filter(it => {
+    after.registry.works.get(it) is some(work) and work.owner == rival and work.begun == model.year
+  })
+
+  open = Invention.all.filter(it => model.has_free_bench(rival) and model.is_open_to(rival, it))
+  affordable = open.filter(it => model.can_afford(rival, it))
+  best_return = affordable.map(it => model.return_percent(rival, it)).max() else {
+    expect begun.is_empty()
+    if not open.is_empty() { seen.add(:waited) }
+    return
+  }
+
+  // A tie goes to the earlier invention.
+  best = affordable.filter(it => model.return_percent(rival, it) == best_return)
+  expect begun == [best[0]]
+
+  seen.add(:began)
+  if best.size > 1 { seen.add(:broke_a_tie) }
+  if open.any(it => model.return_percent(rival, it) > best_return) {
+    seen.add(:passed_over_a_better)
+  }
+
+  model.begin(rival, best[0])
+}
+
+fn audited_game(seed: Seed, style: Style, edit seen: Set<Turn>) -> Game {
   var game = Game(Web(seed)), rng = random.new(seed)
   while not game.is_over() {
     move = whimsical_move(game, style, edit rng)
-    model = Model.of(game)
-    entered = game.books.payments.size
+    var model = Model.of(game)
     game.play(move) catch _ { continue }
     if move == :end_year {
-      booked = game.books.payments[entered..]
-      expect booked.filter(it => not (it.reason is :experiment(_) | :licence(_, _)))
-        == model.income()
+      for rival in model.turn_order() { audit_turn(edit model, rival, game, edit seen) }
+      model.close_year()
+      expect Model.of(game) == model
     }
   }
 
   game
 }
 
-test "in any town, each year's income and royalties go into the books" (seed: Seed, style: Style) {
+test "in any town, rivals pursue the best return and each year's income is booked" (
+  seed: Seed,
+  style: Style,
+) {
   set_time_limit(120s)
-  expect audited_game(seed, style).year == 1871
+  var seen = Set<Turn>()
+  expect audited_game(seed, style, edit seen).year == 1871
 }
 
 test "the audited games reach the cases that are easy to get wrong" {
   set_time_limit(120s)
-  games = [1, 2, 1821].flat_map(seed => Style.all.map(style => audited_game(seed, style)))
+  var games = List<Game>(), seen = Set<Turn>()
+  for seed in [1, 2, 1821] {
+    for style in Style.all { games.push(audited_game(seed, style, edit seen)) }
+  }
+
+  expect Turn.all.all(turn => seen.has(turn))
 
   // A maker pays a royalty under a patent of which it holds a quarter.
   expect games.any(game => {

@@ -3,7 +3,7 @@
 // would change both.
 import ./books { Party, Payment, Reason }
 import ./game { Game }
-import ./inventions { Invention }
+import ./inventions { Branch, Invention }
 import ./registry { Disclosure }
 import ./web { Plan, Web }
 import ./workshops { Workshop }
@@ -17,7 +17,14 @@ pub data Idea {
   holders: List<Workshop> = [],
 }
 
-pub data Model { web: Web, year: Int, benches: Int, ideas: Map<Invention, Idea>, cash: List<Int> }
+pub data Model {
+  web: Web,
+  year: Int,
+  benches: Int,
+  ideas: Map<Invention, Idea>,
+  cash: List<Int>,
+  books: List<Payment>,
+}
 
 pub fn Model.of(game: Game) -> Model {
   var ideas = Map<Invention, Idea>()
@@ -30,8 +37,14 @@ pub fn Model.of(game: Game) -> Model {
     }
   }
 
-  cash = Workshop.all.map(workshop => game.cash(workshop))
-  Model { web: game.registry.web, year: game.year, benches: Int(game.premises) + 1, ideas, cash }
+  Model {
+    web: game.registry.web,
+    year: game.year,
+    benches: Int(game.premises) + 1,
+    ideas,
+    cash: Workshop.all.map(workshop => game.cash(workshop)),
+    books: game.books.payments,
+  }
 }
 
 fn Model.plan(self, invention: Invention) -> read Plan { @web.plans[Int(invention)] }
@@ -87,7 +100,7 @@ const trades = [140, 80, 50, 70, 80, 70]
 const lecture_fees = [5, 6, 8, 10]
 
 // All that's paid when this year ends.
-pub fn Model.income(self) -> List<Payment> {
+fn Model.income(self) -> List<Payment> {
   var paid = List<Payment>()
   for workshop in Workshop.all {
     growth = if workshop == :you { 0 } else { 10 * (@year - 1821) }
@@ -134,4 +147,106 @@ fn Model.income_from(self, device: Invention) -> List<Payment> {
 
 fn Model.from_town(self, workshop: Workshop, pounds: Int, reason: Reason) -> Payment {
   Payment { year: @year, payer: :town, payee: :workshop(workshop), pounds, reason }
+}
+
+// These are in the order of `Workshop.all`.
+const specialties: List<Branch?> = [none, :science, :chemistry, :signals, :light, :power]
+
+fn Model.bill(self, workshop: Workshop, invention: Invention) -> List<Payment> {
+  cost = @plan(invention).cost
+  pounds = if specialties[Int(workshop)] == invention.branch { cost * 3 / 4 } else { cost }
+  payer: Party = :workshop(workshop)
+  fees = @patents_to_pay(workshop, invention).flat_map(need => {
+    @share_out(need, payer, @plan(need).cost * 2 / 5, :licence(need, invention))
+  })
+
+  [Payment { year: @year, payer, payee: :town, pounds, reason: :experiment(invention) }] + fees
+}
+
+fn Model.price(self, workshop: Workshop, invention: Invention) -> Int {
+  @bill(workshop, invention).sum(payment => payment.pounds)
+}
+
+pub fn Model.has_free_bench(self, workshop: Workshop) -> Bool {
+  busy = @ideas.count((_, idea) => idea.owner == workshop and idea.found > @year)
+  busy < if workshop == :you { @benches } else { 1 }
+}
+
+pub fn Model.is_open_to(self, workshop: Workshop, invention: Invention) -> Bool {
+  has_access = @plan(invention).needs.all(need => {
+    @is_found(need) and (@ideas[need].owner == workshop or @ideas[need].way is not none)
+  })
+
+  has_access and not @ideas.has(invention) and @year + @plan(invention).years <= 1871
+}
+
+pub fn Model.can_afford(self, workshop: Workshop, invention: Invention) -> Bool {
+  @is_open_to(workshop, invention) and @price(workshop, invention) <= @cash[Int(workshop)]
+}
+
+// How long a rival keeps a discovery secret and what it does then, as the standings describe it.
+fn habit(rival: Workshop, invention: Invention) -> (Int, Disclosure) {
+  is_device = invention.kind == :device
+  match rival {
+    :thorne => (if invention.kind == :theory { 0 } else { 7 }, :patent)
+    :bellamy => (0, :patent)
+    :voss => (0, if is_device { :patent } else { :publish })
+    :okoro => (if is_device { 3 } else { 0 }, :publish)
+    :quill | :you => (0, :publish)
+  }
+}
+
+fn Model.disclose(edit self, invention: Invention, way: Disclosure) {
+  idea = copy @ideas[invention]
+  holders = List.filled(if way == :patent { 4 } else { 0 }, idea.owner)
+  @ideas[invention] = Idea { ..idea, way, disclosed: @year, holders }
+}
+
+fn Model.follow_habits(edit self) {
+  for invention in Invention.all {
+    idea = @ideas.get(invention) else continue
+    (years_secret, way) = habit(idea.owner, invention)
+    if idea.owner != :you and idea.found + years_secret == @year { @disclose(invention, way) }
+  }
+}
+
+fn Model.net_income(self, workshop: Workshop) -> Int {
+  paid = @income()
+  paid.filter(it => it.payee == :workshop(workshop)).sum(it => it.pounds)
+    - paid.filter(it => it.payer == :workshop(workshop)).sum(it => it.pounds)
+}
+
+// The rival imagines that it had found the invention today, and had done what it always does.
+pub fn Model.return_percent(self, rival: Workshop, invention: Invention) -> Int {
+  var imagined = copy self
+  imagined.ideas[invention] = Idea { owner: rival, found: @year }
+  imagined.follow_habits()
+  (imagined.net_income(rival) - @net_income(rival)) * 100 / @price(rival, invention)
+}
+
+fn Model.pay(edit self, payments: [Payment]) {
+  for payment in payments.filter(it => it.pounds != 0) {
+    if payment.payer is :workshop(payer) { @cash[Int(payer)] -= payment.pounds }
+    if payment.payee is :workshop(payee) { @cash[Int(payee)] += payment.pounds }
+    @books.push(payment)
+  }
+}
+
+pub fn Model.begin(edit self, workshop: Workshop, invention: Invention) {
+  @pay(@bill(workshop, invention))
+  @ideas[invention] = Idea { owner: workshop, found: @year + @plan(invention).years }
+}
+
+// Thorne picks first in 1821, Bellamy in 1822, and so on round the five.
+pub fn Model.turn_order(self) -> List<Workshop> {
+  ring: List<Workshop> = [:thorne, :bellamy, :voss, :okoro, :quill]
+  first = (@year - 1821) % 5
+  ring[first..] + ring[..first]
+}
+
+// What happens once the rivals have had their turns.
+pub fn Model.close_year(edit self) {
+  @pay(@income())
+  @year += 1
+  @follow_habits()
 }
