@@ -1,4 +1,4 @@
-// Whole games, with each year checked against the plain rules in model.tests.
+// Whole games, with each move checked against the plain rules in model.tests.
 import random
 import ./game { Game, Move }
 import ./helpers { Style, next_move }
@@ -62,18 +62,28 @@ fn audited_game(seed: Seed, style: Style, edit seen: Set<Turn>) -> Game {
   while not game.is_over() {
     move = whimsical_move(game, style, edit rng)
     var model = Model.of(game)
-    game.play(move) catch _ { continue }
+    is_accepted = accepts(edit game, move)
     if move == :end_year {
+      expect is_accepted
       for rival in model.turn_order() { audit_turn(edit model, rival, game, edit seen) }
       model.close_year()
-      expect Model.of(game) == model
+    } else {
+      expect is_accepted == model.play(move)
     }
+
+    expect Model.of(game) == model
   }
 
+  expect Workshop.all.all(it => game.fortune(it) == Model.of(game).fortune(it))
   game
 }
 
-test "in any town, rivals pursue the best return and each year's income is booked" (
+fn accepts(edit game: Game, move: Move) -> Bool {
+  game.play(move) catch _ { return false }
+  true
+}
+
+test "in any town, every move and every rival's turn keeps the plain rules" (
   seed: Seed,
   style: Style,
 ) {
@@ -85,11 +95,22 @@ test "in any town, rivals pursue the best return and each year's income is booke
 test "the audited games reach the cases that are easy to get wrong" {
   set_time_limit(120s)
   var games = List<Game>(), seen = Set<Turn>()
-  for seed in [1, 2, 1821] {
+
+  // In the last town, a rival picks just after selling a quarter of a patent of that same year.
+  for seed in [1, 2, 1821, 827155] {
     for style in Style.all { games.push(audited_game(seed, style, edit seen)) }
   }
 
   expect Turn.all.all(turn => seen.has(turn))
+
+  expect games.any(game => game.premises == :institute)
+
+  // The player buys a quarter of a rival's patent.
+  expect games.any(game => {
+    game.books.payments.any(it => {
+      it.reason is :quarter(patented) and game.registry.works[patented].owner != :you
+    })
+  })
 
   // A maker pays a royalty under a patent of which it holds a quarter.
   expect games.any(game => {
@@ -106,4 +127,29 @@ test "the audited games reach the cases that are easy to get wrong" {
         )
     })
   })
+}
+
+test "skipping ahead is ending each year in turn, up to the first new choice" (
+  seed: Seed,
+  style: Style,
+) {
+  set_time_limit(120s)
+  var game = Game(Web(seed))
+  while not game.is_over() {
+    move = next_move(game, style)
+    if move != :end_year {
+      game.play(move)
+      continue
+    }
+
+    var stepped = copy game
+    for _ in 0..5 {
+      stepped.play(:end_year)
+      has_new_choice = not stepped.ready_to_fund().all(it => game.obstacle_to(it) is none)
+      if has_new_choice or stepped.year == 1871 or not stepped.undecided.is_empty() { break }
+    }
+
+    game.play(:skip_ahead)
+    expect game == stepped
+  }
 }

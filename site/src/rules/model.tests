@@ -2,7 +2,7 @@
 // web, but calls none of its rules and has its own copy of each number. Keep it so, or one slip
 // would change both.
 import ./books { Party, Payment, Reason }
-import ./game { Game }
+import ./game { Game, Move }
 import ./inventions { Branch, Invention }
 import ./registry { Disclosure }
 import ./web { Plan, Web }
@@ -24,6 +24,7 @@ pub data Model {
   ideas: Map<Invention, Idea>,
   cash: List<Int>,
   books: List<Payment>,
+  questions: List<Invention>,
 }
 
 pub fn Model.of(game: Game) -> Model {
@@ -44,6 +45,7 @@ pub fn Model.of(game: Game) -> Model {
     ideas,
     cash: Workshop.all.map(workshop => game.cash(workshop)),
     books: game.books.payments,
+    questions: game.undecided,
   }
 }
 
@@ -205,8 +207,9 @@ fn Model.disclose(edit self, invention: Invention, way: Disclosure) {
 fn Model.follow_habits(edit self) {
   for invention in Invention.all {
     idea = @ideas.get(invention) else continue
+    if idea.owner == :you or idea.way is not none { continue }
     (years_secret, way) = habit(idea.owner, invention)
-    if idea.owner != :you and idea.found + years_secret == @year { @disclose(invention, way) }
+    if idea.found + years_secret == @year { @disclose(invention, way) }
   }
 }
 
@@ -248,5 +251,80 @@ pub fn Model.turn_order(self) -> List<Workshop> {
 pub fn Model.close_year(edit self) {
   @pay(@income())
   @year += 1
+  @questions = Invention.all.filter(it => @is_your_secret(it) and @ideas[it].found == @year)
   @follow_habits()
+}
+
+// Makes one of the player's moves within a year. Returns false if it isn't allowed.
+pub fn Model.play(edit self, move: Move) -> Bool {
+  is_answer = move is :keep_secret(it) | :disclose(it, _) and @questions.has(it)
+  if @year == 1871 and not is_answer { return false }
+  match move {
+    :fund(it) if @has_free_bench(:you) and @can_afford(:you, it) => @begin(:you, it)
+    :keep_secret(it) if is_answer => @questions.retain(other => other != it)
+    :disclose(it, way) if @is_your_secret(it) => {
+      @disclose(it, way)
+      @questions.retain(other => other != it)
+    }
+    :expand => return @expand()
+    :sell_quarter(it) => return @sell_quarter(it)
+    :buy_quarter(it) => return @buy_quarter(it)
+    else => return false
+  }
+
+  true
+}
+
+fn Model.is_your_secret(self, invention: Invention) -> Bool {
+  @is_found(invention) and @ideas[invention].owner == :you and @ideas[invention].way is none
+}
+
+// The second bench, the third and the fourth.
+const bench_prices = [250, 1200, 5000]
+
+fn Model.expand(edit self) -> Bool {
+  pounds = bench_prices.get(@benches - 1) else return false
+  if @cash[Int(Workshop.you)] < pounds { return false }
+  @pay([Payment { year: @year, payer: :workshop(:you), payee: :town, pounds, reason: :premises }])
+  @benches += 1
+  true
+}
+
+fn Model.sell_quarter(edit self, patented: Invention) -> Bool {
+  richest = Workshop.all[1..].sorted_by(rival => -@cash[Int(rival)])[0]
+  @trade(patented, :you, richest, 70)
+}
+
+fn Model.buy_quarter(edit self, patented: Invention) -> Bool {
+  if @patent_years_left(patented) == 0 { return false }
+  sellers = Workshop.all[1..].filter(rival => @ideas[patented].holders[1..].has(rival))
+  poorest = sellers.sorted_by(rival => @cash[Int(rival)]).first() else return false
+  @trade(patented, poorest, :you, 110)
+}
+
+fn Model.trade(
+  edit self,
+  patented: Invention,
+  seller: Workshop,
+  buyer: Workshop,
+  percent: Int,
+) -> Bool {
+  royalties = @income().filter(it => it.reason is :royalty(under, _) and under == patented)
+  years = min(@patent_years_left(patented), 1871 - @year)
+  pounds = royalties.sum(it => it.pounds) * years * percent / 400
+  if pounds == 0 or pounds > @cash[Int(buyer)] { return false }
+
+  // The first quarter is the inventor's for good.
+  at = @ideas[patented].holders.find_last_where(holder => holder == seller) else return false
+  if at == 0 { return false }
+  @ideas[patented].holders[at] = buyer
+  (payer, payee) = (Party.workshop(buyer), Party.workshop(seller))
+  @pay([Payment { year: @year, payer, payee, pounds, reason: :quarter(patented) }])
+  true
+}
+
+pub fn Model.fortune(self, workshop: Workshop) -> Int {
+  received = @income().filter(it => it.payee == :workshop(workshop))
+  lasting = received.filter(it => not (it.reason is :trade | :royalty(_, _)))
+  @cash[Int(workshop)] + 5 * lasting.sum(it => it.pounds)
 }
