@@ -19,6 +19,11 @@ pub type Registry { pub readonly web: Web, pub readonly works: Map<Invention, Wo
         and (source.owner == work.owner or source.stage is not :secret)
     }
   }
+  // A patent's first quarter belongs to whoever made the discovery.
+  claim every _, work in @works {
+    if work.stage is :patented(patent) { patent.holders[0] == work.owner }
+  }
+  claim every method { keeps_expiry_dates(old self, self) }
 
 pub fn Registry.new(take web: Web) -> Registry { Registry { web, works: Map() } }
 
@@ -60,7 +65,6 @@ pub fn Registry.discoveries_of(self, workshop: Workshop) -> List<Invention> {
 pub fn Registry.begin(edit self, workshop: Workshop, invention: Invention, year: Int) -> Bool {
   claim result == (old self).can_begin(workshop, invention)
   claim if result { @works.get(invention)?.owner == workshop } else { identical(self, old self) }
-  claim keeps_expiry_dates(old self, self)
 
   if not @can_begin(workshop, invention) { return false }
   found = year + @web.plan(invention).years
@@ -70,8 +74,6 @@ pub fn Registry.begin(edit self, workshop: Workshop, invention: Invention, year:
 
 // Ends an experiment whose time has come. What it finds is its owner's secret.
 pub fn Registry.finish(edit self, invention: Invention, year: Int) {
-  claim keeps_expiry_dates(old self, self)
-
   if edit @works.get(invention) is some(work) and work.stage is :underway and work.found <= year {
     work.stage = :secret
   }
@@ -92,8 +94,6 @@ pub fn Registry.disclose(
   claim if result {
     every other: Workshop { @has_access(other, invention) }
   }
-
-  claim keeps_expiry_dates(old self, self)
 
   if not @is_secret_of(workshop, invention) { return false }
   @works[invention].stage = match way {
@@ -116,7 +116,6 @@ pub fn Registry.hand_over(
   buyer: Workshop,
 ) -> Bool {
   claim if not result { identical(self, old self) }
-  claim keeps_expiry_dates(old self, self)
 
   var patent = @patent(invention) else return false
   if not patent.hand_over(seller, buyer) { return false }

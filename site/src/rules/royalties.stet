@@ -17,11 +17,28 @@ pub fn licences_needed(
   invention: Invention,
   year: Int,
 ) -> List<Invention> {
+  claim result == registry.web.plan(invention).needs
+    .filter(need => { must_pay_for(registry, workshop, need, year) })
+
   registry.web.plan(invention).needs.filter(need => {
     registry.patent(need) is some(patent)
       and patent.is_in_force(year)
       and patent.inventor() != workshop
   })
+}
+
+// Until a patent expires, everyone pays to use it but the workshop that made the discovery. It
+// makes no difference who holds its quarters.
+pub spec fn must_pay_for(
+  registry: Registry,
+  workshop: Workshop,
+  patented: Invention,
+  year: Int,
+) -> Bool {
+  registry.works.get(patented) is some(work)
+    and work.stage is :patented(patent)
+    and year < patent.expires
+    and work.owner != workshop
 }
 
 pub fn licence_fee(registry: Registry, patented: Invention) -> Int {
