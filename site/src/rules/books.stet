@@ -34,6 +34,19 @@ pub fn Payment.gain_for(self, workshop: Workshop) -> Int {
   received - paid
 }
 
+pub spec fn made_for(reason: Reason, payments: [Payment]) -> [Payment] {
+  payments.filter(payment => payment.reason == reason)
+}
+
+// Adding payments for one reason leaves those for every other as they were.
+pub proof fn adding(before: [Payment], added: [Payment], reason: Reason) {
+  require every payment in added { payment.reason == reason }
+  claim made_for(reason, before + added) == made_for(reason, before) + added
+  claim every other: Reason {
+    if other != reason { made_for(other, before + added) == made_for(other, before) }
+  }
+}
+
 pub type Books { pub readonly payments: List<Payment>, balances: List<Int> }
   claim @balances.size == Workshop.all.size
   // Nobody is ever in debt, and nobody has a pound that the payments don't account for.

@@ -37,6 +37,15 @@ spec fn Patent.is_fair(self, payout: Payout, owed: Int) -> Bool {
     and (payout.pounds * quarters - exact_quarters).abs() < quarters
 }
 
+// It's less than a pound from the workshop's exact share, so it's nothing if that holds no quarter.
+pub spec fn Patent.is_share(self, workshop: Workshop, owed: Int, pounds: Int) -> Bool {
+  (pounds * 4 - owed * @holders.count(holder => holder == workshop)).abs() < 4
+}
+
+pub spec fn paid_to(payouts: [Payout], workshop: Workshop) -> Int {
+  payouts.sum(payout => if payout.holder == workshop { payout.pounds } else { 0 })
+}
+
 // Splits what's owed under the patent in a year. An odd pound is carried on to the next holder.
 pub fn Patent.split(self, owed: Int, year: Int) -> List<Payout> {
   require owed >= 0
@@ -62,6 +71,10 @@ pub fn Patent.split(self, owed: Int, year: Int) -> List<Payout> {
     }
   }
 
+  claim every workshop: Workshop {
+    if year < @expires { @is_share(workshop, owed, paid_to(result, workshop)) }
+  }
+
   var payouts = List<Payout>(), carried = 0
   if not @is_in_force(year) { return payouts }
   for at, holder in Workshop.all {
@@ -72,6 +85,14 @@ pub fn Patent.split(self, owed: Int, year: Int) -> List<Payout> {
     invariant every other: Workshop {
       if Int(other) < at and owed * @quarters_of(other) >= quarters {
         any payout in payouts { payout.holder == other }
+      }
+    }
+
+    invariant every other: Workshop {
+      if Int(other) < at {
+        @is_share(other, owed, paid_to(payouts, other))
+      } else {
+        paid_to(payouts, other) == 0
       }
     }
 

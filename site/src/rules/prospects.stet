@@ -1,5 +1,5 @@
 // What an experiment would cost a workshop, and what it would earn in a year like this one.
-import ./books { Payment }
+import ./books { Payment, made_for }
 import ./calendar { closing_year }
 import ./income
 import ./inventions { Invention }
@@ -22,6 +22,10 @@ pub fn bill(
   invention: Invention,
   year: Int,
 ) -> List<Payment> {
+  claim every need: Invention {
+    pays_for_licence(result, registry, workshop, need, invention, year)
+  }
+
   pounds = cost_for(registry, workshop, invention)
   cost = Payment {
     year,
@@ -31,12 +35,49 @@ pub fn bill(
     reason: :experiment(invention),
   }
 
-  fees = royalties.licences_needed(registry, workshop, invention, year).flat_map(need => {
-    fee = royalties.licence_fee(registry, need)
-    royalties.to_holders(registry, need, cost.payer, fee, :licence(need, invention), year)
-  })
+  var paid: List<Payment> = [cost]
+  needed = royalties.licences_needed(registry, workshop, invention, year)
+  prove every later in 0..needed.size {
+    every earlier in 0..later { needed[earlier] != needed[later] }
+  }
 
-  [cost] + fees
+  for at, need in needed {
+    invariant every it: Invention {
+      if needed[..at].has(it) {
+        pays_for_licence(paid, registry, workshop, it, invention, year)
+      } else {
+        made_for(:licence(it, invention), paid).is_empty()
+      }
+    }
+
+    fee = royalties.licence_fee(registry, need)
+    shares = royalties.to_holders(registry, need, cost.payer, fee, :licence(need, invention), year)
+    proof books.adding(paid, shares, :licence(need, invention))
+    prove not needed[..at].has(need)
+    paid.extend(shares)
+  }
+
+  paid
+}
+
+// A licence costs 40% of what the patented experiment did, and its holders share that. Nothing is
+// paid for one that isn't needed.
+pub spec fn pays_for_licence(
+  payments: [Payment],
+  registry: Registry,
+  workshop: Workshop,
+  need: Invention,
+  invention: Invention,
+  year: Int,
+) -> Bool {
+  fees = made_for(:licence(need, invention), payments)
+  if registry.web.plan(invention).needs.has(need)
+      and royalties.must_pay_for(registry, workshop, need, year)
+      and registry.patent(need) is some(patent) {
+    royalties.is_split(fees, :workshop(workshop), patent, registry.web.plan(need).cost * 40 / 100)
+  } else {
+    fees.is_empty()
+  }
 }
 
 pub fn price(registry: Registry, workshop: Workshop, invention: Invention, year: Int) -> Int {

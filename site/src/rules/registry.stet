@@ -74,6 +74,18 @@ pub fn Registry.begin(edit self, workshop: Workshop, invention: Invention, year:
 
 // Ends an experiment whose time has come. What it finds is its owner's secret.
 pub fn Registry.finish(edit self, invention: Invention, year: Int) {
+  claim @web == old @web
+  claim every other: Invention {
+    if other == invention
+        and (old @works).get(other) is some(work)
+        and work.stage is :underway
+        and work.found <= year {
+      @works.get(other) == Work { ..work, stage: :secret }
+    } else {
+      @works.get(other) == (old @works).get(other)
+    }
+  }
+
   if edit @works.get(invention) is some(work) and work.stage is :underway and work.found <= year {
     work.stage = :secret
   }

@@ -1,6 +1,7 @@
 // What's paid under patents: a fee for a licence, and a royalty on each year's sales.
 import ./books { Party, Payment, Reason }
 import ./inventions { Invention }
+import ./patent { Patent }
 import ./registry { Registry }
 import ./workshops { Workshop }
 
@@ -65,6 +66,10 @@ pub fn to_holders(
       and is_due_under(registry, patented, payment)
   }
 
+  claim if registry.patent(patented) is some(patent) and year < patent.expires {
+    is_split(result, payer, patent, owed)
+  }
+
   patent = registry.patent(patented) else return []
   patent.split(owed, year).map(payout => {
     Payment { year, payer, payee: :workshop(payout.holder), pounds: payout.pounds, reason }
@@ -77,4 +82,17 @@ pub spec fn is_due_under(registry: Registry, patented: Invention, payment: Payme
     and payment.year < patent.expires
     and payment.payee is :workshop(holder)
     and patent.holders.has(holder)
+}
+
+// These payments are all from the payer and add up to what it owes, and each holder gets its share.
+pub spec fn is_split(payments: [Payment], payer: Party, patent: Patent, owed: Int) -> Bool {
+  opaque
+
+  payments.all(payment => payment.payer == payer)
+    and payments.sum(payment => payment.pounds) == owed
+    and every holder: Workshop { patent.is_share(holder, owed, received_by(holder, payments)) }
+}
+
+spec fn received_by(workshop: Workshop, payments: [Payment]) -> Int {
+  payments.sum(payment => if payment.payee == :workshop(workshop) { payment.pounds } else { 0 })
 }

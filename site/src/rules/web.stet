@@ -17,6 +17,10 @@ pub data Plan {
   market: Int,
   renown: Int,
 }
+  // No prerequisite is listed twice, or its patent would be paid for twice.
+  where every later in 0..needs.size {
+    every earlier in 0..later { needs[earlier] != needs[later] }
+  }
 
 // For a few years, the town spends half as much again on one branch's devices.
 pub data Craze { branch: Branch, from: Int, until: Int }
