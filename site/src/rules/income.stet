@@ -1,8 +1,12 @@
 // What each workshop earns in a year, from lectures, products and patents.
-import ./books { Party, Payment, Reason }
+import ./books { Party, Payment, Reason, made_for }
 import ./inventions { Invention }
 import ./registry { Registry, Stage, Work }
 import ./royalties { is_due_under, to_holders }
+import ./royalty_rules {
+  account_of, is_about, pays_for_copies, pays_for_use, pays_royalties, pays_royalties_on,
+  sales_and_orders,
+}
 import ./workshops { Premises, Workshop }
 
 // An invention's makers spend this share of its market on the device that it buys.
@@ -52,21 +56,34 @@ pub fn renown(registry: Registry, workshop: Workshop) -> Int {
 // them. `premises` are the player's.
 pub fn payments(registry: Registry, premises: Premises, year: Int) -> List<Payment> {
   claim every payment in result { respects_patents(registry, payment) }
+  claim pays_royalties(result, registry, year)
 
   var all = List<Payment>()
   for workshop in Workshop.all {
+    invariant every payment in all { payment.reason is :trade | :lectures }
+
     fee = if workshop == :you { premises.lecture_fee } else { workshops.rival_lecture_fee }
     all.push(from_town(workshop, workshop.trade_in(year), :trade, year))
     all.push(from_town(workshop, renown(registry, workshop) * fee, :lectures, year))
   }
 
-  for invention in Invention.all {
+  all.retain(payment => payment.pounds > 0)
+  for at, invention in Invention.all {
     invariant every payment in all { respects_patents(registry, payment) }
+    invariant every device: Invention {
+      if Int(device) < at {
+        pays_royalties_on(device, account_of(device, all), registry, year)
+      } else {
+        account_of(device, all).is_empty()
+      }
+    }
 
-    all.extend(payments_for_device(registry, invention, year))
+    account = payments_for_device(registry, invention, year)
+    proof royalty_rules.adding_account(all, account, invention)
+    all.extend(account)
   }
 
-  all.filter(payment => payment.pounds > 0)
+  all
 }
 
 // No royalty is paid in or after the year that its patent expires, or to anyone but a holder.
@@ -79,25 +96,53 @@ spec fn respects_patents(registry: Registry, payment: Payment) -> Bool {
 }
 
 fn payments_for_device(registry: Registry, device: Invention, year: Int) -> List<Payment> {
-  claim every payment in result { respects_patents(registry, payment) }
+  claim every payment in result {
+    respects_patents(registry, payment) and is_about(device, payment)
+  }
+
+  claim pays_royalties_on(device, result, registry, year)
 
   work = registry.discovery(device) else return []
   var paid = takings(registry, device, work, year)
-  royalty = paid.sum(payment => payment.pounds) * royalties.royalty_percent / 100
+  taken = paid.sum(payment => payment.pounds)
+  royalty = taken * royalties.royalty_percent / 100
   maker: Party = :workshop(work.owner)
-  for need in royalties.licences_needed(registry, work.owner, device, year) {
-    invariant every payment in paid { respects_patents(registry, payment) }
+  needed = royalties.licences_needed(registry, work.owner, device, year)
+  for at, need in needed {
+    invariant every payment in paid {
+      respects_patents(registry, payment) and is_about(device, payment)
+    }
 
-    paid.extend(to_holders(registry, need, maker, royalty, :royalty(need, device), year))
+    invariant sales_and_orders(paid) == taken
+    invariant every it: Invention {
+      if needed[..at].has(it) {
+        pays_for_use(made_for(:royalty(it, device), paid), registry, it, device, taken, year)
+      } else {
+        made_for(:royalty(it, device), paid).is_empty()
+      }
+    }
+
+    shares = to_holders(registry, need, maker, royalty, :royalty(need, device), year)
+    proof books.adding(paid, shares, :royalty(need, device))
+    prove not needed[..at].has(need)
+    paid.extend(shares)
   }
 
   copying = demand_for(registry, device, year) * copying_percent / 100
-  paid + to_holders(registry, device, :town, copying, :royalty(device, device), year)
+  shares = to_holders(registry, device, :town, copying, :royalty(device, device), year)
+  proof books.adding(paid, shares, :royalty(device, device))
+  prove not needed.has(device)
+  prove sales_and_orders(paid + shares) == taken
+  prove made_for(:royalty(device, device), paid + shares) == shares
+  prove pays_for_copies(shares, registry, device, year)
+  paid + shares
 }
 
 // The inventor's part of the town's spending on a device, and of each customer's orders.
 fn takings(registry: Registry, device: Invention, work: Work, year: Int) -> List<Payment> {
-  claim every payment in result { payment.reason is :sales(_) | :orders(_, _) }
+  claim every payment in result {
+    payment.reason is :sales(it) | :orders(it, _) and it == device
+  }
 
   percent = inventors_percent(work.stage, year)
   sales = market_for(registry, device, year) * percent / 100
@@ -106,7 +151,8 @@ fn takings(registry: Registry, device: Invention, work: Work, year: Int) -> List
     from_town(work.owner, pounds, :orders(device, customer), year)
   })
 
-  [from_town(work.owner, sales, :sales(device), year)] + orders
+  all = [from_town(work.owner, sales, :sales(device), year)] + orders
+  all.filter(payment => payment.pounds > 0)
 }
 
 // What's spent on a device in a year, with all its makers together.

@@ -37,10 +37,6 @@ pub fn bill(
 
   var paid: List<Payment> = [cost]
   needed = royalties.licences_needed(registry, workshop, invention, year)
-  prove every later in 0..needed.size {
-    every earlier in 0..later { needed[earlier] != needed[later] }
-  }
-
   for at, need in needed {
     invariant every it: Invention {
       if needed[..at].has(it) {

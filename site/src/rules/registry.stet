@@ -14,7 +14,8 @@ pub type Registry { pub readonly web: Web, pub readonly works: Map<Invention, Wo
   // Whoever has begun or finished an invention has access to all its prerequisites.
   claim every invention, work in @works {
     every need in @web.plan(invention).needs {
-      @works.get(need) is some(source)
+      need != invention
+        and @works.get(need) is some(source)
         and source.stage is not :underway
         and (source.owner == work.owner or source.stage is not :secret)
     }

@@ -20,6 +20,9 @@ pub fn licences_needed(
 ) -> List<Invention> {
   claim result == registry.web.plan(invention).needs
     .filter(need => { must_pay_for(registry, workshop, need, year) })
+  claim every later in 0..result.size {
+    every earlier in 0..later { result[earlier] != result[later] }
+  }
 
   registry.web.plan(invention).needs.filter(need => {
     registry.patent(need) is some(patent)

@@ -1,0 +1,89 @@
+// Which royalties a year's payments must have, for the claims in income.stet and game.stet. None of
+// this runs, and it has its own copy of each rate, so that a slip in the code's is noticed.
+import ./books { Payment, made_for }
+import ./income
+import ./inventions { Invention }
+import ./registry { Registry }
+import ./royalties { is_split, must_pay_for }
+
+// These payments have all the royalties of a year, and no others.
+pub spec fn pays_royalties(payments: [Payment], registry: Registry, year: Int) -> Bool {
+  every device: Invention {
+    pays_royalties_on(device, account_of(device, payments), registry, year)
+  }
+}
+
+// A device's sales and orders, and the royalties that are paid on it.
+pub spec fn account_of(device: Invention, payments: [Payment]) -> [Payment] {
+  payments.filter(payment => is_about(device, payment))
+}
+
+pub spec fn is_about(device: Invention, payment: Payment) -> Bool {
+  payment.reason is :sales(it) | :orders(it, _) | :royalty(_, it) and it == device
+}
+
+pub spec fn pays_royalties_on(
+  device: Invention,
+  account: [Payment],
+  registry: Registry,
+  year: Int,
+) -> Bool {
+  opaque
+
+  every patented: Invention {
+    paid = made_for(:royalty(patented, device), account)
+    if patented == device {
+      pays_for_copies(paid, registry, device, year)
+    } else {
+      pays_for_use(paid, registry, patented, device, sales_and_orders(account), year)
+    }
+  }
+}
+
+// While a device's patent lasts, the town's makers pay 25% of its demand.
+pub spec fn pays_for_copies(
+  paid: [Payment],
+  registry: Registry,
+  device: Invention,
+  year: Int,
+) -> Bool {
+  if registry.patent(device) is some(patent) and year < patent.expires {
+    is_split(paid, :town, patent, income.demand_for(registry, device, year) * 25 / 100)
+  } else {
+    paid.is_empty()
+  }
+}
+
+// A device's maker pays 30% of what it took, under each patent that the device is built on.
+pub spec fn pays_for_use(
+  paid: [Payment],
+  registry: Registry,
+  patented: Invention,
+  device: Invention,
+  taken: Int,
+  year: Int,
+) -> Bool {
+  if registry.discovery(device) is some(work)
+      and registry.web.plan(device).needs.has(patented)
+      and must_pay_for(registry, work.owner, patented, year)
+      and registry.patent(patented) is some(patent) {
+    is_split(paid, :workshop(work.owner), patent, taken * 30 / 100)
+  } else {
+    paid.is_empty()
+  }
+}
+
+pub spec fn sales_and_orders(account: [Payment]) -> Int {
+  account.sum(it => if it.reason is :sales(_) | :orders(_, _) { it.pounds } else { 0 })
+}
+
+// Adding to one device's account leaves every other as it was.
+pub proof fn adding_account(before: [Payment], added: [Payment], device: Invention) {
+  require every payment in added { is_about(device, payment) }
+  claim account_of(device, before + added) == account_of(device, before) + added
+  claim every other: Invention {
+    if other != device {
+      account_of(other, before + added) == account_of(other, before)
+    }
+  }
+}
