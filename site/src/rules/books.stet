@@ -34,6 +34,9 @@ pub fn Payment.gain_for(self, workshop: Workshop) -> Int {
   received - paid
 }
 
+// It's part of an experiment's price.
+pub spec fn is_bill(payment: Payment) -> Bool { payment.reason is :experiment(_) | :licence(_, _) }
+
 pub spec fn made_for(reason: Reason, payments: [Payment]) -> [Payment] {
   payments.filter(payment => payment.reason == reason)
 }
@@ -70,6 +73,16 @@ pub fn Books.pay(edit self, payment: Payment) {
   if payment.payer is :workshop(payer) { @balances[Int(payer)] -= payment.pounds }
   if payment.payee is :workshop(payee) { @balances[Int(payee)] += payment.pounds }
   @payments.push(payment)
+}
+
+pub fn Books.pay_all(edit self, payments: [Payment]) {
+  claim @payments == old @payments + payments
+
+  for at, payment in payments {
+    invariant @payments == old @payments + payments[..at]
+
+    @pay(payment)
+  }
 }
 
 test "a payment between workshops moves cash from one to the other" {

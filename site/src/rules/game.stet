@@ -10,6 +10,7 @@ import ./registry { Disclosure, Registry }
 import ./rivals
 import ./web { Web }
 import ./workshops { Premises, Workshop }
+import ./year_rules { adds_only_bills, books_the_year, entered_since, pays_for_licences }
 
 // A fortune counts this many years of sales and lectures, as a buyer of the business would.
 pub const goodwill_years = 5
@@ -112,6 +113,9 @@ pub fn Game.play(edit self, move: Move) {
     only_answers(old self, self) and (fails or any it in old @undecided { answers(move, it) })
   }
 
+  claim if succeeds and move is :end_year { books_the_year(old self, self) }
+  claim if succeeds and move is :fund(it) { pays_for_licences(old self, self, :you, it) }
+
   if @is_time_up() and not @is_answer(move) { fail Refusal.game_over }
   match move {
     :fund(invention) => {
@@ -192,8 +196,12 @@ fn Game.pay(edit self, payer: Party, payee: Party, pounds: Int, reason: Reason) 
 fn Game.begin(edit self, workshop: Workshop, invention: Invention) {
   claim @registry.works.get(invention)?.owner == workshop
   claim keeps_your_work(old @registry, @registry)
+  claim @year == old @year and adds_only_bills(old @books, @books)
+  claim pays_for_licences(old self, self, workshop, invention)
 
-  for payment in prospects.bill(@registry, workshop, invention, @year) { @books.pay(payment) }
+  bill = prospects.bill(@registry, workshop, invention, @year)
+  @books.pay_all(bill)
+  prove entered_since(old @books, @books) == bill
   if not @registry.begin(workshop, invention, @year) { panic("this experiment can't begin") }
 }
 
@@ -207,14 +215,21 @@ fn Game.trade(edit self, patented: Invention, proposed: broker.Deal?) {
 // The player has had first pick of the year's projects, and the rivals take turns to pick next.
 fn Game.end_year(edit self) {
   claim asks_about_discoveries(old self, self)
+  claim books_the_year(old self, self)
 
+  // An experiment earns nothing, so the rivals' picks make no difference to this.
+  due = @payments_due()
   for turn in 0..workshops.rivals.size {
     invariant keeps_your_work(old @registry, @registry)
+    invariant @year == old @year and adds_only_bills(old @books, @books)
 
     @take_turn(workshops.rivals[(@year + turn) % workshops.rivals.size])
   }
 
-  for payment in @payments_due() { @books.pay(payment) }
+  spec bills = entered_since(old @books, @books)
+  @books.pay_all(due)
+  proof year_rules.bills_then_income(bills, due)
+  prove entered_since(old @books, @books) == bills + due
   @year += 1
   @finish_experiments()
   @follow_habits()
@@ -243,6 +258,9 @@ fn Game.take_turn(edit self, rival: Workshop) {
   } else {
     identical(self, old self)
   }
+
+  claim if rival != :you { keeps_your_work(old @registry, @registry) }
+  claim @year == old @year and adds_only_bills(old @books, @books)
 
   if @free_benches(rival) <= 0 { return }
   if rivals.choose(@registry, rival, @cash(rival), @year) is some(chosen) { @begin(rival, chosen) }

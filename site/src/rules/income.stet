@@ -56,11 +56,14 @@ pub fn renown(registry: Registry, workshop: Workshop) -> Int {
 // them. `premises` are the player's.
 pub fn payments(registry: Registry, premises: Premises, year: Int) -> List<Payment> {
   claim every payment in result { respects_patents(registry, payment) }
+  claim every payment in result { payment.year == year and not books.is_bill(payment) }
   claim pays_royalties(result, registry, year)
 
   var all = List<Payment>()
   for workshop in Workshop.all {
-    invariant every payment in all { payment.reason is :trade | :lectures }
+    invariant every payment in all {
+      payment.year == year and payment.reason is :trade | :lectures
+    }
 
     fee = if workshop == :you { premises.lecture_fee } else { workshops.rival_lecture_fee }
     all.push(from_town(workshop, workshop.trade_in(year), :trade, year))
@@ -70,6 +73,7 @@ pub fn payments(registry: Registry, premises: Premises, year: Int) -> List<Payme
   all.retain(payment => payment.pounds > 0)
   for at, invention in Invention.all {
     invariant every payment in all { respects_patents(registry, payment) }
+    invariant every payment in all { payment.year == year and not books.is_bill(payment) }
     invariant every device: Invention {
       if Int(device) < at {
         pays_royalties_on(device, account_of(device, all), registry, year)
@@ -97,7 +101,7 @@ spec fn respects_patents(registry: Registry, payment: Payment) -> Bool {
 
 fn payments_for_device(registry: Registry, device: Invention, year: Int) -> List<Payment> {
   claim every payment in result {
-    respects_patents(registry, payment) and is_about(device, payment)
+    respects_patents(registry, payment) and is_about(device, payment) and payment.year == year
   }
 
   claim pays_royalties_on(device, result, registry, year)
@@ -110,7 +114,7 @@ fn payments_for_device(registry: Registry, device: Invention, year: Int) -> List
   needed = royalties.licences_needed(registry, work.owner, device, year)
   for at, need in needed {
     invariant every payment in paid {
-      respects_patents(registry, payment) and is_about(device, payment)
+      respects_patents(registry, payment) and is_about(device, payment) and payment.year == year
     }
 
     invariant sales_and_orders(paid) == taken
@@ -141,7 +145,7 @@ fn payments_for_device(registry: Registry, device: Invention, year: Int) -> List
 // The inventor's part of the town's spending on a device, and of each customer's orders.
 fn takings(registry: Registry, device: Invention, work: Work, year: Int) -> List<Payment> {
   claim every payment in result {
-    payment.reason is :sales(it) | :orders(it, _) and it == device
+    payment.reason is :sales(it) | :orders(it, _) and it == device and payment.year == year
   }
 
   percent = inventors_percent(work.stage, year)

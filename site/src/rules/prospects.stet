@@ -1,5 +1,5 @@
 // What an experiment would cost a workshop, and what it would earn in a year like this one.
-import ./books { Payment, made_for }
+import ./books { Payment, is_bill, made_for }
 import ./calendar { closing_year }
 import ./income
 import ./inventions { Invention }
@@ -22,6 +22,10 @@ pub fn bill(
   invention: Invention,
   year: Int,
 ) -> List<Payment> {
+  claim every payment in result {
+    is_bill(payment) and payment.payer == :workshop(workshop) and payment.year == year
+  }
+
   claim every need: Invention {
     pays_for_licence(result, registry, workshop, need, invention, year)
   }
@@ -38,6 +42,10 @@ pub fn bill(
   var paid: List<Payment> = [cost]
   needed = royalties.licences_needed(registry, workshop, invention, year)
   for at, need in needed {
+    invariant every payment in paid {
+      is_bill(payment) and payment.payer == :workshop(workshop) and payment.year == year
+    }
+
     invariant every it: Invention {
       if needed[..at].has(it) {
         pays_for_licence(paid, registry, workshop, it, invention, year)

@@ -66,6 +66,7 @@ pub fn to_holders(
   claim every payment in result {
     payment.payer == payer
       and payment.reason == reason
+      and payment.year == year
       and is_due_under(registry, patented, payment)
   }
 
