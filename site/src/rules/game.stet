@@ -115,6 +115,12 @@ pub fn Game.play(edit self, move: Move) {
 
   claim if succeeds and move is :end_year { books_the_year(old self, self) }
   claim if succeeds and move is :fund(it) { pays_for_licences(old self, self, :you, it) }
+  claim if move is :fund(it) {
+    succeeds
+      == (old @year < closing_year
+        and (old self).free_benches(:you) > 0
+        and rivals.is_within_reach(old @registry, :you, old @cash(:you), it, old @year))
+  }
 
   if @is_time_up() and not @is_answer(move) { fail Refusal.game_over }
   match move {

@@ -26,6 +26,7 @@ pub fn bill(
     is_bill(payment) and payment.payer == :workshop(workshop) and payment.year == year
   }
 
+  claim result.sum(payment => payment.pounds) == full_price(registry, workshop, invention, year)
   claim every need: Invention {
     pays_for_licence(result, registry, workshop, need, invention, year)
   }
@@ -46,6 +47,8 @@ pub fn bill(
       is_bill(payment) and payment.payer == :workshop(workshop) and payment.year == year
     }
 
+    invariant paid.sum(payment => payment.pounds)
+      == pounds + needed[..at].sum(it => fee_for(registry, it))
     invariant every it: Invention {
       if needed[..at].has(it) {
         pays_for_licence(paid, registry, workshop, it, invention, year)
@@ -64,8 +67,25 @@ pub fn bill(
   paid
 }
 
-// A licence costs 40% of what the patented experiment did, and its holders share that. Nothing is
-// paid for one that isn't needed.
+// An experiment costs a quarter less in a workshop's own specialty, and its licences are extra.
+pub spec fn full_price(
+  registry: Registry,
+  workshop: Workshop,
+  invention: Invention,
+  year: Int,
+) -> Int {
+  plan = registry.web.plan(invention)
+  cost = if workshop.specialty == invention.branch { plan.cost * 75 / 100 } else { plan.cost }
+  needed = plan.needs.filter(need => royalties.must_pay_for(registry, workshop, need, year))
+  cost + needed.sum(need => fee_for(registry, need))
+}
+
+// A licence costs 40% of what the patented experiment did.
+spec fn fee_for(registry: Registry, patented: Invention) -> Int {
+  registry.web.plan(patented).cost * 40 / 100
+}
+
+// A patent's holders share the fee for a licence, and nothing is paid for one that isn't needed.
 pub spec fn pays_for_licence(
   payments: [Payment],
   registry: Registry,
@@ -78,13 +98,15 @@ pub spec fn pays_for_licence(
   if registry.web.plan(invention).needs.has(need)
       and royalties.must_pay_for(registry, workshop, need, year)
       and registry.patent(need) is some(patent) {
-    royalties.is_split(fees, :workshop(workshop), patent, registry.web.plan(need).cost * 40 / 100)
+    royalties.is_split(fees, :workshop(workshop), patent, fee_for(registry, need))
   } else {
     fees.is_empty()
   }
 }
 
 pub fn price(registry: Registry, workshop: Workshop, invention: Invention, year: Int) -> Int {
+  claim result == full_price(registry, workshop, invention, year)
+
   bill(registry, workshop, invention, year).sum(payment => payment.pounds)
 }
 

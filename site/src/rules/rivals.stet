@@ -23,9 +23,30 @@ pub fn is_affordable(
   invention: Invention,
   year: Int,
 ) -> Bool {
+  claim result == is_within_reach(registry, rival, cash, invention, year)
+
   registry.can_begin(rival, invention)
     and prospects.would_finish_in_time(registry, invention, year)
     and prospects.price(registry, rival, invention, year) <= cash
+}
+
+// Nobody has begun it, and the workshop has access to all that it needs, the time and the money.
+pub spec fn is_within_reach(
+  registry: Registry,
+  workshop: Workshop,
+  cash: Int,
+  invention: Invention,
+  year: Int,
+) -> Bool {
+  plan = registry.web.plan(invention)
+  not registry.works.has(invention)
+    and year + plan.years <= 1871
+    and prospects.full_price(registry, workshop, invention, year) <= cash
+    and every need in plan.needs {
+      registry.works.get(need) is some(source)
+        and source.stage is not :underway
+        and (source.owner == workshop or source.stage is not :secret)
+    }
 }
 
 // The return that a rival sees: what the invention would add to this year's income on the rival's
