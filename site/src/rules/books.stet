@@ -77,9 +77,19 @@ pub fn Books.pay(edit self, payment: Payment) {
 
 pub fn Books.pay_all(edit self, payments: [Payment]) {
   claim @payments == old @payments + payments
+  claim every workshop: Workshop {
+    if payments.all(it => it.payer != :workshop(workshop)) {
+      @cash(workshop) >= old @cash(workshop)
+    }
+  }
 
   for at, payment in payments {
     invariant @payments == old @payments + payments[..at]
+    invariant every workshop: Workshop {
+      if payments.all(it => it.payer != :workshop(workshop)) {
+        @cash(workshop) >= old @cash(workshop)
+      }
+    }
 
     @pay(payment)
   }

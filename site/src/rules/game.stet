@@ -10,7 +10,10 @@ import ./registry { Disclosure, Registry }
 import ./rivals
 import ./web { Web }
 import ./workshops { Premises, Workshop }
-import ./year_rules { adds_only_bills, books_the_year, entered_since, pays_for_licences }
+import ./year_rules {
+  adds_only_bills, books_the_year, entered_since, has_begun, has_had_its_turn, is_idle,
+  keeps_owners, leaves_no_rival_idle, only_begins, pays_for_licences,
+}
 
 // A fortune counts this many years of sales and lectures, as a buyer of the business would.
 pub const goodwill_years = 5
@@ -67,6 +70,8 @@ pub fn Game.benches(self, workshop: Workshop) -> Int {
 }
 
 pub fn Game.free_benches(self, workshop: Workshop) -> Int {
+  claim if workshop != :you { (result > 0) == is_idle(@registry, workshop) }
+
   @benches(workshop) - @registry.experiments_of(workshop).size
 }
 
@@ -113,7 +118,10 @@ pub fn Game.play(edit self, move: Move) {
     only_answers(old self, self) and (fails or any it in old @undecided { answers(move, it) })
   }
 
-  claim if succeeds and move is :end_year { books_the_year(old self, self) }
+  claim if succeeds and move is :end_year {
+    books_the_year(old self, self) and leaves_no_rival_idle(old self, @registry)
+  }
+
   claim if succeeds and move is :fund(it) { pays_for_licences(old self, self, :you, it) }
   claim if move is :fund(it) {
     succeeds
@@ -204,6 +212,12 @@ fn Game.begin(edit self, workshop: Workshop, invention: Invention) {
   claim keeps_your_work(old @registry, @registry)
   claim @year == old @year and adds_only_bills(old @books, @books)
   claim pays_for_licences(old self, self, workshop, invention)
+  claim only_begins(old @registry, @registry) and has_begun(old @registry, @registry, workshop)
+  claim every other: Workshop {
+    if other != workshop {
+      @cash(other) >= old @cash(other) and not has_begun(old @registry, @registry, other)
+    }
+  }
 
   bill = prospects.bill(@registry, workshop, invention, @year)
   @books.pay_all(bill)
@@ -222,16 +236,14 @@ fn Game.trade(edit self, patented: Invention, proposed: broker.Deal?) {
 fn Game.end_year(edit self) {
   claim asks_about_discoveries(old self, self)
   claim books_the_year(old self, self)
+  claim leaves_no_rival_idle(old self, @registry)
+  claim every it: Workshop { it == :you or Game.take_turn(rival: it) called }
+  claim Game.take_turn.calls.size == 5
 
   // An experiment earns nothing, so the rivals' picks make no difference to this.
   due = @payments_due()
-  for turn in 0..workshops.rivals.size {
-    invariant keeps_your_work(old @registry, @registry)
-    invariant @year == old @year and adds_only_bills(old @books, @books)
-
-    @take_turn(workshops.rivals[(@year + turn) % workshops.rivals.size])
-  }
-
+  @take_turns()
+  spec picked = self
   spec bills = entered_since(old @books, @books)
   @books.pay_all(due)
   proof year_rules.bills_then_income(bills, due)
@@ -239,6 +251,7 @@ fn Game.end_year(edit self) {
   @year += 1
   @finish_experiments()
   @follow_habits()
+  prove keeps_owners(picked.registry, @registry)
 }
 
 // Ends years until the player has something new to decide.
@@ -257,12 +270,63 @@ fn Game.skip_ahead(edit self) {
   }
 }
 
+fn Game.take_turns(edit self) {
+  claim every it: Workshop { it == :you or Game.take_turn(rival: it) called }
+  claim Game.take_turn.calls.size == 5
+  claim leaves_no_rival_idle(old self, @registry)
+  claim keeps_your_work(old @registry, @registry)
+  claim @year == old @year and adds_only_bills(old @books, @books)
+
+  order = workshops.turn_order(@year)
+  for at, rival in order {
+    invariant every it in order[..at] { Game.take_turn(rival: it) called }
+    invariant Game.take_turn.calls.size == at
+    invariant keeps_your_work(old @registry, @registry)
+    invariant @year == old @year and adds_only_bills(old @books, @books)
+    invariant only_begins(old @registry, @registry)
+    invariant every other: Workshop {
+      if order[..at].has(other) {
+        has_had_its_turn(old self, @registry, other)
+      } else {
+        @cash(other) >= old @cash(other) and not has_begun(old @registry, @registry, other)
+      }
+    }
+
+    prove not order[..at].has(rival) and rival != :you
+    spec before = self
+    proof year_rules.still_within_reach(
+      old @registry,
+      @registry,
+      rival,
+      old @cash(rival),
+      @cash(rival),
+      @year,
+    )
+    prove if is_idle(old @registry, rival) { is_idle(@registry, rival) }
+    @take_turn(rival)
+    prove has_had_its_turn(old self, @registry, rival)
+    prove every other: Workshop {
+      if has_had_its_turn(old self, before.registry, other) {
+        has_had_its_turn(old self, @registry, other)
+      }
+    }
+  }
+}
+
 fn Game.take_turn(edit self, rival: Workshop) {
   claim if (old self).free_benches(rival) > 0
       and rivals.choose(old @registry, rival, old @cash(rival), old @year) is some(chosen) {
     @registry.works.get(chosen)?.owner == rival
   } else {
     identical(self, old self)
+  }
+
+  claim if rival != :you { has_had_its_turn(old self, @registry, rival) }
+  claim only_begins(old @registry, @registry)
+  claim every other: Workshop {
+    if other != rival {
+      @cash(other) >= old @cash(other) and not has_begun(old @registry, @registry, other)
+    }
   }
 
   claim if rival != :you { keeps_your_work(old @registry, @registry) }
@@ -273,6 +337,7 @@ fn Game.take_turn(edit self, rival: Workshop) {
 }
 
 fn Game.finish_experiments(edit self) {
+  claim keeps_owners(old @registry, @registry)
   claim asks_about_discoveries(old self, self)
 
   at_work = @registry.experiments_of(:you)
@@ -281,6 +346,7 @@ fn Game.finish_experiments(edit self) {
   }
 
   for invention in Invention.all {
+    invariant keeps_owners(old @registry, @registry)
     invariant every it in at_work {
       is_on_your_bench(@registry, it) or @registry.is_secret_of(:you, it)
     }
@@ -292,12 +358,17 @@ fn Game.finish_experiments(edit self) {
 }
 
 fn Game.follow_habits(edit self) {
+  claim keeps_owners(old @registry, @registry)
   claim keeps_your_work(old @registry, @registry)
 
   for rival in workshops.rivals {
+    invariant keeps_owners(old @registry, @registry)
     invariant keeps_your_work(old @registry, @registry)
 
     for invention in @registry.discoveries_of(rival) {
+      invariant keeps_owners(old @registry, @registry)
+      invariant keeps_your_work(old @registry, @registry)
+
       habit = rivals.habit(rival, invention.kind)
       if @year == @registry.works[invention].found + habit.years_secret {
         _ = @registry.disclose(rival, invention, habit.way, @year)

@@ -63,6 +63,9 @@ pub fn return_percent(registry: Registry, rival: Workshop, invention: Invention,
 // Of two with the same return, this picks the earlier invention.
 pub fn choose(registry: Registry, rival: Workshop, cash: Int, year: Int) -> Invention? {
   claim is_best_choice(result, registry, rival, cash, year)
+  claim if result is none {
+    every it: Invention { not is_within_reach(registry, rival, cash, it, year) }
+  }
 
   var best: Invention? = none, best_return = 0
   for at, invention in Invention.all {
@@ -75,6 +78,10 @@ pub fn choose(registry: Registry, rival: Workshop, cash: Int, year: Int) -> Inve
       if Int(other) < at and is_affordable(registry, rival, cash, other, year) {
         best is not none and return_percent(registry, rival, other, year) <= best_return
       }
+    }
+
+    invariant every it: Invention {
+      if best is none and Int(it) < at { not is_within_reach(registry, rival, cash, it, year) }
     }
 
     if not is_affordable(registry, rival, cash, invention, year) { continue }

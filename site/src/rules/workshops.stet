@@ -1,5 +1,5 @@
 // The player's laboratory and its five rivals.
-import ./calendar { first_year }
+import ./calendar { Year, first_year }
 import ./inventions { Branch }
 
 // `trade` is what a workshop earns in the first year from ordinary instrument making.
@@ -20,6 +20,17 @@ pub fn Workshop.trade_in(self, year: Int) -> Int {
 }
 
 pub const rivals: List<Workshop> = [:quill, :thorne, :bellamy, :voss, :okoro]
+
+// The order in which the rivals pick their projects. A different one goes first each year.
+pub fn turn_order(year: Year) -> List<Workshop> {
+  claim every workshop: Workshop { result.has(workshop) == (workshop != :you) }
+  claim every later in 0..result.size {
+    every earlier in 0..later { result[earlier] != result[later] }
+  }
+
+  first = year % rivals.size
+  rivals[first..] + rivals[..first]
+}
 
 // Each rival has one bench, and a lecture earns it this many pounds for each point of renown.
 pub const rival_lecture_fee = 4

@@ -1,8 +1,11 @@
-// What a move must put into the books, for the claims in game.stet. None of this runs.
+// What must happen when a year ends, for the claims in game.stet. None of this runs.
 import ./books { Books, Payment, is_bill }
 import ./game { Game }
 import ./inventions { Invention }
 import ./prospects
+import ./registry { Registry }
+import ./rivals { is_within_reach }
+import ./royalties
 import ./royalty_rules { account_of, pays_royalties }
 import ./workshops { Workshop }
 
@@ -46,4 +49,73 @@ pub proof fn bills_then_income(bills: [Payment], due: [Payment]) {
   claim every device: Invention { account_of(device, bills + due) == account_of(device, due) }
 
   prove every device: Invention { account_of(device, bills).is_empty() }
+}
+
+pub spec fn leaves_no_rival_idle(before: Game, after: Registry) -> Bool {
+  every rival: Workshop { rival == :you or has_had_its_turn(before, after, rival) }
+}
+
+// A rival with a free bench has begun something, unless others took all that it could afford.
+pub spec fn has_had_its_turn(before: Game, after: Registry, rival: Workshop) -> Bool {
+  if is_idle(before.registry, rival) and not has_begun(before.registry, after, rival) {
+    every it: Invention {
+      if is_within_reach(before.registry, rival, before.cash(rival), it, before.year) {
+        after.works.has(it)
+      }
+    }
+  } else {
+    true
+  }
+}
+
+pub spec fn is_idle(registry: Registry, workshop: Workshop) -> Bool {
+  every it: Invention {
+    not (registry.works.get(it) is some(work)
+      and work.owner == workshop
+      and work.stage is :underway)
+  }
+}
+
+pub spec fn has_begun(before: Registry, after: Registry, workshop: Workshop) -> Bool {
+  any it: Invention {
+    not before.works.has(it) and after.works.get(it)?.owner == workshop
+  }
+}
+
+// Experiments may have been begun, and nothing else has changed.
+pub spec fn only_begins(before: Registry, after: Registry) -> Bool {
+  identical(after.web, before.web) and every it: Invention {
+    after.works.get(it) == before.works.get(it)
+      or (not before.works.has(it) and after.works.get(it)?.stage == :underway)
+  }
+}
+
+pub spec fn keeps_owners(before: Registry, after: Registry) -> Bool {
+  every it: Invention { after.works.get(it)?.owner == before.works.get(it)?.owner }
+}
+
+// What one rival begins changes neither another's prices nor its access.
+pub proof fn still_within_reach(
+  before: Registry,
+  after: Registry,
+  rival: Workshop,
+  cash_before: Int,
+  cash_after: Int,
+  year: Int,
+) {
+  require only_begins(before, after), cash_before <= cash_after
+  claim every it: Invention {
+    if is_within_reach(before, rival, cash_before, it, year) and not after.works.has(it) {
+      is_within_reach(after, rival, cash_after, it, year)
+    }
+  }
+
+  prove every it: Invention {
+    royalties.must_pay_for(after, rival, it, year)
+      == royalties.must_pay_for(before, rival, it, year)
+  }
+
+  prove every it: Invention {
+    prospects.full_price(after, rival, it, year) == prospects.full_price(before, rival, it, year)
+  }
 }
