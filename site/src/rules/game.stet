@@ -8,6 +8,7 @@ import ./inventions { Invention }
 import ./prospects
 import ./registry { Disclosure, Registry }
 import ./rivals
+import ./royalties { is_within_term }
 import ./web { Web }
 import ./workshops { Premises, Workshop }
 import ./year_rules {
@@ -42,6 +43,12 @@ pub type Game {
   // The player's new discoveries, which are secrets until the player says otherwise.
   pub readonly undecided: List<Invention> = [],
 }
+  // A rival has one bench. The player has one in the garret, and one more with each expansion.
+  claim every workshop: Workshop {
+    @registry.benches_in_use(workshop) <= if workshop == :you { Int(@premises) + 1 } else { 1 }
+  }
+  // The books never have a royalty or a licence fee for a year in which its patent had expired.
+  claim every payment in @books.payments { is_within_term(@registry, payment) }
 
 // The player begins with the twitching wire, and nobody else knows of it.
 pub fn Game.new(take web: Web) -> Game {
@@ -70,9 +77,11 @@ pub fn Game.benches(self, workshop: Workshop) -> Int {
 }
 
 pub fn Game.free_benches(self, workshop: Workshop) -> Int {
+  claim result + @registry.benches_in_use(workshop)
+    == if workshop == :you { Int(@premises) + 1 } else { 1 }
   claim if workshop != :you { (result > 0) == is_idle(@registry, workshop) }
 
-  @benches(workshop) - @registry.experiments_of(workshop).size
+  @benches(workshop) - @registry.benches_in_use(workshop)
 }
 
 pub fn Game.price(self, workshop: Workshop, invention: Invention) -> Int {
@@ -204,10 +213,13 @@ fn Game.is_answer(self, move: Move) -> Bool {
 }
 
 fn Game.pay(edit self, payer: Party, payee: Party, pounds: Int, reason: Reason) {
+  proved require reason is :savings | :premises | :quarter(_)
+
   @books.pay(Payment { year: @year, payer, payee, pounds, reason })
 }
 
 fn Game.begin(edit self, workshop: Workshop, invention: Invention) {
+  proved require @free_benches(workshop) > 0
   claim @registry.works.get(invention)?.owner == workshop
   claim keeps_your_work(old @registry, @registry)
   claim @year == old @year and adds_only_bills(old @books, @books)
@@ -245,6 +257,8 @@ fn Game.end_year(edit self) {
   @take_turns()
   spec picked = self
   spec bills = entered_since(old @books, @books)
+  prove every payment in due { is_within_term(old @registry, payment) }
+  prove every payment in due { is_within_term(@registry, payment) }
   @books.pay_all(due)
   proof year_rules.bills_then_income(bills, due)
   prove entered_since(old @books, @books) == bills + due

@@ -26,6 +26,7 @@ pub fn bill(
     is_bill(payment) and payment.payer == :workshop(workshop) and payment.year == year
   }
 
+  claim every payment in result { royalties.is_within_term(registry, payment) }
   claim result.sum(payment => payment.pounds) == full_price(registry, workshop, invention, year)
   claim every need: Invention {
     pays_for_licence(result, registry, workshop, need, invention, year)
@@ -47,6 +48,7 @@ pub fn bill(
       is_bill(payment) and payment.payer == :workshop(workshop) and payment.year == year
     }
 
+    invariant every payment in paid { royalties.is_within_term(registry, payment) }
     invariant paid.sum(payment => payment.pounds)
       == pounds + needed[..at].sum(it => fee_for(registry, it))
     invariant every it: Invention {

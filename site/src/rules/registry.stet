@@ -25,6 +25,11 @@ pub type Registry { pub readonly web: Web, pub readonly works: Map<Invention, Wo
     if work.stage is :patented(patent) { patent.holders[0] == work.owner }
   }
   claim every method { keeps_expiry_dates(old self, self) }
+  claim every method except [begin] {
+    every workshop: Workshop {
+      @benches_in_use(workshop) <= (old self).benches_in_use(workshop)
+    }
+  }
 
 pub fn Registry.new(take web: Web) -> Registry { Registry { web, works: Map() } }
 
@@ -58,6 +63,10 @@ pub fn Registry.experiments_of(self, workshop: Workshop) -> List<Invention> {
   })
 }
 
+pub fn Registry.benches_in_use(self, workshop: Workshop) -> Int {
+  @works.count((_, work) => work.owner == workshop and work.stage is :underway)
+}
+
 pub fn Registry.discoveries_of(self, workshop: Workshop) -> List<Invention> {
   Invention.all.filter(invention => @discovery(invention)?.owner == workshop)
 }
@@ -66,6 +75,10 @@ pub fn Registry.discoveries_of(self, workshop: Workshop) -> List<Invention> {
 pub fn Registry.begin(edit self, workshop: Workshop, invention: Invention, year: Int) -> Bool {
   claim result == (old self).can_begin(workshop, invention)
   claim if result { @works.get(invention)?.owner == workshop } else { identical(self, old self) }
+  claim every other: Workshop {
+    @benches_in_use(other)
+      == (old self).benches_in_use(other) + if result and other == workshop { 1 } else { 0 }
+  }
 
   if not @can_begin(workshop, invention) { return false }
   found = year + @web.plan(invention).years

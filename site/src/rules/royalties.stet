@@ -100,3 +100,12 @@ pub spec fn is_split(payments: [Payment], payer: Party, patent: Patent, owed: In
 spec fn received_by(workshop: Workshop, payments: [Payment]) -> Int {
   payments.sum(payment => if payment.payee == :workshop(workshop) { payment.pounds } else { 0 })
 }
+
+// If it's a royalty or a licence fee, it's for a year before its patent expires.
+pub spec fn is_within_term(registry: Registry, payment: Payment) -> Bool {
+  if payment.reason is :royalty(patented, _) | :licence(patented, _) {
+    registry.patent(patented) is some(patent) and payment.year < patent.expires
+  } else {
+    true
+  }
+}
