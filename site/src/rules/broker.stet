@@ -31,6 +31,14 @@ fn quarter_price(game: Game, patented: Invention, percent: Int) -> Int? {
 
 // The richest rival buys a quarter from the player, if it has the money.
 pub fn bid(game: Game, patented: Invention) -> Deal? {
+  claim if result is some(deal) {
+    deal.seller == :you
+      and deal.buyer != :you
+      and can_spare(game, :you, patented)
+      and 0 < deal.pounds <= game.cash(deal.buyer)
+      and every rival: Workshop { rival == :you or game.cash(rival) <= game.cash(deal.buyer) }
+  }
+
   rights = try game.registry.patent(patented)
   if rights.spare_quarter(:you) is none { return none }
   pounds = try quarter_price(game, patented, bid_percent)
@@ -40,8 +48,26 @@ pub fn bid(game: Game, patented: Invention) -> Deal? {
 
 // The poorest rival with a quarter to spare offers it to the player.
 pub fn offer(game: Game, patented: Invention) -> Deal? {
+  claim if result is some(deal) {
+    deal.buyer == :you
+      and deal.seller != :you
+      and can_spare(game, deal.seller, patented)
+      and every rival: Workshop {
+        if rival != :you and can_spare(game, rival, patented) {
+          game.cash(deal.seller) <= game.cash(rival)
+        }
+      }
+  }
+
   rights = try game.registry.patent(patented)
   sellers = workshops.rivals.filter(rival => rights.spare_quarter(rival) is not none)
   seller = try sellers.min_by(rival => game.cash(rival))
   Deal { seller, buyer: :you, pounds: try quarter_price(game, patented, ask_percent) }
+}
+
+// The patent is in force, and the workshop holds a quarter of it besides the inventor's first.
+spec fn can_spare(game: Game, workshop: Workshop, patented: Invention) -> Bool {
+  game.registry.patent(patented) is some(rights)
+    and game.year < rights.expires
+    and any at in 1..4 { rights.holders[at] == workshop }
 }

@@ -5,6 +5,7 @@ import ./broker
 import ./calendar { Year, closing_year, first_year }
 import ./income
 import ./inventions { Invention }
+import ./patent { moves_a_quarter }
 import ./prospects
 import ./registry { Disclosure, Registry }
 import ./rivals
@@ -238,6 +239,26 @@ fn Game.begin(edit self, workshop: Workshop, invention: Invention) {
 }
 
 fn Game.trade(edit self, patented: Invention, proposed: broker.Deal?) {
+  claim if fails { identical(self, old self) }
+
+  // The seller gives up one quarter, and is paid the price for it.
+  claim if succeeds {
+    proposed is some(deal)
+      and (old @registry).patent(patented) is some(before)
+      and @registry.patent(patented) is some(after)
+      and moves_a_quarter(before, after, deal.seller, deal.buyer)
+      and @books.payments
+        == old @books.payments + [
+          Payment {
+            year: @year,
+            payer: :workshop(deal.buyer),
+            payee: :workshop(deal.seller),
+            pounds: deal.pounds,
+            reason: :quarter(patented),
+          },
+        ]
+  }
+
   deal = proposed else fail Refusal.not_possible
   if @cash(deal.buyer) < deal.pounds { fail Refusal.too_poor }
   if not @registry.hand_over(patented, deal.seller, deal.buyer) { fail Refusal.not_possible }

@@ -125,8 +125,24 @@ pub fn Patent.spare_quarter(self, seller: Workshop) -> Int? {
 // Returns false if the seller has no quarter to spare.
 pub fn Patent.hand_over(edit self, seller: Workshop, buyer: Workshop) -> Bool {
   claim @expires == old @expires and @holders[0] == old @holders[0]
+  claim if result {
+    moves_a_quarter(old self, self, seller, buyer)
+  } else {
+    identical(self, old self)
+  }
 
   at = @spare_quarter(seller) else return false
   @holders[at] = buyer
   true
+}
+
+pub spec fn moves_a_quarter(
+  before: Patent,
+  after: Patent,
+  seller: Workshop,
+  buyer: Workshop,
+) -> Bool {
+  any at in 1..quarters {
+    before.holders[at] == seller and after.holders == before.holders.with_item_at(at, buyer)
+  }
 }
