@@ -132,6 +132,7 @@ pub fn Game.play(edit self, move: Move) {
     books_the_year(old self, self) and leaves_no_rival_idle(old self, @registry)
   }
 
+  claim @year == old @year + Game.end_year.calls.size
   claim if succeeds and move is :fund(it) { pays_for_licences(old self, self, :you, it) }
   claim if move is :fund(it) {
     succeeds
@@ -268,7 +269,7 @@ fn Game.trade(edit self, patented: Invention, proposed: broker.Deal?) {
 // The player has had first pick of the year's projects, and the rivals take turns to pick next.
 fn Game.end_year(edit self) {
   claim asks_about_discoveries(old self, self)
-  claim books_the_year(old self, self)
+  claim @year == old @year + 1 and books_the_year(old self, self)
   claim leaves_no_rival_idle(old self, @registry)
   claim every it: Workshop { it == :you or Game.take_turn(rival: it) called }
   claim Game.take_turn.calls.size == 5
@@ -292,9 +293,11 @@ fn Game.end_year(edit self) {
 // Ends years until the player has something new to decide.
 fn Game.skip_ahead(edit self) {
   claim asks_about_discoveries(old self, self)
+  claim @year == old @year + Game.end_year.calls.size
 
   passed_over = @ready_to_fund()
   for _ in 0..longest_skip {
+    invariant @year == old @year + Game.end_year.calls.size
     invariant every it: Invention {
       if is_on_your_bench(old @registry, it) { is_on_your_bench(@registry, it) }
     }

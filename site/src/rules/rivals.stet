@@ -52,12 +52,36 @@ pub spec fn is_within_reach(
 // The return that a rival sees: what the invention would add to this year's income on the rival's
 // usual terms, as a whole percentage of its price. So it sees no craze or customer that's to come.
 pub fn return_percent(registry: Registry, rival: Workshop, invention: Invention, year: Int) -> Int {
+  claim if rival != :you {
+    gain = prospects.yearly_gain(
+      registry,
+      :garret,
+      rival,
+      invention,
+      first_terms(rival, invention.kind),
+      year,
+    )
+    result == gain * 100 / prospects.price(registry, rival, invention, year)
+  }
+
   usual = habit(rival, invention.kind)
   terms = if usual.years_secret > 0 { none } else { usual.way }
 
   // The player's premises make no difference to a rival's income.
   gain = prospects.yearly_gain(registry, :garret, rival, invention, terms, year)
   gain * 100 / prospects.price(registry, rival, invention, year)
+}
+
+// What a rival does on the day of a discovery, as the standings describe it. None stands for
+// keeping it secret.
+spec fn first_terms(rival: Workshop, kind: Kind) -> Disclosure? {
+  match rival {
+    :thorne => if kind == :theory { :patent } else { none }
+    :bellamy => :patent
+    :voss => if kind == :device { :patent } else { :publish }
+    :okoro => if kind == :device { none } else { :publish }
+    :quill | :you => :publish
+  }
 }
 
 // Of two with the same return, this picks the earlier invention.
