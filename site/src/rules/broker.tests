@@ -73,3 +73,13 @@ test "the player can't buy a quarter without the money" {
   game.play(:fund(:cell))
   expect game.play(:buy_quarter(:wire)) fails Refusal.too_poor
 }
+
+test "a rival can spend its last pound on a quarter" {
+  // Thorne and Okoro buy two quarters for £220 each, which is all that Okoro has.
+  var web = round_web()
+  web.plans[Int(Invention.wire)].market = 360
+  var game = Game(web)
+  game.play(:disclose(:wire, :patent))
+  for _ in 0..2 { game.play(:sell_quarter(:wire)) }
+  expect (game.cash(:thorne), game.cash(:okoro)) == (40, 0)
+}

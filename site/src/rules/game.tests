@@ -37,6 +37,16 @@ test "larger premises cost money and add a bench" {
   expect game.play(:expand) fails Refusal.too_poor
 }
 
+test "the player can spend their last pound on larger premises, and no more" {
+  for (cost, can_expand) in [(350, true), (351, false)] {
+    var web = round_web()
+    web.plans[Int(Invention.cell)].cost = cost
+    var game = Game(web)
+    game.play(:fund(:cell))
+    expect allows(game, :expand) == can_expand
+  }
+}
+
 test "each of the premises has one more bench, up to the institute's four" {
   var game = Game(round_web())
   pass_years(edit game, 30)

@@ -44,6 +44,12 @@ test "undoing stops at the start of the year" {
   expect history.moves == [:fund(:cell), :end_year]
 }
 
+test "a skip ahead can't be undone" {
+  var history = History { seed: 1, moves: [:skip_ahead] }
+  history.undo()
+  expect history.moves == [:skip_ahead]
+}
+
 test "a forged move in a save changes nothing" {
   expect History { seed: 1, moves: [:fund(:dynamo)] }.replay() == Game(Web(1))
 }

@@ -112,3 +112,12 @@ test "a royalty is charged on a device's orders as well as its sales" {
 
   expect gain(registry, :you, :royalty(:wire, :cell), 1830) == 105
 }
+
+test "a single pound is paid, and a payment of nothing is left out" {
+  var web = round_web()
+  web.plans[Int(Invention.wire)].market = 3
+  var registry = Registry(web)
+  discover(edit registry, :you, :wire, 1821, way: :patent)
+  mine = payments(registry, :garret, 1821).filter(it => it.payee == :workshop(:you))
+  expect mine.map(it => (it.reason, it.pounds)) == [(:trade, 140), (:sales(:wire), 1)]
+}

@@ -57,3 +57,35 @@ test "a miser with no renown ties for it, and so wins only the fortune" {
   expect honours(Game(round_web()))
     == Honours { is_richest: true, is_most_renowned: false, is_town_lit: false }
 }
+
+expect Profit { royalties: 1, orders: 20, sales: 300 }.total() == 321
+
+test "a patent's takings count its licences and royalties as well as its sales" {
+  // In 1821 the wire sells £60, copies pay £25, and five rivals buy a licence for £40.
+  expect lifetime_takings(small_story(until: 1822), :wire) == 60 + 25 + 200
+}
+
+test "the greatest fortune has to beat every rival's, and a tie isn't enough" {
+  // The wire earns nothing, so a fortune is just cash. Thorne is the richest rival, with £260.
+  for (cost, is_richest) in [(339, true), (340, false), (370, false)] {
+    var web = round_web()
+    web.plans[Int(Invention.wire)].market = 0
+    web.plans[Int(Invention.cell)].cost = cost
+    var game = Game(web)
+    game.play(:fund(:cell))
+    expect honours(game).is_richest == is_richest
+  }
+}
+
+test "the greatest renown has to beat every rival's" {
+  // By 1823 the wire has won 10, and 3 for each of five heirs. Only Quill's spark can beat that.
+  for (renown, is_most_renowned) in [(24, true), (25, false), (26, false)] {
+    var web = round_web()
+    web.plans[Int(Invention.carbon_spark)].renown = renown
+    var game = Game(web)
+    game.play(:disclose(:wire, :publish))
+    pass_years(edit game, 2)
+    expect income.renown(game.registry, :you) == 25
+    expect honours(game).is_most_renowned == is_most_renowned
+  }
+}
