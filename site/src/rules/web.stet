@@ -86,6 +86,8 @@ fn draw_plan(invention: Invention, edit rng: random.Rng) -> Plan {
   cost = vary(scale.cost, edit rng)
   years = scale.years + rng.below(2)
   market = vary(scale.market * market_percent(invention.kind) / 100, edit rng)
+
+  // allow(slow-guard): there are at most two prerequisites to compare.
   Plan { needs, buys, cost, years, market, renown: scale.renown * renown_multiple(invention.kind) }
 }
 

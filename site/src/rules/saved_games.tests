@@ -1,0 +1,41 @@
+// A saved game is only a seed and its moves, so any change to the rules changes the games that
+// players have saved. These figures were recorded and not worked out. Update them only for a change
+// that's meant to do that.
+import json
+import ./game { Game }
+import ./helpers { play_out }
+import ./history { History }
+import ./web { Web }
+import ./workshops { Workshop }
+
+const saved = """
+  \{"seed": 1821, "moves": [
+    \{"disclose": ["wire", "patent"]}, \{"sell_quarter": "wire"}, \{"fund": "cell"}, "end_year",
+    "skip_ahead", \{"keep_secret": "cell"}, "expand", \{"buy_quarter": "wire"},
+    \{"disclose": ["cell", "publish"]}, "end_year"
+  ]}
+  """
+
+test "a save with every kind of move still replays as it did" {
+  history = json.decode<History>(saved)
+  var game = Game(Web(history.seed))
+  for move in history.moves { game.play(move) }
+  expect history.replay() == game
+  expect game.year == 1824
+    and Workshop.all.map(it => game.cash(it)) == [696, 313, 237, 215, 208, 278]
+}
+
+test "a whole game still ends as it did" {
+  game = play_out(1821, :shrewd)
+  expect Workshop.all.map(it => game.cash(it)) == [86775, 20313, 53301, 47052, 24456, 35297]
+}
+
+test "the first 200 towns still have the webs that they did" {
+  webs = List.filled_by(200, at => Web(at + 1))
+  plans = webs.flat_map(web => web.plans)
+  expect (plans.sum(it => it.cost), plans.sum(it => it.years)) == (27_415_175, 31_497)
+  expect (plans.sum(it => it.market), plans.sum(it => it.renown)) == (3_929_225, 146_000)
+  expect plans.flat_map(it => it.needs).sum(it => Int(it)) == 184_678
+  expect plans.filter_map(it => it.buys).sum(it => Int(it)) == 55_956
+  expect webs.flat_map(web => web.crazes).sum(it => it.from * Int(it.branch)) == 4_177_156
+}
