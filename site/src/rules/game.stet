@@ -48,6 +48,8 @@ pub type Game {
   claim every workshop: Workshop {
     @registry.benches_in_use(workshop) <= if workshop == :you { Int(@premises) + 1 } else { 1 }
   }
+  // Nothing is discovered before it's due.
+  claim every _, work in @registry.works { work.stage is :underway or work.found <= @year }
   // The books never have a royalty or a licence fee for a year in which its patent had expired.
   claim every payment in @books.payments { is_within_term(@registry, payment) }
 
@@ -223,6 +225,7 @@ fn Game.pay(edit self, payer: Party, payee: Party, pounds: Int, reason: Reason) 
 fn Game.begin(edit self, workshop: Workshop, invention: Invention) {
   proved require @free_benches(workshop) > 0
   claim @registry.works.get(invention)?.owner == workshop
+  claim @registry.works.get(invention)?.begun == @year
   claim keeps_your_work(old @registry, @registry)
   claim @year == old @year and adds_only_bills(old @books, @books)
   claim pays_for_licences(old self, self, workshop, invention)

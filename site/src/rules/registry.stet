@@ -24,6 +24,8 @@ pub type Registry { pub readonly web: Web, pub readonly works: Map<Invention, Wo
   claim every _, work in @works {
     if work.stage is :patented(patent) { patent.holders[0] == work.owner }
   }
+  // An experiment is due just when its plan says.
+  claim every invention, work in @works { work.found == work.begun + @web.plan(invention).years }
   claim every method { keeps_expiry_dates(old self, self) }
   claim every method except [begin] {
     every workshop: Workshop {
@@ -120,6 +122,8 @@ pub fn Registry.disclose(
   claim if result {
     every other: Workshop { @has_access(other, invention) }
   }
+
+  claim if result and way == :patent { @patent(invention)?.expires == year + 14 }
 
   if not @is_secret_of(workshop, invention) { return false }
   @works[invention].stage = match way {
