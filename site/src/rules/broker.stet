@@ -65,9 +65,9 @@ pub fn offer(game: Game, patented: Invention) -> Deal? {
   Deal { seller, buyer: :you, pounds: try quarter_price(game, patented, ask_percent) }
 }
 
-// The patent is in force, and the workshop holds a quarter of it besides the inventor's first.
+// The patent is in force, and the workshop has a quarter of it to spare.
 spec fn can_spare(game: Game, workshop: Workshop, patented: Invention) -> Bool {
   game.registry.patent(patented) is some(rights)
     and game.year < rights.expires
-    and any at in 1..4 { rights.holders[at] == workshop }
+    and rights.can_spare(workshop)
 }

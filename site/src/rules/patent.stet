@@ -115,11 +115,19 @@ proof fn next_holder(patent: Patent, holder: Workshop, owed: Int) {
 
 // The place of a quarter that this workshop could sell.
 pub fn Patent.spare_quarter(self, seller: Workshop) -> Int? {
+  claim (result is not none) == @can_spare(seller)
+  claim if result is some(at) { 1 <= at < quarters and @holders[at] == seller }
+
   for at in reverse 1..quarters {
     if @holders[at] == seller { return at }
   }
 
   none
+}
+
+// The workshop holds a quarter besides the inventor's first.
+pub spec fn Patent.can_spare(self, workshop: Workshop) -> Bool {
+  @holders[1] == workshop or @holders[2] == workshop or @holders[3] == workshop
 }
 
 // Returns false if the seller has no quarter to spare.
