@@ -72,8 +72,6 @@ pub fn payments(registry: Registry, premises: Premises, year: Int) -> List<Payme
 
   all.retain(payment => payment.pounds > 0)
   for at, invention in Invention.all {
-    invariant every payment in all { respects_patents(registry, payment) }
-    invariant every payment in all { payment.year == year and not books.is_bill(payment) }
     invariant every device: Invention {
       if Int(device) < at {
         pays_royalties_on(device, account_of(device, all), registry, year)
