@@ -14,7 +14,7 @@ import ./web { Web }
 import ./workshops { Premises, Workshop }
 import ./year_rules {
   adds_only_bills, books_the_year, entered_since, has_begun, has_had_its_turn, is_idle,
-  keeps_owners, leaves_no_rival_idle, only_begins, pays_for_licences,
+  keeps_owners, leaves_no_rival_idle, only_begins, pays_its_bill,
 }
 
 // A fortune counts this many years of sales and lectures, as a buyer of the business would.
@@ -135,7 +135,7 @@ pub fn Game.play(edit self, move: Move) {
   }
 
   claim @year == old @year + Game.end_year.calls.size
-  claim if succeeds and move is :fund(it) { pays_for_licences(old self, self, :you, it) }
+  claim if succeeds and move is :fund(it) { pays_its_bill(old self, self, :you, it) }
   claim if move is :fund(it) {
     succeeds
       == (old @year < closing_year
@@ -228,7 +228,7 @@ fn Game.begin(edit self, workshop: Workshop, invention: Invention) {
   claim @registry.works.get(invention)?.begun == @year
   claim keeps_your_work(old @registry, @registry)
   claim @year == old @year and adds_only_bills(old @books, @books)
-  claim pays_for_licences(old self, self, workshop, invention)
+  claim pays_its_bill(old self, self, workshop, invention)
   claim only_begins(old @registry, @registry) and has_begun(old @registry, @registry, workshop)
   claim every other: Workshop {
     if other != workshop {
@@ -351,7 +351,7 @@ fn Game.take_turns(edit self) {
 fn Game.take_turn(edit self, rival: Workshop) {
   claim if (old self).free_benches(rival) > 0
       and rivals.choose(old @registry, rival, old @cash(rival), old @year) is some(chosen) {
-    @registry.works.get(chosen)?.owner == rival
+    @registry.works.get(chosen)?.owner == rival and pays_its_bill(old self, self, rival, chosen)
   } else {
     identical(self, old self)
   }

@@ -1,4 +1,5 @@
-// What must happen when a year ends, for the claims in game.stet. None of this runs.
+// What must happen when a year ends or an experiment begins, for the claims in game.stet. None of
+// this runs.
 import ./books { Books, Payment, is_bill }
 import ./game { Game }
 import ./inventions { Invention }
@@ -21,16 +22,22 @@ pub spec fn books_the_year(before: Game, after: Game) -> Bool {
     and pays_royalties(entered, before.registry, before.year)
 }
 
-pub spec fn pays_for_licences(
+// The workshop pays an experiment's full price, and each licence fee in it goes to the holders.
+pub spec fn pays_its_bill(
   before: Game,
   after: Game,
   workshop: Workshop,
   invention: Invention,
 ) -> Bool {
+  opaque
+
   entered = entered_since(before.books, after.books)
-  every need: Invention {
-    prospects.pays_for_licence(entered, before.registry, workshop, need, invention, before.year)
-  }
+  price = prospects.full_price(before.registry, workshop, invention, before.year)
+  entered.all(it => it.payer == :workshop(workshop))
+    and entered.sum(it => it.pounds) == price
+    and every need: Invention {
+      prospects.pays_for_licence(entered, before.registry, workshop, need, invention, before.year)
+    }
 }
 
 pub spec fn adds_only_bills(before: Books, after: Books) -> Bool {
