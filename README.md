@@ -24,28 +24,47 @@ you've found, and to what anyone has patented or published.
 
 - Proved: whoever has begun or finished an invention has access to each prerequisite. This is a
   claim on the type that records all work, so no move can break it (`rules/registry.stet`).
-- Only tested: that building on another's patent is charged its licence fee, and that an experiment
-  needs a free bench and takes its stated years.
+- Proved: you can fund an experiment just when nobody has begun it and you have that access, a free
+  bench, the time and the money. Whoever begins one pays its full price, with a licence fee for each
+  patent in force that another workshop invented (`rules/game.stet`, `rules/prospects.stet`).
+- Proved: no workshop has more experiments than benches, which is one for a rival, and one to four
+  for you. Nothing is discovered before its stated years have passed. These are claims on the game's
+  and the registry's types.
+- Only tested: that a discovery doesn't arrive late, and what the premises cost.
 
 **Rivals pursue the affordable project with the best return they can see.** A return is what the
 invention would add to this year's income on the rival's usual terms, as a whole percentage of its
 price. So rivals don't foresee a craze, or a customer that hasn't been invented.
 
-- Proved: a rival with a free bench begins a project that it can afford, none that it can afford has
-  a better return, and it only waits if it can afford none (`rules/rivals.stet`, and `take_turn` in
+- Proved: ending a year gives each of the five rivals one turn. In its turn, a rival with a free
+  bench begins a project that it can afford, none that it can afford has a better return, and it
+  only waits if it can afford none (`rules/rivals.stet`, and `end_year` and `take_turn` in
   `rules/game.stet`).
-- Only tested: working out prices, returns and what's affordable, which that claim shares with the
-  code, and that every rival gets its turn each year.
+- Proved: what each project costs a rival, which ones it can afford, and whether it weighs one as a
+  secret, a patent or a publication. A rival that had a free bench never ends a year without a new
+  project, unless the others took all that it could afford (`rules/year_rules.stet`).
+- Only tested: what an invention would add to a rival's income, which those claims share with the
+  code, who picks first, ties, and what a rival later does with its discovery.
 
 **Royalties split exactly among the rights holders, and stop on the stated turn.** A patent of 1830
 says "until 1844". It pays for 1843, and not for 1844.
 
-- Proved: before that year, a sum that's owed under a patent is paid out to the last pound, to its
-  holders alone, and each gets less than a pound more or less than its exact share
-  (`rules/patent.stet`). A year's income has no royalty under a patent that has expired, and none for
-  anyone but a holder (`rules/income.stet`). No change to the registry moves an expiry once it's
-  stated, even when a quarter of the patent is sold.
-- Only tested: how much is owed, and that each year's income goes into the books.
+- Proved: a patent expires 14 years after it's granted, and no change to the registry moves that
+  year, even when a quarter is sold. The books never have a royalty or a licence fee for that year
+  or a later one. That's a claim on the game's type, so no move can break it.
+- Proved: before that year, a licence costs 40% of the patented experiment, the maker of a device
+  that's built on the patent owes 30% of its sales and orders, and the town owes 25% of the patented
+  device's demand. Only the inventor is excused, and a workshop that has bought a quarter isn't.
+  There are no other royalties (`rules/royalty_rules.stet`, `rules/prospects.stet`).
+- Proved: each of those sums is paid out to the last pound, to the patent's holders alone, and each
+  gets less than a pound more or less than its exact share (`rules/patent.stet`).
+- Proved: ending a year puts all those royalties into the books, with the rest of the income that
+  was due. Skipping ahead passes no year without ending it in that way (`rules/game.stet`).
+- Proved: a bid for a quarter comes from the richest rival, and an offer from the poorest that has
+  one to spare (`rules/broker.stet`). A deal moves one quarter and books its price, and the
+  inventor's first quarter never moves.
+- Only tested: a device's demand, sales and orders, from which the royalties are worked out. So are
+  lectures and the trade, a quarter's price, and when there's a deal to be had.
 
 **You get the choice for every discovery, even one that arrives in 1871.** Those last answers are all
 that can be done in that year, and the ending waits for them and counts them. Undo asks again, but
@@ -64,9 +83,14 @@ over, which leaves only Undo, and that each workshop's cash is the sum of its re
 a payer has the money is checked on every payment, so cash is never negative. The proofs are about
 calls that return, and don't rule out a panic.
 
-Everything that the page draws is only tested. Page tests read its figures, lists and drawings back,
-and compare them with sums worked by hand. Simulated players play whole games, which are audited
-against the first and third rules.
+Simulated players play whole games in generated towns, and trade quarters as they go. After each
+move, the game is compared with a plain model that calls none of its rules (`rules/audit.tests`,
+`rules/model.tests`). That checks which moves are refused, every payment, and that each rival took
+the affordable project with the best return. The model does share the seeded web, which has its own
+tests.
+
+Everything that the page draws is only tested, as are the honours and who profited from whom. Page
+tests read its figures, lists and drawings back, and compare them with sums worked by hand.
 
 In *Who profited from whom*, all the bars share one scale at any width from 320 pixels up, and a
 figure with no room beside its bar goes under it. That's tested by measuring them in Chromium, to
@@ -95,7 +119,9 @@ All of it is in site/src.
 | `town/` | The town and its landmarks |
 | `ending/` | The honours, the family tree and who profited from whom |
 
-Changing a number in `rules/` changes how a saved game replays.
+Changing a number in `rules/` changes how a saved game replays, which `rules/saved_games.tests` is
+there to notice. The claims and the model have their own copies of the rates on purpose, so a new
+rate has to be written in each.
 
 The page uses Stet's look, data_table, zoomable, icons, dialog, tabs, toasts and tooltips. It leaves
 out tree_view, since an idea has two parents and is placed by its year, and shortcuts, since a turn
