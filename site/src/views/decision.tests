@@ -76,3 +76,17 @@ test "a question closes when another tab answers it" {
   other.click("Publish it")
   expect not tab.is_visible(css("dialog"))
 }
+
+test "the first of a year's two answers can be taken back" {
+  tab = new_tab()
+  tab.click(css("#expand"))
+  fund(tab, "Needle gauge")
+  fund(tab, "Carbon spark")
+  tab.click("Skip ahead")
+  tab.click("Publish it")
+  expect ["year", "discovery", "renown"].map(id => figure(tab, id)) == ["1824", "Carbon spark", "4"]
+
+  tab.click("Undo the last answer")
+  expect ["year", "discovery", "renown"].map(id => figure(tab, id)) == ["1824", "Needle gauge", "0"]
+  expect not tab.is_visible("Undo the last answer")
+}
