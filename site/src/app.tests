@@ -1,5 +1,8 @@
+import json
 import test_tabs { css, open_tab }
 import ./helpers { figure, fund, history_until, new_tab, resume }
+import ./rules/helpers as players
+import ./rules/history { History }
 
 with test_tabs
 
@@ -70,6 +73,34 @@ test "a move can be undone until the year ends" {
   fund(tab, "Constant cell")
   tab.click("Next year")
   expect tab.is_disabled("Undo")
+}
+
+test "throughout a game, the page can take back every move that ends no year" {
+  set_time_limit(120s)
+  tab = new_tab()
+  var undone_in_a_question = 0
+  for style in [players.Style.shrewd, :secretive] {
+    moves = history_until(1871, style).moves
+    for at, move in moves {
+      if move is :end_year | :skip_ahead { continue }
+      tab.store(:local, "twitching-wire", json.encode(History {
+        seed: 1821,
+        moves: moves[..at + 1],
+      }))
+
+      if tab.is_visible(css("dialog")) {
+        tab.click("Undo the last answer")
+        undone_in_a_question += 1
+      } else {
+        tab.click("Undo")
+      }
+
+      expect tab.stored(:local, "twitching-wire")
+        == json.encode(History { seed: 1821, moves: moves[..at] })
+    }
+  }
+
+  expect undone_in_a_question > 0
 }
 
 test "the game is still there after a reload, and two tabs share it" {
