@@ -69,18 +69,18 @@ pub view Decision(invention: Invention) {
       <p class="reckoning">
         "The fifty years are over, so nothing more is paid. Your fortune counts {goodwill_years} years of these sales and lectures, but no royalties."
       </p>
-      // This question covers the top bar, so an earlier answer couldn't be taken back from there.
-      if session.can_undo {
-        <button class="ghost back" on.click={session.undo()}>
-          <Icon name={icons.undo_2}/>
-          "Undo the last answer"
-        </button>
-      }
     } else {
       <dl class="outlook">
         <Outlook title="Leads to" others={@heirs}/>
         <Outlook title="Bought by" others={@game.registry.web.customers(invention)}/>
       </dl>
+    }
+    // A new discovery's question covers the top bar's Undo, and only another move can close it.
+    if session.can_undo and @game.undecided.has(invention) {
+      <button class="ghost back" on.click={session.undo()}>
+        <Icon name={icons.undo_2}/>
+        "Undo the last answer"
+      </button>
     }
   </dialog.AlertDialog>
 }

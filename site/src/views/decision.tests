@@ -90,3 +90,10 @@ test "the first of a year's two answers can be taken back" {
   expect ["year", "discovery", "renown"].map(id => figure(tab, id)) == ["1824", "Needle gauge", "0"]
   expect not tab.is_visible("Undo the last answer")
 }
+
+test "a question about an older secret doesn't offer to undo some other move" {
+  tab = new_tab()
+  tab.click(css("#expand"))
+  tab.click("License or publish it…")
+  expect tab.is_visible(css("dialog")) and not tab.is_visible("Undo the last answer")
+}
