@@ -1,5 +1,5 @@
 import json
-import test_tabs { BrowserTab, css, open_tab }
+import test_tabs { BrowserTab, css, open_tab, role, wait }
 import ./rules/game { Game }
 import ./rules/helpers as players
 import ./rules/history { History }
@@ -43,4 +43,17 @@ pub fn resume(history: History) -> BrowserTab {
   tab.store(:local, "twitching-wire", json.encode(history))
   tab.reload()
   tab
+}
+
+// The tooltips that appear as someone presses Tab a few times, starting from a control.
+pub fn tips_after(tab: BrowserTab, control: Str) -> List<Text> {
+  var tips = List<Text>()
+  tab.focus(control)
+  for _ in 0..4 {
+    tab.press("tab")
+    wait(1s)
+    tips.extend(tab.texts(role(:tooltip)))
+  }
+
+  tips
 }

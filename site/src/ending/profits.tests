@@ -1,5 +1,5 @@
 import test_tabs { BrowserTab, css }
-import ../helpers { history_until, resume }
+import ../helpers { history_until, resume, tips_after }
 import ../rules/game { Move }
 import ../rules/history { History }
 import ../rules/workshops { Workshop }
@@ -39,6 +39,13 @@ test "each side of a row has what that workshop made from the other" {
   expect sums(tab, "you") == ["£31", "£30"] and sums(tab, "voss") == ["£0", "£0"]
   expect tab.texts(css(".totals p"))
     == ["Others made £31 from Thorne", "Thorne made £30 from others"]
+}
+
+test "the parts of a bar can be read with the keyboard" {
+  tab = after_late_patent()
+  tab.click("Follow Thorne")
+  expect tips_after(tab, "Follow Okoro")
+    == ["Licences and royalties: £31", "Sales of devices built on the other's ideas: £30"]
 }
 
 test "nobody profits from a secret" {

@@ -1,5 +1,5 @@
 import test_tabs { BrowserTab, css }
-import ../helpers { figure, history_until, new_tab, resume }
+import ../helpers { figure, history_until, new_tab, resume, tips_after }
 
 with test_tabs
 
@@ -45,4 +45,11 @@ test "late in a game, the accounts agree with the top bar" {
   tab = resume(history_until(1860))
   tab.click("Accounts")
   expect tab.is_visible("With £140 from making instruments, that's {figure(tab, "income")} a year.")
+}
+
+test "each year's receipts can be read with the keyboard" {
+  tab = new_tab("Publish it")
+  for _ in 0..2 { tab.click("Next year") }
+  tab.click("Accounts")
+  expect tips_after(tab, "Accounts") == ["1821: £176", "1822: £176"]
 }
