@@ -119,6 +119,15 @@ test "a card is chosen with the keyboard too" {
   expect tab.texts(css(".invention h2")) == ["Arc lamp"]
 }
 
+test "the keyboard can reach whatever has a tooltip, on every screen" {
+  tab = resume(history_until(each(1821, 1845, 1871)))
+  for paper in ["Inventions", "Accounts", "Rivals"] {
+    tab.click(paper)
+    expect tab.count(css("[data-tip]")) > 0
+    expect tab.count(css("[data-tip]:not(button):not([tabindex='0'])")) == 0
+  }
+}
+
 test "the rules can be read in the middle of a game" {
   tab = new_tab()
   tab.click("How to play")
