@@ -80,9 +80,13 @@ view Bar(profit: Profit, largest: Int) {
   for kind in Kind.all {
     part = amount(profit, kind)
     if part == 0 { continue }
+    label = "{kind.label}: {pounds(part)}"
     <i
+      role="img"
+      tabindex="0"
+      aria-label={label}
       data-kind={kind.name}
-      data-tip="{kind.label}: {pounds(part)}"
+      data-tip={label}
       style.width="{(100.0 - figure_percent) * F64(part) / F64(largest)}%"
     ></i>
   }

@@ -24,7 +24,7 @@ pub view ReceiptsChart() {
     </figcaption>
     <svg
       viewBox="0 0 {left + turns * bar_pitch + 8} {baseline + 22}"
-      role="img"
+      role="group"
       aria-label="Your receipts in each year"
     >
       for half in 0..=2 {
@@ -43,19 +43,22 @@ view Bar(turn: Int, amounts: [Int], ceiling: Int) {
   live year = first_year + turn
   live x = left + turn * bar_pitch
   live scale = F64(plot_height) / F64(ceiling)
+  live total = "{@year}: {pounds(amounts.sum())}"
 
-  <g data-year={@year} data-tip="{@year}: {pounds(amounts.sum())}">
-    for at, source in Source.all key at {
-      if amounts[at] == 0 { continue }
-      <rect
-        data-source={source.name}
-        x={@x + 2}
-        y={F64(baseline) - F64(amounts[..at + 1].sum()) * @scale}
-        width={bar_pitch - 4}
-        height={F64(amounts[at]) * @scale}
-      />
-    }
-  </g>
+  if amounts.sum() > 0 {
+    <g data-year={@year} role="img" tabindex="0" aria-label={@total} data-tip={@total}>
+      for at, source in Source.all key at {
+        if amounts[at] == 0 { continue }
+        <rect
+          data-source={source.name}
+          x={@x + 2}
+          y={F64(baseline) - F64(amounts[..at + 1].sum()) * @scale}
+          width={bar_pitch - 4}
+          height={F64(amounts[at]) * @scale}
+        />
+      }
+    </g>
+  }
   if @year % 5 == 0 {
     <text class="year" x={@x + bar_pitch / 2} y={baseline + 17}>{@year}</text>
   }
