@@ -1,3 +1,4 @@
+import json
 import test_tabs { BrowserTab, css }
 import ../helpers { figure, history_until, new_tab, resume }
 import ../rules/game { Move }
@@ -83,4 +84,13 @@ test "an idea's size and a line's thickness follow the money" {
   radius = tab.attribute(css("[aria-label='Trace Constant cell'] > circle"), "r")
   thickness = tab.attribute(css(".descent[data-link='wire cell']"), "stroke-width")
   expect [radius, thickness].map(it => it?.to_float()?.to_fixed(1) else "") == ["13.5", "1.6"]
+}
+
+test "a traced idea is let go when another tab's finished game lacks it" {
+  tab = resume(history_until(1871))
+  tab.click("Trace Arc lamp")
+  idle = History { seed: 1821, moves: List.filled(50, Move.end_year) }
+  tab.store(:local, "twitching-wire", json.encode(idle))
+  expect tab.count(css(".idea")) == 1 and tab.count(css(".faded")) == 0
+  expect tab.has_text(css("#lineage"), "Choose an idea to trace its family.")
 }

@@ -97,3 +97,14 @@ test "a question about an older secret doesn't offer to undo some other move" {
   tab.click("License or publish it…")
   expect tab.is_visible(css("dialog")) and not tab.is_visible("Undo the last answer")
 }
+
+test "a question about an older secret isn't carried into another tab's new game" {
+  tab = new_tab()
+  tab.click("License or publish it…")
+  other = open_tab("/")
+  for button in ["New game", "Open the laboratory", "Start again", "Keep it secret"] {
+    other.click(button)
+  }
+
+  expect not tab.is_visible(css("dialog"))
+}
