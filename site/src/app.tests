@@ -1,6 +1,7 @@
 import json
 import test_tabs { css, open_tab }
 import ./helpers { figure, fund, history_until, new_tab, resume }
+import ./rules/game { Move }
 import ./rules/helpers as players
 import ./rules/history { History }
 
@@ -111,6 +112,25 @@ test "the game is still there after a reload, and two tabs share it" {
   other.click("Next year")
   tab.click("Next year")
   expect figure(tab, "cash") == "£{390 + 155 + 155}" and figure(other, "year") == "1823"
+}
+
+test "whatever a tab has open, it follows the save to any other game" {
+  set_time_limit(120s)
+  (year, steps) = each(
+    (1845, ["Twitching wire", "License or publish it…"]),
+    (1845, ["Arc lamp", "Accounts"]),
+    (1871, ["Trace Constant cell", "Rivals"]),
+  )
+  tab = resume(history_until(year, :secretive))
+  for step in steps { tab.click(step) }
+
+  first: List<Move> = [:keep_secret(:wire)]
+  other = History { seed: each(7, 1821), moves: first + List.filled(each(0, 50), Move.end_year) }
+  tab.store(:local, "twitching-wire", json.encode(other))
+  fresh = open_tab("/")
+  for part in [".purse", "dialog", "#lineage", ".idea", ".honours", ".gazette li"] {
+    expect tab.texts(css(part)) == fresh.texts(css(part))
+  }
 }
 
 test "a card is chosen with the keyboard too" {
