@@ -10,7 +10,8 @@ import ./views/words
 
 const first_seed = 1821
 
-live saved = storage.slot("twitching-wire", History { seed: first_seed })
+// What another tab saves may be a different game, so a question about an older secret is dropped.
+live saved = storage.slot("twitching-wire", History { seed: first_seed }, on.outside_change: { @reconsidered = none })
 
 pub live game = @saved.value.replay()
 pub live can_undo = @saved.value.can_undo()

@@ -27,15 +27,18 @@ pub view FamilyTree(game: Game, year: Int) {
   var chosen: Invention? = none
   live found = lighting.found_by(game.registry, year)
 
+  // Another tab may have put a game in this one's place, in which the chosen idea was never found.
+  live traced = lighting.found_by(game.registry, closing_year).first_where(it => @chosen == it)
+
   fn is_faded(invention: Invention) -> Bool {
-    focus = @chosen else return false
+    focus = @traced else return false
     not (invention == focus
       or legacy.descends_from(game, invention, focus)
       or legacy.descends_from(game, focus, invention))
   }
 
   <p id="lineage" role="status">
-    if @chosen is some(invention) {
+    if @traced is some(invention) {
       {lineage(game, invention)}
     } else {
       "A larger idea took more money, and a thicker line carried more in licences and royalties. Choose an idea to trace its family."
