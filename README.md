@@ -30,11 +30,14 @@ you've found, and to what anyone has patented or published.
 - Proved: no workshop has more experiments than benches, which is one for a rival, and one to four
   for you. Nothing is discovered before its stated years have passed. These are claims on the game's
   and the registry's types.
-- Only tested: that a discovery doesn't arrive late, and what the premises cost.
+- Proved: your secret stays one until you let it out, and it's then patented or published in that
+  year, as you chose. Expanding moves you up one step, for its listed price (`rules/game.stet`).
+- Only tested: that a discovery doesn't arrive late, and the list of the premises' prices.
 
 **Rivals pursue the affordable project with the best return they can see.** A return is what the
 invention would add to this year's income on the rival's usual terms, as a whole percentage of its
-price. So rivals don't foresee a craze, or a customer that hasn't been invented.
+price. So 8.0% and 8.8% are a tie, which goes to the earlier invention. Rivals don't foresee a new
+customer, the start or end of a craze, or a patent's expiry.
 
 - Proved: ending a year gives each of the five rivals one turn. In its turn, a rival with a free
   bench begins a project that it can afford, none that it can afford has a better return, and it
@@ -57,18 +60,21 @@ says "until 1844". It pays for 1843, and not for 1844.
   device's demand. Only the inventor is excused, and a workshop that has bought a quarter isn't.
   There are no other royalties (`rules/royalty_rules.stet`, `rules/prospects.stet`).
 - Proved: each of those sums is paid out to the last pound, to the patent's holders alone, and each
-  gets less than a pound more or less than its exact share (`rules/patent.stet`).
+  gets less than a pound more or less than its exact share (`rules/patent.stet`). That's for each
+  sum alone. Your share is always rounded down, so the odd pounds don't even out over the years.
 - Proved: ending a year puts all those royalties into the books, with the rest of the income that
-  was due. Skipping ahead passes no year without ending it in that way (`rules/game.stet`).
+  was due. Skipping ahead passes no year without ending it in that way. Before 1871 neither is
+  refused, and each passes at least a year (`rules/game.stet`).
 - Proved: a bid for a quarter comes from the richest rival, and an offer from the poorest that has
   one to spare (`rules/broker.stet`). A deal moves one quarter and books its price, and the
   inventor's first quarter never moves.
 - Only tested: a device's demand, sales and orders, from which the royalties are worked out. So are
-  lectures and the trade, a quarter's price, and when there's a deal to be had.
+  lectures and the trade, a quarter's price, when there's a deal to be had, and that no quarter
+  moves without one.
 
 **You get the choice for every discovery, even one that arrives in 1871.** Those last answers are all
 that can be done in that year, and the ending waits for them and counts them. Undo asks again, but
-never goes back to 1870, and a question that follows an answer in 1871 has its own Undo button. A
+never goes back to 1870. In any year, a question that follows an answer has its own Undo button. A
 saved game is asked whatever it hasn't answered.
 
 - Proved: an experiment only leaves your bench as a secret with a question open, which accepts any
@@ -90,7 +96,8 @@ the affordable project with the best return. The model does share the seeded web
 tests.
 
 Everything that the page draws is only tested, as are the honours and who profited from whom. Page
-tests read its figures, lists and drawings back, and compare them with sums worked by hand.
+tests read its figures, lists and drawings back, and compare them with sums worked by hand. They
+also undo each move of two games, and check that Tab reaches whatever has a tooltip.
 
 In *Who profited from whom*, all the bars share one scale at any width from 320 pixels up, and a
 figure with no room beside its bar goes under it. That's tested by measuring them in Chromium, to

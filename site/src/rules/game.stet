@@ -143,6 +143,36 @@ pub fn Game.play(edit self, move: Move) {
         and rivals.is_within_reach(old @registry, :you, old @cash(:you), it, old @year))
   }
 
+  // A secret gets out only when the player lets it, and then on the terms that they chose.
+  claim every it: Invention {
+    if (old @registry).is_secret_of(:you, it) and not (move is :disclose(told, _) and told == it) {
+      @registry.is_secret_of(:you, it)
+    }
+  }
+
+  claim if succeeds and move is :disclose(it, way) {
+    match way {
+      :patent => @registry.patent(it)?.expires == @year + 14
+      :publish => @registry.works.get(it)?.stage == :published(@year)
+    }
+  }
+
+  claim if succeeds and move is :sell_quarter(it) {
+    makes_the_deal(old self, self, it, broker.bid(old self, it))
+  }
+
+  claim if succeeds and move is :buy_quarter(it) {
+    makes_the_deal(old self, self, it, broker.offer(old self, it))
+  }
+
+  claim if succeeds and move is :expand {
+    Int(@premises) == Int(old @premises) + 1 and @cash(:you) == old @cash(:you) - @premises.price
+  }
+
+  claim if old @year < closing_year and move is :end_year | :skip_ahead {
+    succeeds and @year > old @year
+  }
+
   if @is_time_up() and not @is_answer(move) { fail Refusal.game_over }
   match move {
     :fund(invention) => {
@@ -205,6 +235,12 @@ spec fn keeps_your_work(before: Registry, after: Registry) -> Bool {
   }
 }
 
+spec fn keeps_your_secrets(before: Registry, after: Registry) -> Bool {
+  every it: Invention {
+    if before.is_secret_of(:you, it) { after.is_secret_of(:you, it) }
+  }
+}
+
 spec fn is_on_your_bench(registry: Registry, invention: Invention) -> Bool {
   registry.works.get(invention) is some(work) and work.owner == :you and work.stage is :underway
 }
@@ -242,26 +278,32 @@ fn Game.begin(edit self, workshop: Workshop, invention: Invention) {
   if not @registry.begin(workshop, invention, @year) { panic("this experiment can't begin") }
 }
 
+// The seller gives up one quarter, and is paid the price for it.
+spec fn makes_the_deal(
+  before: Game,
+  after: Game,
+  patented: Invention,
+  proposed: broker.Deal?,
+) -> Bool {
+  proposed is some(deal)
+    and before.registry.patent(patented) is some(held)
+    and after.registry.patent(patented) is some(dealt)
+    and moves_a_quarter(held, dealt, deal.seller, deal.buyer)
+    and after.books.payments
+      == before.books.payments + [
+        Payment {
+          year: after.year,
+          payer: :workshop(deal.buyer),
+          payee: :workshop(deal.seller),
+          pounds: deal.pounds,
+          reason: :quarter(patented),
+        },
+      ]
+}
+
 fn Game.trade(edit self, patented: Invention, proposed: broker.Deal?) {
   claim if fails { identical(self, old self) }
-
-  // The seller gives up one quarter, and is paid the price for it.
-  claim if succeeds {
-    proposed is some(deal)
-      and (old @registry).patent(patented) is some(before)
-      and @registry.patent(patented) is some(after)
-      and moves_a_quarter(before, after, deal.seller, deal.buyer)
-      and @books.payments
-        == old @books.payments + [
-          Payment {
-            year: @year,
-            payer: :workshop(deal.buyer),
-            payee: :workshop(deal.seller),
-            pounds: deal.pounds,
-            reason: :quarter(patented),
-          },
-        ]
-  }
+  claim if succeeds { makes_the_deal(old self, self, patented, proposed) }
 
   deal = proposed else fail Refusal.not_possible
   if @cash(deal.buyer) < deal.pounds { fail Refusal.too_poor }
@@ -271,6 +313,7 @@ fn Game.trade(edit self, patented: Invention, proposed: broker.Deal?) {
 
 // The player has had first pick of the year's projects, and the rivals take turns to pick next.
 fn Game.end_year(edit self) {
+  claim keeps_your_secrets(old @registry, @registry)
   claim asks_about_discoveries(old self, self)
   claim @year == old @year + 1 and books_the_year(old self, self)
   claim leaves_no_rival_idle(old self, @registry)
@@ -293,11 +336,16 @@ fn Game.end_year(edit self) {
 
 // Ends years until the player has something new to decide.
 fn Game.skip_ahead(edit self) {
+  claim keeps_your_secrets(old @registry, @registry)
   claim asks_about_discoveries(old self, self)
   claim @year == old @year + Game.end_year.calls.size
+  claim @year > old @year
 
   passed_over = @ready_to_fund()
-  for _ in 0..longest_skip {
+  for skipped in 0..longest_skip {
+    invariant @year == old @year + skipped
+    invariant keeps_your_secrets(old @registry, @registry)
+
     // The skip only goes on while none of the player's experiments has finished.
     invariant every it: Invention {
       if is_on_your_bench(old @registry, it) { is_on_your_bench(@registry, it) }
@@ -372,6 +420,7 @@ fn Game.take_turn(edit self, rival: Workshop) {
 }
 
 fn Game.finish_experiments(edit self) {
+  claim keeps_your_secrets(old @registry, @registry)
   claim keeps_owners(old @registry, @registry)
   claim asks_about_discoveries(old self, self)
 
@@ -382,6 +431,7 @@ fn Game.finish_experiments(edit self) {
 
   for invention in Invention.all {
     invariant keeps_owners(old @registry, @registry)
+    invariant keeps_your_secrets(old @registry, @registry)
     invariant every it in at_work {
       is_on_your_bench(@registry, it) or @registry.is_secret_of(:you, it)
     }
