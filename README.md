@@ -17,6 +17,23 @@ supplier. The game is saved in the browser, and a move can be undone until its y
 It's written in Stet, whose pages are experimental. It needs Node 22.15 or later to build, and has
 only been tried in Chromium.
 
+## Questions for the owner
+
+A change for any of the first four would alter how saved games replay, so saves would first need
+to name their rules. As it is, a replay passes over a refused move without a word.
+
+1. **Should rivals compare returns exactly?** They compare whole percentages, so about one pick in a
+   hundred isn't the best "pound for pound", as *How to play* has it. Publish the wire in town 1, and
+   in 1822 Quill takes £20 a year for £250, when it could have had £22 for the same price.
+2. **Should the odd pound of a royalty go round?** It never goes to you. With one quarter of a
+   patent that pays £3 a year, you get nothing in any year. Fractions could be carried forward.
+3. **Should a rival look ahead, or wait?** It will pay £854 for a return of nil, begin what ends in
+   1871, and count on a craze that will be over before its experiment is.
+4. **Should an inventor pay for using its own patent after selling quarters of it?** It doesn't.
+5. **Should deals in quarters count in *Who profited from whom* and *Receipts so far*?** Both leave
+   out a quarter's price, and the first also leaves out what the town then pays its buyer.
+6. **Should a new game ask before it replaces a finished one?** It only asks about one in progress.
+
 ## The rules that it keeps
 
 **Nobody develops an invention without access to all its prerequisites.** You have access to what
