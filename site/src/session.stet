@@ -11,7 +11,9 @@ import ./views/words
 const first_seed = 1821
 
 // What another tab saves may be a different game, so a question about an older secret is dropped.
-live saved = storage.slot("twitching-wire", History { seed: first_seed }, on.outside_change: { @reconsidered = none })
+live saved = storage.slot("twitching-wire", History { seed: first_seed }, on.outside_change: {
+  @reconsidered = none
+})
 
 pub live game = @saved.value.replay()
 pub live can_undo = @saved.value.can_undo()
