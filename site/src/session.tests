@@ -50,3 +50,61 @@ test "a save with a move that's refused is damaged" {
   expect notices(tab) == ["Your game in town 1821 can't be continued, because the save is damaged."]
   expect tab.value("Town number") == "1821" and not has_way_back(tab)
 }
+
+// The page's own save of a game in town 77, in which three years have passed.
+fn played_in_77(tab: BrowserTab) -> Text {
+  tab.type("Town number", "77")
+  for button in ["Open the laboratory", "Publish it"] + List.filled(3, "Next year") {
+    tab.click(button)
+  }
+
+  tab.stored(:local, save_key) else panic("nothing was saved")
+}
+
+// Whether it comes from another tab or is found on a reload, the player is told and it's left
+// alone.
+fn expect_told(tab: BrowserTab, save: Str, notice: Str) {
+  tab.store(:local, save_key, save)
+  if each(false, true) { tab.reload() }
+  expect notices(tab) == [notice] and not has_way_back(tab) and figure(tab, "year") == ""
+  if notice.contains("town 77") { expect tab.value("Town number") == "77" }
+  expect tab.stored(:local, save_key) == save
+
+  tab.click("Open the laboratory")
+  expect (figure(tab, "year"), figure(tab, "discovery")) == ("1821", "Twitching wire")
+}
+
+test "no move is passed over, wherever it stands and even if it can't be read" {
+  tab = open_tab("/")
+  (start, rest) = played_in_77(tab).cut_text(`"moves":[`)
+  var moves: List<Text> = [`{"disclose":["wire","publish"]}`] + List.filled(3, `"end_year"`)
+  end = rest?.strip_prefix(moves.join(",")) else panic("these aren't the moves")
+  moves.insert(each(0, 2, 4), each(`{"sell_quarter":"wire"}`, `{"fund":"radio"}`, "null"))
+  expect_told(
+    tab,
+    "{start}\"moves\":[{moves.join(",")}{end}",
+    "Your game in town 77 can't be continued, because the save is damaged.",
+  )
+}
+
+test "no game is continued under rules that aren't its own, even if all its moves are allowed" {
+  tab = open_tab("/")
+  _ = played_in_77(tab)
+  rules = each("", `"rules":null,`, `"rules":0,`, `"rules":999,`, `"rules":"next",`)
+  move = each(`"end_year"`, `"bribe"`)
+  expect_told(
+    tab,
+    "\{\"seed\":77,{rules}\"moves\":[{move}]}",
+    "Your game in town 77 was played under other rules and can't be continued.",
+  )
+}
+
+test "a save that doesn't even name its town is reported too" {
+  tab = open_tab("/")
+  save = played_in_77(tab)
+  expect_told(
+    tab,
+    each(save.first_bytes(5), save.replace("77", "0"), "[]"),
+    "Your game can't be continued, because the save is damaged.",
+  )
+}

@@ -9,6 +9,8 @@ pub History is Json
 
 // A move that's refused, as in a save that was edited by hand, is passed over.
 pub fn History.replay(self) -> Game {
+  claim if succeeds { Game.play.calls.size == @moves.size and Game.play never failed }
+
   var game = Game(Web(@seed))
   for move in @moves {
     game.play(move) catch _ {}
