@@ -19,9 +19,6 @@ only been tried in Chromium.
 
 ## Questions for the owner
 
-A change for any of the first four would alter how saved games replay, so saves would first need
-to name their rules. As it is, a replay passes over a refused move without a word.
-
 1. **Should rivals compare returns exactly?** They compare whole percentages, so about one pick in a
    hundred isn't the best "pound for pound", as *How to play* has it. Publish the wire in town 1, and
    in 1822 Quill takes £20 a year for £250, when it could have had £22 for the same price.
@@ -101,6 +98,17 @@ saved game is asked whatever it hasn't answered.
 - Only tested: that the page puts each open question to you, that those of 1871 are just that year's
   discoveries, that the honours count the answers, and Undo and reloading.
 
+**A saved game continues exactly as you left it, or you're told that it can't.** A save names its
+rules. If it has moves, it can't be continued when it names other rules or none, or when a move is
+refused or can't be read. The title then says so and why, and fills in the town's number. The save
+stays as it is until you open the laboratory.
+
+- Proved: a replay only gives a game if the save has no moves or names today's rules, and as many
+  moves were played as it has, with none refused. It fails for no other cause. Neither a move nor
+  Undo changes a save that fails to replay (`rules/history.stet`).
+- Only tested: that the replay is the game that you left, saves that can't be read, and all that the
+  title does. Nothing proves that a change of rules was given a new number.
+
 It's also proved that a refused move changes nothing, that every move is refused once the game is
 over, which leaves only Undo, and that each workshop's cash is the sum of its recorded payments. That
 a payer has the money is checked on every payment, so cash is never negative. The proofs are about
@@ -138,14 +146,21 @@ All of it is in site/src.
 | | |
 |-|-|
 | `rules/` | The game, with no vars or views. Start at `game.stet` |
-| `session.stet` | The saved game, which is a seed and a list of moves that's replayed |
+| `session.stet` | The saved game, which is a seed, the number of its rules and a list of moves that's replayed |
 | `views/` | The title, the web, the cards, the accounts and the gazette |
 | `town/` | The town and its landmarks |
 | `ending/` | The honours, the family tree and who profited from whom |
 
-Changing a number in `rules/` changes how a saved game replays, which `rules/saved_games.tests` is
-there to notice. The claims and the model have their own copies of the rates on purpose, so a new
-rate has to be written in each.
+**When a rule changes,** in any way that could alter how a saved game replays, such as a number, a
+rounding, a rival's choice or the seeded web:
+
+1. Add one to `current_rules` in `rules/history.stet`. Never use a number again, and don't keep the
+   old rules. Players are then told that their games can't be continued.
+2. Put that number in the save in `rules/saved_games.tests`, and record its figures afresh. Those
+   tests are there to notice such a change, but they try only a few games, so raise the number even
+   if they pass.
+3. Change the claims, `rules/model.tests` and *How to play* too. The first two have their own copies
+   of the rates on purpose.
 
 The page uses Stet's look, data_table, zoomable, icons, dialog, tabs, toasts and tooltips. It leaves
 out tree_view, since an idea has two parents and is placed by its year, and shortcuts, since a turn

@@ -15,7 +15,7 @@ import ./views/papers { Papers }
 
 view Page() {
   <div class="game dark">
-    if session.is_at_title { <Title/> } else { <Playing/> }
+    if session.is_at_title { <Title key={session.loss}/> } else { <Playing/> }
     <dialog.ConfirmDialog/>
     <toasts.ToastList/>
     <tooltips.Tooltips/>

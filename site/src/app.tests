@@ -84,10 +84,7 @@ test "throughout a game, the page can take back every move that ends no year" {
     moves = history_until(1871, style).moves
     for at, move in moves {
       if move is :end_year | :skip_ahead { continue }
-      tab.store(:local, "twitching-wire", json.encode(History {
-        seed: 1821,
-        moves: moves[..at + 1],
-      }))
+      tab.store(:local, "twitching-wire", json.encode(History(1821, moves[..at + 1])))
 
       if tab.is_visible(css("dialog")) {
         tab.click("Undo the last answer")
@@ -96,8 +93,7 @@ test "throughout a game, the page can take back every move that ends no year" {
         tab.click("Undo")
       }
 
-      expect tab.stored(:local, "twitching-wire")
-        == json.encode(History { seed: 1821, moves: moves[..at] })
+      expect tab.stored(:local, "twitching-wire") == json.encode(History(1821, moves[..at]))
     }
   }
 
@@ -125,7 +121,7 @@ test "whatever a tab has open, it follows the save to any other game" {
   for step in steps { tab.click(step) }
 
   first: List<Move> = [:keep_secret(:wire)]
-  other = History { seed: each(7, 1821), moves: first + List.filled(each(0, 50), Move.end_year) }
+  other = History(each(7, 1821), first + List.filled(each(0, 50), Move.end_year))
   tab.store(:local, "twitching-wire", json.encode(other))
   fresh = open_tab("/")
   for part in [".purse", "dialog", "#lineage", ".idea", ".honours", ".gazette li"] {

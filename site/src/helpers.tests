@@ -28,7 +28,7 @@ pub fn fund(tab: BrowserTab, invention: Str) {
 
 // The first town's history up to a year, as a simple player would have made it.
 pub fn history_until(year: Int, style: players.Style = :shrewd) -> History {
-  var history = History { seed: 1821 }, game = Game(Web(1821))
+  var history = History(1821), game = Game(Web(1821))
   while game.year < year or not game.undecided.is_empty() {
     move = players.next_move(game, style)
     game.play(move)

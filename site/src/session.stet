@@ -1,27 +1,52 @@
 // The game that's being played, which is kept in the browser and is the same in every tab.
 import storage
 import widgets/toasts
-import ./rules/game { Move }
-import ./rules/history { History }
+import ./rules/game { Game, Move, Refusal }
+import ./rules/history { History, Loss }
 import ./rules/inventions { Invention }
 import ./rules/registry { Disclosure }
-import ./rules/web { Seed }
+import ./rules/web { Seed, Web }
 import ./views/words
 
 const first_seed = 1821
+const save_key = "twitching-wire"
+
+// This differs from every new game, since a slot only replaces unreadable text with a changed
+// value.
+const no_save = History { seed: first_seed }
 
 // What another tab saves may be a different game, so a question about an older secret is dropped.
-live saved = storage.slot("twitching-wire", History { seed: first_seed }, on.outside_change: {
-  @reconsidered = none
-})
+live saved = storage.slot(save_key, no_save, on.outside_change: { @reconsidered = none })
 
-pub live game = @saved.value.replay()
+// The same save as plain text, for when it can't be read. This is never written.
+live saved_text = storage.slot<Text>(save_key, "", from_text: as_it_is)
+
+fn as_it_is(text: Str) -> Text? { text }
+
+type Opened = playable(Game) | lost(Loss)
+
+live opened: Opened = if @saved.is_unreadable {
+  :lost(history.loss_of_unreadable(@saved_text.value))
+} else {
+  Opened.playable(@saved.value.replay()) catch why { :lost(why) }
+}
+
+pub live loss: Loss? = if @opened is :lost(why) { why } else { none }
+
+// A lost game leaves its town as it was in 1821, for the title to show.
+pub live game = match @opened {
+  :playable(replayed) => replayed
+  :lost(why) => Game(Web(why.seed() else first_seed))
+}
+
 pub live can_undo = @saved.value.can_undo()
 
-pub live has_moves = not @saved.value.moves.is_empty()
+// There's a game to go on with, or an ending to go back to.
+pub live has_game = @loss is none and not @saved.value.moves.is_empty()
 
-// The page opens on its title, unless there's a game to go on with.
-pub var is_at_title = not @has_moves
+// The page opens on its title unless there's such a game, and never leaves it for a lost one.
+var wants_title = not @has_game
+pub live is_at_title = @wants_title or @loss is not none
 
 // The invention whose card is showing.
 pub var selected = Invention.wire
@@ -51,18 +76,23 @@ pub fn select(invention: Invention) { @selected = invention }
 
 // The page only offers moves that are allowed, but another tab may have moved first.
 pub fn play(move: Move) {
-  @saved.change(history => history.add(move)) catch refusal {
-    toasts.show(words.refusal(refusal), kind: :warning)
+  @saved.change(it => it.add(move)) catch problem {
+    match problem {
+      Refusal(refusal) => toasts.show(words.refusal(refusal), kind: :warning)
+      Loss(_) => @saved.read_again()
+    }
   }
 }
 
-pub fn undo() { @saved.change(history => history.undo()) }
+pub fn undo() {
+  @saved.change(it => it.undo()) catch _ { @saved.read_again() }
+}
 
-pub fn go_to_title() { @is_at_title = true }
+pub fn go_to_title() { @wants_title = true }
 
-pub fn leave_title() { @is_at_title = false }
+pub fn leave_title() { @wants_title = false }
 
 pub fn start(seed: Seed) {
-  @saved.set(History { seed })
-  (@is_at_title, @selected, @reconsidered) = (false, :wire, none)
+  @saved.set(History(seed))
+  (@wants_title, @selected, @reconsidered) = (false, :wire, none)
 }

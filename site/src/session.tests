@@ -1,10 +1,8 @@
 // A saved game continues exactly as it was left, or the player is told that it can't.
 import test_tabs { BrowserTab, css, open_tab }
-import ./helpers { figure, new_tab }
+import ./helpers { figure, new_tab, started_tab }
 
 with test_tabs
-
-const save_key = "twitching-wire"
 
 fn notices(tab: BrowserTab) -> List<Text> { tab.texts(css("#lost")) }
 
@@ -107,4 +105,33 @@ test "a save that doesn't even name its town is reported too" {
     each(save.first_bytes(5), save.replace("77", "0"), "[]"),
     "Your game can't be continued, because the save is damaged.",
   )
+}
+
+test "a question that's open goes without touching a save that can't be continued" {
+  tab = started_tab()
+  save = each(old_save(0), "not a save")
+  tab.store(:local, save_key, save)
+  tab.press("escape")
+  expect notices(tab).size == 1 and tab.stored(:local, save_key) == save
+}
+
+test "an old save with no moves has lost nothing, even in a tab that's playing" {
+  tab = started_tab()
+  tab.store(:local, save_key, `{"seed":77,"moves":[]}`)
+  other = open_tab("/")
+  expect notices(other).is_empty() and other.value("Town number") == "77"
+
+  tab.click("Publish it")
+  tab.reload()
+  expect tab.is_visible("You · published") and tab.is_visible("Town number 77")
+}
+
+test "a game that another tab begins in place of a lost one isn't replaced without a question" {
+  tab = open_tab("/")
+  tab.store(:local, save_key, old_save(9))
+  other = open_tab("/")
+  for button in ["Open the laboratory", "Publish it"] { other.click(button) }
+  expect notices(tab).is_empty() and has_way_back(tab)
+  tab.click("Open the laboratory")
+  expect tab.is_visible("Start again?")
 }

@@ -9,7 +9,7 @@ with test_tabs
 // The player patents the wire, and does nothing more for fifty years.
 fn after_one_patent() -> BrowserTab {
   moves: List<Move> = [:disclose(:wire, :patent)]
-  resume(History { seed: 1821, moves: moves + List.filled(50, Move.end_year) })
+  resume(History(1821, moves + List.filled(50, Move.end_year)))
 }
 
 test "fifty idle years end in the dark, and can't be played on" {
@@ -57,7 +57,7 @@ test "the tree places an idea by its year, in its inventor's colour" {
 }
 
 test "an idea's story adds up what it took" {
-  tab = resume(History { seed: 1821, moves: List.filled(50, Move.end_year) })
+  tab = resume(History(1821, List.filled(50, Move.end_year)))
   tab.click("Trace Twitching wire")
   expect figure(tab, "lineage")
     == "You found Twitching wire in 1821. It took £785 from sales and patents, paid £0 to earlier patents, and led to 0 inventions."
@@ -75,7 +75,7 @@ test "tracing an idea fades all but its family, until it's chosen again" {
 test "an idea's size and a line's thickness follow the money" {
   // The player patents the wire in 1868, and in 1870 Thorne sells £30 of cells under it.
   late: List<Move> = [:disclose(:wire, :patent), :skip_ahead]
-  tab = resume(History { seed: 1821, moves: List.filled(47, Move.end_year) + late })
+  tab = resume(History(1821, List.filled(47, Move.end_year) + late))
   tab.click("Trace Constant cell")
   expect tab.has_text(
     css("#lineage"),
@@ -89,7 +89,7 @@ test "an idea's size and a line's thickness follow the money" {
 test "a traced idea is let go when another tab's finished game lacks it" {
   tab = resume(history_until(1871))
   tab.click("Trace Arc lamp")
-  idle = History { seed: 1821, moves: List.filled(50, Move.end_year) }
+  idle = History(1821, List.filled(50, Move.end_year))
   tab.store(:local, "twitching-wire", json.encode(idle))
   expect tab.count(css(".idea")) == 1 and tab.count(css(".faded")) == 0
   expect tab.has_text(css("#lineage"), "Choose an idea to trace its family.")

@@ -9,7 +9,7 @@ with test_tabs
 // The player keeps the wire secret until 1868, and then makes these moves.
 fn from_1868(moves: List<Move> = []) -> BrowserTab {
   first: List<Move> = [:keep_secret(:wire)]
-  resume(History { seed: 1821, moves: first + List.filled(47, Move.end_year) + moves })
+  resume(History(1821, first + List.filled(47, Move.end_year) + moves))
 }
 
 // The needle gauge takes three years, so it arrives in 1871.

@@ -10,12 +10,12 @@ with test_tabs
 // The player patents the wire in 1868, so only the quickest experiments pay anything by the end.
 fn after_late_patent() -> BrowserTab {
   late: List<Move> = [:disclose(:wire, :patent), :skip_ahead]
-  resume(History { seed: 1821, moves: List.filled(47, Move.end_year) + late })
+  resume(History(1821, List.filled(47, Move.end_year) + late))
 }
 
 fn after_published_wire() -> BrowserTab {
   first: List<Move> = [:disclose(:wire, :publish)]
-  resume(History { seed: 1821, moves: first + List.filled(50, Move.end_year) })
+  resume(History(1821, first + List.filled(50, Move.end_year)))
 }
 
 // In pixels. The side is "given" or "gained".
@@ -49,7 +49,7 @@ test "the parts of a bar can be read with the keyboard" {
 }
 
 test "nobody profits from a secret" {
-  tab = resume(History { seed: 1821, moves: List.filled(50, Move.end_year) })
+  tab = resume(History(1821, List.filled(50, Move.end_year)))
   expect tab.texts(css(".totals strong")) == ["£0", "£0"] and tab.count(css(".exchange i")) == 0
 }
 

@@ -1,6 +1,6 @@
-// A saved game is only a seed and its moves, so any change to the rules changes the games that
-// players have saved. These figures were recorded and not worked out. Update them only for a change
-// that's meant to do that.
+// A saved game is replayed from its moves, so any change to the rules changes the games that
+// players have saved. These figures were recorded and not worked out. Update them only together
+// with `current_rules` in history.stet, and the number in the save below.
 import json
 import ./game { Game }
 import ./helpers { play_out }
@@ -9,7 +9,7 @@ import ./web { Web }
 import ./workshops { Workshop }
 
 const saved = """
-  \{"seed": 1821, "moves": [
+  \{"seed": 1821, "rules": 1, "moves": [
     \{"disclose": ["wire", "patent"]}, \{"sell_quarter": "wire"}, \{"fund": "cell"}, "end_year",
     "skip_ahead", \{"keep_secret": "cell"}, "expand", \{"buy_quarter": "wire"},
     \{"disclose": ["cell", "publish"]}, "end_year"

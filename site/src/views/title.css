@@ -35,6 +35,12 @@ li { display: flex; gap: 0.7rem; align-items: center; margin: 0; }
 li :global(svg) { flex: none; width: 1.2rem; height: 1.2rem; color: var(--brass); }
 b { color: var(--foreground); }
 
+#lost {
+  padding: 0.55rem 0.8rem;
+  border-left: 3px solid var(--copper);
+  background: var(--panel);
+}
+
 form { display: flex; flex-flow: row wrap; gap: 0.6rem; align-items: end; margin-top: 0.3rem; }
 form button { align-self: end; }
 label { width: 7.5rem; }

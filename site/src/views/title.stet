@@ -1,6 +1,7 @@
 // The first screen, which says what the game is and starts a new one.
 import icons { Icon }
 import widgets/dialog
+import ../rules/history { Loss }
 import ../rules/web { Seed, max_seed }
 import ../session
 import ../town/town { Town }
@@ -8,7 +9,7 @@ import ./apparatus { Apparatus }
 
 pub view Title() {
   // Someone who has played is offered a town that they haven't seen.
-  var seed = if session.has_moves {
+  var seed = if session.has_game {
     "{1 + Random.below(max_seed)}"
   } else {
     "{session.game.registry.web.seed}"
@@ -24,7 +25,7 @@ pub view Title() {
       return
     }
 
-    if session.has_moves and not session.game.is_over() {
+    if session.has_game and not session.game.is_over() {
       detail = "Your game in {session.game.year} will be lost."
       if not await dialog.confirm(
         "Start again?",
@@ -61,6 +62,7 @@ pub view Title() {
         </li>
       </ul>
       <p class="goal">"Can you end up the richest, the most renowned, and in a town that's lit?"</p>
+      if session.loss is some(loss) { <p id="lost" role="alert">{notice(loss)}</p> }
       <form on.submit={start()}>
         <label>
           "Town number"
@@ -72,7 +74,7 @@ pub view Title() {
           />
         </label>
         <button class="primary">"Open the laboratory"</button>
-        if session.has_moves {
+        if session.has_game {
           <button type="button" on.click={session.leave_title()}>
             "Back to {session.game.year}"
           </button>
@@ -87,4 +89,12 @@ pub view Title() {
     <Apparatus/>
   </main>
   <div class="window"><Town registry={session.game.registry} year={session.game.year}/></div>
+}
+
+fn notice(loss: Loss) -> Text {
+  game: Text = if loss.seed() is some(seed) { "Your game in town {seed}" } else { "Your game" }
+  match loss {
+    :other_rules(_) => "{game} was played under other rules and can't be continued."
+    :damaged(_) => "{game} can't be continued, because the save is damaged."
+  }
 }
