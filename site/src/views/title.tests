@@ -1,5 +1,7 @@
 import test_tabs { css, open_tab }
 import ../helpers { figure, history_until, new_tab, resume }
+import ../rules/game { Move }
+import ../rules/history { History }
 
 with test_tabs
 
@@ -36,10 +38,16 @@ test "a game in progress is only lost once the player has agreed" {
   expect (figure(tab, "year"), figure(tab, "discovery")) == ("1821", "Twitching wire")
 }
 
-test "a finished game gives way to a new one without a question" {
-  tab = resume(history_until(1871))
-  tab.click("New game")
-  tab.click("Open the laboratory")
+test "a finished game is only lost once the player has agreed" {
+  first: List<Move> = [:keep_secret(:wire)]
+  last: List<Move> = [:fund(:galvanometer), :skip_ahead, :disclose(:galvanometer, :patent)]
+  tab = resume(History(1821, first + List.filled(47, Move.end_year) + last))
+  ending = tab.texts(css("main"))
+  expect tab.is_visible(css("#epitaph"))
+  for button in ["New game", "Open the laboratory", "Cancel", "Back to 1871"] { tab.click(button) }
+  expect tab.texts(css("main")) == ending
+
+  for button in ["New game", "Open the laboratory", "Start again"] { tab.click(button) }
   expect figure(tab, "cash") == "£600"
 }
 
