@@ -1,3 +1,4 @@
+import json
 import test_tabs { css, open_tab }
 import ../helpers { figure, history_until, new_tab, resume }
 import ../rules/game { Move }
@@ -49,6 +50,19 @@ test "a finished game is only lost once the player has agreed" {
 
   for button in ["New game", "Open the laboratory", "Start again"] { tab.click(button) }
   expect figure(tab, "cash") == "£600"
+}
+
+test "at any stage of a game, its save stays as it was until the player agrees to start again" {
+  whole = history_until(1871, each(:shrewd, :secretive)).moves
+  save = json.encode(History(1821, whole[..each(1, whole.size / 2, whole.size - 1, whole.size)]))
+
+  // An open question would cover "New game", so this tab is at the title already.
+  tab = open_tab("/")
+  tab.store(:local, "twitching-wire", save)
+  tab.click("Open the laboratory")
+  expect tab.stored(:local, "twitching-wire") == save and tab.is_visible("Start again?")
+  tab.press("escape")
+  expect tab.stored(:local, "twitching-wire") == save
 }
 
 test "a save that can't be read leaves the player at the title" {
