@@ -8,6 +8,7 @@ tree of ideas show who profited from whom.
 Choose a bright card in the web of inventions, fund it, and press *Skip ahead*. *How to play* has
 the numbers. The town number is the seed, which decides each invention's prerequisites, price and
 supplier. The game is saved in the browser, and a move can be undone until its year ends.
+A new game asks before it replaces the saved one, whether that's in progress or finished.
 
     stet run --watch    # serves it at http://127.0.0.1:8080
     stet test           # runs the tests, some of them in Chromium
@@ -29,7 +30,6 @@ only been tried in Chromium.
 4. **Should an inventor pay for using its own patent after selling quarters of it?** It doesn't.
 5. **Should deals in quarters count in *Who profited from whom* and *Receipts so far*?** Both leave
    out a quarter's price, and the first also leaves out what the town then pays its buyer.
-6. **Should a new game ask before it replaces a finished one?** It only asks about one in progress.
 
 ## The rules that it keeps
 

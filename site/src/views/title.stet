@@ -25,7 +25,7 @@ pub view Title() {
       return
     }
 
-    if session.has_game and not session.game.is_over() {
+    if session.has_game {
       detail = "Your game in {session.game.year} will be lost."
       if not await dialog.confirm(
         "Start again?",
