@@ -1,5 +1,7 @@
 import test_tabs { css }
-import ../helpers { figure, new_tab }
+import ../helpers { figure, new_tab, resume }
+import ../rules/game { Move }
+import ../rules/history { History }
 
 with test_tabs
 
@@ -43,4 +45,14 @@ test "royalties stop in the year that the card states" {
 
   // All that's left is the trade, and 40% of the wire's £15 market.
   expect figure(tab, "income") == "£146"
+}
+
+test "in 1871 a patent's card gives its holders and its expiry, and no royalties" {
+  first: List<Move> = [:keep_secret(:wire)]
+  last: List<Move> = [:fund(:galvanometer), :skip_ahead]
+  tab = resume(History(1821, first + List.filled(47, Move.end_year) + last))
+  tab.click("Sell licences")
+  expect tab.texts(css(".rights p")) == ["The patent runs until 1885, but payments have ended."]
+  expect tab.texts(css(".rights li")) == ["You all"]
+  expect not tab.has_text(css("#card"), "this year")
 }
