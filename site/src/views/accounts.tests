@@ -53,3 +53,11 @@ test "each year's receipts can be read with the keyboard" {
   tab.click("Accounts")
   expect tips_after(tab, "Accounts") == ["1821: £176", "1822: £176"]
 }
+
+test "the accounts of 1871, and no earlier ones, say that their sums aren't paid" {
+  year = each(1870, 1871)
+  tab = resume(history_until(year))
+  tab.click("Accounts")
+  expect tab.is_visible("Payments have ended, so the sums for 1871 are only on paper.")
+    == (year == 1871)
+}

@@ -1,7 +1,9 @@
 import test_tabs { css }
-import ../helpers { figure, new_tab, resume }
+import ../helpers { figure, history_until, new_tab, resume }
 import ../rules/game { Move }
 import ../rules/history { History }
+import ../rules/inventions { Invention }
+import ./words { pounds, short_name }
 
 with test_tabs
 
@@ -55,4 +57,33 @@ test "in 1871 a patent's card gives its holders and its expiry, and no royalties
   expect tab.texts(css(".rights p")) == ["The patent runs until 1885, but payments have ended."]
   expect tab.texts(css(".rights li")) == ["You all"]
   expect not tab.has_text(css("#card"), "this year")
+}
+
+test "every card gives the royalties that are then paid, and in 1871 there are none" {
+  set_time_limit(120s)
+  history = history_until(each(1870, 1871), :patenting)
+  var game = history.replay()
+  (year, registry) = (game.year, copy game.registry)
+  if year < 1871 { game.play(:end_year) }
+
+  tab = resume(history)
+  in_force = Invention.all.filter(it => registry.patent(it)?.is_in_force(year) == true)
+  expect in_force.size > 3
+  for invention in in_force {
+    patent = registry.patent(invention) else panic("it's in force")
+    paid = game.books.payments
+      .filter(it => it.year == year and it.reason is :royalty(under, _) and under == invention)
+      .sum(it => it.pounds)
+    tab.click(invention.label)
+    holder = "{short_name(patent.inventor())} all"
+    expect tab.texts(css(".rights p, .rights li"))
+      == if year < 1871 {
+        [
+          "Royalties of {pounds(paid)} this year. They stop in {patent.expires}.",
+          "{holder} {pounds(paid)}",
+        ]
+      } else {
+        ["The patent runs until {patent.expires}, but payments have ended.", holder]
+      }
+  }
 }
