@@ -89,7 +89,8 @@ says "until 1844". It pays for 1843, and not for 1844.
 **You get the choice for every discovery, even one that arrives in 1871.** Those last answers are all
 that can be done in that year, and the ending waits for them and counts them. Undo asks again, but
 never goes back to 1870. In any year, a question that follows an answer has its own Undo button. A
-saved game is asked whatever it hasn't answered.
+saved game is asked whatever it hasn't answered. Nothing is paid in 1871, as a patent's card and the
+Accounts then say.
 
 - Proved: an experiment only leaves your bench as a secret with a question open, which accepts any
   of the three answers. The question stays until you answer it or end the year, and the game isn't

@@ -87,4 +87,7 @@ pub view Accounts() {
   <p class="footnote">
     "With {pounds(Workshop.you.trade)} from making instruments, that's {pounds(Workshop.you.trade + @rows.sum(row => row.total))} a year."
   </p>
+  if @game.is_time_up() {
+    <p class="footnote">"Payments have ended, so the sums for {@game.year} are only on paper."</p>
+  }
 }

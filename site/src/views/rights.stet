@@ -12,7 +12,11 @@ pub view Rights(invention: Invention, patent: Patent) {
 
   <div class="rights">
     <p>
-      "Royalties of {pounds(broker.yearly_royalties(@game, invention))} this year. They stop in {patent.expires}."
+      if @game.is_time_up() {
+        "The patent runs until {patent.expires}, but payments have ended."
+      } else {
+        "Royalties of {pounds(broker.yearly_royalties(@game, invention))} this year. They stop in {patent.expires}."
+      }
     </p>
     <ul aria-label="Rights holders">
       for holder in Workshop.all {
@@ -21,7 +25,7 @@ pub view Rights(invention: Invention, patent: Patent) {
         share = @royalties.filter(it => it.payee == :workshop(holder)).sum(it => it.pounds)
         <li data-owner={holder.name} style.flex-grow={quarters}>
           "{short_name(holder)} {fraction(quarters)} "
-          <strong>{pounds(share)}</strong>
+          if not @game.is_time_up() { <strong>{pounds(share)}</strong> }
         </li>
       }
     </ul>
