@@ -125,6 +125,9 @@ Everything that the page draws is only tested, as are the honours and who profit
 tests read its figures, lists and drawings back, and compare them with sums worked by hand. They
 also undo each move of two games, and check that Tab reaches whatever has a tooltip.
 
+A card or a family-tree idea that Tab reaches comes into view, however the chart is zoomed. That's
+tested by measuring each stop in Chromium, on four screens.
+
 In *Who profited from whom*, all the bars share one scale at any width from 320 pixels up, and a
 figure with no room beside its bar goes under it. That's tested by measuring them in Chromium, to
 within two pixels, at eight widths.
