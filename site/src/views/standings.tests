@@ -1,7 +1,13 @@
-import test_tabs { css }
-import ../helpers { new_tab }
+import test_tabs { BrowserTab, css }
+import ../helpers { new_tab, resume }
+import ../rules/history { History }
 
 with test_tabs
+
+// A workshop's plans and its cash.
+fn row(tab: BrowserTab, workshop: Str) -> List<Text> {
+  tab.texts(css("tr:has([data-owner={workshop}]) :is(.plans, .cash)"))
+}
 
 test "the standings rank the workshops by fortune" {
   tab = new_tab("Publish it")
@@ -36,4 +42,19 @@ test "a rival that can't afford what's open is saving up" {
   for _ in 0..3 { tab.click("Next year") }
   tab.click("Rivals")
   expect tab.texts(css("tr:has([data-owner=voss]) .plans")) == ["Saving up"]
+}
+
+test "a rival takes the better of two returns that show as the same percentage" {
+  tab = resume(History(1, [:disclose(:wire, :publish)]))
+  tab.click("Rivals")
+  expect row(tab, "okoro") == ["Wants Constant cell, for a 20% return", "£220"]
+
+  // Thorne takes the cell first. The magnet gives Okoro £30 for £187, and the gauge £24 for £150.
+  tab.click("Next year")
+  expect row(tab, "okoro") == ["At work on Iron magnet", "£103"]
+  expect row(tab, "quill") == ["At work on Needle gauge", "£168"]
+
+  // The spark gives Voss £22 for £187, and the wheel £24 for £205.
+  tab.click("Next year")
+  expect row(tab, "voss")[0] == "At work on Carbon spark"
 }
