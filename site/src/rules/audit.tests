@@ -38,21 +38,19 @@ fn audit_turn(edit model: Model, rival: Workshop, after: Game, edit seen: Set<Tu
 
   open = Invention.all.filter(it => model.has_free_bench(rival) and model.is_open_to(rival, it))
   affordable = open.filter(it => model.can_afford(rival, it))
-  best_return = affordable.map(it => model.return_percent(rival, it)).max() else {
+  best_return = affordable.map(it => model.return_on(rival, it)).max() else {
     expect begun.is_empty()
     if not open.is_empty() { seen.add(:waited) }
     return
   }
 
-  // A tie goes to the earlier invention.
-  best = affordable.filter(it => model.return_percent(rival, it) == best_return)
+  // Only an exact tie goes to the earlier invention.
+  best = affordable.filter(it => model.return_on(rival, it) == best_return)
   expect begun == [best[0]]
 
   seen.add(:began)
   if best.size > 1 { seen.add(:broke_a_tie) }
-  if open.any(it => model.return_percent(rival, it) > best_return) {
-    seen.add(:passed_over_a_better)
-  }
+  if open.any(it => model.return_on(rival, it) > best_return) { seen.add(:passed_over_a_better) }
 
   model.begin(rival, best[0])
 }

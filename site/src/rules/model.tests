@@ -220,11 +220,12 @@ fn Model.net_income(self, workshop: Workshop) -> Int {
 }
 
 // The rival imagines that it had found the invention today, and had done what it always does.
-pub fn Model.return_percent(self, rival: Workshop, invention: Invention) -> Int {
+// Equal fractions divide to the same float, and sums this small keep unequal ones apart.
+pub fn Model.return_on(self, rival: Workshop, invention: Invention) -> F64 {
   var imagined = copy self
   imagined.ideas[invention] = Idea { owner: rival, found: @year }
   imagined.follow_habits()
-  (imagined.net_income(rival) - @net_income(rival)) * 100 / @price(rival, invention)
+  F64(imagined.net_income(rival) - @net_income(rival)) / F64(@price(rival, invention))
 }
 
 fn Model.pay(edit self, payments: [Payment]) {

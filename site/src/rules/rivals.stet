@@ -117,7 +117,8 @@ pub fn choose(registry: Registry, rival: Workshop, cash: Int, year: Int) -> Inve
 }
 
 // A rival only does nothing if it can afford nothing. Otherwise it picks a project that it can
-// afford, and no other that it can afford has a better return.
+// afford, and no other that it can afford has a better return, however slightly. Any that's just as
+// good is a later invention.
 pub spec fn is_best_choice(
   choice: Invention?,
   registry: Registry,
@@ -129,9 +130,26 @@ pub spec fn is_best_choice(
     none => every other: Invention { not is_affordable(registry, rival, cash, other, year) }
     some(chosen) => is_affordable(registry, rival, cash, chosen, year) and every other: Invention {
       if is_affordable(registry, rival, cash, other, year) {
-        return_percent(registry, rival, other, year)
-          <= return_percent(registry, rival, chosen, year)
+        lead = lead_over(registry, rival, chosen, other, year)
+        lead > 0 or (lead == 0 and Int(chosen) <= Int(other))
       }
     }
   }
+}
+
+// One project's gain for each pound less another's, times both prices so that nothing is rounded.
+spec fn lead_over(
+  registry: Registry,
+  rival: Workshop,
+  one: Invention,
+  other: Invention,
+  year: Int,
+) -> Int {
+  usual_gain(registry, rival, one, year) * prospects.price(registry, rival, other, year)
+    - usual_gain(registry, rival, other, year) * prospects.price(registry, rival, one, year)
+}
+
+spec fn usual_gain(registry: Registry, rival: Workshop, invention: Invention, year: Int) -> Int {
+  terms = first_terms(rival, invention.kind)
+  prospects.yearly_gain(registry, :garret, rival, invention, terms, year)
 }
