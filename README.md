@@ -20,9 +20,6 @@ only been tried in Chromium.
 
 ## Questions for the owner
 
-1. **Should rivals compare returns exactly?** They compare whole percentages, so about one pick in a
-   hundred isn't the best "pound for pound", as *How to play* has it. Publish the wire in town 1, and
-   in 1822 Quill takes £20 a year for £250, when it could have had £22 for the same price.
 2. **Should the odd pound of a royalty go round?** It never goes to you. With one quarter of a
    patent that pays £3 a year, you get nothing in any year. Fractions could be carried forward.
 3. **Should a rival look ahead, or wait?** It will pay £854 for a return of nil, begin what ends in
@@ -49,19 +46,19 @@ you've found, and to what anyone has patented or published.
 - Only tested: that a discovery doesn't arrive late, and the list of the premises' prices.
 
 **Rivals pursue the affordable project with the best return they can see.** A return is what the
-invention would add to this year's income on the rival's usual terms, as a whole percentage of its
-price. So 8.0% and 8.8% are a tie, which goes to the earlier invention. Rivals don't foresee a new
-customer, the start or end of a craze, or a patent's expiry.
+invention would add to this year's income on the rival's usual terms, for each pound of its price.
+Returns are compared exactly, though the Rivals tab shows whole percentages. Rivals don't look ahead
+or wait for something better, so they foresee no new customer, craze or expiry.
 
 - Proved: ending a year gives each of the five rivals one turn. In its turn, a rival with a free
-  bench begins a project that it can afford, none that it can afford has a better return, and it
-  only waits if it can afford none (`rules/rivals.stet`, and `end_year` and `take_turn` in
-  `rules/game.stet`).
+  bench begins a project that it can afford, and none that it can afford has a better return,
+  however slightly. An exact tie goes to the earlier invention. It only waits if it can afford none
+  (`rules/rivals.stet`, and `end_year` and `take_turn` in `rules/game.stet`).
 - Proved: what each project costs a rival, which ones it can afford, and whether it weighs one as a
   secret, a patent or a publication. A rival that had a free bench never ends a year without a new
   project, unless the others took all that it could afford (`rules/year_rules.stet`).
 - Only tested: what an invention would add to a rival's income, which those claims share with the
-  code, who picks first, ties, and what a rival later does with its discovery.
+  code, who picks first, and what a rival later does with its discovery.
 
 **Royalties split exactly among the rights holders, and stop on the stated turn.** A patent of 1830
 says "until 1844". It pays for 1843, and not for 1844.

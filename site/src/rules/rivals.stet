@@ -49,27 +49,30 @@ pub spec fn is_within_reach(
     }
 }
 
+// So much a year, for this price.
+pub data Return { gain: Int, price: Int } where price > 0
+
+// This is only for show, since it makes a tie of two returns that are close.
+pub fn Return.percent(self) -> Int {
+  claim if @gain >= 0 { result * @price <= @gain * 100 < (result + 1) * @price }
+
+  @gain * 100 / @price
+}
+
+fn Return.beats(self, other: Return) -> Bool { @gain * other.price > other.gain * @price }
+
 // The return that a rival sees: what the invention would add to this year's income on the rival's
-// usual terms, as a whole percentage of its price. So it sees no craze or customer that's to come.
-pub fn return_percent(registry: Registry, rival: Workshop, invention: Invention, year: Int) -> Int {
-  claim if rival != :you {
-    gain = prospects.yearly_gain(
-      registry,
-      :garret,
-      rival,
-      invention,
-      first_terms(rival, invention.kind),
-      year,
-    )
-    result == gain * 100 / prospects.price(registry, rival, invention, year)
-  }
+// usual terms, against its price. So it sees no craze or customer that's to come.
+pub fn return_on(registry: Registry, rival: Workshop, invention: Invention, year: Int) -> Return {
+  claim result.gain == usual_gain(registry, rival, invention, year)
+  claim result.price == prospects.price(registry, rival, invention, year)
 
   usual = habit(rival, invention.kind)
   terms = if usual.years_secret > 0 { none } else { usual.way }
 
   // The player's premises make no difference to a rival's income.
   gain = prospects.yearly_gain(registry, :garret, rival, invention, terms, year)
-  gain * 100 / prospects.price(registry, rival, invention, year)
+  Return { gain, price: prospects.price(registry, rival, invention, year) }
 }
 
 // What a rival does on the day of a discovery, as the standings describe it. None stands for
@@ -84,23 +87,27 @@ spec fn first_terms(rival: Workshop, kind: Kind) -> Disclosure? {
   }
 }
 
-// Of two with the same return, this picks the earlier invention.
+// Of two with exactly the same return, this picks the earlier invention.
 pub fn choose(registry: Registry, rival: Workshop, cash: Int, year: Int) -> Invention? {
   claim is_best_choice(result, registry, rival, cash, year)
   claim if result is none {
     every it: Invention { not is_within_reach(registry, rival, cash, it, year) }
   }
 
-  var best: Invention? = none, best_return = 0
+  var best: Invention? = none, best_return = Return { gain: 0, price: 1 }
   for at, invention in Invention.all {
     invariant if best is some(chosen) {
-      is_affordable(registry, rival, cash, chosen, year)
-        and best_return == return_percent(registry, rival, chosen, year)
+      Int(chosen) < at
+        and is_affordable(registry, rival, cash, chosen, year)
+        and best_return.gain == usual_gain(registry, rival, chosen, year)
+        and best_return.price == prospects.price(registry, rival, chosen, year)
     }
 
     invariant every other: Invention {
       if Int(other) < at and is_affordable(registry, rival, cash, other, year) {
-        best is not none and return_percent(registry, rival, other, year) <= best_return
+        prospects.price(registry, rival, other, year) > 0
+          and best is some(chosen)
+          and is_preferred(registry, rival, chosen, other, year)
       }
     }
 
@@ -109,8 +116,8 @@ pub fn choose(registry: Registry, rival: Workshop, cash: Int, year: Int) -> Inve
     }
 
     if not is_affordable(registry, rival, cash, invention, year) { continue }
-    seen = return_percent(registry, rival, invention, year)
-    if best is none or seen > best_return { (best, best_return) = (invention, seen) }
+    seen = return_on(registry, rival, invention, year)
+    if best is none or seen.beats(best_return) { (best, best_return) = (invention, seen) }
   }
 
   best
@@ -130,23 +137,23 @@ pub spec fn is_best_choice(
     none => every other: Invention { not is_affordable(registry, rival, cash, other, year) }
     some(chosen) => is_affordable(registry, rival, cash, chosen, year) and every other: Invention {
       if is_affordable(registry, rival, cash, other, year) {
-        lead = lead_over(registry, rival, chosen, other, year)
-        lead > 0 or (lead == 0 and Int(chosen) <= Int(other))
+        is_preferred(registry, rival, chosen, other, year)
       }
     }
   }
 }
 
-// One project's gain for each pound less another's, times both prices so that nothing is rounded.
-spec fn lead_over(
+// Each side is a project's gain for each pound, times both prices so that nothing is rounded.
+spec fn is_preferred(
   registry: Registry,
   rival: Workshop,
   one: Invention,
   other: Invention,
   year: Int,
-) -> Int {
-  usual_gain(registry, rival, one, year) * prospects.price(registry, rival, other, year)
-    - usual_gain(registry, rival, other, year) * prospects.price(registry, rival, one, year)
+) -> Bool {
+  ours = usual_gain(registry, rival, one, year) * prospects.price(registry, rival, other, year)
+  theirs = usual_gain(registry, rival, other, year) * prospects.price(registry, rival, one, year)
+  ours > theirs or (ours == theirs and Int(one) <= Int(other))
 }
 
 spec fn usual_gain(registry: Registry, rival: Workshop, invention: Invention, year: Int) -> Int {

@@ -15,28 +15,28 @@ test "a return is a year's gain on the rival's own terms, over its own price" {
   registry = after_wire(round_web(), :publish)
 
   // Thorne would keep all of the £200 market, and pays £75 for chemistry.
-  expect return_percent(registry, :thorne, :silk_wire, 1821) == 200
-  expect return_percent(registry, :thorne, :cell, 1821) == 266
+  expect return_on(registry, :thorne, :silk_wire, 1821).percent() == 200
+  expect return_on(registry, :thorne, :cell, 1821).percent() == 266
 
   // Quill would publish, for £80 of sales and £40 of lectures.
-  expect return_percent(registry, :quill, :cell, 1821) == 120
+  expect return_on(registry, :quill, :cell, 1821).percent() == 120
 }
 
 test "a rival that patents at once weighs a project as a patent" {
   // That's 60% of the £200 market and 25% from copies, where a secret would keep all of it.
   registry = after_wire(round_web(), :publish)
-  expect return_percent(registry, :bellamy, :cell, 1821) == 170
-  expect return_percent(registry, :voss, :cell, 1821) == 170
+  expect return_on(registry, :bellamy, :cell, 1821).percent() == 170
+  expect return_on(registry, :voss, :cell, 1821).percent() == 170
 
   // Voss would publish a curiosity, and Okoro would hold a device back at first.
-  expect return_percent(registry, :voss, :spur_wheel, 1821) == 120
-  expect return_percent(registry, :okoro, :cell, 1821) == 200
+  expect return_on(registry, :voss, :spur_wheel, 1821).percent() == 120
+  expect return_on(registry, :okoro, :cell, 1821).percent() == 200
 }
 
 test "a licence raises the price, and its royalty lowers the gain" {
   registry = after_wire(round_web(), :patent)
   expect prospects.price(registry, :thorne, :silk_wire, 1834) == 140
-  expect return_percent(registry, :thorne, :silk_wire, 1834) == 100
+  expect return_on(registry, :thorne, :silk_wire, 1834).percent() == 100
   expect prospects.price(registry, :thorne, :silk_wire, 1835) == 100
   expect prospects.price(registry, :you, :silk_wire, 1834) == 100
 }
@@ -59,4 +59,15 @@ test "a rival begins nothing that would end after 1871" {
   registry = after_wire(round_web(), :publish)
   expect choose(registry, :voss, 500, 1869) == :silk_wire
   expect choose(registry, :voss, 500, 1870) is none
+}
+
+test "only an exact tie goes to the earlier invention" {
+  // Thorne would get £200 for £100 from silk-covered wire, and the cell is out of its reach.
+  for (market, expected) in [(3999, Invention.silk_wire), (4000, :silk_wire), (4001, :spur_wheel)] {
+    var web = round_web()
+    web.plans[Int(Invention.cell)].cost = 9000
+    web.plans[Int(Invention.spur_wheel)].cost = 2000
+    web.plans[Int(Invention.spur_wheel)].market = market
+    expect choose(after_wire(web, :publish), :thorne, 2000, 1821) == expected
+  }
 }

@@ -72,7 +72,8 @@ fn plans_of(game: Game, workshop: Workshop) -> Text {
   if workshop == :you { return "Nothing on the bench" }
 
   if rivals.choose(registry, workshop, game.cash(workshop), game.year) is some(best) {
-    return "Wants {best.label}, for a {rivals.return_percent(registry, workshop, best, game.year)}% return"
+    percent = rivals.return_on(registry, workshop, best, game.year).percent()
+    return "Wants {best.label}, for a {percent}% return"
   }
 
   has_options = rivals.choose(registry, workshop, Int.max_value(), game.year) is not none
