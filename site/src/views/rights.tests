@@ -87,3 +87,15 @@ test "every card gives the royalties that are then paid, and in 1871 there are n
       }
   }
 }
+
+test "the odd pound of a royalty comes round to the player's quarter" {
+  tab = new_tab("Sell licences")
+  for _ in 0..3 { tab.click("Sell ¼ to Thorne for £7") }
+  expect figure(tab, "cash") == "£621"
+  for year, yours in [0, 1, 1, 1, 0] {
+    expect tab.texts(css(".rights li")) == ["You ¼ £{yours}", "Thorne ¾ £{3 - yours}"]
+    if year < 4 { tab.click("Next year") }
+  }
+
+  expect (figure(tab, "year"), figure(tab, "cash")) == ("1825", "£1,261")
+}
