@@ -64,7 +64,8 @@ fn Model.patents_to_pay(self, workshop: Workshop, invention: Invention) -> List<
   @plan(invention).needs.filter(it => @patent_years_left(it) > 0 and @ideas[it].owner != workshop)
 }
 
-// The running total is rounded down at each workshop, which is how odd pounds are passed on.
+// The running total is rounded down at each workshop, which is how odd pounds are passed on. It
+// starts from 0, ¼, ½ or ¾ of a pound, by turns from the year of the grant.
 fn Model.share_out(
   self,
   patented: Invention,
@@ -73,10 +74,11 @@ fn Model.share_out(
   reason: Reason,
 ) -> List<Payment> {
   holders = @ideas[patented].holders
+  in_hand = (14 - @patent_years_left(patented)) % 4
   Workshop.all.map(holder => {
     before = holders.count(other => Int(other) < Int(holder))
     after = holders.count(other => Int(other) <= Int(holder))
-    pounds = owed * after / 4 - owed * before / 4
+    pounds = (in_hand + owed * after) / 4 - (in_hand + owed * before) / 4
     Payment { year: @year, payer, payee: :workshop(holder), pounds, reason }
   })
 }

@@ -106,6 +106,16 @@ pub fn Patent.split(self, owed: Int, year: Int) -> List<Payout> {
   payouts
 }
 
+// Over any four years running, with the same sum and holders, each gets exactly its share.
+pub proof fn evens_out(patent: Patent, holder: Workshop, owed: Int, from: Int) {
+  require owed >= 0, patent.granted <= from, from + 3 < patent.expires
+  claim paid_to(patent.split(owed, from), holder)
+      + paid_to(patent.split(owed, from + 1), holder)
+      + paid_to(patent.split(owed, from + 2), holder)
+      + paid_to(patent.split(owed, from + 3), holder)
+    == owed * patent.quarters_of(holder)
+}
+
 // Going on to the next workshop adds just its own quarters to those that have been paid.
 proof fn next_holder(patent: Patent, holder: Workshop, owed: Int) {
   spec before = patent.holders.count(other => Int(other) < Int(holder))
