@@ -20,8 +20,6 @@ only been tried in Chromium.
 
 ## Questions for the owner
 
-2. **Should the odd pound of a royalty go round?** It never goes to you. With one quarter of a
-   patent that pays £3 a year, you get nothing in any year. Fractions could be carried forward.
 3. **Should a rival look ahead, or wait?** It will pay £854 for a return of nil, begin what ends in
    1871, and count on a craze that will be over before its experiment is.
 4. **Should an inventor pay for using its own patent after selling quarters of it?** It doesn't.
@@ -61,7 +59,10 @@ or wait for something better, so they foresee no new customer, craze or expiry.
   code, who picks first, and what a rival later does with its discovery.
 
 **Royalties split exactly among the rights holders, and stop on the stated turn.** A patent of 1830
-says "until 1844". It pays for 1843, and not for 1844.
+says "until 1844". It pays for 1843, and not for 1844. Each royalty and licence fee is split in whole
+pounds, in the order you, Quill, Thorne, Bellamy, Voss, Okoro, and each passes its leftover fraction
+to the next. The split begins with nothing in hand in the year of the grant, then ¼ of a pound, ½, ¾,
+nothing again and so on, whatever is sold. That fraction is left at the end, and isn't paid.
 
 - Proved: a patent expires 14 years after it's granted, and no change to the registry moves that
   year, even when a quarter is sold. The books never have a royalty or a licence fee for that year
@@ -71,8 +72,9 @@ says "until 1844". It pays for 1843, and not for 1844.
   device's demand. Only the inventor is excused, and a workshop that has bought a quarter isn't.
   There are no other royalties (`rules/royalty_rules.stet`, `rules/prospects.stet`).
 - Proved: each of those sums is paid out to the last pound, to the patent's holders alone, and each
-  gets less than a pound more or less than its exact share (`rules/patent.stet`). That's for each
-  sum alone. Your share is always rounded down, so the odd pounds don't even out over the years.
+  gets less than a pound more or less than its exact share. The odd pounds go round as above, so
+  over any four years running with the same sum and holders, each gets exactly its share
+  (`rules/patent.stet`).
 - Proved: ending a year puts all those royalties into the books, with the rest of the income that
   was due. Skipping ahead passes no year without ending it in that way. Before 1871 neither is
   refused, and each passes at least a year (`rules/game.stet`).

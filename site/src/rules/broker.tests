@@ -1,5 +1,6 @@
 import ./game { Refusal }
 import ./helpers { pass_years, round_web }
+import ./web { Web }
 
 fn with_patent() -> Game {
   var game = Game(round_web())
@@ -82,4 +83,22 @@ test "a rival can spend its last pound on a quarter" {
   game.play(:disclose(:wire, :patent))
   for _ in 0..2 { game.play(:sell_quarter(:wire)) }
   expect (game.cash(:thorne), game.cash(:okoro)) == (40, 0)
+}
+
+test "the sold wire's odd pounds go round until its patent expires" {
+  var game = Game(Web(1821))
+  game.play(:disclose(:wire, :patent))
+  for _ in 0..3 { game.play(:sell_quarter(:wire)) }
+  pass_years(edit game, 15)
+
+  copies = game.books.payments.filter(it => it.reason == :royalty(:wire, :wire))
+  for (holder, expected) in [(Workshop.you, [0, 1, 1, 1, 0]), (:thorne, [3, 2, 2, 2, 3])] {
+    expect [1821, 1822, 1823, 1824, 1825].map(year => {
+      copies.filter(it => it.year == year).sum(it => it.gain_for(holder))
+    }) == expected
+  }
+
+  under_patent =
+    game.books.payments.filter(it => it.reason is :royalty(:wire, _) | :licence(:wire, _))
+  expect under_patent.map(it => it.year).max() == 1834
 }

@@ -42,11 +42,24 @@ pub spec fn Patent.is_share(self, workshop: Workshop, owed: Int, pounds: Int) ->
   (pounds * 4 - owed * @holders.count(holder => holder == workshop)).abs() < 4
 }
 
+// The workshop's whole pounds of a sum. The running total starts with 0, ¼, ½ or ¾ of a pound, by
+// turns from the year of the grant, and is rounded down before and after each workshop's share.
+pub spec fn Patent.part_for(self, workshop: Workshop, owed: Int, year: Int) -> Int {
+  before = owed * @holders.count(it => Int(it) < Int(workshop))
+  rounded(before + owed * @quarters_of(workshop), year - @granted)
+    - rounded(before, year - @granted)
+}
+
+// The whole pounds in a running total of quarter pounds, when a patent is this many years old.
+spec fn rounded(total: Int, age: Int) -> Int { (age.floor_mod(4) + total) / 4 }
+
 pub spec fn paid_to(payouts: [Payout], workshop: Workshop) -> Int {
   payouts.sum(payout => if payout.holder == workshop { payout.pounds } else { 0 })
 }
 
-// Splits what's owed under the patent in a year. An odd pound is carried on to the next holder.
+// Splits what's owed under the patent in a year. Each holder's leftover fraction of a pound is
+// carried on to the next. The fraction that's in hand at the start changes each year, so that the
+// odd pound goes round. It's left over again at the end, and isn't paid.
 pub fn Patent.split(self, owed: Int, year: Int) -> List<Payout> {
   require owed >= 0
 
@@ -75,12 +88,17 @@ pub fn Patent.split(self, owed: Int, year: Int) -> List<Payout> {
     if year < @expires { @is_share(workshop, owed, paid_to(result, workshop)) }
   }
 
-  var payouts = List<Payout>(), carried = 0
+  claim every workshop: Workshop {
+    if year < @expires { paid_to(result, workshop) == @part_for(workshop, owed, year) }
+  }
+
+  in_hand = (year - @granted).floor_mod(quarters)
+  var payouts = List<Payout>(), carried = in_hand
   if not @is_in_force(year) { return payouts }
   for at, holder in Workshop.all {
     invariant 0 <= carried < quarters
     invariant payouts.sum(payout => payout.pounds) * quarters + carried
-      == owed * @holders.count(other => Int(other) < at)
+      == in_hand + owed * @holders.count(other => Int(other) < at)
     invariant every payout in payouts { Int(payout.holder) < at and @is_fair(payout, owed) }
     invariant every other: Workshop {
       if Int(other) < at and owed * @quarters_of(other) >= quarters {
@@ -91,6 +109,7 @@ pub fn Patent.split(self, owed: Int, year: Int) -> List<Payout> {
     invariant every other: Workshop {
       if Int(other) < at {
         @is_share(other, owed, paid_to(payouts, other))
+          and paid_to(payouts, other) == @part_for(other, owed, year)
       } else {
         paid_to(payouts, other) == 0
       }
@@ -114,6 +133,27 @@ pub proof fn evens_out(patent: Patent, holder: Workshop, owed: Int, from: Int) {
       + paid_to(patent.split(owed, from + 2), holder)
       + paid_to(patent.split(owed, from + 3), holder)
     == owed * patent.quarters_of(holder)
+
+  spec age = from - patent.granted
+  spec before = owed * patent.holders.count(it => Int(it) < Int(holder))
+  spec share = owed * patent.quarters_of(holder)
+  prove every year in from..from + 4 {
+    paid_to(patent.split(owed, year), holder)
+      == rounded(before + share, year - patent.granted) - rounded(before, year - patent.granted)
+  }
+
+  rounds_evenly(before, age)
+  rounds_evenly(before + share, age)
+}
+
+// Four years running start with each of the four fractions once, so nothing is lost to rounding.
+proof fn rounds_evenly(total: Int, age: Int) {
+  require total >= 0
+  claim rounded(total, age)
+      + rounded(total, age + 1)
+      + rounded(total, age + 2)
+      + rounded(total, age + 3)
+    == total
 }
 
 // Going on to the next workshop adds just its own quarters to those that have been paid.

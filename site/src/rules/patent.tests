@@ -15,6 +15,16 @@ test "odd pounds are shared out, and none is lost" {
   expect patent.split(0, 1830).is_empty()
 }
 
+test "the odd pound goes round from the year of the grant, and a sale doesn't restart that" {
+  var patent = shared_with([:thorne, :thorne, :thorne])
+  expect [1830, 1831, 1832, 1833, 1834].map(year => amounts(patent.split(22, year))[0])
+    == [(:you, 5), (:you, 5), (:you, 6), (:you, 6), (:you, 5)]
+
+  for buyer in [Workshop.okoro, :quill] { expect patent.hand_over(:thorne, buyer) }
+  expect [1835, 1836, 1837, 1838].map(year => amounts(patent.split(1, year)))
+    == [[(:thorne, 1)], [(:quill, 1)], [(:you, 1)], [(:okoro, 1)]]
+}
+
 test "a patent of 1830 pays for 1843, and not for 1844" {
   patent = shared_with([])
   expect patent.expires == 1844

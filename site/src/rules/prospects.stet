@@ -100,7 +100,7 @@ pub spec fn pays_for_licence(
   if registry.web.plan(invention).needs.has(need)
       and royalties.must_pay_for(registry, workshop, need, year)
       and registry.patent(need) is some(patent) {
-    royalties.is_split(fees, :workshop(workshop), patent, fee_for(registry, need))
+    royalties.is_split(fees, :workshop(workshop), patent, fee_for(registry, need), year)
   } else {
     fees.is_empty()
   }

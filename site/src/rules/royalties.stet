@@ -71,7 +71,7 @@ pub fn to_holders(
   }
 
   claim if registry.patent(patented) is some(patent) and year < patent.expires {
-    is_split(result, payer, patent, owed)
+    is_split(result, payer, patent, owed, year)
   }
 
   patent = registry.patent(patented) else return []
@@ -88,13 +88,23 @@ pub spec fn is_due_under(registry: Registry, patented: Invention, payment: Payme
     and patent.holders.has(holder)
 }
 
-// These payments are all from the payer and add up to what it owes, and each holder gets its share.
-pub spec fn is_split(payments: [Payment], payer: Party, patent: Patent, owed: Int) -> Bool {
+// These payments are all from the payer and add up to what it owes, and each holder gets its share,
+// with the odd pounds where that year's round puts them.
+pub spec fn is_split(
+  payments: [Payment],
+  payer: Party,
+  patent: Patent,
+  owed: Int,
+  year: Int,
+) -> Bool {
   opaque
 
   payments.all(payment => payment.payer == payer)
     and payments.sum(payment => payment.pounds) == owed
     and every holder: Workshop { patent.is_share(holder, owed, received_by(holder, payments)) }
+    and every holder: Workshop {
+      received_by(holder, payments) == patent.part_for(holder, owed, year)
+    }
 }
 
 spec fn received_by(workshop: Workshop, payments: [Payment]) -> Int {

@@ -48,7 +48,7 @@ pub spec fn pays_for_copies(
   year: Int,
 ) -> Bool {
   if registry.patent(device) is some(patent) and year < patent.expires {
-    is_split(paid, :town, patent, income.demand_for(registry, device, year) * 25 / 100)
+    is_split(paid, :town, patent, income.demand_for(registry, device, year) * 25 / 100, year)
   } else {
     paid.is_empty()
   }
@@ -67,7 +67,7 @@ pub spec fn pays_for_use(
       and registry.web.plan(device).needs.has(patented)
       and must_pay_for(registry, work.owner, patented, year)
       and registry.patent(patented) is some(patent) {
-    is_split(paid, :workshop(work.owner), patent, taken * 30 / 100)
+    is_split(paid, :workshop(work.owner), patent, taken * 30 / 100, year)
   } else {
     paid.is_empty()
   }

@@ -9,7 +9,7 @@ import ./web { Web }
 import ./workshops { Workshop }
 
 const saved = """
-  \{"seed": 1821, "rules": 2, "moves": [
+  \{"seed": 1821, "rules": 3, "moves": [
     \{"disclose": ["wire", "patent"]}, \{"sell_quarter": "wire"}, \{"fund": "cell"}, "end_year",
     "skip_ahead", \{"keep_secret": "cell"}, "expand", \{"buy_quarter": "wire"},
     \{"disclose": ["cell", "publish"]}, "end_year"

@@ -92,10 +92,13 @@ test "the odd pound of a royalty comes round to the player's quarter" {
   tab = new_tab("Sell licences")
   for _ in 0..3 { tab.click("Sell ¼ to Thorne for £7") }
   expect figure(tab, "cash") == "£621"
-  for year, yours in [0, 1, 1, 1, 0] {
-    expect tab.texts(css(".rights li")) == ["You ¼ £{yours}", "Thorne ¾ £{3 - yours}"]
-    if year < 4 { tab.click("Next year") }
+
+  // The town pays £3 a year, and from 1823 Thorne's cell pays £9 too.
+  for (yours, thornes) in [(0, 3), (1, 2), (1 + 2, 2 + 7)] {
+    expect tab.texts(css(".rights li")) == ["You ¼ £{yours}", "Thorne ¾ £{thornes}"]
+    tab.click("Next year")
   }
 
+  tab.click("Next year")
   expect (figure(tab, "year"), figure(tab, "cash")) == ("1825", "£1,261")
 }
