@@ -2,9 +2,11 @@
 // players have saved. These figures were recorded and not worked out. Update them only together
 // with `current_rules` in history.stet, and the number in the save below.
 import json
+import ./broker
 import ./game { Game }
-import ./helpers { play_out }
+import ./helpers { next_move, play_out }
 import ./history { History }
+import ./inventions { Invention }
 import ./web { Web }
 import ./workshops { Workshop }
 
@@ -28,6 +30,22 @@ test "a save with every kind of move still replays as it did" {
 test "a whole game still ends as it did" {
   game = play_out(1821, :shrewd)
   expect Workshop.all.map(it => game.cash(it)) == [86775, 20313, 53301, 47052, 24456, 35297]
+}
+
+test "in ten towns, a player who sells every quarter still ends as they did" {
+  var games = List<Game>()
+  for seed in 1..=10 {
+    var game = Game(Web(seed))
+    while not game.is_over() {
+      for_sale = Invention.all.first_where(it => broker.bid(game, it) is not none)
+      game.play(if for_sale is some(it) { :sell_quarter(it) } else { next_move(game, :patenting) })
+    }
+
+    games.push(game)
+  }
+
+  expect Workshop.all.map(it => games.sum(game => game.cash(it)))
+    == [205030, 142366, 406580, 320052, 278821, 217496]
 }
 
 test "the first 200 towns still have the webs that they did" {
