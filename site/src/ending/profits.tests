@@ -1,5 +1,5 @@
 import test_tabs { BrowserTab, css }
-import ../helpers { history_until, resume, tips_after }
+import ../helpers { figure, history_until, resume, tips_after }
 import ../rules/game { Move }
 import ../rules/history { History }
 import ../rules/workshops { Workshop }
@@ -39,6 +39,42 @@ test "each side of a row has what that workshop made from the other" {
   expect sums(tab, "you") == ["£31", "£30"] and sums(tab, "voss") == ["£0", "£0"]
   expect tab.texts(css(".totals p"))
     == ["Others made £31 from Thorne", "Thorne made £30 from others"]
+}
+
+// The tooltips of a bar's parts.
+fn parts(tab: BrowserTab, other: Str, side: Str) -> List<Text> {
+  bar = "[data-other={other}] .{side}"
+  List.filled_by(tab.count(css("{bar} i")), at => {
+    tab.attribute(css("{bar} i:nth-of-type({at + 1})"), "data-tip") else "no tooltip"
+  })
+}
+
+test "a quarter's price is its seller's profit, and the town's royalties are then its buyer's" {
+  sold: List<Move> = [:disclose(:wire, :patent)] + List.filled(3, Move.sell_quarter(:wire))
+  tab = resume(History(1821, sold + List.filled(50, Move.end_year)))
+  expect figure(tab, "cash") == "£8,085"
+  expect sums(tab, "thorne") == ["£1,476", "£74"]
+  expect parts(tab, "thorne", "gained") == ["Licences and royalties: £53", "Deals in quarters: £21"]
+  expect parts(tab, "thorne", "given").last() == "Deals in quarters: £32"
+  for (other, pounds) in [("quill", 8), ("bellamy", 22), ("voss", 8), ("okoro", 11)] {
+    expect parts(tab, other, "gained") == ["Licences and royalties: £{pounds}"]
+  }
+
+  expect tab.texts(css(".kinds span")).last() == "Deals in quarters"
+}
+
+test "a quarter that the player buys counts the other way round" {
+  first: List<Move> = [:disclose(:wire, :publish), :end_year, :end_year, :end_year]
+  bought: List<Move> = [:buy_quarter(:carbon_spark)]
+  tab = resume(History(1821, first + bought + List.filled(47, Move.end_year)))
+  expect figure(tab, "cash") == "£13,704"
+  expect sums(tab, "bellamy") == ["£345", "£24"]
+  expect parts(tab, "bellamy", "gained") == ["Deals in quarters: £24"]
+  expect parts(tab, "bellamy", "given").last() == "Deals in quarters: £11"
+  expect parts(tab, "thorne", "gained") == ["Licences and royalties: £44"]
+  expect parts(tab, "voss", "gained") == ["Licences and royalties: £22"]
+  tab.click("Accounts")
+  expect tab.is_visible("Quarters sold £0")
 }
 
 test "the parts of a bar can be read with the keyboard" {

@@ -41,6 +41,16 @@ test "the chart stacks each year's receipts, and its key adds them up" {
   expect tab.count(css("[data-year='1823'] rect")) == 0
 }
 
+test "a quarter's price is among the receipts as soon as it's sold" {
+  tab = new_tab("Sell licences")
+  for _ in 0..3 { tab.click(css("#sell")) }
+  tab.click("Accounts")
+  expect tab.is_visible("Quarters sold £21") and tips_after(tab, "Accounts") == ["1821: £21"]
+  expect tab.count(css("[data-year='1821'] [data-source=quarters]")) == 1
+  tab.click("Undo")
+  expect tab.is_visible("Quarters sold £14")
+}
+
 test "late in a game, the accounts agree with the top bar" {
   tab = resume(history_until(1860))
   tab.click("Accounts")
