@@ -1,8 +1,10 @@
 // Whole games, with each move checked against the plain rules in model.tests.
 import random
+import ./earnings
 import ./game { Game, Move }
 import ./helpers { Style, next_move }
 import ./inventions { Invention }
+import ./legacy
 import ./model { Model }
 import ./web { Seed, Web }
 import ./workshops { Workshop }
@@ -73,7 +75,36 @@ fn audited_game(seed: Seed, style: Style, edit seen: Set<Turn>) -> Game {
   }
 
   expect Workshop.all.all(it => game.fortune(it) == Model.of(game).fortune(it))
+  audit_reckoning(game)
   game
+}
+
+// Whatever a payment was for, the reckoning and the receipts neither miss it nor count it twice.
+fn audit_reckoning(game: Game) {
+  for gainer in Workshop.all {
+    received = game.books.payments.filter(it => it.payee == :workshop(gainer))
+    var credited = 0
+    for source in Workshop.all.filter(it => it != gainer) {
+      // The source paid this, or would have had it as the inventor if it had kept its quarters.
+      direct = received.filter(it => match it.payer {
+        :workshop(payer) => payer == source
+        :town => it.reason is :royalty(under, _) and game.registry.works[under].owner == source
+      })
+
+      profit = legacy.profit(game, gainer, source)
+      expect profit.total() - profit.orders - profit.sales == direct.sum(it => it.pounds)
+      credited += profit.total()
+    }
+
+    expect credited <= received
+      .filter(it => not (it.reason is :savings | :trade | :lectures))
+      .sum(it => it.pounds)
+  }
+
+  yours = game.books.payments.filter(it => it.payee == :workshop(:you) and it.reason != :savings)
+  for turn, receipts in earnings.receipts_by_year(game.books.payments) {
+    expect receipts.sum() == yours.filter(it => it.year == 1821 + turn).sum(it => it.pounds)
+  }
 }
 
 fn accepts(edit game: Game, move: Move) -> Bool {
