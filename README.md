@@ -23,8 +23,6 @@ only been tried in Chromium.
 3. **Should a rival look ahead, or wait?** It will pay £854 for a return of nil, begin what ends in
    1871, and count on a craze that will be over before its experiment is.
 4. **Should an inventor pay for using its own patent after selling quarters of it?** It doesn't.
-5. **Should deals in quarters count in *Who profited from whom* and *Receipts so far*?** Both leave
-   out a quarter's price, and the first also leaves out what the town then pays its buyer.
 
 ## The rules that it keeps
 
@@ -126,6 +124,12 @@ also undo each move of two games, and check that Tab reaches whatever has a tool
 
 A card or a family-tree idea that Tab reaches comes into view, however the chart is zoomed. That's
 tested by measuring each stop in Chromium, on four screens.
+
+*Deals in quarters* are one of the four parts of *Who profited from whom*. They are a quarter's price,
+which the seller made from the buyer, and the town's royalties to any holder but the inventor, which
+that holder made from the inventor. What a workshop pays under a patent counts as licences and
+royalties, whoever holds it. The simulated games test that none of those payments is missed or
+counted twice, and that *Receipts so far* has all that you were paid, with quarters sold.
 
 In *Who profited from whom*, all the bars share one scale at any width from 320 pixels up, and a
 figure with no room beside its bar goes under it. That's tested by measuring them in Chromium, to

@@ -25,6 +25,10 @@ i { height: 1.5rem; }
 
 [data-kind="sales"] { background: color-mix(in srgb, var(--owner) 38%, transparent); }
 
+[data-kind="quarters"] {
+  background: repeating-conic-gradient(var(--foreground) 0 25%, color-mix(in srgb, var(--owner) 55%, transparent) 0 50%) 0 0 / 6px 6px;
+}
+
 .kinds {
   --owner: #d5cdb8;
   display: flex;

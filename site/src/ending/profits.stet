@@ -63,6 +63,7 @@ table Kind  | label: Str {
   royalties | "Licences and royalties"
   orders    | "Orders that the other's inventions brought"
   sales     | "Sales of devices built on the other's ideas"
+  quarters  | "Deals in quarters"
 }
 
 fn amount(profit: Profit, kind: Kind) -> Int {
@@ -70,6 +71,7 @@ fn amount(profit: Profit, kind: Kind) -> Int {
     :royalties => profit.royalties
     :orders => profit.orders
     :sales => profit.sales
+    :quarters => profit.quarters
   }
 }
 

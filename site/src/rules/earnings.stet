@@ -43,6 +43,7 @@ pub table Source | label: Str {
   lectures       | "Lectures"
   products       | "Products"
   patents        | "Licences and royalties"
+  quarters       | "Quarters sold"
 }
 
 fn source_of(reason: Reason) -> Source? {
@@ -51,7 +52,8 @@ fn source_of(reason: Reason) -> Source? {
     :lectures => :lectures
     :sales(_) | :orders(_, _) => :products
     :royalty(_, _) | :licence(_, _) => :patents
-    :savings | :experiment(_) | :premises | :quarter(_) => none
+    :quarter(_) => :quarters
+    :savings | :experiment(_) | :premises => none
   }
 }
 

@@ -16,5 +16,5 @@ test "a year's receipts add up the player's payments of each kind" {
   game.play(:disclose(:wire, :patent))
   pass_years(edit game, 2)
   expect receipts_by_year(game.books.payments)[..3]
-    == [[140, 0, 60, 225], [140, 0, 60, 25], [0, 0, 0, 0]]
+    == [[140, 0, 60, 225, 0], [140, 0, 60, 25, 0], [0, 0, 0, 0, 0]]
 }

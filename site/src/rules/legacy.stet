@@ -14,9 +14,11 @@ pub data Profit {
   // The town spent this on devices that were built directly on the other's ideas. A device with
   // two prerequisites owes half of its sales to each, so that no pound is counted twice.
   sales: Int = 0,
+  // The other paid this for quarters, or the town paid it on quarters of the other's patents.
+  quarters: Int = 0,
 }
 
-pub fn Profit.total(self) -> Int { @royalties + @orders + @sales }
+pub fn Profit.total(self) -> Int { @royalties + @orders + @sales + @quarters }
 
 pub fn profit(game: Game, gainer: Workshop, source: Workshop) -> Profit {
   works = game.registry.works
@@ -26,6 +28,10 @@ pub fn profit(game: Game, gainer: Workshop, source: Workshop) -> Profit {
     match payment.reason {
       :royalty(_, _) | :licence(_, _) if payment.payer == :workshop(source) =>
         gained.royalties += payment.pounds
+      :quarter(_) if payment.payer == :workshop(source) => gained.quarters += payment.pounds
+      :royalty(patented, _)
+        if payment.payer == :town and works[patented].owner == source and source != gainer =>
+          gained.quarters += payment.pounds
       :orders(_, customer) if works[customer].owner == source => gained.orders += payment.pounds
       :sales(device) => {
         needs = game.registry.web.plan(device).needs

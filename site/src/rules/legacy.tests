@@ -58,7 +58,7 @@ test "a miser with no renown ties for it, and so wins only the fortune" {
     == Honours { is_richest: true, is_most_renowned: false, is_town_lit: false }
 }
 
-expect Profit { royalties: 1, orders: 20, sales: 300 }.total() == 321
+expect Profit { royalties: 1, orders: 20, sales: 300, quarters: 4000 }.total() == 4321
 
 test "a patent's takings count its licences and royalties as well as its sales" {
   // In 1821 the wire sells £60, copies pay £25, and five rivals buy a licence for £40.

@@ -31,8 +31,13 @@ test "the chart stacks each year's receipts, and its key adds them up" {
   tab = new_tab("Publish it")
   for _ in 0..2 { tab.click("Next year") }
   tab.click("Accounts")
-  expect tab.texts(css(".receipts .key"))
-    == ["Instrument trade £280", "Lectures £60", "Products £12", "Licences and royalties £0"]
+  expect tab.texts(css(".receipts .key")) == [
+    "Instrument trade £280",
+    "Lectures £60",
+    "Products £12",
+    "Licences and royalties £0",
+    "Quarters sold £0",
+  ]
 
   // The plot is 140 high for £200 and stands at 150, and £30 of lectures go on £140 of trade.
   lectures = css("[data-year='1822'] [data-source=lectures]")

@@ -2,6 +2,7 @@
 [data-source="lectures"] { --source: #f4e9cd; }
 [data-source="products"] { --source: #f2c14e; }
 [data-source="patents"] { --source: #e0763c; }
+[data-source="quarters"] { --source: #6fc3a5; }
 
 .receipts { margin: 0.4rem 0; }
 

@@ -1,4 +1,4 @@
-// A bar for each year that has ended, split by where the player's money came from.
+// A bar for each year so far, split by where the player's money came from.
 import ../rules/calendar { first_year, turns }
 import ../rules/earnings { Source, receipts_by_year }
 import ../session
