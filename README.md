@@ -18,12 +18,6 @@ A new game asks before it replaces the saved one, whether that's in progress or 
 It's written in Stet, whose pages are experimental. It needs Node 22.15 or later to build, and has
 only been tried in Chromium.
 
-## Questions for the owner
-
-3. **Should a rival look ahead, or wait?** It will pay £854 for a return of nil, begin what ends in
-   1871, and count on a craze that will be over before its experiment is.
-4. **Should an inventor pay for using its own patent after selling quarters of it?** It doesn't.
-
 ## The rules that it keeps
 
 **Nobody develops an invention without access to all its prerequisites.** You have access to what
@@ -67,8 +61,9 @@ nothing again and so on, whatever is sold. That fraction is left at the end, and
   or a later one. That's a claim on the game's type, so no move can break it.
 - Proved: before that year, a licence costs 40% of the patented experiment, the maker of a device
   that's built on the patent owes 30% of its sales and orders, and the town owes 25% of the patented
-  device's demand. Only the inventor is excused, and a workshop that has bought a quarter isn't.
-  There are no other royalties (`rules/royalty_rules.stet`, `rules/prospects.stet`).
+  device's demand. Only the inventor is excused, even after selling quarters, and a workshop that
+  has bought one isn't. There are no other royalties (`rules/royalty_rules.stet`,
+  `rules/prospects.stet`).
 - Proved: each of those sums is paid out to the last pound, to the patent's holders alone, and each
   gets less than a pound more or less than its exact share. The odd pounds go round as above, so
   over any four years running with the same sum and holders, each gets exactly its share

@@ -148,6 +148,8 @@ test "the rules can be read in the middle of a game" {
   tab = new_tab()
   tab.click("How to play")
   expect tab.has_text(css("dialog"), "A patent lasts 14 years. You keep 60% of the demand")
+  expect tab.has_text(css("dialog"), "uses its own patent free, even after selling quarters")
+  expect tab.has_text(css("dialog"), "Rivals don't look ahead, or wait for something better.")
   tab.click("Back to the bench")
   expect not tab.is_visible(css("dialog"))
 }

@@ -19,7 +19,9 @@ pub view Handbook(on.close) {
       <dd>
         "A patent lasts {patent.term_years} years. You keep {income.patented_percent}% of the demand, and the town's other makers pay its holders {income.copying_percent}% of it. "
         "A rival who builds on it pays {royalties.licence_percent}% of what it cost, and then {royalties.royalty_percent}% of the new device's takings. "
-        "The rights come in quarters, which you can sell and buy on a patent's card."
+        "The rights come in quarters, which you can sell and buy on a patent's card. "
+        "An inventor uses its own patent free, even after selling quarters. "
+        "Each sum is split in whole pounds, and the odd pound goes round the holders from year to year."
       </dd>
       <dt>"Publishing"</dt>
       <dd>
@@ -33,7 +35,8 @@ pub view Handbook(on.close) {
       </dd>
       <dt>"Rivals"</dt>
       <dd>
-        "When a year ends, each rival with a free bench takes the affordable project that would add most to its income, pound for pound, at that year's demand."
+        "When a year ends, each rival with a free bench takes the affordable project that would add most to its income, pound for pound, at that year's demand. "
+        "Rivals don't look ahead, or wait for something better."
       </dd>
       <dt>"In 1871"</dt>
       <dd>
