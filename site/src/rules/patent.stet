@@ -142,6 +142,7 @@ pub proof fn evens_out(patent: Patent, holder: Workshop, owed: Int, from: Int) {
       == rounded(before + share, year - patent.granted) - rounded(before, year - patent.granted)
   }
 
+  // The running totals before and after the holder's share each come out exact.
   rounds_evenly(before, age)
   rounds_evenly(before + share, age)
 }
