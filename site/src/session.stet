@@ -11,8 +11,7 @@ import ./views/words
 const first_seed = 1821
 const save_key = "twitching-wire"
 
-// This differs from every new game, since a slot only replaces unreadable text with a changed
-// value.
+// This names no rules, so it differs from every new game.
 const no_save = History { seed: first_seed }
 
 // What another tab saves may be a different game, so a question about an older secret is dropped.
@@ -25,7 +24,8 @@ fn as_it_is(text: Str) -> Text? { text }
 
 type Opened = playable(Game) | lost(Loss)
 
-live opened: Opened = if @saved.is_unreadable {
+// If storage is full, unreadable text stays there while a new game is played in its place.
+live opened: Opened = if @saved.is_unreadable and not @saved.has_failed {
   :lost(history.loss_of_unreadable(@saved_text.value))
 } else {
   Opened.playable(@saved.value.replay()) catch why { :lost(why) }
@@ -93,6 +93,9 @@ pub fn go_to_title() { @wants_title = true }
 pub fn leave_title() { @wants_title = false }
 
 pub fn start(seed: Seed) {
+  // A slot only replaces unreadable text when its value changes, and it may last have held this
+  // very game.
+  if @saved.is_unreadable { @saved.set(no_save) }
   @saved.set(History(seed))
   (@wants_title, @selected, @reconsidered) = (false, :wire, none)
 }

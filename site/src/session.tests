@@ -1,5 +1,5 @@
 // A saved game continues exactly as it was left, or the player is told that it can't.
-import test_tabs { BrowserTab, css, open_tab }
+import test_tabs { BrowserTab, css, open_tab, role }
 import ./helpers { figure, new_tab, started_tab }
 
 with test_tabs
@@ -113,6 +113,11 @@ test "a question that's open goes without touching a save that can't be continue
   tab.store(:local, save_key, save)
   tab.press("escape")
   expect notices(tab).size == 1 and tab.stored(:local, save_key) == save
+
+  // This is the very game that the tab last saved.
+  tab.type("Town number", "1821")
+  tab.click("Open the laboratory")
+  expect figure(tab, "discovery") == "Twitching wire"
 }
 
 test "an old save with no moves has lost nothing, even in a tab that's playing" {
@@ -134,4 +139,13 @@ test "a game that another tab begins in place of a lost one isn't replaced witho
   expect notices(tab).is_empty() and has_way_back(tab)
   tab.click("Open the laboratory")
   expect tab.is_visible("Start again?")
+}
+
+test "with storage full, a new game can still be played in place of a lost one" {
+  tab = open_tab("/")
+  tab.store(:local, save_key, each(old_save(9), "not a save"))
+  tab.set_storage_full(true)
+  for button in ["Open the laboratory", "Publish it", "Next year"] { tab.click(button) }
+  expect figure(tab, "year") == "1822"
+  expect tab.has_text(role(:alert), "couldn't be saved")
 }
