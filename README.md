@@ -18,6 +18,29 @@ A new game asks before it replaces the saved one, whether that's in progress or 
 It's written in Stet, whose pages are experimental. It needs Node 22.15 or later to build, and has
 only been tried in Chromium.
 
+## Copying
+
+Any workshop may begin a copy of another's secret, even a theory. It needs a free bench and access to
+all the prerequisites, and pays what the experiment would cost it that year, with its discount and
+licence fees. A copy takes twice the experiment's years, and must finish by 1871. An invention is
+copied only once.
+
+- **Once a copy is begun,** the invention can never be patented. Its inventor may still publish it
+  before the copy's due year, for the usual renown. A rival lets it out in its usual year, and
+  publishes where it would have patented. The copy goes on regardless, and gives no access meanwhile.
+- **The copy finishes** as its due year begins, before rivals let anything out. If the invention is
+  still secret, it's now *out*: anyone builds on it free, its inventor keeps 40% of the demand, and it
+  can never be published.
+- **The copier is then a second maker.** It takes 40% of the demand, orders included, and owes
+  royalties on that as any maker does. Those takings count toward its fortune, and in *Who profited
+  from whom* they're all made from the inventor. A copy brings no question and no renown.
+- **Rivals** weigh copies and experiments together, and copy each other too. A copy's gain is what it
+  would add to this year's income if it finished now.
+- **Your secret is *at risk*** when a rival has the bench, access, time and money to begin a copy now.
+- **Skip ahead** also stops when you can fund a copy, or a secret is at risk, that wasn't so when you
+  pressed it. It stops as soon as a rival has begun copying your secret, in your last year to publish
+  that secret, and when your own copy finishes.
+
 ## The rules that it keeps
 
 **Nobody develops an invention without access to all its prerequisites.** You have access to what
@@ -133,7 +156,7 @@ within two pixels, at eight widths.
 ## Where the brief was silent
 
 - An invention belongs to the first workshop to begin it, and you pick before the rivals each year.
-  A secret never leaks, though each rival lets its own out after a set number of years.
+  A secret leaks only by a copy, and each rival lets its own out after a set number of years.
 - To sell a discovery is to patent it. Anyone may then buy a licence, and three of the patent's four
   quarters can be sold outright.
 - A rival takes its best project even if the return is nil. Nobody may begin one that would end
