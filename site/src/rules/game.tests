@@ -126,6 +126,7 @@ fn audit(game: Game) {
       opened = match source.stage {
         :patented(patent) => patent.granted
         :published(year) => year
+        :out => source.replica?.due else closing_year
         :secret | :underway => closing_year
       }
 

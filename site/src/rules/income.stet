@@ -32,7 +32,7 @@ fn inventors_percent(stage: Stage, year: Int) -> Int {
     :underway => 0
     :secret => 100
     :patented(patent) if patent.is_in_force(year) => patented_percent
-    :patented(_) | :published(_) => open_percent
+    :patented(_) | :published(_) | :out => open_percent
   }
 }
 

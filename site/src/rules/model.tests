@@ -32,7 +32,7 @@ pub fn Model.of(game: Game) -> Model {
   for invention, work in game.registry.works {
     idea = Idea { owner: work.owner, found: work.found }
     ideas[invention] = match work.stage {
-      :underway | :secret => idea
+      :underway | :secret | :out => idea
       :published(year) => Idea { ..idea, way: :publish, disclosed: year }
       :patented(it) => Idea { ..idea, way: :patent, disclosed: it.granted, holders: it.holders }
     }

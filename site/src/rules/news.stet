@@ -38,7 +38,7 @@ fn stories_of(game: Game, invention: Invention, work: Work) -> List<Story> {
       events.push((patent.expires, :expired(invention)))
     }
     :published(year) => events.push((year, :published(invention)))
-    :underway | :secret => {}
+    :underway | :secret | :out => {}
   }
 
   if game.registry.web.plan(invention).buys is some(device)

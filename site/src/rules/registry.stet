@@ -4,11 +4,32 @@ import ./patent { Patent }
 import ./web { Web }
 import ./workshops { Workshop }
 
-// A discovery begins as a secret. It can be patented or published later, but never taken back.
-pub type Stage = underway | secret | patented(Patent) | published(year: Int)
+// A discovery begins as a secret. It can be patented or published later, but never taken back. It's
+// `out` if it was still a secret when another workshop's copy of it was finished.
+pub type Stage = underway | secret | patented(Patent) | published(year: Int) | out
+
+// A copy takes this many times as long as the experiment did.
+pub const copy_slowness = 2
+
+// One workshop's copy of another's secret. It has this name because Stet keeps `copy` for itself.
+pub data Replica { copier: Workshop, begun: Int, due: Int, is_finished: Bool = false }
 
 // `found` is the year in which the experiment ends.
-pub data Work { owner: Workshop, begun: Int, found: Int, stage: Stage }
+pub data Work { owner: Workshop, begun: Int, found: Int, stage: Stage, replica: Replica? = none }
+
+// The copy, while it's on the copier's bench.
+pub fn Work.copy_underway(self) -> Replica? {
+  if @replica is some(replica) and not replica.is_finished { replica } else { none }
+}
+
+// The workshop that makes this beside its inventor, having finished a copy.
+pub fn Work.second_maker(self) -> Workshop? {
+  if @replica is some(replica) and replica.is_finished { replica.copier } else { none }
+}
+
+pub fn Work.is_on_bench_of(self, workshop: Workshop) -> Bool {
+  (@owner == workshop and @stage is :underway) or @copy_underway()?.copier == workshop
+}
 
 pub type Registry { pub readonly web: Web, pub readonly works: Map<Invention, Work> }
   // Whoever has begun or finished an invention has access to all its prerequisites.
@@ -20,6 +41,33 @@ pub type Registry { pub readonly web: Web, pub readonly works: Map<Invention, Wo
         and (source.owner == work.owner or source.stage is not :secret)
     }
   }
+  // So has whoever has begun or finished a copy.
+  claim every invention, work in @works {
+    every need in @web.plan(invention).needs {
+      if work.replica is some(replica) {
+        @works.get(need) is some(source)
+          and source.stage is not :underway
+          and (source.owner == replica.copier or source.stage is not :secret)
+      }
+    }
+  }
+  // A copy is of another's discovery, which is never patented. It takes twice the experiment's
+  // years.
+  claim every invention, work in @works {
+    if work.replica is some(replica) {
+      replica.copier != work.owner
+        and work.stage is :secret | :published(_) | :out
+        and replica.due == replica.begun + 2 * @web.plan(invention).years
+    }
+  }
+  // Nothing is out without a finished copy, and nothing with one is still a secret.
+  claim every _, work in @works {
+    if work.replica?.is_finished == true {
+      work.stage is not :secret
+    } else {
+      work.stage is not :out
+    }
+  }
   // A patent's first quarter belongs to whoever made the discovery.
   claim every _, work in @works {
     if work.stage is :patented(patent) { patent.holders[0] == work.owner }
@@ -27,7 +75,8 @@ pub type Registry { pub readonly web: Web, pub readonly works: Map<Invention, Wo
   // An experiment is due just when its plan says.
   claim every invention, work in @works { work.found == work.begun + @web.plan(invention).years }
   claim every method { keeps_expiry_dates(old self, self) }
-  claim every method except [begin] {
+  claim every method { keeps_copies(old self, self) }
+  claim every method except [begin, begin_copy] {
     every workshop: Workshop {
       @benches_in_use(workshop) <= (old self).benches_in_use(workshop)
     }
@@ -55,8 +104,29 @@ pub fn Registry.has_access(self, workshop: Workshop, invention: Invention) -> Bo
   work.owner == workshop or work.stage is not :secret
 }
 
+fn Registry.has_prerequisites(self, workshop: Workshop, invention: Invention) -> Bool {
+  @web.plan(invention).needs.all(need => @has_access(workshop, need))
+}
+
 pub fn Registry.can_begin(self, workshop: Workshop, invention: Invention) -> Bool {
-  not @works.has(invention) and @web.plan(invention).needs.all(need => @has_access(workshop, need))
+  not @works.has(invention) and @has_prerequisites(workshop, invention)
+}
+
+pub fn Registry.can_copy(self, workshop: Workshop, invention: Invention) -> Bool {
+  @works.get(invention) is some(work)
+    and work.owner != workshop
+    and work.stage is :secret
+    and work.replica is none
+    and @has_prerequisites(workshop, invention)
+}
+
+// Whether anyone has begun or finished a copy of it.
+pub fn Registry.is_copied(self, invention: Invention) -> Bool {
+  @works.get(invention) is some(work) and work.replica is not none
+}
+
+pub fn Registry.years_to_copy(self, invention: Invention) -> Int {
+  copy_slowness * @web.plan(invention).years
 }
 
 pub fn Registry.experiments_of(self, workshop: Workshop) -> List<Invention> {
@@ -65,8 +135,13 @@ pub fn Registry.experiments_of(self, workshop: Workshop) -> List<Invention> {
   })
 }
 
+// The copies that are on a workshop's benches.
+pub fn Registry.copies_of(self, workshop: Workshop) -> List<Invention> {
+  Invention.all.filter(invention => @works.get(invention)?.copy_underway()?.copier == workshop)
+}
+
 pub fn Registry.benches_in_use(self, workshop: Workshop) -> Int {
-  @works.count((_, work) => work.owner == workshop and work.stage is :underway)
+  @works.count((_, work) => work.is_on_bench_of(workshop))
 }
 
 pub fn Registry.discoveries_of(self, workshop: Workshop) -> List<Invention> {
@@ -107,9 +182,36 @@ pub fn Registry.finish(edit self, invention: Invention, year: Int) {
   }
 }
 
+// Returns false unless it's another's secret that nobody has copied, and the workshop has access to
+// all its prerequisites.
+pub fn Registry.begin_copy(edit self, workshop: Workshop, invention: Invention, year: Int) -> Bool {
+  claim result == (old self).can_copy(workshop, invention)
+  claim if not result { identical(self, old self) }
+  claim every other: Workshop {
+    @benches_in_use(other)
+      == (old self).benches_in_use(other) + if result and other == workshop { 1 } else { 0 }
+  }
+
+  if not @can_copy(workshop, invention) { return false }
+  due = year + @years_to_copy(invention)
+  @works[invention].replica = Replica { copier: workshop, begun: year, due }
+  true
+}
+
+// Ends a copy whose time has come. If the invention is still a secret, it's now out.
+pub fn Registry.finish_copy(edit self, invention: Invention, year: Int) {
+  if edit @works.get(invention) is some(work)
+      and work.copy_underway() is some(replica)
+      and replica.due <= year {
+    work.replica = Replica { ..replica, is_finished: true }
+    if work.stage is :secret { work.stage = :out }
+  }
+}
+
 pub type Disclosure = patent | publish
 
-// Returns false unless the invention is this workshop's secret.
+// Returns false unless the invention is this workshop's secret. It can't be patented once a copy of
+// it has been begun.
 pub fn Registry.disclose(
   edit self,
   workshop: Workshop,
@@ -117,7 +219,9 @@ pub fn Registry.disclose(
   way: Disclosure,
   year: Int,
 ) -> Bool {
-  claim result == (old self).is_secret_of(workshop, invention)
+  claim result
+    == ((old self).is_secret_of(workshop, invention)
+      and (way == :publish or not (old self).is_copied(invention)))
   claim if not result { identical(self, old self) }
   claim if result {
     every other: Workshop { @has_access(other, invention) }
@@ -126,6 +230,7 @@ pub fn Registry.disclose(
   claim if result and way == :patent { @patent(invention)?.expires == year + 14 }
 
   if not @is_secret_of(workshop, invention) { return false }
+  if way == :patent and @is_copied(invention) { return false }
   @works[invention].stage = match way {
     :patent => :patented(Patent(workshop, year))
     :publish => :published(year)
@@ -158,6 +263,16 @@ spec fn keeps_expiry_dates(before: Registry, after: Registry) -> Bool {
   every invention: Invention {
     if before.patent(invention) is some(patent) {
       after.patent(invention)?.expires == patent.expires
+    }
+  }
+}
+
+// Once a copy has been begun, nothing calls it off, replaces it or moves its year.
+spec fn keeps_copies(before: Registry, after: Registry) -> Bool {
+  every invention: Invention {
+    if before.works.get(invention)?.replica is some(was) {
+      after.works.get(invention)?.replica is some(now)
+        and (now.copier, now.begun, now.due) == (was.copier, was.begun, was.due)
     }
   }
 }

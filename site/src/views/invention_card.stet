@@ -54,7 +54,7 @@ fn access_to(game: Game, need: Invention) -> Text {
   if work.owner == :you { return "yours" }
   match work.stage {
     :patented(patent) if patent.is_in_force(game.year) => "by licence"
-    :patented(_) | :published(_) => "free to use"
+    :patented(_) | :published(_) | :out => "free to use"
     :secret | :underway => "{words.short_name(work.owner)}'s secret"
   }
 }
@@ -138,5 +138,6 @@ fn story(work: Work, year: Int) -> Text {
     :patented(patent) if patent.is_in_force(year) => "{found}, and patented it in {patent.granted}."
     :patented(patent) => "{found}. Its patent expired in {patent.expires}, so it's free to use."
     :published(printed) => "{found}, and published it in {printed}."
+    :out => "{found}. The secret is out, so it's free to use, and can never be published."
   }
 }

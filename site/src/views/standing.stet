@@ -6,7 +6,7 @@ import ./words
 
 // An invention is `open` if the player has access to all that it needs, and `ready` if the player
 // could also fund it now.
-pub type Standing = locked | open | ready | underway | secret | patented | expired | published
+pub type Standing = locked | open | ready | underway | secret | patented | expired | published | out
 
 pub fn standing(game: Game, invention: Invention) -> Standing {
   work = game.registry.works.get(invention) else return match game.obstacle_to(invention) {
@@ -20,6 +20,7 @@ pub fn standing(game: Game, invention: Invention) -> Standing {
     :secret => :secret
     :patented(patent) => if patent.is_in_force(game.year) { :patented } else { :expired }
     :published(_) => :published
+    :out => :out
   }
 }
 
@@ -29,6 +30,7 @@ pub table Standing.icon(self) -> icons.Drawing? {
   :patented  => icons.stamp
   :expired   => icons.lock_open
   :published => icons.book_open
+  :out       => icons.eye
   else       => none
 }
 
@@ -47,6 +49,7 @@ pub fn caption(game: Game, invention: Invention) -> Text {
       "expired"
     }
     :published(_) => "published"
+    :out => "out"
   }
 
   "{words.short_name(work.owner)} · {terms}"
