@@ -18,6 +18,12 @@ pub fn discover(
   if way is some(chosen) { expect registry.disclose(workshop, invention, chosen, year) }
 }
 
+// Has a workshop finish a copy at once.
+pub fn imitate(edit registry: Registry, workshop: Workshop, invention: Invention, year: Int) {
+  expect registry.begin_copy(workshop, invention, year - registry.years_to_copy(invention))
+  registry.finish_copy(invention, year)
+}
+
 // A web with round numbers. Everything costs £100, takes two years and has a renown of 10. A market
 // is £100 for each era, counting the wire's as one. Each invention has its first possible crossing
 // and supplier, so the telegraph needs silk-covered wire and the needle gauge, and buys cells.

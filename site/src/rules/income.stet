@@ -1,10 +1,10 @@
 // What each workshop earns in a year, from lectures, products and patents.
 import ./books { Party, Payment, Reason, made_for }
 import ./inventions { Invention }
-import ./registry { Registry, Stage, Work }
+import ./registry { Registry, Stage }
 import ./royalties { is_due_under, to_holders }
 import ./royalty_rules {
-  account_of, is_about, pays_for_copies, pays_for_use, pays_royalties, pays_royalties_on,
+  account_of, is_about, is_makers, pays_as_maker, pays_for_use, pays_royalties, pays_royalties_on,
   sales_and_orders,
 }
 import ./workshops { Premises, Workshop }
@@ -21,12 +21,15 @@ pub const copying_percent = 25
 pub const patented_percent = 60
 pub const open_percent = 40
 
+// A workshop that has finished a copy takes this much of the demand.
+pub const copier_percent = 40
+
 const craze_percent = 150
 
 // A publication gains this much renown for each invention that a rival builds on it.
 pub const renown_per_heir = 3
 
-// The part of a device's demand that its inventor gets. The town's other makers have the rest.
+// The part of a device's demand that its inventor gets. Its other makers have the rest.
 fn inventors_percent(stage: Stage, year: Int) -> Int {
   match stage {
     :underway => 0
@@ -105,55 +108,84 @@ fn payments_for_device(registry: Registry, device: Invention, year: Int) -> List
   claim pays_royalties_on(device, result, registry, year)
 
   work = registry.discovery(device) else return []
-  var paid = takings(registry, device, work, year)
+  inventors =
+    payments_for_maker(registry, device, work.owner, inventors_percent(work.stage, year), year)
+  copiers = match work.second_maker() {
+    some(copier) => payments_for_maker(registry, device, copier, copier_percent, year)
+    none => []
+  }
+
+  copying = demand_for(registry, device, year) * copying_percent / 100
+  towns = to_holders(registry, device, :town, copying, :royalty(device, device), year)
+  inventors + copiers + towns
+}
+
+// What one maker takes from a device, and then the royalties that it owes on that.
+fn payments_for_maker(
+  registry: Registry,
+  device: Invention,
+  maker: Workshop,
+  percent: Int,
+  year: Int,
+) -> List<Payment> {
+  claim every payment in result {
+    respects_patents(registry, payment)
+      and is_makers(maker, device, payment)
+      and payment.year == year
+  }
+
+  claim pays_as_maker(result, registry, maker, device, year)
+
+  var paid = takings(registry, device, maker, percent, year)
   taken = paid.sum(payment => payment.pounds)
   royalty = taken * royalties.royalty_percent / 100
-  maker: Party = :workshop(work.owner)
-  needed = royalties.licences_needed(registry, work.owner, device, year)
+  needed = royalties.licences_needed(registry, maker, device, year)
   for at, need in needed {
     invariant every payment in paid {
-      respects_patents(registry, payment) and is_about(device, payment) and payment.year == year
+      respects_patents(registry, payment)
+        and is_makers(maker, device, payment)
+        and payment.year == year
     }
 
     invariant sales_and_orders(paid) == taken
     invariant every it: Invention {
       if needed[..at].has(it) {
-        pays_for_use(made_for(:royalty(it, device), paid), registry, it, device, taken, year)
+        pays_for_use(made_for(:royalty(it, device), paid), registry, maker, it, device, taken, year)
       } else {
         made_for(:royalty(it, device), paid).is_empty()
       }
     }
 
-    shares = to_holders(registry, need, maker, royalty, :royalty(need, device), year)
+    shares = to_holders(registry, need, :workshop(maker), royalty, :royalty(need, device), year)
     proof books.adding(paid, shares, :royalty(need, device))
     prove not needed[..at].has(need)
     paid.extend(shares)
   }
 
-  copying = demand_for(registry, device, year) * copying_percent / 100
-  shares = to_holders(registry, device, :town, copying, :royalty(device, device), year)
-  proof books.adding(paid, shares, :royalty(device, device))
-  prove not needed.has(device)
-  prove sales_and_orders(paid + shares) == taken
-  prove made_for(:royalty(device, device), paid + shares) == shares
-  prove pays_for_copies(shares, registry, device, year)
-  paid + shares
+  paid
 }
 
-// The inventor's part of the town's spending on a device, and of each customer's orders.
-fn takings(registry: Registry, device: Invention, work: Work, year: Int) -> List<Payment> {
+// A maker's part of the town's spending on a device, and of each customer's orders.
+fn takings(
+  registry: Registry,
+  device: Invention,
+  maker: Workshop,
+  percent: Int,
+  year: Int,
+) -> List<Payment> {
   claim every payment in result {
     payment.reason is :sales(it) | :orders(it, _) and it == device and payment.year == year
   }
 
-  percent = inventors_percent(work.stage, year)
+  claim every payment in result { payment.payer == :town and payment.payee == :workshop(maker) }
+
   sales = market_for(registry, device, year) * percent / 100
   orders = active_customers(registry, device).map(customer => {
     pounds = orders_from(registry, customer) * percent / 100
-    from_town(work.owner, pounds, :orders(device, customer), year)
+    from_town(maker, pounds, :orders(device, customer), year)
   })
 
-  all = [from_town(work.owner, sales, :sales(device), year)] + orders
+  all = [from_town(maker, sales, :sales(device), year)] + orders
   all.filter(payment => payment.pounds > 0)
 }
 

@@ -1,4 +1,4 @@
-import ./helpers { discover, round_web }
+import ./helpers { discover, imitate, round_web }
 import ./registry { Disclosure }
 
 // What a workshop gains in a year for one reason.
@@ -120,4 +120,45 @@ test "a single pound is paid, and a payment of nothing is left out" {
   discover(edit registry, :you, :wire, 1821, way: :patent)
   mine = payments(registry, :garret, 1821).filter(it => it.payee == :workshop(:you))
   expect mine.map(it => (it.reason, it.pounds)) == [(:trade, 140), (:sales(:wire), 1)]
+}
+
+test "a copy earns nothing until it's finished, and then each maker has 40% of the same demand" {
+  var registry = with_telegraph()
+  expect registry.begin_copy(:okoro, :cell, 1826)
+  expect payments(registry, :garret, 1830) == payments(with_telegraph(), :garret, 1830)
+
+  registry.finish_copy(:cell, 1830)
+  for (reason, pounds) in [(Reason.sales(:cell), 80), (:orders(:cell, :telegraph), 60)] {
+    expect Workshop.all.map(it => gain(registry, it, reason, 1830)) == [pounds, 0, 0, 0, 0, pounds]
+  }
+
+  expect demand_for(registry, :cell, 1830) == 350
+  expect Workshop.all.all(it => renown(registry, it) == renown(with_telegraph(), it))
+}
+
+test "a copier's sales and its orders are each rounded down" {
+  var web = round_web()
+  web.plans[Int(Invention.cell)].market = 12
+  web.plans[Int(Invention.telegraph)].market = 14
+  var registry = Registry(web)
+  for it in [Invention.wire, :cell, :silk_wire, :galvanometer, :telegraph] {
+    discover(edit registry, :you, it, 1830, way: if it == :cell { none } else { :publish })
+  }
+
+  // That's £4 of £12 and £2 of £7, though 40% of the whole £19 would be £7.
+  imitate(edit registry, :voss, :cell, 1840)
+  expect gain(registry, :voss, :sales(:cell), 1840) == 4
+  expect gain(registry, :voss, :orders(:cell, :telegraph), 1840) == 2
+}
+
+test "a copier owes royalties on its own takings until they expire, but not under its own patent" {
+  // Voss and Thorne each sell £120 of telegraphs. Okoro has a quarter of the player's patent.
+  var registry = with_telegraph()
+  imitate(edit registry, :thorne, :telegraph, 1834)
+  expect registry.hand_over(:silk_wire, :you, :okoro)
+  expect Workshop.all.map(it => gain(registry, it, :royalty(:silk_wire, :telegraph), 1838))
+    == [54, 0, -36, 0, -36, 18]
+  expect Workshop.all.map(it => gain(registry, it, :royalty(:galvanometer, :telegraph), 1838))
+    == [0, 0, 36, 0, -36, 0]
+  expect not payments(registry, :garret, 1839).any(it => it.reason is :royalty(:silk_wire, _))
 }

@@ -5,6 +5,7 @@ import ./income
 import ./inventions { Invention }
 import ./registry { Registry }
 import ./royalties { is_split, must_pay_for }
+import ./workshops { Workshop }
 
 // These payments have all the royalties of a year, and no others.
 pub spec fn pays_royalties(payments: [Payment], registry: Registry, year: Int) -> Bool {
@@ -30,13 +31,48 @@ pub spec fn pays_royalties_on(
 ) -> Bool {
   opaque
 
-  every patented: Invention {
-    paid = made_for(:royalty(patented, device), account)
-    if patented == device {
-      pays_for_copies(paid, registry, device, year)
-    } else {
-      pays_for_use(paid, registry, patented, device, sales_and_orders(account), year)
+  towns = account.filter(it => it.payer == :town and it.reason is :royalty(_, _))
+  towns.all(it => it.reason == :royalty(device, device))
+    and pays_for_copies(towns, registry, device, year)
+    and every workshop: Workshop {
+      own = account.filter(it => is_makers(workshop, device, it))
+      if makes(registry, workshop, device) {
+        pays_as_maker(own, registry, workshop, device, year)
+      } else {
+        own.is_empty()
+      }
     }
+}
+
+// A device is made by its inventor, and by a workshop that has finished a copy of it.
+spec fn makes(registry: Registry, workshop: Workshop, device: Invention) -> Bool {
+  registry.discovery(device) is some(work)
+    and (work.owner == workshop
+      or (work.replica is some(replica) and replica.is_finished and replica.copier == workshop))
+}
+
+// It's part of this workshop's takings from the device, or a royalty that it pays on the device.
+pub spec fn is_makers(maker: Workshop, device: Invention, payment: Payment) -> Bool {
+  match payment.reason {
+    :sales(it) | :orders(it, _) => it == device and payment.payee == :workshop(maker)
+    :royalty(_, it) => it == device and payment.payer == :workshop(maker)
+    else => false
+  }
+}
+
+// Each maker answers for its own takings, and not for the other's.
+pub spec fn pays_as_maker(
+  own: [Payment],
+  registry: Registry,
+  maker: Workshop,
+  device: Invention,
+  year: Int,
+) -> Bool {
+  opaque
+
+  every patented: Invention {
+    paid = made_for(:royalty(patented, device), own)
+    pays_for_use(paid, registry, maker, patented, device, sales_and_orders(own), year)
   }
 }
 
@@ -58,16 +94,16 @@ pub spec fn pays_for_copies(
 pub spec fn pays_for_use(
   paid: [Payment],
   registry: Registry,
+  maker: Workshop,
   patented: Invention,
   device: Invention,
   taken: Int,
   year: Int,
 ) -> Bool {
-  if registry.discovery(device) is some(work)
-      and registry.web.plan(device).needs.has(patented)
-      and must_pay_for(registry, work.owner, patented, year)
+  if registry.web.plan(device).needs.has(patented)
+      and must_pay_for(registry, maker, patented, year)
       and registry.patent(patented) is some(patent) {
-    is_split(paid, :workshop(work.owner), patent, taken * 30 / 100, year)
+    is_split(paid, :workshop(maker), patent, taken * 30 / 100, year)
   } else {
     paid.is_empty()
   }
