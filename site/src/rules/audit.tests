@@ -9,8 +9,8 @@ import ./model { Model }
 import ./web { Seed, Web }
 import ./workshops { Workshop }
 
-// A simple player never deals in quarters or gives up an old secret, so this one has whims too.
-// They may be refused.
+// A simple player never copies, deals in quarters or gives up an old secret, so this one has whims
+// too. They may be refused.
 fn whimsical_move(game: Game, style: Style, edit rng: random.Rng) -> Move {
   patented = Invention.all.filter(it => game.registry.patent(it) is not none)
   owned = game.registry.discoveries_of(:you)
@@ -23,6 +23,8 @@ fn whimsical_move(game: Game, style: Style, edit rng: random.Rng) -> Move {
       :disclose(it, :publish),
     ])
     4 => Invention.all.map(it => Move.fund(it)) + [Move.expand]
+    5 => Invention.all.map(it => Move.fund_copy(it))
+    6 => game.ready_to_copy().map(it => Move.fund_copy(it))
     else => []
   }
 
@@ -38,7 +40,9 @@ fn audit_turn(edit model: Model, rival: Workshop, after: Game, edit seen: Set<Tu
     after.registry.works.get(it) is some(work) and work.owner == rival and work.begun == model.year
   })
 
-  open = Invention.all.filter(it => model.has_free_bench(rival) and model.is_open_to(rival, it))
+  open = Invention.all.filter(
+    it => model.has_free_bench(rival) and model.is_open_to(rival, it) and not model.ideas.has(it)
+  )
   affordable = open.filter(it => model.can_afford(rival, it))
   best_return = affordable.map(it => model.return_on(rival, it)).max() else {
     expect begun.is_empty()
@@ -72,6 +76,7 @@ fn audited_game(seed: Seed, style: Style, edit seen: Set<Turn>) -> Game {
     }
 
     expect Model.of(game) == model
+    expect game.registry.works.all((it, work) => (work.stage is :secret) == model.is_secret(it))
   }
 
   expect Workshop.all.all(it => game.fortune(it) == Model.of(game).fortune(it))
@@ -133,6 +138,8 @@ test "the audited games reach the cases that are easy to get wrong" {
   expect Turn.all.all(turn => seen.has(turn))
 
   expect games.any(game => game.premises == :institute)
+
+  expect games.any(game => game.registry.works.any((_, it) => it.second_maker() == :you))
 
   // The player buys a quarter of a rival's patent.
   expect games.any(game => {

@@ -24,6 +24,7 @@ pub const longest_skip = 5
 
 pub type Move =
   | fund(Invention)
+  | fund_copy(Invention)
   | keep_secret(Invention)
   | disclose(Invention, Disclosure)
   | expand
@@ -34,7 +35,15 @@ pub type Move =
 
 pub Move is Json
 
-pub type Refusal = game_over | taken | no_access | too_late | no_bench | too_poor | not_possible
+pub type Refusal =
+  | game_over
+  | taken
+  | no_access
+  | too_late
+  | no_bench
+  | too_poor
+  | being_copied
+  | not_possible
 
 pub type Game {
   pub readonly year: Year = first_year,
@@ -104,6 +113,21 @@ pub fn Game.obstacle_to(self, invention: Invention) -> Refusal? {
   if @is_time_up() { return :game_over }
   if @registry.works.has(invention) { return :taken }
   if not @registry.can_begin(:you, invention) { return :no_access }
+  @shortfall_for(invention)
+}
+
+// Why the player can't begin a copy of this, or none if they can.
+pub fn Game.obstacle_to_copy(self, invention: Invention) -> Refusal? {
+  if @is_time_up() { return :game_over }
+  work = @registry.works.get(invention) else return :not_possible
+  if work.owner == :you or work.stage is not :secret { return :not_possible }
+  if work.replica is not none { return :taken }
+  if not @registry.can_copy(:you, invention) { return :no_access }
+  @shortfall_for(invention)
+}
+
+// An experiment and a copy both take time, a bench and money.
+fn Game.shortfall_for(self, invention: Invention) -> Refusal? {
   if not prospects.would_finish_in_time(@registry, invention, @year) { return :too_late }
   if @free_benches(:you) <= 0 { return :no_bench }
   if @cash(:you) < @price(:you, invention) { return :too_poor }
@@ -112,6 +136,10 @@ pub fn Game.obstacle_to(self, invention: Invention) -> Refusal? {
 
 pub fn Game.ready_to_fund(self) -> List<Invention> {
   Invention.all.filter(invention => @obstacle_to(invention) is none)
+}
+
+pub fn Game.ready_to_copy(self) -> List<Invention> {
+  Invention.all.filter(invention => @obstacle_to_copy(invention) is none)
 }
 
 pub fn Game.play(edit self, move: Move) {
@@ -179,11 +207,16 @@ pub fn Game.play(edit self, move: Move) {
       if @obstacle_to(invention) is some(refusal) { fail refusal }
       @begin(:you, invention)
     }
+    :fund_copy(invention) => {
+      if @obstacle_to_copy(invention) is some(refusal) { fail refusal }
+      @begin(:you, invention)
+    }
     :keep_secret(invention) => {
       if not @undecided.has(invention) { fail Refusal.not_possible }
       @undecided.retain(other => other != invention)
     }
     :disclose(invention, way) => {
+      if way == :patent and @registry.is_copied(invention) { fail Refusal.being_copied }
       if not @registry.disclose(:you, invention, way, @year) { fail Refusal.not_possible }
       @undecided.retain(other => other != invention)
     }
@@ -258,6 +291,7 @@ fn Game.pay(edit self, payer: Party, payee: Party, pounds: Int, reason: Reason) 
   @books.pay(Payment { year: @year, payer, payee, pounds, reason })
 }
 
+// Begins an experiment, or a copy if someone has taken the invention.
 fn Game.begin(edit self, workshop: Workshop, invention: Invention) {
   proved require @free_benches(workshop) > 0
   claim @registry.works.get(invention)?.owner == workshop
@@ -275,7 +309,13 @@ fn Game.begin(edit self, workshop: Workshop, invention: Invention) {
   bill = prospects.bill(@registry, workshop, invention, @year)
   @books.pay_all(bill)
   prove entered_since(old @books, @books) == bill
-  if not @registry.begin(workshop, invention, @year) { panic("this experiment can't begin") }
+  is_begun = if @registry.works.has(invention) {
+    @registry.begin_copy(workshop, invention, @year)
+  } else {
+    @registry.begin(workshop, invention, @year)
+  }
+
+  if not is_begun { panic("this project can't begin") }
 }
 
 // The seller gives up one quarter, and is paid the price for it.
@@ -320,7 +360,7 @@ fn Game.end_year(edit self) {
   claim every it: Workshop { it == :you or Game.take_turn(rival: it) called }
   claim Game.take_turn.calls.size == 5
 
-  // An experiment earns nothing, so the rivals' picks make no difference to this.
+  // Work on a bench earns nothing, so the rivals' picks make no difference to this.
   due = @payments_due()
   @take_turns()
   spec picked = self
@@ -329,6 +369,7 @@ fn Game.end_year(edit self) {
   @books.pay_all(due)
   proof year_rules.bills_then_income(bills, due)
   @year += 1
+  @registry.finish_copies(@year)
   @finish_experiments()
   @follow_habits()
   prove keeps_owners(picked.registry, @registry)
@@ -454,9 +495,8 @@ fn Game.follow_habits(edit self) {
       invariant keeps_owners(old @registry, @registry)
       invariant keeps_your_work(old @registry, @registry)
 
-      habit = rivals.habit(rival, invention.kind)
-      if @year == @registry.works[invention].found + habit.years_secret {
-        _ = @registry.disclose(rival, invention, habit.way, @year)
+      if @year == rivals.usual_year(@registry, invention) {
+        _ = @registry.disclose(rival, invention, rivals.way_out(@registry, invention), @year)
       }
     }
   }

@@ -189,7 +189,7 @@ test "in 1871 the player can answer the open questions, and do nothing else" {
   for move in [Move.expand, Move.end_year, Move.skip_ahead] { expect not allows(game, move) }
   for it in Invention.all {
     answers: List<Move> = [:keep_secret(it), :disclose(it, :patent), :disclose(it, :publish)]
-    others: List<Move> = [:fund(it), :sell_quarter(it), :buy_quarter(it)]
+    others: List<Move> = [:fund(it), :fund_copy(it), :sell_quarter(it), :buy_quarter(it)]
     expect answers.all(move => allows(game, move) == (it is :cell | :silk_wire))
     expect not others.any(move => allows(game, move))
   }

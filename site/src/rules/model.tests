@@ -11,10 +11,12 @@ import ./workshops { Workshop }
 pub data Idea {
   owner: Workshop,
   found: Int,
-  // These are none while it's on the bench or a secret.
+  // These are none until its inventor lets it out.
   way: Disclosure? = none,
   disclosed: Int? = none,
   holders: List<Workshop> = [],
+  // Who has begun a copy, and the year in which it's due.
+  copied: (Workshop, Int)? = none,
 }
 
 pub data Model {
@@ -30,7 +32,8 @@ pub data Model {
 pub fn Model.of(game: Game) -> Model {
   var ideas = Map<Invention, Idea>()
   for invention, work in game.registry.works {
-    idea = Idea { owner: work.owner, found: work.found }
+    copied = work.replica.map(it => (it.copier, it.due))
+    idea = Idea { owner: work.owner, found: work.found, copied }
     ideas[invention] = match work.stage {
       :underway | :secret | :out => idea
       :published(year) => Idea { ..idea, way: :publish, disclosed: year }
@@ -53,6 +56,16 @@ fn Model.plan(self, invention: Invention) -> read Plan { @web.plans[Int(inventio
 
 fn Model.is_found(self, invention: Invention) -> Bool {
   @ideas.get(invention) is some(idea) and idea.found <= @year
+}
+
+// Whoever's copy of it has reached its due year.
+fn Model.second_maker(self, invention: Invention) -> Workshop? {
+  (copier, due) = try @ideas.get(invention)?.copied
+  if due <= @year { copier } else { none }
+}
+
+pub fn Model.is_secret(self, invention: Invention) -> Bool {
+  @is_found(invention) and @ideas[invention].way is none and @second_maker(invention) is none
 }
 
 fn Model.patent_years_left(self, invention: Invention) -> Int {
@@ -134,12 +147,19 @@ fn Model.income_from(self, device: Invention) -> List<Payment> {
 
   idea = @ideas[device]
   is_protected = @patent_years_left(device) > 0
-  percent = if idea.way is none { 100 } else if is_protected { 60 } else { 40 }
-  var paid =
-    demand.map(((reason, pounds)) => @from_town(idea.owner, pounds * percent / 100, reason))
-  royalty = paid.sum(payment => payment.pounds) * 3 / 10
-  for need in @patents_to_pay(idea.owner, device) {
-    paid.extend(@share_out(need, :workshop(idea.owner), royalty, :royalty(need, device)))
+  var makers: List<(Workshop, Int)> = [
+    (idea.owner, if @is_secret(device) { 100 } else if is_protected { 60 } else { 40 }),
+  ]
+  if @second_maker(device) is some(copier) { makers.push((copier, 40)) }
+
+  var paid = List<Payment>()
+  for (maker, percent) in makers {
+    takings = demand.map(((reason, pounds)) => @from_town(maker, pounds * percent / 100, reason))
+    paid.extend(takings)
+    royalty = takings.sum(payment => payment.pounds) * 3 / 10
+    for need in @patents_to_pay(maker, device) {
+      paid.extend(@share_out(need, :workshop(maker), royalty, :royalty(need, device)))
+    }
   }
 
   if is_protected {
@@ -172,20 +192,30 @@ fn Model.price(self, workshop: Workshop, invention: Invention) -> Int {
 }
 
 pub fn Model.has_free_bench(self, workshop: Workshop) -> Bool {
-  busy = @ideas.count((_, idea) => idea.owner == workshop and idea.found > @year)
+  busy = @ideas.count((_, idea) => idea.owner == workshop and idea.found > @year) + @ideas.count(
+    (_, idea) => idea.copied is some((copier, due)) and copier == workshop and due > @year
+  )
   busy < if workshop == :you { @benches } else { 1 }
 }
 
+// The workshop could begin the experiment, or else a copy, if it had a bench and the money.
 pub fn Model.is_open_to(self, workshop: Workshop, invention: Invention) -> Bool {
   has_access = @plan(invention).needs.all(need => {
-    @is_found(need) and (@ideas[need].owner == workshop or @ideas[need].way is not none)
+    @is_found(need) and (@ideas[need].owner == workshop or not @is_secret(need))
   })
 
-  has_access and not @ideas.has(invention) and @year + @plan(invention).years <= 1871
+  years = @plan(invention).years
+  idea = @ideas.get(invention) else return has_access and @year + years <= 1871
+  can_be_copied = @is_secret(invention) and idea.owner != workshop and idea.copied is none
+  has_access and can_be_copied and @year + 2 * years <= 1871
 }
 
 pub fn Model.can_afford(self, workshop: Workshop, invention: Invention) -> Bool {
   @is_open_to(workshop, invention) and @price(workshop, invention) <= @cash[Int(workshop)]
+}
+
+pub fn Model.could_begin(self, workshop: Workshop, invention: Invention) -> Bool {
+  @has_free_bench(workshop) and @can_afford(workshop, invention)
 }
 
 // How long a rival keeps a discovery secret and what it does then, as the standings describe it.
@@ -209,8 +239,9 @@ fn Model.disclose(edit self, invention: Invention, way: Disclosure) {
 fn Model.follow_habits(edit self) {
   for invention in Invention.all {
     idea = @ideas.get(invention) else continue
-    if idea.owner == :you or idea.way is not none { continue }
-    (years_secret, way) = habit(idea.owner, invention)
+    if idea.owner == :you or not @is_secret(invention) { continue }
+    (years_secret, usual) = habit(idea.owner, invention)
+    way: Disclosure = if idea.copied is none { usual } else { :publish }
     if idea.found + years_secret == @year { @disclose(invention, way) }
   }
 }
@@ -240,7 +271,12 @@ fn Model.pay(edit self, payments: [Payment]) {
 
 pub fn Model.begin(edit self, workshop: Workshop, invention: Invention) {
   @pay(@bill(workshop, invention))
-  @ideas[invention] = Idea { owner: workshop, found: @year + @plan(invention).years }
+  years = @plan(invention).years
+  if @ideas.has(invention) {
+    @ideas[invention].copied = (workshop, @year + 2 * years)
+  } else {
+    @ideas[invention] = Idea { owner: workshop, found: @year + years }
+  }
 }
 
 // Thorne picks first in 1821, Bellamy in 1822, and so on round the five.
@@ -263,9 +299,11 @@ pub fn Model.play(edit self, move: Move) -> Bool {
   is_answer = move is :keep_secret(it) | :disclose(it, _) and @questions.has(it)
   if @year == 1871 and not is_answer { return false }
   match move {
-    :fund(it) if @has_free_bench(:you) and @can_afford(:you, it) => @begin(:you, it)
+    :fund(it) if not @ideas.has(it) and @could_begin(:you, it) => @begin(:you, it)
+    :fund_copy(it) if @ideas.has(it) and @could_begin(:you, it) => @begin(:you, it)
     :keep_secret(it) if is_answer => @questions.retain(other => other != it)
-    :disclose(it, way) if @is_your_secret(it) => {
+    :disclose(it, way)
+        if @is_your_secret(it) and (way == :publish or @ideas[it].copied is none) => {
       @disclose(it, way)
       @questions.retain(other => other != it)
     }
@@ -279,7 +317,7 @@ pub fn Model.play(edit self, move: Move) -> Bool {
 }
 
 fn Model.is_your_secret(self, invention: Invention) -> Bool {
-  @is_found(invention) and @ideas[invention].owner == :you and @ideas[invention].way is none
+  @is_secret(invention) and @ideas[invention].owner == :you
 }
 
 // The second bench, the third and the fourth.

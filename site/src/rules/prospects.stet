@@ -1,4 +1,5 @@
-// What an experiment would cost a workshop, and what it would earn in a year like this one.
+// What an experiment or a copy would cost a workshop, and what it would earn in a year like this
+// one.
 import ./books { Payment, is_bill, made_for }
 import ./calendar { closing_year }
 import ./income
@@ -15,7 +16,7 @@ fn cost_for(registry: Registry, workshop: Workshop, invention: Invention) -> Int
   if workshop.specialty == invention.branch { cost * specialty_percent / 100 } else { cost }
 }
 
-// The experiment's cost, and the fee for each licence that it needs.
+// The experiment's cost, and the fee for each licence that it needs. A copy's bill is the same.
 pub fn bill(
   registry: Registry,
   workshop: Workshop,
@@ -112,8 +113,15 @@ pub fn price(registry: Registry, workshop: Workshop, invention: Invention, year:
   bill(registry, workshop, invention, year).sum(payment => payment.pounds)
 }
 
+// Once someone has taken an invention, the only work that's left on it is a copy.
 pub fn would_finish_in_time(registry: Registry, invention: Invention, year: Int) -> Bool {
-  year + registry.web.plan(invention).years <= closing_year
+  years = if registry.works.has(invention) {
+    registry.years_to_copy(invention)
+  } else {
+    registry.web.plan(invention).years
+  }
+
+  year + years <= closing_year
 }
 
 // The registry as it would be if the workshop had this invention today, on these terms. None stands
@@ -147,6 +155,24 @@ pub fn yearly_gain(
   year: Int,
 ) -> Int {
   imagined = supposing(registry, workshop, invention, terms, year)
+  yearly_income(imagined, premises, workshop, year)
+    - yearly_income(registry, premises, workshop, year)
+}
+
+// What a copy would add to the workshop's yearly income if it finished now. That's less any
+// royalties that the inventor would no longer owe it.
+pub fn copy_gain(
+  registry: Registry,
+  premises: Premises,
+  workshop: Workshop,
+  invention: Invention,
+  year: Int,
+) -> Int {
+  var imagined = copy registry
+  if imagined.begin_copy(workshop, invention, year - registry.years_to_copy(invention)) {
+    imagined.finish_copy(invention, year)
+  }
+
   yearly_income(imagined, premises, workshop, year)
     - yearly_income(registry, premises, workshop, year)
 }

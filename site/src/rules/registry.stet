@@ -208,6 +208,10 @@ pub fn Registry.finish_copy(edit self, invention: Invention, year: Int) {
   }
 }
 
+pub fn Registry.finish_copies(edit self, year: Int) {
+  for invention in Invention.all { @finish_copy(invention, year) }
+}
+
 pub type Disclosure = patent | publish
 
 // Returns false unless the invention is this workshop's secret. It can't be patented once a copy of

@@ -16,6 +16,18 @@ pub table habit(rival: Workshop, kind: Kind) -> Habit {
   _        | _       => Habit { way: :publish }
 }
 
+// The year in which a rival lets its discovery out, unless a copy has done so by then.
+pub fn usual_year(registry: Registry, invention: Invention) -> Int {
+  work = registry.works[invention]
+  work.found + habit(work.owner, invention.kind).years_secret
+}
+
+// Once a copy has been begun, a rival publishes where it would have patented.
+pub fn way_out(registry: Registry, invention: Invention) -> Disclosure {
+  work = registry.works[invention]
+  if work.replica is none { habit(work.owner, invention.kind).way } else { :publish }
+}
+
 pub fn is_affordable(
   registry: Registry,
   rival: Workshop,

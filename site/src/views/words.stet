@@ -30,6 +30,7 @@ pub table refusal(reason: Refusal) -> Str {
   :too_late     => "It couldn't be finished by 1871."
   :no_bench     => "You have no free bench."
   :too_poor     => "You can't afford it yet."
+  :being_copied => "A copy of it has been begun, so it can never be patented."
   :not_possible => "That can't be done any more."
 }
 

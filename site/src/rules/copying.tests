@@ -1,0 +1,49 @@
+// Copies in whole games.
+import ./game { Game, Refusal }
+import ./helpers { pass_years, round_web }
+import ./inventions { Invention }
+import ./registry
+
+// Thorne finds the cell in 1823, and would patent it in 1830. A copy takes four years.
+fn with_thornes_cell() -> Game {
+  var game = Game(round_web())
+  game.play(:disclose(:wire, :publish))
+  pass_years(edit game, 2)
+  expect game.registry.is_secret_of(:thorne, :cell)
+  game
+}
+
+test "the player can only copy a rival's secret, once, and that takes a bench" {
+  var game = Game(round_web())
+  for it in [Invention.wire, :cell] { expect game.play(:fund_copy(it)) fails Refusal.not_possible }
+
+  game = with_thornes_cell()
+  expect game.play(:fund(:cell)) fails Refusal.taken
+  game.play(:fund_copy(:cell))
+  expect game.play(:fund_copy(:cell)) fails Refusal.taken
+  expect game.play(:fund(:telegraph)) fails Refusal.no_bench
+}
+
+test "the player's copy is paid for at once, and brings no question or renown" {
+  var game = with_thornes_cell()
+  cash = game.cash(:you)
+  game.play(:fund_copy(:cell))
+  expect game.cash(:you) == cash - 100
+
+  pass_years(edit game, 3)
+  expect game.registry.is_secret_of(:thorne, :cell) and game.free_benches(:you) == 0
+  pass_years(edit game, 1)
+  expect game.registry.works[:cell].stage == :out and game.free_benches(:you) == 1
+  expect game.undecided.is_empty() and game.registry.discoveries_of(:you) == [:wire]
+}
+
+test "a rival publishes what's being copied in its usual year, unless the copy is done by then" {
+  for (wait, expected) in [(3, registry.Stage.out), (4, :published(1830))] {
+    var game = with_thornes_cell()
+    pass_years(edit game, wait)
+    game.play(:fund_copy(:cell))
+    pass_years(edit game, 10)
+    expect game.registry.works[:cell].stage == expected
+    expect game.registry.works[:cell].second_maker() == :you
+  }
+}
