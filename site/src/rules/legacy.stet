@@ -12,7 +12,8 @@ pub data Profit {
   // The makers of the other's inventions ordered this much.
   orders: Int = 0,
   // The town spent this on devices that were built directly on the other's ideas. A device with
-  // two prerequisites owes half of its sales to each, so that no pound is counted twice.
+  // two prerequisites owes half of its sales to each, so that no pound is counted twice. All the
+  // takings from a copy are here too, orders included, and are owed to its inventor alone.
   sales: Int = 0,
   // The other paid this for quarters, or the town paid it on quarters of the other's patents.
   quarters: Int = 0,
@@ -32,6 +33,10 @@ pub fn profit(game: Game, gainer: Workshop, source: Workshop) -> Profit {
       :royalty(patented, _)
         if payment.payer == :town and works[patented].owner == source and source != gainer =>
           gained.quarters += payment.pounds
+      :sales(device) | :orders(device, _) if works[device].owner != gainer => if works[device].owner
+          == source {
+        gained.sales += payment.pounds
+      }
       :orders(_, customer) if works[customer].owner == source => gained.orders += payment.pounds
       :sales(device) => {
         needs = game.registry.web.plan(device).needs
@@ -49,7 +54,7 @@ fn total_paid(game: Game, is_wanted: fn(Reason) -> Bool) -> Int {
   game.books.payments.sum(payment => if is_wanted(payment.reason) { payment.pounds } else { 0 })
 }
 
-// All that an invention has brought its inventor in sales, and its holders in licences and
+// All that an invention has brought its makers in sales, and its holders in licences and
 // royalties.
 pub fn lifetime_takings(game: Game, invention: Invention) -> Int {
   total_paid(game, reason => match reason {

@@ -89,3 +89,24 @@ test "the greatest renown has to beat every rival's" {
     expect honours(game).is_most_renowned == is_most_renowned
   }
 }
+
+test "all a copier's takings are made from the inventor alone, orders included" {
+  // The player copies Thorne's cell, which is built on their own wire. The telegraph buys cells.
+  var web = round_web()
+  for invention in Invention.all {
+    if invention.era > 1 and invention != :telegraph { web.plans[Int(invention)].cost = 1_000_000 }
+  }
+
+  var game = Game(web)
+  game.play(:disclose(:wire, :publish))
+  pass_years(edit game, 2)
+  game.play(:fund_copy(:cell))
+  pass_years(edit game, 1850 - 1823)
+
+  telegraph = game.registry.works[:telegraph]
+  taken = 80 * (1850 - 1827) + 60 * (1850 - max(telegraph.found, 1827))
+  expect telegraph.owner != :thorne
+  for rival in workshops.rivals {
+    expect profit(game, :you, rival) == Profit { sales: if rival == :thorne { taken } else { 0 } }
+  }
+}

@@ -22,12 +22,14 @@ data Row {
 
 Row is fields.Fields
 
-// There's a row for each of the player's discoveries, and for each patent that pays them something.
+// There's a row for each of the player's discoveries and finished copies, and for each patent that
+// pays them something.
 fn rows_of(game: Game) -> List<Row> {
   Invention.all.filter_map(invention => {
     work = try game.registry.discovery(invention)
     earned = earnings(game.registry, game.premises, invention, game.year)
-    if work.owner != :you and earned.royalties == 0 { return none }
+    is_yours = work.owner == :you or work.second_maker() == :you
+    if not is_yours and earned.royalties == 0 { return none }
     Row {
       invention,
       sales: earned.sales,
@@ -76,7 +78,10 @@ pub view Accounts() {
             {row.invention.label}
           </button>
           " "
-          <small>{caption(@game, row.invention)}</small>
+          <small>
+            {caption(@game, row.invention)}
+            if @game.registry.works[row.invention].second_maker() == :you { " · your copy" }
+          </small>
         </span>
       } else {
         <span class="amount" class.muted={row.amount(field) == 0}>{pounds(row.amount(field))}</span>

@@ -1,5 +1,7 @@
 import test_tabs { BrowserTab, css }
 import ../helpers { figure, history_until, new_tab, resume, tips_after }
+import ../rules/game { Move }
+import ../rules/history { History }
 
 with test_tabs
 
@@ -75,4 +77,16 @@ test "the accounts of 1871, and no earlier ones, say that their sums aren't paid
   tab.click("Accounts")
   expect tab.is_visible("Payments have ended, so the sums for 1871 are only on paper.")
     == (year == 1871)
+}
+
+test "the player's copy has a row once it's finished, and is in the year's sum" {
+  moves: List<Move> = [:disclose(:wire, :publish), :end_year, :end_year, :fund_copy(:cell)]
+  tab = resume(History(1821, moves + List.filled(3, Move.end_year)))
+  tab.click("Accounts")
+  expect row(tab, "Constant cell").is_empty()
+
+  tab.click("Next year")
+  expect row(tab, "Constant cell") == ["£12", "£0", "£0", "£0", "£0", "£12"]
+  expect tab.is_visible("Thorne · out · your copy")
+  expect tab.is_visible("With £140 from making instruments, that's {figure(tab, "income")} a year.")
 }
