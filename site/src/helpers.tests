@@ -26,6 +26,12 @@ pub fn fund(tab: BrowserTab, invention: Str) {
   tab.click(css("#fund"))
 }
 
+// Presses Next year until it's this year.
+pub fn go_to(tab: BrowserTab, year: Int) {
+  now = figure(tab, "year").to_int() else panic("no year is showing")
+  for _ in now..year { tab.click("Next year") }
+}
+
 // The first town's history up to a year, as a simple player would have made it.
 pub fn history_until(year: Int, style: players.Style = :shrewd) -> History {
   var history = History(1821), game = Game(Web(1821))

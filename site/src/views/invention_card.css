@@ -22,6 +22,7 @@ h2 { margin: 0; font-size: 1.4rem; line-height: 1.15; }
 
 .blurb { font: italic 1rem/1.35 var(--font-heading); color: #d5cdb8; }
 .story { padding-left: 0.6rem; border-left: 3px solid var(--owner); font-size: 0.92rem; }
+#coming-out, #copy-gain { font-size: 0.92rem; }
 .heading, .licence, .obstacle { font-size: 0.85rem; color: var(--muted-foreground); }
 .obstacle { color: var(--copper); }
 

@@ -1,16 +1,19 @@
 // All that the player knows about one invention, and what they can do with it.
 import icons { Icon }
-import ../rules/game { Game }
+import ../rules/calendar { closing_year }
+import ../rules/game { Game, Refusal }
 import ../rules/income
 import ../rules/inventions { Invention }
 import ../rules/prospects
 import ../rules/registry { Disclosure, Work }
+import ../rules/rivals
 import ../rules/royalties
+import ../rules/workshops { Workshop }
 import ../session
 import ./emblems { emblem }
 import ./lore
 import ./rights { Rights }
-import ./words { pounds }
+import ./words { pounds, short_name }
 
 pub view InventionCard(invention: Invention) {
   live plan = session.game.registry.web.plan(invention)
@@ -55,7 +58,7 @@ fn access_to(game: Game, need: Invention) -> Text {
   match work.stage {
     :patented(patent) if patent.is_in_force(game.year) => "by licence"
     :patented(_) | :published(_) | :out => "free to use"
-    :secret | :underway => "{words.short_name(work.owner)}'s secret"
+    :secret | :underway => "{short_name(work.owner)}'s secret"
   }
 }
 
@@ -96,6 +99,12 @@ view Proposal(invention: Invention) {
     "Fund it for {pounds(@game.price(:you, invention))} · {words.years(@plan.years)}"
   </button>
   if @obstacle is some(refusal) { <p class="obstacle">{words.refusal(refusal)}</p> }
+  <Licences invention={invention}/>
+}
+
+view Licences(invention: Invention) {
+  live game = session.game
+
   for need in royalties.licences_needed(@game.registry, :you, invention, @game.year) {
     patent = @game.registry.patent(need) else continue
     <p class="licence">
@@ -108,8 +117,9 @@ view Proposal(invention: Invention) {
 // An experiment that's on someone's bench, or has become a discovery.
 view Progress(invention: Invention, work: Work) {
   live game = session.game
-  live takings =
-    @game.payments_due().filter(it => it.reason.device() == invention).sum(it => it.pounds)
+  live sold = @game.payments_due().filter(it => it.reason.device() == invention)
+
+  fn part_of(maker: Workshop) -> Text { pounds(@sold.sum(it => it.gain_for(maker))) }
 
   <p class="story" data-owner={work.owner.name}>{story(work, @game.year)}</p>
   if work.stage is not :underway {
@@ -118,15 +128,77 @@ view Progress(invention: Invention, work: Work) {
         <dt>"Demand a year"</dt>
         <dd>{pounds(income.demand_for(@game.registry, invention, @game.year))}</dd>
       </div>
-      <div><dt>"Inventor's part"</dt><dd>{pounds(@takings)}</dd></div>
+      <div><dt>"Inventor's part"</dt><dd>{part_of(work.owner)}</dd></div>
       <div><dt>"Renown"</dt><dd>{income.renown_from(@game.registry, invention)}</dd></div>
     </dl>
+  }
+  if work.replica is some(replica) {
+    <p id="copier" class="story" data-owner={replica.copier.name}>
+      if replica.is_finished {
+        "{short_name(replica.copier)} finished a copy in {replica.due}, which takes {part_of(replica.copier)} a year."
+      } else {
+        "{words.is_copying(replica.copier)} it until {replica.due}."
+      }
+    </p>
+  }
+  if work.stage is :secret and work.owner != :you {
+    <p id="coming-out">{coming_out(@game, invention, work)}</p>
+    if work.replica?.copier != :you { <CopyOffer invention={invention}/> }
   }
   if work.stage is :patented(patent) and patent.is_in_force(@game.year) {
     <Rights invention={invention} patent={patent}/>
   }
   if @game.registry.is_secret_of(:you, invention) and not @game.is_time_up() {
     <button on.click={session.reconsider(invention)}>"License or publish it…"</button>
+  }
+}
+
+// When a rival's secret will open, as things stand.
+fn coming_out(game: Game, invention: Invention, work: Work) -> Text {
+  usual = rivals.usual_year(game.registry, invention)
+  if work.replica is some(replica) and replica.due <= usual {
+    return "It will come out in {replica.due}, when the copy is finished."
+  }
+
+  if usual > closing_year { return "It won't come out until {usual}, after the fifty years are over." }
+  way = rivals.way_out(game.registry, invention)
+  "It will come out in {usual}, when {short_name(work.owner)} means to {way.name} it."
+}
+
+view CopyOffer(invention: Invention) {
+  live game = session.game
+  live obstacle = @game.obstacle_to_copy(invention)
+  live years = words.years(@game.registry.years_to_copy(invention))
+
+  if @game.registry.can_copy(:you, invention) and @obstacle is not some(:too_late | :game_over) {
+    gain = prospects.copy_gain(@game.registry, @game.premises, :you, invention, @game.year)
+    <p id="copy-gain">"At today's demand, a copy would add {pounds(gain)} a year."</p>
+  }
+  <button
+    id="copy"
+    class="primary"
+    disabled={@obstacle is not none}
+    on.click={session.play(:fund_copy(invention))}
+  >
+    "Copy it for {pounds(@game.price(:you, invention))} · {@years}"
+  </button>
+  if @obstacle is some(refusal) { <p class="obstacle">{why_not_copy(@game, invention, refusal)}</p> }
+  <Licences invention={invention}/>
+}
+
+fn why_not_copy(game: Game, invention: Invention, refusal: Refusal) -> Text {
+  registry = game.registry
+  match refusal {
+    :taken if registry.works[invention].replica is some(replica) =>
+      "You can't copy it, since {short_name(replica.copier)} is doing so."
+    :no_access => {
+      barred = registry.web.plan(invention).needs.filter(it => not registry.has_access(:you, it))
+      reasons = barred.map(it => "{it.label} is still {access_to(game, it)}")
+      "You can't copy it, since {words.listed(reasons)}."
+    }
+    :too_late =>
+      "It's too late to copy it, since that would take {words.years(registry.years_to_copy(invention))}."
+    else => words.refusal(refusal)
   }
 }
 

@@ -7,7 +7,8 @@ import ./words { pounds }
 
 pub view Laboratory() {
   live game = session.game
-  live ready = @game.ready_to_fund().size
+  live experiments = @game.ready_to_fund().size
+  live copies = @game.ready_to_copy().size
 
   <section class="laboratory" aria-label="Your laboratory">
     <header>
@@ -15,15 +16,18 @@ pub view Laboratory() {
       <small>"Lectures pay {pounds(@game.premises.lecture_fee)} a point of renown"</small>
     </header>
     <ul class="benches">
-      for invention in @game.registry.experiments_of(:you) { <Bench invention={invention}/> }
+      for invention in @game.registry.experiments_of(:you) {
+        work = @game.registry.works[invention]
+        <Bench invention={invention} label={invention.label} begun={work.begun} due={work.found}/>
+      }
+      for invention in @game.registry.copies_of(:you) {
+        replica = @game.registry.works[invention].replica else continue
+        <Bench invention={invention} label="Copy of {invention.label}" begun={replica.begun} due={replica.due}/>
+      }
       if @game.free_benches(:you) > 0 {
-        <li class="free" class.wasted={@ready > 0}>
+        <li class="free" class.wasted={@experiments + @copies > 0}>
           "{@game.free_benches(:you).with_noun("free bench", "free benches")}: "
-          if @ready > 0 {
-            "{@ready.with_noun("experiment is", "experiments are")} ready to fund"
-          } else {
-            "nothing you can fund now"
-          }
+          {what_is_ready(@experiments, @copies)}
         </li>
       }
     </ul>
@@ -40,17 +44,33 @@ pub view Laboratory() {
   </section>
 }
 
-view Bench(invention: Invention) {
-  work = session.game.registry.works.get(invention) else return
-
+view Bench(invention: Invention, label: Str, begun: Int, due: Int) {
   <li class="busy">
     <Icon name={emblem(invention)}/>
-    <span>{invention.label}</span>
+    <span>{label}</span>
     <progress
-      aria-label="Progress on {invention.label}"
-      max={work.found - work.begun}
-      value={session.game.year - work.begun}
+      aria-label="Progress on {label}"
+      max={due - begun}
+      value={session.game.year - begun}
     ></progress>
-    <small>"due {work.found}"</small>
+    <small>"due {due}"</small>
   </li>
+}
+
+// As in "2 experiments and 1 copy are ready to fund".
+fn what_is_ready(experiments: Int, copies: Int) -> Text {
+  var kinds = List<Text>()
+  if experiments > 0 { kinds.push(experiments.with_noun("experiment", "experiments")) }
+  if copies > 0 { kinds.push(copies.with_noun("copy", "copies")) }
+  match experiments + copies {
+    0 => "nothing you can fund now"
+    1 => "{kinds[0]} is ready to fund"
+    else => "{words.listed(kinds)} are ready to fund"
+  }
+}
+
+test what_is_ready {
+  6, 0 => "6 experiments are ready to fund"
+  0, 1 => "1 copy is ready to fund"
+  1, 2 => "1 experiment and 2 copies are ready to fund"
 }

@@ -23,6 +23,10 @@ pub table short_name(workshop: Workshop) -> Str {
   :okoro   => "Okoro"
 }
 
+pub fn is_copying(copier: Workshop) -> Text {
+  if copier == :you { "You are copying" } else { "{short_name(copier)} is copying" }
+}
+
 pub table refusal(reason: Refusal) -> Str {
   :game_over    => "The fifty years are over."
   :taken        => "Someone has already taken this up."
