@@ -112,12 +112,12 @@ test "the game is still there after a reload, and two tabs share it" {
 
 test "whatever a tab has open, it follows the save to any other game" {
   set_time_limit(120s)
-  (year, steps) = each(
-    (1845, ["Twitching wire", "License or publish it…"]),
-    (1845, ["Arc lamp", "Accounts"]),
-    (1871, ["Trace Constant cell", "Rivals"]),
+  (year, style, steps) = each(
+    (1841, players.Style.secretive, ["Hand magneto", "License or publish it…"]),
+    (1845, :secretive, ["Arc lamp", "Accounts"]),
+    (1871, :shrewd, ["Trace Wireless waves", "Rivals"]),
   )
-  tab = resume(history_until(year, :secretive))
+  tab = resume(history_until(year, style))
   for step in steps { tab.click(step) }
 
   first: List<Move> = [:keep_secret(:wire)]

@@ -1,9 +1,9 @@
 import json
 import test_tabs { BrowserTab, css, open_tab, role, wait }
-import ./rules/game { Game }
+import ./rules/game { Game, Move }
 import ./rules/helpers as players
 import ./rules/history { History }
-import ./rules/web { Web }
+import ./rules/web { Seed, Web }
 
 // Starts a game in the first town, which begins with a question about the wire.
 pub fn started_tab() -> BrowserTab {
@@ -32,9 +32,9 @@ pub fn go_to(tab: BrowserTab, year: Int) {
   for _ in now..year { tab.click("Next year") }
 }
 
-// The first town's history up to a year, as a simple player would have made it.
-pub fn history_until(year: Int, style: players.Style = :shrewd) -> History {
-  var history = History(1821), game = Game(Web(1821))
+// A town's history up to a year, as a simple player would have made it.
+pub fn history_until(year: Int, style: players.Style = :shrewd, seed: Seed = 1821) -> History {
+  var history = History(seed), game = Game(Web(seed))
   while game.year < year or not game.undecided.is_empty() {
     move = players.next_move(game, style)
     game.play(move)
@@ -43,6 +43,15 @@ pub fn history_until(year: Int, style: players.Style = :shrewd) -> History {
 
   history
 }
+
+// The player makes this choice about the wire, and does nothing more for fifty years.
+pub fn after_idle_years(choice: Move, seed: Seed = 1821) -> BrowserTab {
+  resume(History(seed, [choice] + List.filled(50, Move.end_year)))
+}
+
+// It's 1870 for a secretive player, whose Filament lamp arrives in 1871. The Harbour light is one
+// of their older secrets.
+pub fn before_late_lamp() -> BrowserTab { resume(history_until(1870, :secretive, seed: 81)) }
 
 pub fn resume(history: History) -> BrowserTab {
   tab = open_tab("/")

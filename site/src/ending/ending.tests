@@ -1,43 +1,41 @@
 import json
 import test_tabs { BrowserTab, css }
-import ../helpers { figure, history_until, new_tab, resume }
+import ../helpers { after_idle_years, figure, history_until, new_tab, resume }
 import ../rules/game { Move }
 import ../rules/history { History }
 
 with test_tabs
 
-// The player patents the wire, and does nothing more for fifty years.
-fn after_one_patent() -> BrowserTab {
-  moves: List<Move> = [:disclose(:wire, :patent)]
-  resume(History(1821, moves + List.filled(50, Move.end_year)))
-}
+fn after_one_patent() -> BrowserTab { after_idle_years(:disclose(:wire, :patent)) }
 
 test "fifty idle years end in the dark, and can't be played on" {
   tab = new_tab()
-  for _ in 0..10 { tab.click("Skip ahead") }
+  while figure(tab, "year") != "1871" { tab.click("Skip ahead") }
   expect figure(tab, "epitaph") == "A Footnote in the Proceedings"
   expect ["Undo", "Next year", "Skip ahead"].all(button => tab.is_disabled(button))
   expect not tab.is_visible("License or publish it…")
 
-  // The player has £600, 50 years of £155, £35 from the craze for motion, and five more years of
-  // £15. Quill has £200, and 50 years of a trade that grew from £80 to £570.
+  // The player has £600 and 50 years of £140. The wire sold £15 for four years and £6 for 46, with
+  // £10 from the craze for motion, and five more years of £6 are counted. The rivals' figures were
+  // recorded.
   expect tab.texts(css(".honours p")) == [
-    "Yours is £8,460. The richest rival, Quill, has £16,450.",
-    "Yours is 0. The best of the rivals has 0.",
+    "Yours is £7,976. The richest rival, Thorne, has £72,002.",
+    "Yours is 0. The best of the rivals has 118.",
     "Nobody reached Town lighting, so the streets are still dark.",
   ]
-  expect tab.count(css(".honours .won")) == 0 and tab.count(css(".idea")) == 1
+  expect tab.count(css(".honours .won")) == 0 and tab.count(css(".idea")) == 33
 }
 
 test "a shrewd player wins every honour" {
-  tab = resume(history_until(1871))
+  tab = resume(history_until(1871, seed: 4))
   expect figure(tab, "epitaph") == "The Prometheus of the High Street"
   expect tab.count(css(".honours .won")) == 3
   expect tab.count(css(".idea")) == 37 and tab.count(css(".descent")) == 6 + 30 * 2
 }
 
-test "a secretive player is rich in a town that's never lit" {
-  expect figure(resume(history_until(1871, :secretive)), "epitaph") == "The Miser in the Dark"
+test "a secretive player leaves the town dark, and may or may not be the richest in it" {
+  (seed, epitaph) = each((3, "The Miser in the Dark"), (1821, "A Footnote in the Proceedings"))
+  expect figure(resume(history_until(1871, :secretive, seed: seed)), "epitaph") == epitaph
 }
 
 test "looking back winds back the town and the tree" {
@@ -59,8 +57,10 @@ test "the tree places an idea by its year, in its inventor's colour" {
 test "an idea's story adds up what it took" {
   tab = resume(History(1821, List.filled(50, Move.end_year)))
   tab.click("Trace Twitching wire")
+
+  // The player took £346, and Thorne £286.
   expect figure(tab, "lineage")
-    == "You found Twitching wire in 1821. It took £785 from sales and patents, paid £0 to earlier patents, and led to 0 inventions."
+    == "You found Twitching wire in 1821. It took £632 from sales and patents, paid £0 to earlier patents, and led to 32 inventions."
 }
 
 test "tracing an idea fades all but its family, until it's chosen again" {
@@ -73,24 +73,24 @@ test "tracing an idea fades all but its family, until it's chosen again" {
 }
 
 test "an idea's size and a line's thickness follow the money" {
-  // The player patents the wire in 1868, and in 1870 Thorne sells £30 of cells under it.
-  late: List<Move> = [:disclose(:wire, :patent), :skip_ahead]
-  tab = resume(History(1821, List.filled(47, Move.end_year) + late))
-  tab.click("Trace Constant cell")
+  // Voss's wheel sells £4 for 47 years, and £10 more in a craze. Its licence costs £22, and it pays
+  // £1 a year from 1824 to 1834.
+  tab = after_one_patent()
+  tab.click("Trace Spur wheel")
   expect tab.has_text(
     css("#lineage"),
-    "It took £30 from sales and patents, paid £31 to earlier patents",
+    "It took £198 from sales and patents, paid £33 to earlier patents",
   )
-  radius = tab.attribute(css("[aria-label='Trace Constant cell'] > circle"), "r")
-  thickness = tab.attribute(css(".descent[data-link='wire cell']"), "stroke-width")
-  expect [radius, thickness].map(it => it?.to_float()?.to_fixed(1) else "") == ["13.5", "1.6"]
+  radius = tab.attribute(css("[aria-label='Trace Spur wheel'] > circle"), "r")
+  thickness = tab.attribute(css(".descent[data-link='wire spur_wheel']"), "stroke-width")
+  expect [radius, thickness].map(it => it?.to_float()?.to_fixed(1) else "") == ["14.3", "1.6"]
 }
 
 test "a traced idea is let go when another tab's finished game lacks it" {
   tab = resume(history_until(1871))
-  tab.click("Trace Arc lamp")
+  tab.click("Trace Town lighting")
   idle = History(1821, List.filled(50, Move.end_year))
   tab.store(:local, "twitching-wire", json.encode(idle))
-  expect tab.count(css(".idea")) == 1 and tab.count(css(".faded")) == 0
+  expect tab.count(css(".idea")) == 33 and tab.count(css(".faded")) == 0
   expect tab.has_text(css("#lineage"), "Choose an idea to trace its family.")
 }

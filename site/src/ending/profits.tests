@@ -1,5 +1,5 @@
 import test_tabs { BrowserTab, css }
-import ../helpers { figure, history_until, resume, tips_after }
+import ../helpers { after_idle_years, figure, history_until, resume, tips_after }
 import ../rules/game { Move }
 import ../rules/history { History }
 import ../rules/workshops { Workshop }
@@ -7,16 +7,9 @@ import ../views/words { short_name }
 
 with test_tabs
 
-// The player patents the wire in 1868, so only the quickest experiments pay anything by the end.
-fn after_late_patent() -> BrowserTab {
-  late: List<Move> = [:disclose(:wire, :patent), :skip_ahead]
-  resume(History(1821, List.filled(47, Move.end_year) + late))
-}
+fn after_patented_wire() -> BrowserTab { after_idle_years(:disclose(:wire, :patent)) }
 
-fn after_published_wire() -> BrowserTab {
-  first: List<Move> = [:disclose(:wire, :publish)]
-  resume(History(1821, first + List.filled(50, Move.end_year)))
-}
+fn after_published_wire() -> BrowserTab { after_idle_years(:disclose(:wire, :publish)) }
 
 // In pixels. The side is "given" or "gained".
 fn bar_length(tab: BrowserTab, other: Str, side: Str) -> F64 {
@@ -26,19 +19,24 @@ fn bar_length(tab: BrowserTab, other: Str, side: Str) -> F64 {
 fn sums(tab: BrowserTab, other: Str) -> List<Text> { tab.texts(css("[data-other={other}] .sum")) }
 
 test "each side of a row has what that workshop made from the other" {
-  tab = after_late_patent()
+  tab = after_patented_wire()
 
-  // Thorne paid £22 for a licence. In 1870 it sold £30 of cells, and paid 30% of that.
-  expect sums(tab, "thorne") == ["£30", "£31"]
+  // Thorne sold £30 of cells for five years and £12 for 43, with £30 more in a craze. It paid £22
+  // for a licence, and royalties of £9 for five years, £3 for six and £7 for one.
+  expect sums(tab, "thorne") == ["£696", "£92"]
   expect tab.attribute(css("[data-other=thorne] .gained i"), "data-tip")
-    == "Licences and royalties: £31"
+    == "Licences and royalties: £92"
+
+  // The largest sum is Bellamy's £802.
+  expect tab.attribute(css("[data-other=bellamy] .given i"), "style")?.contains("width: 80") == true
+  expect tab.attribute(css("[data-other=thorne] .given i"), "style")?.contains("width: 69.4")
+    == true
+  expect tab.texts(css(".totals p")) == ["Others made £2,755 from you", "You made £430 from others"]
 
   tab.click("Follow Thorne")
-  expect tab.attribute(css("[data-other=you] .given i"), "style")?.contains("width: 80") == true
-  expect tab.attribute(css("[data-other=you] .gained i"), "style")?.contains("width: 77.4") == true
-  expect sums(tab, "you") == ["£31", "£30"] and sums(tab, "voss") == ["£0", "£0"]
+  expect sums(tab, "you") == ["£92", "£696"] and sums(tab, "voss") == ["£14,949", "£12,241"]
   expect tab.texts(css(".totals p"))
-    == ["Others made £31 from Thorne", "Thorne made £30 from others"]
+    == ["Others made £36,860 from Thorne", "Thorne made £22,887 from others"]
 }
 
 // The tooltips of a bar's parts.
@@ -52,11 +50,11 @@ fn parts(tab: BrowserTab, other: Str, side: Str) -> List<Text> {
 test "a quarter's price is its seller's profit, and the town's royalties are then its buyer's" {
   sold: List<Move> = [:disclose(:wire, :patent)] + List.filled(3, Move.sell_quarter(:wire))
   tab = resume(History(1821, sold + List.filled(50, Move.end_year)))
-  expect figure(tab, "cash") == "£8,085"
-  expect sums(tab, "thorne") == ["£1,476", "£74"]
-  expect parts(tab, "thorne", "gained") == ["Licences and royalties: £53", "Deals in quarters: £21"]
+  expect figure(tab, "cash") == "£8,095"
+  expect sums(tab, "thorne") == ["£1,268", "£63"]
+  expect parts(tab, "thorne", "gained") == ["Licences and royalties: £42", "Deals in quarters: £21"]
   expect parts(tab, "thorne", "given").last() == "Deals in quarters: £32"
-  for (other, pounds) in [("quill", 8), ("bellamy", 22), ("voss", 8), ("okoro", 11)] {
+  for (other, pounds) in [("quill", 8), ("bellamy", 29), ("voss", 8), ("okoro", 25)] {
     expect parts(tab, other, "gained") == ["Licences and royalties: £{pounds}"]
   }
 
@@ -67,41 +65,48 @@ test "a quarter that the player buys counts the other way round" {
   first: List<Move> = [:disclose(:wire, :publish), :end_year, :end_year, :end_year]
   bought: List<Move> = [:buy_quarter(:carbon_spark)]
   tab = resume(History(1821, first + bought + List.filled(47, Move.end_year)))
-  expect figure(tab, "cash") == "£13,704"
-  expect sums(tab, "bellamy") == ["£345", "£24"]
-  expect parts(tab, "bellamy", "gained") == ["Deals in quarters: £24"]
+  expect figure(tab, "cash") == "£13,654"
+  expect sums(tab, "bellamy") == ["£345", "£18"]
+  expect parts(tab, "bellamy", "gained") == ["Deals in quarters: £18"]
   expect parts(tab, "bellamy", "given").last() == "Deals in quarters: £11"
-  expect parts(tab, "thorne", "gained") == ["Licences and royalties: £44"]
+  expect parts(tab, "thorne", "gained").is_empty()
   expect parts(tab, "voss", "gained") == ["Licences and royalties: £22"]
   tab.click("Accounts")
   expect tab.is_visible("Quarters sold £0")
 }
 
 test "the parts of a bar can be read with the keyboard" {
-  tab = after_late_patent()
-  tab.click("Follow Thorne")
-  expect tips_after(tab, "Follow Okoro")
-    == ["Licences and royalties: £31", "Sales of devices built on the other's ideas: £30"]
+  tab = after_patented_wire()
+  expect tips_after(tab, "Follow Okoro") == [
+    "Sales of devices built on the other's ideas: £282",
+    "Licences and royalties: £80",
+    "Sales of devices built on the other's ideas: £696",
+    "Licences and royalties: £92",
+  ]
 }
 
-test "nobody profits from a secret" {
-  tab = resume(History(1821, List.filled(50, Move.end_year)))
-  expect tab.texts(css(".totals strong")) == ["£0", "£0"] and tab.count(css(".exchange i")) == 0
+test "rivals profit from a secret that's copied, and its keeper gets nothing from them" {
+  tab = after_idle_years(:keep_secret(:wire))
+  expect figure(tab, "cash") == "£7,946"
+
+  // That's £286 from Thorne's copy of the wire, and the rest from its cell and its wheel.
+  expect parts(tab, "thorne", "given") == ["Sales of devices built on the other's ideas: £1,130"]
+  expect tab.texts(css(".totals strong")) == ["£2,895", "£0"] and tab.count(css(".gained i")) == 0
 }
 
-test "Thorne's longest bar is the one for Okoro, on any screen" {
+test "Thorne's longest bar is what Bellamy made from it, on any screen" {
   set_time_limit(120s)
   tab = after_published_wire()
   tab.click("Follow Thorne")
-  expect tab.texts(css(".gained .sum")) == ["£819", "£9,992", "£7,626", "£10,170", "£13,134"]
-  expect sums(tab, "voss") == ["£11,688", "£10,170"]
+  expect tab.texts(css(".gained .sum")) == ["£696", "£4,765", "£6,529", "£444", "£7,568"]
+  expect sums(tab, "bellamy") == ["£10,464", "£6,529"]
   for width in [1440, 820, 390, 320] {
     tab.resize(width, 800)
-    longest = bar_length(tab, "okoro", "gained")
-    percents = [bar_length(tab, "quill", "gained"), bar_length(tab, "voss", "given")].map(
+    longest = bar_length(tab, "bellamy", "given")
+    percents = [bar_length(tab, "okoro", "gained"), bar_length(tab, "voss", "given")].map(
       length => (100.0 * length / longest).to_fixed(0)
     )
-    expect (width, percents.join(" ")) == (width, "76 89")
+    expect (width, percents.join(" ")) == (width, "72 41")
   }
 }
 

@@ -32,17 +32,23 @@ fn whimsical_move(game: Game, style: Style, edit rng: random.Rng) -> Move {
 }
 
 // Something that happened in a rival's turn. Games that had none of these would test very little.
-type Turn = began | waited | passed_over_a_better | broke_a_tie
+type Turn =
+  | began
+  | waited
+  | passed_over_a_better
+  | broke_a_tie
+  | preferred_a_copy
+  | preferred_an_experiment
 
 // Sees that a rival began the affordable project with the best return, and begins it in the model.
 fn audit_turn(edit model: Model, rival: Workshop, after: Game, edit seen: Set<Turn>) {
   begun = Invention.all.filter(it => {
-    after.registry.works.get(it) is some(work) and work.owner == rival and work.begun == model.year
+    work = after.registry.works.get(it) else return false
+    (work.owner == rival and work.begun == model.year)
+      or (work.replica is some(replica) and replica.copier == rival and replica.begun == model.year)
   })
 
-  open = Invention.all.filter(
-    it => model.has_free_bench(rival) and model.is_open_to(rival, it) and not model.ideas.has(it)
-  )
+  open = Invention.all.filter(it => model.has_free_bench(rival) and model.is_open_to(rival, it))
   affordable = open.filter(it => model.can_afford(rival, it))
   best_return = affordable.map(it => model.return_on(rival, it)).max() else {
     expect begun.is_empty()
@@ -55,6 +61,11 @@ fn audit_turn(edit model: Model, rival: Workshop, after: Game, edit seen: Set<Tu
   expect begun == [best[0]]
 
   seen.add(:began)
+  is_copy = model.ideas.has(best[0])
+  if affordable.any(it => model.ideas.has(it) != is_copy) {
+    seen.add(if is_copy { :preferred_a_copy } else { :preferred_an_experiment })
+  }
+
   if best.size > 1 { seen.add(:broke_a_tie) }
   if open.any(it => model.return_on(rival, it) > best_return) { seen.add(:passed_over_a_better) }
 

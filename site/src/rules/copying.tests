@@ -1,12 +1,13 @@
 // Copies in whole games.
 import ./game { Game, Refusal }
-import ./helpers { pass_years, round_web }
+import ./helpers { pass_years, round_web, web_with_busy_rivals }
 import ./inventions { Invention }
 import ./registry
+import ./web { Web }
 
 // Thorne finds the cell in 1823, and would patent it in 1830. A copy takes four years.
-fn with_thornes_cell() -> Game {
-  var game = Game(round_web())
+fn with_thornes_cell(take web: Web) -> Game {
+  var game = Game(web)
   game.play(:disclose(:wire, :publish))
   pass_years(edit game, 2)
   expect game.registry.is_secret_of(:thorne, :cell)
@@ -17,7 +18,7 @@ test "the player can only copy a rival's secret, once, and that takes a bench" {
   var game = Game(round_web())
   for it in [Invention.wire, :cell] { expect game.play(:fund_copy(it)) fails Refusal.not_possible }
 
-  game = with_thornes_cell()
+  game = with_thornes_cell(round_web())
   expect game.play(:fund(:cell)) fails Refusal.taken
   game.play(:fund_copy(:cell))
   expect game.play(:fund_copy(:cell)) fails Refusal.taken
@@ -25,7 +26,7 @@ test "the player can only copy a rival's secret, once, and that takes a bench" {
 }
 
 test "the player's copy is paid for at once, and brings no question or renown" {
-  var game = with_thornes_cell()
+  var game = with_thornes_cell(round_web())
   cash = game.cash(:you)
   game.play(:fund_copy(:cell))
   expect game.cash(:you) == cash - 100
@@ -39,7 +40,7 @@ test "the player's copy is paid for at once, and brings no question or renown" {
 
 test "a rival publishes what's being copied in its usual year, unless the copy is done by then" {
   for (wait, expected) in [(3, registry.Stage.out), (4, :published(1830))] {
-    var game = with_thornes_cell()
+    var game = with_thornes_cell(web_with_busy_rivals())
     pass_years(edit game, wait)
     game.play(:fund_copy(:cell))
     pass_years(edit game, 10)

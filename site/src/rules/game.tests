@@ -1,5 +1,12 @@
-import ./helpers { Style, next_move, pass_years, play_out, round_web }
+import ./helpers { Style, next_move, pass_years, play_out, round_web, web_with_busy_rivals }
 import ./web { Seed }
+
+// No rival can afford to copy the wire, so they're all idle for as long as it's a secret.
+fn web_with_idle_rivals() -> Web {
+  var web = round_web()
+  web.plans[Int(Invention.wire)].cost = 1_000_000
+  web
+}
 
 test "an experiment is paid for at once, and its discovery arrives on time" {
   var game = Game(round_web())
@@ -16,7 +23,7 @@ test "an experiment is paid for at once, and its discovery arrives on time" {
 }
 
 test "each obstacle to an experiment has its own refusal" {
-  var web = round_web()
+  var web = web_with_idle_rivals()
   web.plans[Int(Invention.spur_wheel)].cost = 601
   var game = Game(web)
   expect game.play(:fund(:wire)) fails Refusal.taken
@@ -48,7 +55,7 @@ test "the player can spend their last pound on larger premises, and no more" {
 }
 
 test "each of the premises has one more bench, up to the institute's four" {
-  var game = Game(round_web())
+  var game = Game(web_with_idle_rivals())
   pass_years(edit game, 30)
   steps = [(Invention.cell, 250), (:silk_wire, 1200), (:spur_wheel, 5000)]
   for (invention, price) in steps {
@@ -83,7 +90,7 @@ test "each rival that builds on a patent buys a licence" {
 }
 
 test "Thorne hoards a device for seven years, and then patents it" {
-  var game = Game(round_web())
+  var game = Game(web_with_busy_rivals())
   game.play(:disclose(:wire, :publish))
   game.play(:end_year)
   device = game.registry.experiments_of(:thorne)[0]
@@ -100,7 +107,7 @@ test "a fortune is cash and five years of sales and lectures, without the trade 
 }
 
 test "skipping ahead stops when an experiment becomes affordable" {
-  var web = round_web()
+  var web = web_with_idle_rivals()
   web.plans[Int(Invention.cell)].cost = 1200
   var game = Game(web)
 
@@ -110,7 +117,7 @@ test "skipping ahead stops when an experiment becomes affordable" {
 }
 
 test "skipping ahead takes five years at most, and stops at the end" {
-  var game = Game(round_web())
+  var game = Game(web_with_idle_rivals())
   game.play(:skip_ahead)
   expect game.year == 1826
   pass_years(edit game, 43)
@@ -159,16 +166,18 @@ test "any move can be tried in the middle of a game" (seed: Seed, moves: List<Mo
   audit(game)
 }
 
-test "secrecy leaves the town dark, and a mixed policy earns the most" {
+test "secrecy mostly leaves the town dark but idles no rival, and a mixed policy earns the most" {
   seeds = [1, 2, 3, 4, 5, 6, 7, 8]
-  expect seeds.all(seed => play_out(seed, :secretive).registry.discovery(:town_lighting) is none)
+  secretive = seeds.map(seed => play_out(seed, :secretive).registry)
+  expect secretive.count(it => it.discovery(:town_lighting) is none) == 7
+  expect secretive.all(it => workshops.rivals.all(rival => not it.discoveries_of(rival).is_empty()))
   best = Style.all.max_by(style => seeds.sum(seed => play_out(seed, style).fortune(:you)))
   expect best == :shrewd
 }
 
 // The player is rich, has an older secret and a patent, and is asked about two discoveries of 1871.
 fn with_last_questions() -> Game {
-  var game = Game(round_web())
+  var game = Game(web_with_idle_rivals())
   pass_years(edit game, 45)
   game.play(:expand)
   game.play(:fund(:spur_wheel))

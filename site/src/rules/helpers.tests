@@ -37,6 +37,16 @@ pub fn round_web() -> Web {
   Web { seed: 1, plans, crazes: [Craze { branch: :chemistry, from: 1860, until: 1865 }] }
 }
 
+// Thorne picks first and takes the cell, and the other rivals are then busy for 40 years.
+pub fn web_with_busy_rivals() -> Web {
+  var web = round_web()
+  for it in Invention.all {
+    if it.era == 1 and it != :cell { web.plans[Int(it)].years = 40 }
+  }
+
+  web
+}
+
 pub fn pass_years(edit game: Game, years: Int) {
   for _ in 0..years { game.play(:end_year) }
 }

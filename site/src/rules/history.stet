@@ -5,7 +5,7 @@ import ./game { Game, Move }
 import ./web { Seed, Web }
 
 // Raise this with any change that could make a saved game replay differently (see README.md).
-pub const current_rules = 3
+pub const current_rules = 4
 
 // The earliest saves name no rules.
 pub data History { seed: Seed, rules: Int? = none, moves: List<Move> = [] }

@@ -1,6 +1,6 @@
 import ./helpers { pass_years, round_web }
 
-// The player patents the wire and keeps the cell secret, and the rivals take the rest of the first
+// The player patents the wire and publishes the cell, and the rivals take the rest of the first
 // era. Of the later inventions they can only afford the telegraph, which buys cells.
 fn small_story(until: Int) -> Game {
   var web = round_web()
@@ -11,7 +11,10 @@ fn small_story(until: Int) -> Game {
   var game = Game(web)
   game.play(:disclose(:wire, :patent))
   game.play(:fund(:cell))
-  pass_years(edit game, until - 1821)
+  while game.year < until {
+    game.play(if game.undecided.has(:cell) { :disclose(:cell, :publish) } else { :end_year })
+  }
+
   game
 }
 
@@ -30,17 +33,18 @@ test "orders are credited to the workshop whose invention brought them" {
   game = small_story(until: 1850)
   telegraph = game.registry.works[:telegraph]
   for rival in workshops.rivals {
-    expected = if rival == telegraph.owner { 150 * (1850 - telegraph.found) } else { 0 }
+    expected = if rival == telegraph.owner { 60 * (1850 - telegraph.found) } else { 0 }
     expect profit(game, :you, rival).orders == expected
   }
 
-  expect lifetime_takings(game, :cell) == 200 * (1850 - 1823) + 150 * (1850 - telegraph.found)
+  expect lifetime_takings(game, :cell) == 80 * (1850 - 1823) + 60 * (1850 - telegraph.found)
 }
 
 test "a device's sales are credited to its two prerequisites by halves" {
   game = small_story(until: 1850)
   maker = game.registry.works[:telegraph].owner
-  sold = game.books.payments.filter(it => it.reason == :sales(:telegraph)).sum(it => it.pounds)
+  sold =
+    game.books.payments.filter(it => it.reason == :sales(:telegraph)).sum(it => it.gain_for(maker))
   expect sold > 0
   for need in [Invention.silk_wire, Invention.galvanometer] {
     expect profit(game, maker, game.registry.works[need].owner).sales == sold / 2

@@ -252,12 +252,18 @@ fn Model.net_income(self, workshop: Workshop) -> Int {
     - paid.filter(it => it.payer == :workshop(workshop)).sum(it => it.pounds)
 }
 
-// The rival imagines that it had found the invention today, and had done what it always does.
+// The rival imagines that it had found the invention today, and had done what it always does, or
+// that its copy had finished today.
 // Equal fractions divide to the same float, and sums this small keep unequal ones apart.
 pub fn Model.return_on(self, rival: Workshop, invention: Invention) -> F64 {
   var imagined = copy self
-  imagined.ideas[invention] = Idea { owner: rival, found: @year }
-  imagined.follow_habits()
+  if @ideas.has(invention) {
+    imagined.ideas[invention].copied = (rival, @year)
+  } else {
+    imagined.ideas[invention] = Idea { owner: rival, found: @year }
+    imagined.follow_habits()
+  }
+
   F64(imagined.net_income(rival) - @net_income(rival)) / F64(@price(rival, invention))
 }
 

@@ -1,4 +1,5 @@
-// How the rivals choose their experiments, and what they do with a discovery.
+// How the rivals choose their projects, and what they do with a discovery. A project is the
+// experiment on an invention that nobody has begun, or the copy of one that's a secret.
 import ./inventions { Invention, Kind }
 import ./prospects
 import ./registry { Disclosure, Registry }
@@ -37,12 +38,13 @@ pub fn is_affordable(
 ) -> Bool {
   claim result == is_within_reach(registry, rival, cash, invention, year)
 
-  registry.can_begin(rival, invention)
+  (registry.can_begin(rival, invention) or registry.can_copy(rival, invention))
     and prospects.would_finish_in_time(registry, invention, year)
     and prospects.price(registry, rival, invention, year) <= cash
 }
 
-// Nobody has begun it, and the workshop has access to all that it needs, the time and the money.
+// Nobody has begun it, or it's another's secret that nobody has copied. The workshop has access to
+// all that it needs, the time and the money.
 pub spec fn is_within_reach(
   registry: Registry,
   workshop: Workshop,
@@ -51,8 +53,15 @@ pub spec fn is_within_reach(
   year: Int,
 ) -> Bool {
   plan = registry.web.plan(invention)
-  not registry.works.has(invention)
-    and year + plan.years <= 1871
+  is_open = match registry.works.get(invention) {
+    none => year + plan.years <= 1871
+    some(work) => work.owner != workshop
+      and work.stage is :secret
+      and work.replica is none
+      and year + 2 * plan.years <= 1871
+  }
+
+  is_open
     and prospects.full_price(registry, workshop, invention, year) <= cash
     and every need in plan.needs {
       registry.works.get(need) is some(source)
@@ -74,7 +83,8 @@ pub fn Return.percent(self) -> Int {
 fn Return.beats(self, other: Return) -> Bool { @gain * other.price > other.gain * @price }
 
 // The return that a rival sees: what the invention would add to this year's income on the rival's
-// usual terms, against its price. So it sees no craze or customer that's to come.
+// usual terms, or a copy of it if that finished now, against its price. So it sees no craze or
+// customer that's to come.
 pub fn return_on(registry: Registry, rival: Workshop, invention: Invention, year: Int) -> Return {
   claim result.gain == usual_gain(registry, rival, invention, year)
   claim result.price == prospects.price(registry, rival, invention, year)
@@ -83,7 +93,12 @@ pub fn return_on(registry: Registry, rival: Workshop, invention: Invention, year
   terms = if usual.years_secret > 0 { none } else { usual.way }
 
   // The player's premises make no difference to a rival's income.
-  gain = prospects.yearly_gain(registry, :garret, rival, invention, terms, year)
+  gain = if registry.works.has(invention) {
+    prospects.copy_gain(registry, :garret, rival, invention, year)
+  } else {
+    prospects.yearly_gain(registry, :garret, rival, invention, terms, year)
+  }
+
   Return { gain, price: prospects.price(registry, rival, invention, year) }
 }
 
@@ -169,6 +184,10 @@ spec fn is_preferred(
 }
 
 spec fn usual_gain(registry: Registry, rival: Workshop, invention: Invention, year: Int) -> Int {
+  if registry.works.has(invention) {
+    return prospects.copy_gain(registry, :garret, rival, invention, year)
+  }
+
   terms = first_terms(rival, invention.kind)
   prospects.yearly_gain(registry, :garret, rival, invention, terms, year)
 }

@@ -7,8 +7,12 @@ fn after_wire(take web: Web, way: Disclosure?) -> Registry {
   registry
 }
 
-test "a rival has nothing to pursue while the wire is a secret" {
-  expect choose(after_wire(round_web(), none), :thorne, 9999, 1821) is none
+test "while the wire is a secret, a rival can only copy it, and only if nobody else is" {
+  var registry = after_wire(round_web(), none)
+  expect [100, 99].map(cash => choose(registry, :thorne, cash, 1821)) == [:wire, none]
+  expect [1867, 1868].map(year => choose(registry, :thorne, 9999, year)) == [:wire, none]
+  expect registry.begin_copy(:voss, :wire, 1821)
+  expect choose(registry, :thorne, 9999, 1821) is none
 }
 
 test "a return is a year's gain on the rival's own terms, over its own price" {
@@ -70,4 +74,34 @@ test "only an exact tie goes to the earlier invention" {
     web.plans[Int(Invention.spur_wheel)].market = market
     expect choose(after_wire(web, :publish), :thorne, 2000, 1821) == expected
   }
+}
+
+test "a copy and an experiment are weighed together, and a tie goes to the earlier invention" {
+  // Okoro would get £200 for £100 from silk-covered wire or the cell, and 40% of a copy's market.
+  (secret, market, expected) = each(
+    (Invention.silk_wire, 499, Invention.cell),
+    (:silk_wire, 500, :silk_wire),
+    (:cell, 500, :silk_wire),
+    (:cell, 503, :cell),
+  )
+  var web = round_web()
+  web.plans[Int(Invention.electromagnet)].cost = 9000
+  web.plans[Int(secret)].market = market
+  var registry = after_wire(web, :publish)
+  discover(edit registry, :thorne, secret, 1823)
+  expect choose(registry, :okoro, 100, 1823) == expected
+}
+
+test "a rival copies a theory, which earns nothing, if it has nothing better" {
+  var web = round_web()
+  web.plans[Int(Invention.resistance)].market = 0
+  var registry = after_wire(web, :publish)
+  for it in Invention.all {
+    if it.era == 1 { discover(edit registry, :you, it, 1823, way: :publish) }
+  }
+
+  // Only Quill's discount brings anything within £75.
+  discover(edit registry, :you, :resistance, 1825)
+  expect choose(registry, :quill, 75, 1825) == :resistance
+  expect return_on(registry, :quill, :resistance, 1825) == Return { gain: 0, price: 75 }
 }

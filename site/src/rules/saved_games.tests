@@ -11,10 +11,10 @@ import ./web { Web }
 import ./workshops { Workshop }
 
 const saved = """
-  \{"seed": 1821, "rules": 3, "moves": [
+  \{"seed": 1821, "rules": 4, "moves": [
     \{"disclose": ["wire", "patent"]}, \{"sell_quarter": "wire"}, \{"fund": "cell"}, "end_year",
     "skip_ahead", \{"keep_secret": "cell"}, "expand", \{"buy_quarter": "wire"},
-    \{"disclose": ["cell", "publish"]}, "end_year"
+    \{"disclose": ["cell", "publish"]}, "end_year", \{"fund_copy": "electromagnet"}
   ]}
   """
 
@@ -24,12 +24,12 @@ test "a save with every kind of move still replays as it did" {
   for move in history.moves { game.play(move) }
   expect history.replay() == game
   expect game.year == 1824
-    and Workshop.all.map(it => game.cash(it)) == [696, 313, 237, 215, 208, 278]
+    and Workshop.all.map(it => game.cash(it)) == [481, 313, 237, 215, 208, 278]
 }
 
 test "a whole game still ends as it did" {
   game = play_out(1821, :shrewd)
-  expect Workshop.all.map(it => game.cash(it)) == [86775, 20313, 53301, 47052, 24456, 35297]
+  expect Workshop.all.map(it => game.cash(it)) == [41881, 27520, 35901, 30031, 40049, 19267]
 }
 
 test "in ten towns, a player who sells every quarter still ends as they did" {
@@ -45,7 +45,7 @@ test "in ten towns, a player who sells every quarter still ends as they did" {
   }
 
   expect Workshop.all.map(it => games.sum(game => game.cash(it)))
-    == [205030, 142366, 406580, 320052, 278821, 217496]
+    == [195400, 167842, 189403, 282521, 243712, 204786]
 }
 
 test "the first 200 towns still have the webs that they did" {

@@ -1,5 +1,5 @@
 import test_tabs { BrowserTab, css }
-import ../helpers { figure, history_until, new_tab, resume, tips_after }
+import ../helpers { figure, fund, go_to, history_until, new_tab, resume, tips_after }
 import ../rules/game { Move }
 import ../rules/history { History }
 
@@ -17,16 +17,18 @@ fn row(tab: BrowserTab, invention: Str) -> List<Text> {
 }
 
 test "royalties that are owed come off a row, and a quarter of a rival's patent gets its own" {
-  // The player has just patented the engine, whose market is £60. It builds on Bellamy's patent.
-  tab = resume(history_until(1830))
-  tab.click("Constant cell")
-  tab.click("Accounts")
-  expect row(tab, "Rocking engine") == ["£36", "£0", "£15", "£0", "−£10", "£41"]
-  expect row(tab, "Constant cell").is_empty()
+  // The player patents the glowing wire, whose market is £25. It builds on Bellamy's patent.
+  tab = new_tab("Publish it")
+  go_to(tab, 1824)
+  fund(tab, "Glowing wire")
+  go_to(tab, 1827)
+  for button in ["Sell licences", "Carbon spark", "Accounts"] { tab.click(button) }
+  expect row(tab, "Glowing wire") == ["£15", "£0", "£6", "£0", "−£4", "£17"]
+  expect row(tab, "Carbon spark").is_empty()
 
-  // The demand for Thorne's cell is £60, so its royalties are £15.
+  // Bellamy's spark has £3 from the town and that £4, and this year a quarter gets £1 of each.
   tab.click(css("#buy"))
-  expect row(tab, "Constant cell") == ["£0", "£0", "£3", "£0", "£0", "£3"]
+  expect row(tab, "Carbon spark") == ["£0", "£0", "£2", "£0", "£0", "£2"]
 }
 
 test "the chart stacks each year's receipts, and its key adds them up" {

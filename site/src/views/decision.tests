@@ -1,5 +1,5 @@
 import test_tabs { css, open_tab }
-import ../helpers { figure, fund, new_tab, started_tab }
+import ../helpers { figure, fund, history_until, new_tab, resume, started_tab }
 
 with test_tabs
 
@@ -20,7 +20,7 @@ test "the income becomes what the choice promised" {
   expect figure(new_tab(choice), "income") == expected
 }
 
-test "rivals only set to work once the wire is out" {
+test "rivals only begin experiments once the wire is out" {
   tab = new_tab()
   tab.click("Next year")
   expect tab.count(css(".node[data-standing=underway]")) == 0
@@ -30,20 +30,19 @@ test "rivals only set to work once the wire is out" {
   tab.click("Publish it")
   expect figure(tab, "renown") == "5"
   tab.click("Next year")
-  expect tab.count(css(".node[data-standing=underway]")) == 5
+
+  // Thorne's bench is still taken by its copy of the wire.
+  expect tab.count(css(".node[data-standing=underway]")) == 4
 }
 
 test "an old secret's choices count the orders that it has gained since" {
-  tab = new_tab("Publish it")
-  fund(tab, "Constant cell")
-  tab.click("Skip ahead")
-  tab.click("Keep it secret")
-  for _ in 1823..1835 { tab.click("Next year") }
+  tab = resume(history_until(1870, :secretive, seed: 3))
+  tab.click("Steam dynamo")
   tab.click("License or publish it…")
 
-  // The demand is now £100, and the news is stale, so it wins 1 renown and not 2.
+  // Orders have raised its £485 to £810, and the news is stale, so it wins 7 renown and not 14.
   expect tab.texts(css(".choice .parts"))
-    == ["£100 sales", "£60 sales · £25 royalties", "£40 sales · £5 lectures"]
+    == ["£810 sales", "£486 sales · £202 royalties", "£324 sales · £42 lectures"]
 }
 
 test "Escape keeps the secret, and Undo asks again" {

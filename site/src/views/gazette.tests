@@ -13,7 +13,7 @@ test "the paper reports what has happened, newest first, and nothing that's to c
   ]
 }
 
-test "a rival's invention is reported when it creates demand for the player's secret" {
+test "a rival's invention is reported when it creates demand for the player's device" {
   tab = new_tab("Publish it")
   fund(tab, "Constant cell")
   tab.click("Skip ahead")
@@ -25,7 +25,9 @@ test "a rival's invention is reported when it creates demand for the player's se
   expect tab.is_visible("Needle telegraph added £40 a year to the demand for your Constant cell.")
   expect tab.is_visible("Rocking engine added £30 a year to the demand for your Constant cell.")
   tab.click("Constant cell")
-  expect tab.texts(css(".invention .figures dd")) == ["£100", "£100", "0"]
+
+  // The cell has been copied by now, so the player has 40% of that demand.
+  expect tab.texts(css(".invention .figures dd")) == ["£100", "£40", "0"]
 }
 
 test "a craze is announced when it begins, for as long as it lasts" {

@@ -160,7 +160,10 @@ fn coming_out(game: Game, invention: Invention, work: Work) -> Text {
     return "It will come out in {replica.due}, when the copy is finished."
   }
 
-  if usual > closing_year { return "It won't come out until {usual}, after the fifty years are over." }
+  if usual > closing_year {
+    return "It won't come out until {usual}, after the fifty years are over."
+  }
+
   way = rivals.way_out(game.registry, invention)
   "It will come out in {usual}, when {short_name(work.owner)} means to {way.name} it."
 }
@@ -182,7 +185,9 @@ view CopyOffer(invention: Invention) {
   >
     "Copy it for {pounds(@game.price(:you, invention))} · {@years}"
   </button>
-  if @obstacle is some(refusal) { <p class="obstacle">{why_not_copy(@game, invention, refusal)}</p> }
+  if @obstacle is some(refusal) {
+    <p class="obstacle">{why_not_copy(@game, invention, refusal)}</p>
+  }
   <Licences invention={invention}/>
 }
 
@@ -196,8 +201,7 @@ fn why_not_copy(game: Game, invention: Invention, refusal: Refusal) -> Text {
       reasons = barred.map(it => "{it.label} is still {access_to(game, it)}")
       "You can't copy it, since {words.listed(reasons)}."
     }
-    :too_late =>
-      "It's too late to copy it, since that would take {words.years(registry.years_to_copy(invention))}."
+    :too_late => "It's too late to copy it, since that would take {words.years(registry.years_to_copy(invention))}."
     else => words.refusal(refusal)
   }
 }

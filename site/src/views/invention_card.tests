@@ -1,21 +1,24 @@
 import test_tabs { css }
-import ../helpers { figure, fund, history_until, new_tab, resume }
+import ../helpers { figure, fund, go_to, history_until, new_tab, resume }
 
 with test_tabs
 
 test "building on a rival's patent costs a licence, and the card says until when" {
-  // By 1830 Thorne has patented the cell. The law costs £770, and the licence is 40% of £210.
-  tab = resume(history_until(1830))
-  tab.click("Law of resistance")
-  expect figure(tab, "fund") == "Fund it for £854 · 4 years"
+  // In 1824 Bellamy patents the spark. The glowing wire costs £715, and the licence is 40% of £160.
+  tab = new_tab("Publish it")
+  go_to(tab, 1824)
+  tab.click("Silk-covered wire")
+  expect tab.texts(css("[data-links='Builds on'] button")) == ["Twitching wire (yours)"]
+  tab.click("Glowing wire")
+  expect figure(tab, "fund") == "Fund it for £779 · 3 years"
   expect tab.texts(css(".licence")) == [
-    "That includes £84 for a licence to use Constant cell. Its holders get 30% of your takings until 1844.",
+    "That includes £64 for a licence to use Carbon spark. Its holders get 30% of your takings until 1838.",
   ]
   expect tab.texts(css("[data-links='Builds on'] button"))
-    == ["Needle gauge (yours)", "Constant cell (by licence)"]
-  expect figure(tab, "cash") == "£1,140"
+    == ["Carbon spark (by licence)", "Needle gauge (free to use)"]
+  expect figure(tab, "cash") == "£1,143"
   tab.click(css("#fund"))
-  expect figure(tab, "cash") == "£286"
+  expect figure(tab, "cash") == "£364"
 }
 
 test "a rival's secret bars the way, and the card says whose it is" {

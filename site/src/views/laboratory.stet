@@ -22,7 +22,12 @@ pub view Laboratory() {
       }
       for invention in @game.registry.copies_of(:you) {
         replica = @game.registry.works[invention].replica else continue
-        <Bench invention={invention} label="Copy of {invention.label}" begun={replica.begun} due={replica.due}/>
+        <Bench
+          invention={invention}
+          label="Copy of {invention.label}"
+          begun={replica.begun}
+          due={replica.due}
+        />
       }
       if @game.free_benches(:you) > 0 {
         <li class="free" class.wasted={@experiments + @copies > 0}>
@@ -60,7 +65,10 @@ view Bench(invention: Invention, label: Str, begun: Int, due: Int) {
 // As in "2 experiments and 1 copy are ready to fund".
 fn what_is_ready(experiments: Int, copies: Int) -> Text {
   var kinds = List<Text>()
-  if experiments > 0 { kinds.push(experiments.with_noun("experiment", "experiments")) }
+  if experiments > 0 {
+    kinds.push(experiments.with_noun("experiment", "experiments"))
+  }
+
   if copies > 0 { kinds.push(copies.with_noun("copy", "copies")) }
   match experiments + copies {
     0 => "nothing you can fund now"

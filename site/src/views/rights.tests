@@ -1,7 +1,5 @@
 import test_tabs { css }
-import ../helpers { figure, history_until, new_tab, resume }
-import ../rules/game { Move }
-import ../rules/history { History }
+import ../helpers { before_late_lamp, figure, history_until, new_tab, resume }
 import ../rules/inventions { Invention }
 import ./words { pounds, short_name }
 
@@ -50,9 +48,8 @@ test "royalties stop in the year that the card states" {
 }
 
 test "in 1871 a patent's card gives its holders and its expiry, and no royalties" {
-  first: List<Move> = [:keep_secret(:wire)]
-  last: List<Move> = [:fund(:galvanometer), :skip_ahead]
-  tab = resume(History(1821, first + List.filled(47, Move.end_year) + last))
+  tab = before_late_lamp()
+  tab.click("Next year")
   tab.click("Sell licences")
   expect tab.texts(css(".rights p")) == ["The patent runs until 1885, but payments have ended."]
   expect tab.texts(css(".rights li")) == ["You all"]
@@ -99,6 +96,7 @@ test "the odd pound of a royalty comes round to the player's quarter" {
     tab.click("Next year")
   }
 
+  // That includes £6 of the £22 that Quill pays for a licence to copy the cell.
   tab.click("Next year")
-  expect (figure(tab, "year"), figure(tab, "cash")) == ("1825", "£1,261")
+  expect (figure(tab, "year"), figure(tab, "cash")) == ("1825", "£1,267")
 }

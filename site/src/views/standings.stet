@@ -68,12 +68,23 @@ fn plans_of(game: Game, workshop: Workshop) -> Text {
   registry = game.registry
   if game.is_time_up() { return "{registry.discoveries_of(workshop).size}" }
   at_work = registry.experiments_of(workshop).map(invention => Text(invention.label))
-  if not at_work.is_empty() { return "At work on {words.listed(at_work)}" }
+  copies = registry.copies_of(workshop)
+    .map(invention => words.owned(registry.works[invention].owner, invention))
+  var benches = List<Text>()
+  if not at_work.is_empty() { benches.push("At work on {words.listed(at_work)}") }
+  if not copies.is_empty() { benches.push("Copying {words.listed(copies)}") }
+  if not benches.is_empty() { return benches.join(". ") }
   if workshop == :you { return "Nothing on the bench" }
 
   if rivals.choose(registry, workshop, game.cash(workshop), game.year) is some(best) {
     percent = rivals.return_on(registry, workshop, best, game.year).percent()
-    return "Wants {best.label}, for a {percent}% return"
+    project: Text = if registry.works.has(best) {
+      "to copy {words.owned(registry.works[best].owner, best)}"
+    } else {
+      best.label
+    }
+
+    return "Wants {project}, for a {percent}% return"
   }
 
   has_options = rivals.choose(registry, workshop, Int.max_value(), game.year) is not none

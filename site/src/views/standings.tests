@@ -1,5 +1,5 @@
 import test_tabs { BrowserTab, css }
-import ../helpers { new_tab, resume }
+import ../helpers { fund, go_to, new_tab, resume }
 import ../rules/history { History }
 
 with test_tabs
@@ -31,15 +31,20 @@ test "a rival says what it wants and why, and then does it" {
   expect tab.texts(css("tr:has([data-owner=thorne]) .plans")) == ["At work on Constant cell"]
 }
 
-test "rivals have nothing to pursue while the wire is a secret" {
+test "while the wire is a secret, one rival can copy it and the rest have nothing to pursue" {
   tab = new_tab()
   tab.click("Rivals")
-  expect tab.count(css(".plans", text: "Has nothing to pursue")) == 5
+
+  // Each would get £6 a year for £55.
+  expect tab.count(css(".plans", text: "Wants to copy your Twitching wire, for a 10% return")) == 5
+  tab.click("Next year")
+  expect row(tab, "thorne") == ["Copying your Twitching wire", "£255"]
+  expect tab.count(css(".plans", text: "Has nothing to pursue")) == 4
 }
 
 test "a rival that can't afford what's open is saving up" {
   tab = new_tab("Publish it")
-  for _ in 0..3 { tab.click("Next year") }
+  for _ in 0..4 { tab.click("Next year") }
   tab.click("Rivals")
   expect tab.texts(css("tr:has([data-owner=voss]) .plans")) == ["Saving up"]
 }
@@ -57,4 +62,35 @@ test "a rival takes the better of two returns that show as the same percentage" 
   // The spark gives Voss £22 for £187, and the wheel £24 for £205.
   tab.click("Next year")
   expect row(tab, "voss")[0] == "At work on Carbon spark"
+}
+
+test "rivals weigh a copy against an experiment, each at its own price" {
+  tab = resume(History(2, [:disclose(:wire, :publish)]))
+  go_to(tab, 1824)
+  tab.click("Rivals")
+
+  // The copy gives £16 a year, for Okoro's £165 or Voss's £220. The wheel gives £22 for £230.
+  expect row(tab, "okoro")[0] == "Wants to copy Thorne's Iron magnet, for a 9% return"
+  expect row(tab, "voss")[0] == "Wants Spur wheel, for a 9% return"
+  tab.click("Next year")
+  expect row(tab, "okoro")[0] == "Copying Thorne's Iron magnet"
+  expect row(tab, "bellamy")[0] == "At work on Spur wheel"
+
+  tab.click("Inventions")
+  tab.click("Iron magnet")
+  go_to(tab, 1829)
+  expect tab.is_visible("Thorne · secret") and tab.texts(css(".figures dd"))[1] == "£40"
+  tab.click("Next year")
+  expect tab.is_visible("Thorne · out") and tab.texts(css(".figures dd"))[1] == "£16"
+  expect tab.is_visible("Okoro finished a copy in 1830, which takes £16 a year.")
+}
+
+test "the player's row has both their experiments and their copies" {
+  tab = new_tab("Sell licences")
+  go_to(tab, 1823)
+  for button in ["Constant cell", "Copy it for £210 · 4 years"] { tab.click(button) }
+  tab.click(css("#expand"))
+  fund(tab, "Iron magnet")
+  tab.click("Rivals")
+  expect row(tab, "you")[0] == "At work on Iron magnet. Copying Thorne's Constant cell"
 }

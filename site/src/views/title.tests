@@ -1,7 +1,6 @@
 import json
 import test_tabs { css, open_tab }
-import ../helpers { figure, history_until, new_tab, resume }
-import ../rules/game { Move }
+import ../helpers { before_late_lamp, figure, history_until, new_tab }
 import ../rules/history { History }
 
 with test_tabs
@@ -40,9 +39,8 @@ test "a game in progress is only lost once the player has agreed" {
 }
 
 test "a finished game is only lost once the player has agreed" {
-  first: List<Move> = [:keep_secret(:wire)]
-  last: List<Move> = [:fund(:galvanometer), :skip_ahead, :disclose(:galvanometer, :patent)]
-  tab = resume(History(1821, first + List.filled(47, Move.end_year) + last))
+  tab = before_late_lamp()
+  for button in ["Skip ahead", "Sell licences"] { tab.click(button) }
   ending = tab.texts(css("main"))
   expect tab.is_visible(css("#epitaph"))
   for button in ["New game", "Open the laboratory", "Cancel", "Back to 1871"] { tab.click(button) }

@@ -1,5 +1,6 @@
 // How the page words sums, names and refusals.
 import ../rules/game { Refusal }
+import ../rules/inventions { Invention }
 import ../rules/workshops { Workshop }
 
 pub fn pounds(amount: Int) -> Text {
@@ -21,6 +22,11 @@ pub table short_name(workshop: Workshop) -> Str {
   :bellamy => "Bellamy"
   :voss    => "Voss"
   :okoro   => "Okoro"
+}
+
+// As in "your Iron magnet" or "Thorne's Iron magnet".
+pub fn owned(owner: Workshop, invention: Invention) -> Text {
+  if owner == :you { "your {invention.label}" } else { "{short_name(owner)}'s {invention.label}" }
 }
 
 pub fn is_copying(copier: Workshop) -> Text {
