@@ -59,7 +59,9 @@ test "a year pays the income that the top bar promised" {
 test "skipping ahead stops at a discovery, and can't be undone" {
   tab = new_tab()
   fund(tab, "Iron magnet")
-  tab.click("Skip ahead")
+
+  // The first skip stops when Thorne begins to copy the wire.
+  for _ in 0..2 { tab.click("Skip ahead") }
   expect (figure(tab, "year"), figure(tab, "discovery")) == ("1824", "Iron magnet")
   tab.click("Publish it")
   tab.click("Skip ahead")

@@ -5,7 +5,7 @@ import ./game { Game, Move }
 import ./helpers { Style, next_move }
 import ./inventions { Invention }
 import ./legacy
-import ./model { Model }
+import ./model { Model, Stop }
 import ./web { Seed, Web }
 import ./workshops { Workshop }
 
@@ -88,6 +88,7 @@ fn audited_game(seed: Seed, style: Style, edit seen: Set<Turn>) -> Game {
 
     expect Model.of(game) == model
     expect game.registry.works.all((it, work) => (work.stage is :secret) == model.is_secret(it))
+    expect Invention.all.all(it => game.would_be_copiers(it) == model.rivals_who_could_copy(it))
   }
 
   expect Workshop.all.all(it => game.fortune(it) == Model.of(game).fortune(it))
@@ -176,27 +177,44 @@ test "the audited games reach the cases that are easy to get wrong" {
   })
 }
 
-test "skipping ahead is ending each year in turn, up to the first new choice" (
-  seed: Seed,
-  style: Style,
-) {
-  set_time_limit(120s)
-  var game = Game(Web(seed))
+// `seen` gets each cause that was ever the only one for a skip to stop.
+fn audit_skips(seed: Seed, style: Style, edit seen: Set<Stop>) {
+  var game = Game(Web(seed)), rng = random.new(seed)
   while not game.is_over() {
-    move = next_move(game, style)
+    move = whimsical_move(game, style, edit rng)
     if move != :end_year {
-      game.play(move)
+      _ = accepts(edit game, move)
       continue
     }
 
     var stepped = copy game
     for _ in 0..5 {
+      last_year = Model.of(stepped)
       stepped.play(:end_year)
-      has_new_choice = not stepped.ready_to_fund().all(it => game.obstacle_to(it) is none)
-      if has_new_choice or stepped.year == 1871 or not stepped.undecided.is_empty() { break }
+      stops = Model.of(stepped).stops(Model.of(game), last_year)
+      if stops is [only] { seen.add(only) }
+      if not stops.is_empty() { break }
     }
 
     game.play(:skip_ahead)
     expect game == stepped
   }
+}
+
+test "skipping ahead is ending each year in turn, up to the first cause to stop" (
+  seed: Seed,
+  style: Style,
+) {
+  set_time_limit(120s)
+  var seen = Set<Stop>()
+  audit_skips(seed, style, edit seen)
+}
+
+test "the audited skips stop for each cause by itself" {
+  var seen = Set<Stop>()
+  for seed in [1, 2, 3, 1821] {
+    for style in Style.all { audit_skips(seed, style, edit seen) }
+  }
+
+  expect Stop.all.filter(stop => not seen.has(stop)).is_empty()
 }

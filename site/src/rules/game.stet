@@ -142,6 +142,17 @@ pub fn Game.ready_to_copy(self) -> List<Invention> {
   Invention.all.filter(invention => @obstacle_to_copy(invention) is none)
 }
 
+// The rivals that have the bench, access, time and money to begin a copy of the player's secret
+// now.
+pub fn Game.would_be_copiers(self, secret: Invention) -> List<Workshop> {
+  if not @registry.is_secret_of(:you, secret) { return [] }
+  workshops.rivals.filter(rival => {
+    @free_benches(rival) > 0 and rivals.is_affordable(@registry, rival, @cash(rival), secret, @year)
+  })
+}
+
+pub fn Game.is_at_risk(self, secret: Invention) -> Bool { not @would_be_copiers(secret).is_empty() }
+
 pub fn Game.play(edit self, move: Move) {
   claim if fails { identical(self, old self) }
   claim if (old self).is_over() { fails }
@@ -375,14 +386,14 @@ fn Game.end_year(edit self) {
   prove keeps_owners(picked.registry, @registry)
 }
 
-// Ends years until the player has something new to decide.
+// Ends years until the player has something new to decide, or there's news of a copy.
 fn Game.skip_ahead(edit self) {
   claim keeps_your_secrets(old @registry, @registry)
   claim asks_about_discoveries(old self, self)
   claim @year == old @year + Game.end_year.calls.size
   claim @year > old @year
 
-  passed_over = @ready_to_fund()
+  passed_over = @concerns()
   for skipped in 0..longest_skip {
     invariant @year == old @year + skipped
     invariant keeps_your_secrets(old @registry, @registry)
@@ -393,9 +404,29 @@ fn Game.skip_ahead(edit self) {
     }
 
     @end_year()
-    has_new_choice = @ready_to_fund().any(invention => not passed_over.has(invention))
-    if @is_time_up() or has_new_choice or not @undecided.is_empty() { return }
+    has_new_choice = @concerns().any(concern => not passed_over.has(concern))
+    if @is_time_up() or has_new_choice or not @undecided.is_empty() or @has_copy_news() { return }
   }
+}
+
+// Something that the player could act on now.
+type Concern = can_fund(Invention) | can_copy(Invention) | at_risk(Invention)
+
+fn Game.concerns(self) -> List<Concern> {
+  @ready_to_fund().map(it => Concern.can_fund(it))
+    + @ready_to_copy().map(it => Concern.can_copy(it))
+    + Invention.all.filter(it => @is_at_risk(it)).map(it => Concern.at_risk(it))
+}
+
+// The player's copy has just finished, a rival has just begun to copy their secret, or it's their
+// last year to publish such a secret.
+fn Game.has_copy_news(self) -> Bool {
+  @registry.works.any((invention, work) => {
+    replica = work.replica else return false
+    if replica.copier == :you { return replica.due == @year }
+    @registry.is_secret_of(:you, invention)
+      and (replica.begun == @year - 1 or replica.due == @year + 1)
+  })
 }
 
 fn Game.take_turns(edit self) {

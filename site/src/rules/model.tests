@@ -218,6 +218,45 @@ pub fn Model.could_begin(self, workshop: Workshop, invention: Invention) -> Bool
   @has_free_bench(workshop) and @can_afford(workshop, invention)
 }
 
+pub fn Model.rivals_who_could_copy(self, invention: Invention) -> List<Workshop> {
+  Workshop.all[1..].filter(rival => @is_your_secret(invention) and @could_begin(rival, invention))
+}
+
+// Why a skip that was pressed in `start` would stop here, a year after `last_year`.
+pub type Stop =
+  | time_up
+  | question
+  | experiment
+  | copy_to_fund
+  | risk
+  | copy_begun
+  | last_chance
+  | copy_done
+
+pub fn Model.stops(self, start: Model, last_year: Model) -> List<Stop> {
+  var stops = List<Stop>()
+  if @year == 1871 { stops.push(:time_up) }
+  if not @questions.is_empty() { stops.push(:question) }
+  for it in Invention.all {
+    is_copy = @ideas.has(it)
+    could_before = start.could_begin(:you, it) and start.ideas.has(it) == is_copy
+    if @could_begin(:you, it) and not could_before {
+      stops.push(if is_copy { :copy_to_fund } else { :experiment })
+    }
+
+    if start.rivals_who_could_copy(it).is_empty() and not @rivals_who_could_copy(it).is_empty() {
+      stops.push(:risk)
+    }
+
+    (copier, due) = @ideas.get(it)?.copied else continue
+    if @is_your_secret(it) and last_year.ideas[it].copied is none { stops.push(:copy_begun) }
+    if @is_your_secret(it) and @year == due - 1 { stops.push(:last_chance) }
+    if copier == :you and @year == due { stops.push(:copy_done) }
+  }
+
+  stops
+}
+
 // How long a rival keeps a discovery secret and what it does then, as the standings describe it.
 fn habit(rival: Workshop, invention: Invention) -> (Int, Disclosure) {
   is_device = invention.kind == :device

@@ -1,5 +1,5 @@
 import test_tabs { css, open_tab }
-import ../helpers { figure, fund, history_until, new_tab, resume, started_tab }
+import ../helpers { figure, fund, go_to, history_until, new_tab, resume, started_tab }
 
 with test_tabs
 
@@ -81,7 +81,7 @@ test "the first of a year's two answers can be taken back" {
   tab.click(css("#expand"))
   fund(tab, "Needle gauge")
   fund(tab, "Carbon spark")
-  tab.click("Skip ahead")
+  go_to(tab, 1824)
   tab.click("Publish it")
   expect ["year", "discovery", "renown"].map(id => figure(tab, id)) == ["1824", "Carbon spark", "4"]
 
