@@ -1,6 +1,6 @@
 // Copies, as the player sees them. These games are in the first town, unless they name another.
 import test_tabs { BrowserTab, css }
-import ./helpers { figure, go_to, new_tab }
+import ./helpers { figure, fund, go_to, new_tab, started_tab }
 
 with test_tabs
 
@@ -34,4 +34,78 @@ test "the player copies Thorne's cell, and can undo that" {
   tab.click("Accounts")
   expect tab.texts(css("tr:has([aria-label='Show Constant cell']) .amount"))
     == ["£12", "£0", "£0", "£0", "£0", "£12"]
+}
+
+fn risk(tab: BrowserTab, place: Str = "#card") -> Text { tab.texts(css("{place} .risk")).join("") }
+
+fn all_five(year: Int) -> Text {
+  "It's at risk: all five rivals could copy it now (Quill, Thorne, Bellamy, Voss and Okoro), and it would be out in {year}."
+}
+
+// Presses Skip ahead, and gives the year in which it stops.
+fn skip(tab: BrowserTab) -> Text {
+  tab.click("Skip ahead")
+  figure(tab, "year")
+}
+
+const thorne_is_copying = "Thorne is copying it until 1825, when it will be out. "
+  + "You can't sell licences, since nothing can be patented once a copy is begun. "
+  + "Your last year to publish it is 1824."
+
+test "Thorne copies the secret wire, which is then out" {
+  tab = started_tab()
+  expect risk(tab, "dialog") == all_five(1825)
+  tab.click("Keep it secret")
+  expect risk(tab) == all_five(1825)
+
+  expect skip(tab) == "1822" and risk(tab) == thorne_is_copying
+  tab.click("Publish it…")
+  expect risk(tab, "dialog") == thorne_is_copying and tab.is_disabled("Sell licences")
+  expect tab.texts(css(".choice .yield")) == ["£15 a year now", "No patent", "£31 a year now"]
+  tab.click("Keep it secret")
+  expect skip(tab) == "1824"
+
+  tab.click("Next year")
+  expect tab.is_visible("You · out") and tab.count(css("#card > button, .risk")) == 0
+  expect (figure(tab, "cash"), figure(tab, "renown"), inventors_part(tab)) == ("£1,220", "0", "£6")
+  expect figure(tab, "copier") == "Thorne finished a copy in 1825, which takes £6 a year."
+  tab.click("Next year")
+  expect tab.count(css(".node[data-standing=underway]")) == 5
+}
+
+test "the wire can still be published in its last year, and Thorne's copy goes on" {
+  tab = new_tab()
+  go_to(tab, 1824)
+  for button in ["Publish it…", "Publish it"] { tab.click(button) }
+  expect figure(tab, "renown") == "4"
+    and figure(tab, "copier") == "Thorne is copying it until 1825."
+  tab.click("Rivals")
+  expect tab.texts(css("tr:has([data-owner=thorne]) :is(.plans, .cash, .fortune)"))
+    == ["Copying your Twitching wire", "£385", "£385"]
+
+  tab.click("Next year")
+  expect (figure(tab, "cash"), inventors_part(tab)) == ("£1,231", "£6")
+  expect figure(tab, "copier") == "Thorne finished a copy in 1825, which takes £6 a year."
+}
+
+test "a secret that's built on another is safe until that one is out" {
+  tab = new_tab()
+  fund(tab, "Constant cell")
+  expect [skip(tab), skip(tab)] == ["1822", "1823"]
+  expect figure(tab, "discovery") == "Constant cell"
+  expect risk(tab, "dialog") == "No rival could copy it now."
+  tab.click("Keep it secret")
+  expect [skip(tab), skip(tab)] == ["1824", "1825"] and risk(tab) == all_five(1829)
+}
+
+test "only the rivals with a bench and the money are named" {
+  // A copy costs £245. Only Thorne has a bench in 1823, with £213. In 1824 only Voss is short.
+  tab = new_tab("Publish it")
+  fund(tab, "Silk-covered wire")
+  go_to(tab, 1823)
+  tab.click("Keep it secret")
+  expect risk(tab) == "No rival could copy it now."
+  expect skip(tab) == "1824"
+  expect risk(tab)
+    == "It's at risk: Quill, Thorne, Bellamy and Okoro could copy it now, and it would be out in 1828."
 }

@@ -44,6 +44,8 @@ header {
   color: var(--brass);
 }
 
+header :global(.risk) { max-width: 40rem; margin-top: 0.5rem; }
+
 h2 { margin: 0; font-size: 2.1rem; line-height: 1.1; }
 .blurb { max-width: 34rem; font: italic 1.08rem/1.35 var(--font-heading); color: #d5cdb8; }
 
@@ -64,12 +66,14 @@ h2 { margin: 0; font-size: 2.1rem; line-height: 1.1; }
   background: var(--background);
 }
 
+.choice.closed { grid-template-rows: auto 1fr auto; }
+
 .yield { color: var(--muted-foreground); }
 .yield strong { font: 1.8rem/1 var(--font-heading); color: var(--foreground); }
 .parts { font-size: 0.82rem; color: var(--brass); }
 .terms { margin: 0.3rem 0 0.6rem; font-size: 0.92rem; color: #d5cdb8; }
 .choice button { background: var(--paper); color: var(--ink); }
-.choice button:hover { background: var(--brass); }
+.choice button:enabled:hover { background: var(--brass); }
 
 .outlook { display: grid; gap: 0.15rem; margin: 0; font-size: 0.88rem; }
 .outlook :global(div) { display: grid; grid-template-columns: 4.8rem 1fr; }

@@ -10,9 +10,11 @@ import ../rules/patent
 import ../rules/prospects
 import ../rules/registry { Disclosure }
 import ../rules/royalties
+import ../rules/workshops { Workshop }
 import ../session
 import ./emblems { emblem }
 import ./lore
+import ./risk { Risk }
 import ./words { pounds }
 
 pub view Decision(invention: Invention) {
@@ -21,6 +23,7 @@ pub view Decision(invention: Invention) {
   live heirs = @game.registry.web.heirs(invention)
   live published = prospects.supposing(@game.registry, :you, invention, :publish, @game.year)
   live found = @game.registry.discovery(invention)?.found else @game.year
+  live replica = @game.registry.discovery(invention)?.replica
 
   // A stray click outside mustn't settle this, but Escape keeps the secret, which can be undone.
   <dialog.AlertDialog
@@ -33,26 +36,33 @@ pub view Decision(invention: Invention) {
       <p class="dateline">"Your discovery of {@found}"</p>
       <h2 id="discovery">{invention.label}</h2>
       <p class="blurb">{lore.blurb(invention)}</p>
+      <Risk secret={invention}/>
     </header>
     <div class="choices">
       <Choice invention={invention} terms={none} title="Keep it secret" icon={icons.lock}>
         if @game.is_time_up() {
           "The whole market is yours, and it stays a secret for good."
+        } else if @replica is some(replica) {
+          "The whole market is yours until {replica.due}. Then you keep {income.open_percent}% of it, with no renown, and anyone builds on it for free."
         } else {
-          "The whole market is yours, and no rival can build on it. You can still license or publish it later."
+          "The whole market is yours, and no rival can build on it, unless one copies it. You can still publish it later, or license it if no copy has been begun."
         }
       </Choice>
-      <Choice invention={invention} terms={:patent} title="Sell licences" icon={icons.stamp}>
-        expires = @game.year + patent.term_years
-        if @game.is_time_up() {
-          "A patent until {expires}, with no time left to earn from it."
-        } else {
-          "A patent, whose royalties stop in {expires}. "
-          if not @heirs.is_empty() {
-            "A rival who builds on it pays {pounds(@fee)}, and then {royalties.royalty_percent}% of its takings."
+      if @replica is some(replica) {
+        <NoLicences copier={replica.copier}/>
+      } else {
+        <Choice invention={invention} terms={:patent} title="Sell licences" icon={icons.stamp}>
+          expires = @game.year + patent.term_years
+          if @game.is_time_up() {
+            "A patent until {expires}, with no time left to earn from it."
+          } else {
+            "A patent, whose royalties stop in {expires}. "
+            if not @heirs.is_empty() {
+              "A rival who builds on it pays {pounds(@fee)}, and then {royalties.royalty_percent}% of its takings."
+            }
           }
-        }
-      </Choice>
+        </Choice>
+      }
       <Choice invention={invention} terms={:publish} title="Publish it" icon={icons.book_open}>
         renown = income.renown_from(@published, invention)
         if @game.is_time_up() {
@@ -60,8 +70,9 @@ pub view Decision(invention: Invention) {
         } else {
           "You win {renown} renown, which fills your lectures for life. "
           if not @heirs.is_empty() {
-            "Rivals build on it for free, and each invention of theirs adds {income.renown_per_heir} more."
+            "Rivals build on it for free, and each invention of theirs adds {income.renown_per_heir} more. "
           }
+          if @replica is not none { "The copy goes on regardless." }
         }
       </Choice>
     </div>
@@ -88,6 +99,14 @@ pub view Decision(invention: Invention) {
 view Outlook(title: Str, others: [Invention]) {
   if others.is_empty() { return }
   <div><dt>{title}</dt><dd>{words.listed(others.map(other => Text(other.label)))}</dd></div>
+}
+
+view NoLicences(copier: Workshop) {
+  <section class="choice closed">
+    <p class="yield">"No patent"</p>
+    <p class="terms">"{words.short_name(copier)} has begun a copy, so it can never be patented."</p>
+    <button disabled><Icon name={icons.stamp}/>"Sell licences"</button>
+  </section>
 }
 
 view Choice(

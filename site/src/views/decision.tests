@@ -25,7 +25,7 @@ test "rivals only begin experiments once the wire is out" {
   tab.click("Next year")
   expect tab.count(css(".node[data-standing=underway]")) == 0
 
-  tab.click("License or publish it…")
+  tab.click("Publish it…")
   expect tab.has_text(css("dialog"), "You win 5 renown")
   tab.click("Publish it")
   expect figure(tab, "renown") == "5"

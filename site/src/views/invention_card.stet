@@ -13,6 +13,7 @@ import ../session
 import ./emblems { emblem }
 import ./lore
 import ./rights { Rights }
+import ./risk { Risk }
 import ./words { pounds, short_name }
 
 pub view InventionCard(invention: Invention) {
@@ -132,7 +133,9 @@ view Progress(invention: Invention, work: Work) {
       <div><dt>"Renown"</dt><dd>{income.renown_from(@game.registry, invention)}</dd></div>
     </dl>
   }
-  if work.replica is some(replica) {
+  if @game.registry.is_secret_of(:you, invention) {
+    <Risk secret={invention}/>
+  } else if work.replica is some(replica) {
     <p id="copier" class="story" data-owner={replica.copier.name}>
       if replica.is_finished {
         "{short_name(replica.copier)} finished a copy in {replica.due}, which takes {part_of(replica.copier)} a year."
@@ -149,7 +152,9 @@ view Progress(invention: Invention, work: Work) {
     <Rights invention={invention} patent={patent}/>
   }
   if @game.registry.is_secret_of(:you, invention) and not @game.is_time_up() {
-    <button on.click={session.reconsider(invention)}>"License or publish it…"</button>
+    <button on.click={session.reconsider(invention)}>
+      if work.replica is none { "License or publish it…" } else { "Publish it…" }
+    </button>
   }
 }
 
