@@ -109,3 +109,45 @@ test "only the rivals with a bench and the money are named" {
   expect risk(tab)
     == "It's at risk: Quill, Thorne, Bellamy and Okoro could copy it now, and it would be out in 1828."
 }
+
+fn marks(tab: BrowserTab, invention: Str) -> List<Text> {
+  tab.texts(css(".node[data-invention={invention}] :is(.caption, .mark)"))
+}
+
+test "the web and the workshop follow a secret from its risk to its copy" {
+  tab = new_tab()
+  fund(tab, "Constant cell")
+  expect marks(tab, "wire") == ["You · secret", "At risk"] and tab.count(css(".mark")) == 1
+  expect tab.attribute("Twitching wire", "aria-description") == "You · secret · At risk"
+  expect tab.texts(css(".threats li")) == ["Twitching wire At risk"]
+
+  go_to(tab, 1823)
+  tab.click("Keep it secret")
+  expect marks(tab, "wire") == ["You · secret", "Thorne is copying"]
+  expect marks(tab, "cell") == ["You · secret"]
+  expect tab.texts(css(".threats li")) == ["Twitching wire Thorne is copying it until 1825"]
+  tab.click("Show your secret Twitching wire")
+  expect risk(tab) == thorne_is_copying
+
+  go_to(tab, 1825)
+  expect marks(tab, "wire") == ["You · out"] and marks(tab, "cell") == ["You · secret", "At risk"]
+  expect tab.texts(css(".threats li")) == ["Constant cell At risk"]
+}
+
+test "what's published is no longer listed as a secret, but the web still marks its copy" {
+  tab = new_tab()
+  go_to(tab, 1822)
+  for button in ["Publish it…", "Publish it"] { tab.click(button) }
+  expect marks(tab, "wire") == ["You · published", "Thorne is copying"]
+  expect not tab.is_visible(css(".threats"))
+}
+
+test "the web marks a rival's secret that the player could copy now" {
+  tab = new_tab("Sell licences")
+  go_to(tab, 1823)
+  expect marks(tab, "cell") == ["Thorne · secret", "You can copy it"]
+  fund(tab, "Iron magnet")
+  expect marks(tab, "cell") == ["Thorne · secret"]
+  tab.click("Constant cell")
+  expect tab.is_disabled(css("#copy")) and tab.is_visible("You have no free bench.")
+}

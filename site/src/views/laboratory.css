@@ -32,4 +32,15 @@ h2 { margin: 0; font-size: 1.1rem; }
 
 .free.wasted { border-color: var(--paper); color: var(--paper); }
 
+.threats { margin: 0; padding: 0; list-style: none; font-size: 0.87rem; }
+.threats li { display: flex; flex-wrap: wrap; justify-content: space-between; column-gap: 0.5rem; margin: 0; }
+.threats span { color: var(--copper); }
+
+.threats button {
+  color: var(--foreground);
+  font-weight: 400;
+  text-decoration: underline #5a6485;
+  text-underline-offset: 3px;
+}
+
 #expand { justify-content: space-between; }

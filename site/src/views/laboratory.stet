@@ -36,6 +36,7 @@ pub view Laboratory() {
         </li>
       }
     </ul>
+    <Threats/>
     if @game.premises.next() is some(larger) {
       <button
         id="expand"
@@ -47,6 +48,37 @@ pub view Laboratory() {
       </button>
     }
   </section>
+}
+
+// The player's secrets that are at risk or being copied.
+view Threats() {
+  live game = session.game
+  live secrets = Invention.all.filter(it => {
+    @game.registry.is_secret_of(:you, it) and (@game.registry.is_copied(it) or @game.is_at_risk(it))
+  })
+
+  if @secrets.is_empty() { return }
+  <ul class="threats" aria-label="Secrets at risk or being copied">
+    for secret in @secrets {
+      <li>
+        <button
+          class="link"
+          aria-label="Show your secret {secret.label}"
+          on.click={session.select(secret)}
+        >
+          {secret.label}
+        </button>
+        " "
+        <span>
+          if @game.registry.works[secret].replica is some(replica) {
+            "{words.is_copying(replica.copier)} it until {replica.due}"
+          } else {
+            "At risk"
+          }
+        </span>
+      </li>
+    }
+  </ul>
 }
 
 view Bench(invention: Invention, label: Str, begun: Int, due: Int) {

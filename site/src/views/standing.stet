@@ -2,6 +2,7 @@
 import icons
 import ../rules/game { Game }
 import ../rules/inventions { Invention }
+import ../rules/workshops { Workshop }
 import ./words
 
 // An invention is `open` if the player has access to all that it needs, and `ready` if the player
@@ -53,4 +54,23 @@ pub fn caption(game: Game, invention: Invention) -> Text {
   }
 
   "{words.short_name(work.owner)} · {terms}"
+}
+
+// What copying means for an invention now, whatever its standing. A copy goes on even once the
+// invention has been published.
+pub type Mark = at_risk | being_copied(by: Workshop) | can_copy
+
+pub fn mark(game: Game, invention: Invention) -> Mark? {
+  work = try game.registry.works.get(invention)
+  if work.copy_underway() is some(replica) { return :being_copied(replica.copier) }
+  if game.is_at_risk(invention) { return :at_risk }
+  if game.obstacle_to_copy(invention) is none { :can_copy } else { none }
+}
+
+pub fn Mark.label(self) -> Text {
+  match self {
+    :at_risk => "At risk"
+    :being_copied(copier) => words.is_copying(copier)
+    :can_copy => "You can copy it"
+  }
 }

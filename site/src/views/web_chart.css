@@ -58,3 +58,8 @@
 .tag { pointer-events: none; }
 .tag rect { fill: var(--copper); }
 .tag text { fill: #1d0e04; font-size: 11px; font-weight: 600; text-anchor: middle; }
+
+.mark rect { fill: var(--owner); }
+.mark.at-risk rect { fill: #ff7a5c; }
+.mark.can-copy rect { fill: var(--paper); }
+.mark text { fill: var(--ink); font-size: 11px; font-weight: 600; text-anchor: middle; }

@@ -4,7 +4,7 @@ import ../rules/inventions { Branch, Invention }
 import ../session
 import ./chart_frame { ChartFrame }
 import ./emblems { emblem }
-import ./standing { caption, standing }
+import ./standing { Mark, caption, mark, standing }
 
 const card_width = 136
 const card_height = 66
@@ -94,6 +94,7 @@ view Tag(on: Invention, text: Str) {
 view Node(invention: Invention) {
   live now = standing(session.game, invention)
   live work = session.game.registry.works.get(invention)
+  live marked = mark(session.game, invention)
   live lines = invention.label.cut_last(' ')
 
   // On a narrow screen the invention's card is below the web, and may be out of sight.
@@ -107,7 +108,9 @@ view Node(invention: Invention) {
     role="button"
     tabindex="0"
     aria-label={invention.label}
-    aria-description={caption(session.game, invention)}
+    aria-description={
+      caption(session.game, invention) + if @marked is some(it) { " · {it.label()}" } else { "" }
+    }
     aria-pressed={session.selected == invention}
     data-invention={invention.name}
     data-standing={@now.name}
@@ -127,5 +130,22 @@ view Node(invention: Invention) {
     <text class="caption" x={if @work is none { 10 } else { 25 }} y="57">
       {caption(session.game, invention)}
     </text>
+    if @marked is some(it) { <Badge mark={it}/> }
+  </g>
+}
+
+// It hangs from the foot of a card, and ends just above the tag of the card below.
+view Badge(mark: Mark) {
+  live width = 14 + 6 * mark.label().size
+
+  <g
+    class="mark"
+    class.at-risk={mark is :at_risk}
+    class.can-copy={mark is :can_copy}
+    data-owner={if mark is :being_copied(copier) { copier.name } else { none }}
+    transform="translate({card_width - @width - 4} {card_height - 5})"
+  >
+    <rect width={@width} height="15" rx="4"/>
+    <text x={@width / 2} y="11.5">{mark.label()}</text>
   </g>
 }
