@@ -2,7 +2,7 @@
 import ./calendar
 import ./game { Game }
 import ./inventions { Invention }
-import ./registry { Work }
+import ./registry { Replica, Work }
 import ./web { Craze }
 
 pub type Event =
@@ -11,6 +11,8 @@ pub type Event =
   | patented(Invention, expires: Int)
   | published(Invention)
   | expired(Invention)
+  | began_copy(Invention, Replica)
+  | finished_copy(Invention, Replica)
   | orders(device: Invention, customer: Invention)
   | craze(Craze)
 
@@ -22,9 +24,17 @@ pub fn stories(game: Game) -> List<Story> {
   for invention, work in game.registry.works { all.extend(stories_of(game, invention, work)) }
   all.retain(story => calendar.first_year <= story.year <= game.year)
 
-  // Rivals begin their experiments last thing in a year.
-  all.sort_by(story => (story.year, story.event is :began(_)))
+  all.sort_by(story => (story.year, time_of_year(story.event)))
   all.reversed()
+}
+
+// Copies finish first thing in a year, and rivals begin their projects last thing.
+fn time_of_year(event: Event) -> Int {
+  match event {
+    :finished_copy(_, _) => 0
+    :began(_) | :began_copy(_, _) => 2
+    else => 1
+  }
 }
 
 fn stories_of(game: Game, invention: Invention, work: Work) -> List<Story> {
@@ -39,6 +49,11 @@ fn stories_of(game: Game, invention: Invention, work: Work) -> List<Story> {
     }
     :published(year) => events.push((year, :published(invention)))
     :underway | :secret | :out => {}
+  }
+
+  if work.replica is some(replica) {
+    events.push((replica.begun, :began_copy(invention, replica)))
+    events.push((replica.due, :finished_copy(invention, replica)))
   }
 
   if game.registry.web.plan(invention).buys is some(device)

@@ -35,6 +35,12 @@ fn report(game: Game, event: Event) -> Text {
     :patented(it, expires) => "{owner(game, it)} patented {it.label}, until {expires}."
     :published(it) => "{owner(game, it)} published {it.label}."
     :expired(it) => "The patent on {it.label} expired, and its royalties stopped."
+    :began_copy(it, replica) =>
+      "{words.short_name(replica.copier)} began a copy of {owned(game, it)}, due in {replica.due}."
+    :finished_copy(it, replica) => {
+      ending = if game.registry.works[it].stage is :out { ", and the secret is out" } else { "" }
+      "{words.short_name(replica.copier)} finished a copy of {owned(game, it)}{ending}."
+    }
     :orders(device, customer) => {
       whose = if game.registry.works[device].owner == :you { "your " } else { "" }
       orders = words.pounds(income.orders_from(game.registry, customer))
@@ -46,6 +52,10 @@ fn report(game: Game, event: Event) -> Text {
 
 fn owner(game: Game, invention: Invention) -> Text {
   words.short_name(game.registry.works[invention].owner)
+}
+
+fn owned(game: Game, invention: Invention) -> Text {
+  words.owned(game.registry.works[invention].owner, invention)
 }
 
 // The player's inventions that a rival needed for this one.
@@ -63,7 +73,10 @@ fn debt_to_you(game: Game, invention: Invention) -> Text {
 fn is_for_you(game: Game, event: Event) -> Bool {
   match event {
     :began(invention) => not borrowed(game, invention).is_empty()
-    :orders(invention, _) | :expired(invention) => game.registry.works[invention].owner == :you
+    :orders(invention, _)
+      | :expired(invention)
+      | :began_copy(invention, _)
+      | :finished_copy(invention, _) => game.registry.works[invention].owner == :you
     else => false
   }
 }

@@ -1,5 +1,5 @@
 import test_tabs { css }
-import ../helpers { fund, new_tab }
+import ../helpers { fund, go_to, new_tab }
 
 with test_tabs
 
@@ -36,4 +36,32 @@ test "a craze is announced when it begins, for as long as it lasts" {
     expect tab.is_visible("A craze for signals, until 1839") == (1834 <= year < 1839)
     tab.click("Next year")
   }
+}
+
+test "a copy's start and finish are reported, and stand out when it's of the player's secret" {
+  tab = new_tab()
+  go_to(tab, 1824)
+  began = "1821 Thorne began a copy of your Twitching wire, due in 1825."
+  expect tab.texts(css(".gazette li")) == [began, "1821 You discovered Twitching wire."]
+
+  is_published = each(false, true)
+  if is_published {
+    for button in ["Publish it…", "Publish it"] { tab.click(button) }
+  }
+
+  tab.click("Next year")
+  ending = if is_published { "" } else { ", and the secret is out" }
+  stories = tab.texts(css(".gazette .yours"))
+  expect stories.first() == "1825 Thorne finished a copy of your Twitching wire{ending}."
+  expect stories.last() == began
+}
+
+test "the player's own copy is reported too" {
+  tab = new_tab("Sell licences")
+  go_to(tab, 1823)
+  for button in ["Constant cell", "Copy it for £210 · 4 years"] { tab.click(button) }
+  expect tab.texts(css(".gazette li span"))[0]
+    == "You began a copy of Thorne's Constant cell, due in 1827."
+  go_to(tab, 1827)
+  expect tab.is_visible("You finished a copy of Thorne's Constant cell, and the secret is out.")
 }
