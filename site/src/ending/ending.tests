@@ -49,7 +49,7 @@ test "looking back winds back the town and the tree" {
 test "the tree places an idea by its year, in its inventor's colour" {
   tab = after_one_patent()
   expect tab.attribute("Trace Constant cell", "transform")
-    == "translate({46 + 2 * 25} {58 + 5 * 96})"
+    == "translate({46 + 2 * 25} {58 + 5 * 110})"
   expect tab.attribute("Trace Constant cell", "data-owner") == "thorne"
   expect tab.attribute(css(".descent[data-link='wire cell']"), "data-owner") == "you"
 }
@@ -60,7 +60,8 @@ test "an idea's story adds up what it took" {
 
   // The player took £346, and Thorne £286.
   expect figure(tab, "lineage")
-    == "You found Twitching wire in 1821. It took £632 from sales and patents, paid £0 to earlier patents, and led to 32 inventions."
+    == "You found Twitching wire in 1821. It took £632 from sales and patents, paid £0 to earlier patents, and led to 32 inventions. "
+      + "Thorne & Sons finished a copy in 1825, and had £286 of those takings."
 }
 
 test "tracing an idea fades all but its family, until it's chosen again" {
@@ -93,4 +94,15 @@ test "a traced idea is let go when another tab's finished game lacks it" {
   tab.store(:local, "twitching-wire", json.encode(idle))
   expect tab.count(css(".idea")) == 33 and tab.count(css(".faded")) == 0
   expect tab.has_text(css("#lineage"), "Choose an idea to trace its family.")
+}
+
+test "the tree marks a copied idea with its copier, from the year that the copy was finished" {
+  tab = after_one_patent()
+  mark = css("[aria-label='Trace Constant cell'] .copier")
+  expect tab.texts(mark) == ["Copied by Quill"] and tab.attribute(mark, "data-owner") == "quill"
+  expect tab.attribute("Trace Constant cell", "data-owner") == "thorne"
+  for (year, marks) in [("1827", 0), ("1828", 1)] {
+    tab.type("Year to look back at", year)
+    expect tab.count(css(".copier")) == marks
+  }
 }

@@ -8,9 +8,9 @@
 .descent { fill: none; stroke: var(--owner); opacity: 0.55; }
 
 .idea { color: var(--ink); cursor: pointer; outline: none; }
-.idea circle { fill: var(--owner); stroke: var(--background); stroke-width: 2; }
+.idea > circle { fill: var(--owner); stroke: var(--background); stroke-width: 2; }
 
-.idea:hover circle, .idea:focus-visible circle, .idea[aria-pressed="true"] circle {
+.idea:hover > circle, .idea:focus-visible > circle, .idea[aria-pressed="true"] > circle {
   stroke: #fff;
   stroke-width: 3;
 }
@@ -24,3 +24,6 @@
   font: 13px var(--font-heading);
   text-anchor: middle;
 }
+
+.copier circle { fill: none; stroke: var(--owner); stroke-width: 2; stroke-dasharray: 4 2; }
+.idea .copier text { fill: var(--owner); font-size: 11px; font-style: italic; }

@@ -5,13 +5,16 @@ import ../rules/game { Game }
 import ../rules/inventions { Branch, Invention }
 import ../rules/legacy
 import ../rules/lighting
+import ../rules/workshops { Workshop }
 import ../views/chart_frame { ChartFrame }
 import ../views/emblems { emblem }
-import ../views/words { pounds }
+import ../views/words { pounds, short_name }
 
 const margin = 46
 const year_width = 25
-const lane_height = 96
+
+// The largest idea's name clears the copier's name above the largest idea in the next lane.
+const lane_height = 110
 const tree_width = 2 * margin + turns * year_width
 const tree_height = Branch.all.size * lane_height + 70
 
@@ -22,7 +25,12 @@ fn place(game: Game, invention: Invention) -> (Int, Int) {
   (x_in(game.registry.works[invention].found), 58 + half_lanes * lane_height / 2)
 }
 
-// Discoveries after `year` aren't drawn yet.
+fn copier_by(game: Game, invention: Invention, year: Int) -> Workshop? {
+  replica = try game.registry.works[invention].replica
+  if replica.due <= year { replica.copier } else { none }
+}
+
+// Discoveries and copies after `year` aren't drawn yet.
 pub view FamilyTree(game: Game, year: Int) {
   var chosen: Invention? = none
   live found = lighting.found_by(game.registry, year)
@@ -62,6 +70,7 @@ pub view FamilyTree(game: Game, year: Int) {
           <Idea
             game={game}
             invention={invention}
+            copier={copier_by(game, invention, year)}
             is_chosen={@chosen == invention}
             on.choose={@chosen = if @chosen == invention { none } else { invention }}
           />
@@ -86,17 +95,19 @@ view Descent(game: Game, parent: Invention, child: Invention) {
   />
 }
 
-view Idea(game: Game, invention: Invention, is_chosen: Bool, on.choose) {
+view Idea(game: Game, invention: Invention, copier: Workshop?, is_chosen: Bool, on.choose) {
   live radius = 13.0 + min(F64(legacy.lifetime_takings(game, invention)).sqrt() / 11.0, 19.0)
   live lines = invention.label.cut_last(' ')
 
   (x, y) = place(game, invention)
+  credit = copier.map(it => "Copied by {short_name(it)}")
 
   <g
     class="idea"
     role="button"
     tabindex="0"
     aria-label="Trace {invention.label}"
+    aria-description={credit}
     aria-pressed={is_chosen}
     data-owner={game.registry.works[invention].owner.name}
     transform="translate({x} {y})"
@@ -108,6 +119,12 @@ view Idea(game: Game, invention: Invention, is_chosen: Bool, on.choose) {
     <g transform="scale(0.72) translate(-12 -12)"><Icon name={emblem(invention)}/></g>
     <text y={@radius + 14.0}>{@lines.0}</text>
     <text y={@radius + 27.0}>{@lines.1 else ""}</text>
+    if credit is some(label) {
+      <g class="copier" data-owner={copier?.name}>
+        <circle r={@radius + 3.5}/>
+        <text y={-@radius - 8.0}>{label}</text>
+      </g>
+    }
   </g>
 }
 
@@ -117,6 +134,14 @@ fn lineage(game: Game, invention: Invention) -> Text {
   paid = game.registry.web.plan(invention).needs.sum(need => legacy.tribute(game, need, invention))
   descendants = lighting.found_by(game.registry, closing_year)
     .count(other => legacy.descends_from(game, other, invention))
+  copied: Text = match work.replica {
+    some(replica) => {
+      part = pounds(legacy.takings_of(game, replica.copier, invention))
+      " {replica.copier.label} finished a copy in {replica.due}, and had {part} of those takings."
+    }
+    none => ""
+  }
+
   "{work.owner.label} found {invention.label} in {work.found}. It took {pounds(takings)} from sales and patents, "
-    + "paid {pounds(paid)} to earlier patents, and led to {descendants.with_noun("invention", "inventions")}."
+    + "paid {pounds(paid)} to earlier patents, and led to {descendants.with_noun("invention", "inventions")}.{copied}"
 }

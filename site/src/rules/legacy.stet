@@ -63,6 +63,11 @@ pub fn lifetime_takings(game: Game, invention: Invention) -> Int {
   })
 }
 
+// The part of that which went to one maker, in sales and orders.
+pub fn takings_of(game: Game, maker: Workshop, device: Invention) -> Int {
+  game.books.payments.filter(it => it.reason.device() == device).sum(it => it.gain_for(maker))
+}
+
 // All that's been paid under one invention's patent for its use in another.
 pub fn tribute(game: Game, parent: Invention, child: Invention) -> Int {
   total_paid(game, reason => reason == :royalty(parent, child) or reason == :licence(parent, child))
