@@ -152,6 +152,8 @@ test "the rules can be read in the middle of a game" {
   expect tab.has_text(css("dialog"), "A patent lasts 14 years. You keep 60% of the demand")
   expect tab.has_text(css("dialog"), "uses its own patent free, even after selling quarters")
   expect tab.has_text(css("dialog"), "Rivals don't look ahead, or wait for something better.")
+  expect tab.has_text(css("dialog"), "It takes twice the experiment's years, must finish by 1871")
+  expect tab.has_text(css("dialog"), "From then on the copier takes 40% of the demand")
   tab.click("Back to the bench")
   expect not tab.is_visible(css("dialog"))
 }

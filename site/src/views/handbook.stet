@@ -1,6 +1,6 @@
 // The rules in full. Their numbers come from the code that applies them.
 import widgets/dialog
-import ../rules/game { goodwill_years }
+import ../rules/game { goodwill_years, longest_skip }
 import ../rules/income
 import ../rules/patent
 import ../rules/royalties
@@ -11,10 +11,26 @@ pub view Handbook(on.close) {
     <dl>
       <dt>"Experiments"</dt>
       <dd>
-        "Choose a bright card in the web, fund it, and move time on. You need a free bench, and access to everything that it builds on. Each invention can be taken by only one workshop."
+        "Choose a bright card in the web, fund it, and move time on. You need a free bench, and access to everything that it builds on. Each invention can be discovered by only one workshop."
       </dd>
       <dt>"Secrets"</dt>
-      <dd>"You get all of a secret device's demand, and nobody else can build on it."</dd>
+      <dd>
+        "You get all of a secret device's demand, and nobody else can build on it, but it can be copied. "
+        "It's at risk when a rival has the bench, access, time and money to begin a copy now."
+      </dd>
+      <dt>"Copying"</dt>
+      <dd>
+        "Any workshop can copy another's secret, even a theory, and you do so on its card. That needs a free bench and access to everything that it builds on, and costs what the experiment would, with any licences. "
+        "It takes twice the experiment's years, must finish by 1871, and gives no access meanwhile. An invention is copied only once."
+      </dd>
+      <dd>
+        "Once a copy is begun, the invention can never be patented. Its inventor can still publish it before the copy's due year, and the copy goes on regardless. "
+        "A rival lets its secret out in its usual year, and publishes where it would have patented."
+      </dd>
+      <dd>
+        "The copy finishes as its due year begins. If the invention is still secret, it's now out: anyone builds on it for free, its inventor keeps {income.open_percent}% of the demand, and it can never be published. "
+        "From then on the copier takes {income.copier_percent}% of the demand, which counts toward its fortune, and owes royalties on that as any maker does. A copy brings no question and no renown."
+      </dd>
       <dt>"Licences"</dt>
       <dd>
         "A patent lasts {patent.term_years} years. You keep {income.patented_percent}% of the demand, and the town's other makers pay its holders {income.copying_percent}% of it. "
@@ -36,7 +52,13 @@ pub view Handbook(on.close) {
       <dt>"Rivals"</dt>
       <dd>
         "When a year ends, each rival with a free bench takes the affordable project that would add most to its income, pound for pound, at that year's demand. "
+        "That may be an experiment, or a copy of anyone's secret, which it weighs as if it finished now. "
         "Rivals don't look ahead, or wait for something better."
+      </dd>
+      <dt>"Skip ahead"</dt>
+      <dd>
+        "It passes up to {longest_skip} years. It stops at a discovery, when you can fund a new experiment or copy, and when a secret comes to be at risk. "
+        "It also stops when a rival has begun copying your secret, in your last year to publish that, and when your own copy finishes."
       </dd>
       <dt>"In 1871"</dt>
       <dd>

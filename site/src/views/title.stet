@@ -50,7 +50,7 @@ pub view Title() {
       <ul>
         <li>
           <Icon name={icons.lock}/>
-          <span><b>"Keep it secret,"</b> " and the market is yours alone."</span>
+          <span><b>"Keep it secret,"</b> " and the market is yours alone, until a rival copies it."</span>
         </li>
         <li>
           <Icon name={icons.stamp}/>
