@@ -1,6 +1,8 @@
 // Copies, as the player sees them. These games are in the first town, unless they name another.
-import test_tabs { BrowserTab, css }
-import ./helpers { figure, fund, go_to, new_tab, started_tab }
+import test_tabs { BrowserTab, css, open_tab }
+import ./helpers { figure, fund, go_to, new_tab, resume, started_tab }
+import ./rules/game { Move }
+import ./rules/history { History }
 
 with test_tabs
 
@@ -9,7 +11,12 @@ fn benches(tab: BrowserTab) -> List<Text> { tab.texts(css(".benches li")) }
 // What the inventor of the selected invention sells in a year.
 fn inventors_part(tab: BrowserTab) -> Text { tab.texts(css(".invention .figures dd"))[1] }
 
+fn skip_to_the_end(tab: BrowserTab) {
+  while figure(tab, "year") != "1871" { tab.click("Skip ahead") }
+}
+
 test "the player copies Thorne's cell, and can undo that" {
+  set_time_limit(120s)
   tab = new_tab("Sell licences")
   go_to(tab, 1823)
   tab.click("Constant cell")
@@ -34,6 +41,17 @@ test "the player copies Thorne's cell, and can undo that" {
   tab.click("Accounts")
   expect tab.texts(css("tr:has([aria-label='Show Constant cell']) .amount"))
     == ["£12", "£0", "£0", "£0", "£0", "£12"]
+
+  skip_to_the_end(tab)
+  expect figure(tab, "cash") == "£12,851" and tab.has_text(css(".honours"), "Yours is £13,631.")
+  expect not tab.has_text(css(".gazette"), "patented Constant cell")
+  expect tab.texts(css("[data-other=thorne] .gained .sum")) == ["£4,776"]
+  for part in [
+    "Licences and royalties: £86",
+    "Sales of devices built on the other's ideas: £4,690",
+  ] {
+    expect tab.count(css("[data-other=thorne] .gained [data-tip=\"{part}\"]")) == 1
+  }
 }
 
 fn risk(tab: BrowserTab, place: Str = "#card") -> Text { tab.texts(css("{place} .risk")).join("") }
@@ -150,4 +168,75 @@ test "the web marks a rival's secret that the player could copy now" {
   expect marks(tab, "cell") == ["Thorne · secret"]
   tab.click("Constant cell")
   expect tab.is_disabled(css("#copy")) and tab.is_visible("You have no free bench.")
+}
+
+test "a rival's copy bars the player's, and the card says whose it is" {
+  tab = new_tab("Sell licences")
+  go_to(tab, 1825)
+  tab.click("Constant cell")
+  expect tab.is_disabled(css("#copy")) and not tab.is_visible(css("#copy-gain"))
+  expect tab.is_visible("You can't copy it, since Quill is doing so.")
+  expect figure(tab, "coming-out") == "It will come out in 1828, when the copy is finished."
+}
+
+// The player has published the wire, and done nothing more until this year.
+fn idle_until(year: Int) -> BrowserTab {
+  first: List<Move> = [:disclose(:wire, :publish)]
+  resume(History(1821, first + List.filled(year - 1821, Move.end_year)))
+}
+
+test "a late copy waits for its prerequisite, and finishes in 1871 with no question" {
+  set_time_limit(120s)
+  tab = idle_until(1858)
+  tab.click("Pure copper")
+  expect tab.is_disabled(css("#copy"))
+  expect tab.is_visible("You can't copy it, since Steam dynamo is still Thorne's secret.")
+  tab.click("Steam dynamo")
+  expect figure(tab, "coming-out") == "It will come out in 1860, when Thorne means to publish it."
+
+  go_to(tab, 1860)
+  expect marks(tab, "dynamo") == ["Thorne · published", "Okoro is copying"]
+  expect figure(tab, "copier") == "Okoro is copying it until 1861."
+  go_to(tab, 1861)
+  for button in ["Pure copper", "Copy it for £4,680 · 10 years"] { tab.click(button) }
+
+  go_to(tab, 1864)
+  tab.click("Line transformer")
+  expect tab.is_disabled(css("#copy"))
+  expect tab.is_visible("It's too late to copy it, since that would take 12 years.")
+
+  skip_to_the_end(tab)
+  expect not tab.is_visible(css("dialog")) and figure(tab, "cash") == "£8,945"
+  expect tab.has_text(css(".honours"), "Yours is £11,785.")
+  tab.click("Pure copper")
+  expect figure(tab, "copier") == "You finished a copy in 1871, which takes £442 a year."
+}
+
+test "a card doesn't promise a secret that will outlast the game" {
+  tab = idle_until(1870)
+  tab.click("Aluminium furnace")
+  expect figure(tab, "coming-out")
+    == "It won't come out until 1877, after the fifty years are over."
+}
+
+test "a game that's reloaded in the middle of a copy goes on exactly as it was" {
+  is_yours = each(true, false)
+  tabs = ["reloaded", "left open"].map(browser => open_tab("/", browser: browser))
+  for tab in tabs {
+    for button in ["Open the laboratory", "Sell licences"] { tab.click(button) }
+    go_to(tab, 1823)
+    tab.click("Constant cell")
+    if is_yours { tab.click(css("#copy")) }
+    go_to(tab, 1826)
+  }
+
+  tabs[0].reload()
+  tabs[0].click("Constant cell")
+  for year in [1826, 1828] {
+    for tab in tabs { go_to(tab, year) }
+    expect tabs[0].texts(css(".purse, main")) == tabs[1].texts(css(".purse, main"))
+  }
+
+  expect figure(tabs[0], "copier")
+    .starts_with(if is_yours { "You finished" } else { "Quill finished" })
 }

@@ -35,6 +35,15 @@ test "a game from before saves named their rules is kept, but can't be continued
   expect notices(tab).is_empty() and has_way_back(tab)
 }
 
+test "a game that was saved just before secrets could be copied can't be continued" {
+  tab = open_tab("/")
+  expect_told(
+    tab,
+    old_save(9).replace(`"moves"`, `"rules":3,"moves"`),
+    "Your game in town 77 was played under other rules and can't be continued.",
+  )
+}
+
 test "a first visit has no notice" {
   tab = open_tab("/")
   expect notices(tab).is_empty() and tab.value("Town number") == "1821"

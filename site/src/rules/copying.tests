@@ -4,6 +4,7 @@ import ./helpers { pass_years, round_web, web_with_busy_rivals }
 import ./inventions { Invention }
 import ./registry
 import ./web { Web }
+import ./workshops { Workshop }
 
 // Thorne finds the cell in 1823, and would patent it in 1830. A copy takes four years.
 fn with_thornes_cell(take web: Web) -> Game {
@@ -46,5 +47,35 @@ test "a rival publishes what's being copied in its usual year, unless the copy i
     pass_years(edit game, 10)
     expect game.registry.works[:cell].stage == expected
     expect game.registry.works[:cell].second_maker() == :you
+  }
+}
+
+test "Quill pays for a licence to copy the cell, and then royalties until the stated year" {
+  var game = Game(Web(1821))
+  game.play(:disclose(:wire, :patent))
+  pass_years(edit game, 15)
+
+  bill = game.books.payments.filter(it => it.year == 1824 and it.payer == :workshop(:quill))
+  expect bill
+      .filter(it => it.reason is :experiment(:cell) | :licence(:wire, :cell))
+      .map(it => (it.payee, it.pounds))
+    == [(:town, 210), (:workshop(:you), 22)]
+
+  for (year, thorne, quill) in [(1827, 9, 0), (1828, 3, 3), (1834, 7, 7), (1835, 0, 0)] {
+    paid = game.books.payments.filter(it => it.year == year and it.reason == :royalty(:wire, :cell))
+    expect [Workshop.you, :thorne, :quill].map(who => paid.sum(it => it.gain_for(who)))
+      == [thorne + quill, -thorne, -quill]
+  }
+}
+
+test "the player can spend their last pound on a copy, and no more" {
+  // The player has £600, and £230 from each of two years.
+  for (spent, obstacle) in [(0, none), (1, some(Refusal.too_poor))] {
+    var web = web_with_busy_rivals()
+    web.plans[Int(Invention.spur_wheel)].cost = 710 + spent
+    var game = with_thornes_cell(web)
+    game.play(:expand)
+    game.play(:fund(:spur_wheel))
+    expect game.obstacle_to_copy(:cell) == obstacle
   }
 }

@@ -50,7 +50,9 @@ pub view Title() {
       <ul>
         <li>
           <Icon name={icons.lock}/>
-          <span><b>"Keep it secret,"</b> " and the market is yours alone, until a rival copies it."</span>
+          <span>
+            <b>"Keep it secret,"</b> " and the market is yours alone, until a rival copies it."
+          </span>
         </li>
         <li>
           <Icon name={icons.stamp}/>
