@@ -13,8 +13,8 @@ import ./royalties { is_within_term }
 import ./web { Web }
 import ./workshops { Premises, Workshop }
 import ./year_rules {
-  adds_only_bills, books_the_year, entered_since, has_begun, has_had_its_turn, is_idle,
-  keeps_owners, leaves_no_rival_idle, only_begins, pays_its_bill,
+  adds_only_bills, books_the_year, entered_since, has_begun, has_had_its_turn, is_idle, takes_up,
+  was_let_out_on_time, keeps_owners, leaves_no_rival_idle, only_begins, pays_its_bill,
 }
 
 // A fortune counts this many years of sales and lectures, as a buyer of the business would.
@@ -59,6 +59,18 @@ pub type Game {
   }
   // Nothing is discovered before it's due.
   claim every _, work in @registry.works { work.stage is :underway or work.found <= @year }
+  // A copy is finished in its stated year, neither sooner nor later, and that's by 1871.
+  claim every _, work in @registry.works {
+    if work.replica is some(replica) {
+      replica.is_finished == (replica.due <= @year) and replica.due <= closing_year
+    }
+  }
+  // A rival lets its discovery out only in its usual year.
+  claim every invention, work in @registry.works { was_let_out_on_time(invention, work, @year) }
+  // Nobody gets to copy a discovery before the player has been asked about it.
+  claim every it in @undecided {
+    if @registry.works.get(it) is some(work) { work.owner == :you and work.replica is none }
+  }
   // The books never have a royalty or a licence fee for a year in which its patent had expired.
   claim every payment in @books.payments { is_within_term(@registry, payment) }
 
@@ -110,6 +122,8 @@ pub fn Game.fortune(self, workshop: Workshop) -> Int {
 
 // Why the player can't fund this experiment, or none if they can.
 pub fn Game.obstacle_to(self, invention: Invention) -> Refusal? {
+  claim (result is none) == (not @registry.works.has(invention) and can_take_up(self, invention))
+
   if @is_time_up() { return :game_over }
   if @registry.works.has(invention) { return :taken }
   if not @registry.can_begin(:you, invention) { return :no_access }
@@ -118,12 +132,20 @@ pub fn Game.obstacle_to(self, invention: Invention) -> Refusal? {
 
 // Why the player can't begin a copy of this, or none if they can.
 pub fn Game.obstacle_to_copy(self, invention: Invention) -> Refusal? {
+  claim (result is none) == (@registry.works.has(invention) and can_take_up(self, invention))
+
   if @is_time_up() { return :game_over }
   work = @registry.works.get(invention) else return :not_possible
   if work.owner == :you or work.stage is not :secret { return :not_possible }
   if work.replica is not none { return :taken }
   if not @registry.can_copy(:you, invention) { return :no_access }
   @shortfall_for(invention)
+}
+
+spec fn can_take_up(game: Game, invention: Invention) -> Bool {
+  game.year < closing_year
+    and game.free_benches(:you) > 0
+    and rivals.is_within_reach(game.registry, :you, game.cash(:you), invention, game.year)
 }
 
 // An experiment and a copy both take time, a bench and money.
@@ -145,6 +167,13 @@ pub fn Game.ready_to_copy(self) -> List<Invention> {
 // The rivals that have the bench, access, time and money to begin a copy of the player's secret
 // now.
 pub fn Game.would_be_copiers(self, secret: Invention) -> List<Workshop> {
+  claim every rival: Workshop {
+    result.has(rival)
+      == (@registry.is_secret_of(:you, secret)
+        and is_idle(@registry, rival)
+        and rivals.is_within_reach(@registry, rival, @cash(rival), secret, @year))
+  }
+
   if not @registry.is_secret_of(:you, secret) { return [] }
   workshops.rivals.filter(rival => {
     @free_benches(rival) > 0 and rivals.is_affordable(@registry, rival, @cash(rival), secret, @year)
@@ -174,19 +203,27 @@ pub fn Game.play(edit self, move: Move) {
   }
 
   claim @year == old @year + Game.end_year.calls.size
-  claim if succeeds and move is :fund(it) { pays_its_bill(old self, self, :you, it) }
-  claim if move is :fund(it) {
-    succeeds
-      == (old @year < closing_year
-        and (old self).free_benches(:you) > 0
-        and rivals.is_within_reach(old @registry, :you, old @cash(:you), it, old @year))
+  claim if succeeds and move is :fund(it) | :fund_copy(it) {
+    pays_its_bill(old self, self, :you, it) and takes_up(old @registry, @registry, :you, it)
   }
 
-  // A secret gets out only when the player lets it, and then on the terms that they chose.
+  claim if succeeds and move is :fund_copy(it) { @registry.works.get(it)?.replica?.begun == @year }
+  claim if move is :fund(it) | :fund_copy(it) {
+    succeeds
+      == ((old @registry).works.has(it) == (move is :fund_copy(_)) and can_take_up(old self, it))
+  }
+
+  // A secret opens only by a finished copy, or when the player lets it, on the terms that they
+  // chose.
   claim every it: Invention {
     if (old @registry).is_secret_of(:you, it) and not (move is :disclose(told, _) and told == it) {
-      @registry.is_secret_of(:you, it)
+      is_untold(@registry, it)
     }
+  }
+
+  // Until then they can always publish it, even while it's being copied.
+  claim if move is :disclose(it, :publish) and (old @registry).is_secret_of(:you, it) {
+    succeeds or old @year == closing_year
   }
 
   claim if succeeds and move is :disclose(it, way) {
@@ -229,6 +266,7 @@ pub fn Game.play(edit self, move: Move) {
     :disclose(invention, way) => {
       if way == :patent and @registry.is_copied(invention) { fail Refusal.being_copied }
       if not @registry.disclose(:you, invention, way, @year) { fail Refusal.not_possible }
+      prove every it, work in @registry.works { was_let_out_on_time(it, work, @year) }
       @undecided.retain(other => other != invention)
     }
     :expand => {
@@ -274,15 +312,23 @@ spec fn only_answers(before: Game, after: Game) -> Bool {
 spec fn keeps_your_work(before: Registry, after: Registry) -> Bool {
   every invention: Invention {
     if before.works.get(invention)?.owner == :you {
-      after.works.get(invention) == before.works.get(invention)
+      after.works.get(invention)?.owner == :you
+        and after.works.get(invention)?.stage == before.works.get(invention)?.stage
     }
   }
 }
 
 spec fn keeps_your_secrets(before: Registry, after: Registry) -> Bool {
   every it: Invention {
-    if before.is_secret_of(:you, it) { after.is_secret_of(:you, it) }
+    if is_untold(before, it) { is_untold(after, it) }
   }
+}
+
+// It's the player's secret, or was until a copy of it was finished.
+spec fn is_untold(registry: Registry, invention: Invention) -> Bool {
+  registry.works.get(invention) is some(work)
+    and work.owner == :you
+    and work.stage is :secret | :out
 }
 
 spec fn is_on_your_bench(registry: Registry, invention: Invention) -> Bool {
@@ -305,8 +351,11 @@ fn Game.pay(edit self, payer: Party, payee: Party, pounds: Int, reason: Reason) 
 // Begins an experiment, or a copy if someone has taken the invention.
 fn Game.begin(edit self, workshop: Workshop, invention: Invention) {
   proved require @free_benches(workshop) > 0
-  claim @registry.works.get(invention)?.owner == workshop
-  claim @registry.works.get(invention)?.begun == @year
+  proved require prospects.would_finish_in_time(@registry, invention, @year)
+  proved require workshop == :you or @undecided.is_empty()
+  claim takes_up(old @registry, @registry, workshop, invention)
+  claim @registry.works.get(invention) is some(work)
+    and (work.replica?.begun else work.begun) == @year
   claim keeps_your_work(old @registry, @registry)
   claim @year == old @year and adds_only_bills(old @books, @books)
   claim pays_its_bill(old self, self, workshop, invention)
@@ -373,6 +422,9 @@ fn Game.end_year(edit self) {
 
   // Work on a bench earns nothing, so the rivals' picks make no difference to this.
   due = @payments_due()
+
+  // A question that wasn't answered leaves a secret, which a rival may now copy.
+  @undecided.clear()
   @take_turns()
   spec picked = self
   spec bills = entered_since(old @books, @books)
@@ -381,9 +433,20 @@ fn Game.end_year(edit self) {
   proof year_rules.bills_then_income(bills, due)
   @year += 1
   @registry.finish_copies(@year)
+
+  // Nobody can have been copying an experiment that's still on its bench.
+  prove every it: Invention {
+    if is_on_your_bench(old @registry, it) { is_on_your_bench(@registry, it) }
+  }
+
+  prove keeps_owners(picked.registry, @registry)
   @finish_experiments()
+  prove asks_about_discoveries(old self, self)
   @follow_habits()
   prove keeps_owners(picked.registry, @registry)
+  prove leaves_no_rival_idle(old self, @registry) by {
+    year_rules.turns_outlast_the_year(old self, picked.registry, @registry)
+  }
 }
 
 // Ends years until the player has something new to decide, or there's news of a copy.
@@ -430,6 +493,7 @@ fn Game.has_copy_news(self) -> Bool {
 }
 
 fn Game.take_turns(edit self) {
+  proved require @undecided.is_empty()
   claim every it: Workshop { it == :you or Game.take_turn(rival: it) called }
   claim Game.take_turn.calls.size == 5
   claim leaves_no_rival_idle(old self, @registry)
@@ -464,14 +528,18 @@ fn Game.take_turns(edit self) {
       if has_had_its_turn(old self, before.registry, other) {
         has_had_its_turn(old self, @registry, other)
       }
+    } by {
+      year_rules.turn_stays_had(old self, before.registry, @registry, other)
     }
   }
 }
 
 fn Game.take_turn(edit self, rival: Workshop) {
+  proved require @undecided.is_empty()
   claim if (old self).free_benches(rival) > 0
       and rivals.choose(old @registry, rival, old @cash(rival), old @year) is some(chosen) {
-    @registry.works.get(chosen)?.owner == rival and pays_its_bill(old self, self, rival, chosen)
+    takes_up(old @registry, @registry, rival, chosen)
+      and pays_its_bill(old self, self, rival, chosen)
   } else {
     identical(self, old self)
   }

@@ -117,6 +117,7 @@ fn payments_for_device(registry: Registry, device: Invention, year: Int) -> List
 
   copying = demand_for(registry, device, year) * copying_percent / 100
   towns = to_holders(registry, device, :town, copying, :royalty(device, device), year)
+  proof royalty_rules.joining_makers(inventors, copiers, towns, registry, device, work, year)
   inventors + copiers + towns
 }
 

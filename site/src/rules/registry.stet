@@ -209,7 +209,30 @@ pub fn Registry.finish_copy(edit self, invention: Invention, year: Int) {
 }
 
 pub fn Registry.finish_copies(edit self, year: Int) {
-  for invention in Invention.all { @finish_copy(invention, year) }
+  claim identical(@web, old @web)
+  claim every it: Invention {
+    @works.get(it) == with_copy_finished((old @works).get(it), year)
+  }
+
+  for at, invention in Invention.all {
+    invariant identical(@web, old @web)
+    invariant every it: Invention {
+      was = (old @works).get(it)
+      @works.get(it) == if Int(it) < at { with_copy_finished(was, year) } else { was }
+    }
+
+    @finish_copy(invention, year)
+  }
+}
+
+spec fn with_copy_finished(known: Work?, year: Int) -> Work? {
+  work = try known
+  if work.replica is some(replica) and replica.due <= year {
+    stage: Stage = if work.stage is :secret { :out } else { work.stage }
+    Work { ..work, stage, replica: Replica { ..replica, is_finished: true } }
+  } else {
+    work
+  }
 }
 
 pub type Disclosure = patent | publish
@@ -271,12 +294,15 @@ spec fn keeps_expiry_dates(before: Registry, after: Registry) -> Bool {
   }
 }
 
-// Once a copy has been begun, nothing calls it off, replaces it or moves its year.
+// Once a copy has been begun, nothing calls it off, replaces it or moves its year. What's out stays
+// out.
 spec fn keeps_copies(before: Registry, after: Registry) -> Bool {
   every invention: Invention {
     if before.works.get(invention)?.replica is some(was) {
       after.works.get(invention)?.replica is some(now)
         and (now.copier, now.begun, now.due) == (was.copier, was.begun, was.due)
+        and (before.works.get(invention)?.stage != :out
+          or after.works.get(invention)?.stage == :out)
     }
   }
 }

@@ -3,7 +3,7 @@
 import ./books { Payment, made_for }
 import ./income
 import ./inventions { Invention }
-import ./registry { Registry }
+import ./registry { Registry, Work }
 import ./royalties { is_split, must_pay_for }
 import ./workshops { Workshop }
 
@@ -31,7 +31,7 @@ pub spec fn pays_royalties_on(
 ) -> Bool {
   opaque
 
-  towns = account.filter(it => it.payer == :town and it.reason is :royalty(_, _))
+  towns = account.filter(is_towns_royalty)
   towns.all(it => it.reason == :royalty(device, device))
     and pays_for_copies(towns, registry, device, year)
     and every workshop: Workshop {
@@ -42,6 +42,10 @@ pub spec fn pays_royalties_on(
         own.is_empty()
       }
     }
+}
+
+spec fn is_towns_royalty(payment: Payment) -> Bool {
+  payment.payer == :town and payment.reason is :royalty(_, _)
 }
 
 // A device is made by its inventor, and by a workshop that has finished a copy of it.
@@ -121,5 +125,52 @@ pub proof fn adding_account(before: [Payment], added: [Payment], device: Inventi
     if other != device {
       account_of(other, before + added) == account_of(other, before)
     }
+  }
+}
+
+// The inventor's payments, the copier's and the town's can each be picked out of their sum.
+pub proof fn joining_makers(
+  inventors: [Payment],
+  copiers: [Payment],
+  towns: [Payment],
+  registry: Registry,
+  device: Invention,
+  work: Work,
+  year: Int,
+) {
+  require registry.discovery(device) == work
+  require inventors.all(it => is_makers(work.owner, device, it))
+  require pays_as_maker(inventors, registry, work.owner, device, year)
+  require match work.second_maker() {
+    some(copier) => copier != work.owner
+      and copiers.all(it => is_makers(copier, device, it))
+      and pays_as_maker(copiers, registry, copier, device, year)
+    none => copiers.is_empty()
+  }
+
+  require towns.all(it => it.payer == :town and it.reason == :royalty(device, device))
+  require pays_for_copies(towns, registry, device, year)
+  claim pays_royalties_on(device, inventors + copiers + towns, registry, year)
+
+  spec account = inventors + copiers + towns
+  prove inventors.filter(is_towns_royalty).is_empty()
+  prove copiers.filter(is_towns_royalty).is_empty()
+  prove towns.filter(is_towns_royalty) == towns
+  prove account.filter(is_towns_royalty) == towns
+  prove every workshop: Workshop {
+    account.filter(it => is_makers(workshop, device, it))
+      == if workshop == work.owner {
+        inventors
+      } else if work.second_maker() == workshop {
+        copiers
+      } else {
+        []
+      }
+  } by {
+    prove towns.filter(it => is_makers(workshop, device, it)).is_empty()
+    prove inventors.filter(it => is_makers(workshop, device, it))
+      == if workshop == work.owner { inventors } else { [] }
+    prove copiers.filter(it => is_makers(workshop, device, it))
+      == if work.second_maker() == workshop { copiers } else { [] }
   }
 }

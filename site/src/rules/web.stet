@@ -17,10 +17,12 @@ pub data Plan {
   market: Int,
   renown: Int,
 }
-  // No prerequisite is listed twice, or its patent would be paid for twice.
-  where every later in 0..needs.size {
-    every earlier in 0..later { needs[earlier] != needs[later] }
-  }
+  // Nothing is due in the year that it's begun. No prerequisite is listed twice, or its patent
+  // would be paid for twice.
+  where years > 0,
+    every later in 0..needs.size {
+      every earlier in 0..later { needs[earlier] != needs[later] }
+    }
 
 // For a few years, the town spends half as much again on one branch's devices.
 pub data Craze { branch: Branch, from: Int, until: Int }

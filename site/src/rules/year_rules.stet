@@ -1,10 +1,10 @@
-// What must happen when a year ends or an experiment begins, for the claims in game.stet. None of
+// What must happen when a year ends or a project begins, for the claims in game.stet. None of
 // this runs.
 import ./books { Books, Payment, is_bill }
 import ./game { Game }
 import ./inventions { Invention }
 import ./prospects
-import ./registry { Registry }
+import ./registry { Registry, Work }
 import ./rivals { is_within_reach }
 import ./royalties
 import ./royalty_rules { account_of, pays_royalties }
@@ -22,7 +22,8 @@ pub spec fn books_the_year(before: Game, after: Game) -> Bool {
     and pays_royalties(entered, before.registry, before.year)
 }
 
-// The workshop pays an experiment's full price, and each licence fee in it goes to the holders.
+// The workshop pays an experiment's full price, even for a copy, and each licence fee in it goes to
+// the holders.
 pub spec fn pays_its_bill(
   before: Game,
   after: Game,
@@ -67,7 +68,7 @@ pub spec fn has_had_its_turn(before: Game, after: Registry, rival: Workshop) -> 
   if is_idle(before.registry, rival) and not has_begun(before.registry, after, rival) {
     every it: Invention {
       if is_within_reach(before.registry, rival, before.cash(rival), it, before.year) {
-        after.works.has(it)
+        is_taken_since(before.registry, after, it)
       }
     }
   } else {
@@ -78,27 +79,69 @@ pub spec fn has_had_its_turn(before: Game, after: Registry, rival: Workshop) -> 
 pub spec fn is_idle(registry: Registry, workshop: Workshop) -> Bool {
   every it: Invention {
     not (registry.works.get(it) is some(work)
-      and work.owner == workshop
-      and work.stage is :underway)
+      and ((work.owner == workshop and work.stage is :underway)
+        or (work.replica is some(replica)
+          and replica.copier == workshop
+          and not replica.is_finished)))
   }
 }
 
 pub spec fn has_begun(before: Registry, after: Registry, workshop: Workshop) -> Bool {
-  any it: Invention {
-    not before.works.has(it) and after.works.get(it)?.owner == workshop
+  any it: Invention { takes_up(before, after, workshop, it) }
+}
+
+// The workshop has begun the experiment, or the copy if the invention was taken already.
+pub spec fn takes_up(
+  before: Registry,
+  after: Registry,
+  workshop: Workshop,
+  invention: Invention,
+) -> Bool {
+  if before.works.has(invention) {
+    not before.is_copied(invention) and after.works.get(invention)?.replica?.copier == workshop
+  } else {
+    after.works.get(invention)?.owner == workshop
   }
 }
 
-// Experiments may have been begun, and nothing else has changed.
+spec fn is_taken_since(before: Registry, after: Registry, invention: Invention) -> Bool {
+  if before.works.has(invention) { after.is_copied(invention) } else { after.works.has(invention) }
+}
+
+// Experiments and copies may have been begun, and nothing else has changed.
 pub spec fn only_begins(before: Registry, after: Registry) -> Bool {
   identical(after.web, before.web) and every it: Invention {
     after.works.get(it) == before.works.get(it)
       or (not before.works.has(it) and after.works.get(it)?.stage == :underway)
+      or (before.works.get(it) is some(was)
+        and after.works.get(it) is some(now)
+        and was.replica is none
+        and (now.owner, now.begun, now.found, now.stage)
+          == (was.owner, was.begun, was.found, was.stage))
   }
 }
 
 pub spec fn keeps_owners(before: Registry, after: Registry) -> Bool {
-  every it: Invention { after.works.get(it)?.owner == before.works.get(it)?.owner }
+  every it: Invention {
+    after.works.get(it)?.owner == before.works.get(it)?.owner
+      and after.works.get(it)?.replica?.copier == before.works.get(it)?.replica?.copier
+  }
+}
+
+// If it's a rival's patent or publication, it dates from the year that the standings give for that
+// rival, and that year has come.
+pub spec fn was_let_out_on_time(invention: Invention, work: Work, year: Int) -> Bool {
+  years_secret = match work.owner {
+    :thorne if invention.kind != :theory => 7
+    :okoro if invention.kind == :device => 3
+    else => 0
+  }
+
+  work.owner == :you or match work.stage {
+    :patented(patent) => patent.granted == work.found + years_secret <= year
+    :published(printed) => printed == work.found + years_secret <= year
+    :underway | :secret | :out => true
+  }
 }
 
 // What one rival begins changes neither another's prices nor its access.
@@ -112,7 +155,8 @@ pub proof fn still_within_reach(
 ) {
   require only_begins(before, after), cash_before <= cash_after
   claim every it: Invention {
-    if is_within_reach(before, rival, cash_before, it, year) and not after.works.has(it) {
+    if is_within_reach(before, rival, cash_before, it, year)
+        and not is_taken_since(before, after, it) {
       is_within_reach(after, rival, cash_after, it, year)
     }
   }
@@ -124,5 +168,33 @@ pub proof fn still_within_reach(
 
   prove every it: Invention {
     prospects.full_price(after, rival, it, year) == prospects.full_price(before, rival, it, year)
+  }
+}
+
+// What a later rival begins undoes no earlier rival's turn.
+pub proof fn turn_stays_had(start: Game, before: Registry, after: Registry, rival: Workshop) {
+  require only_begins(before, after)
+  claim if has_had_its_turn(start, before, rival) { has_had_its_turn(start, after, rival) }
+
+  prove every it: Invention {
+    if takes_up(start.registry, before, rival, it) { takes_up(start.registry, after, rival, it) }
+  }
+
+  prove every it: Invention {
+    if is_taken_since(start.registry, before, it) { is_taken_since(start.registry, after, it) }
+  }
+}
+
+// Nor does anything that's finished or let out when the next year begins.
+pub proof fn turns_outlast_the_year(start: Game, before: Registry, after: Registry) {
+  require keeps_owners(before, after), leaves_no_rival_idle(start, before)
+  claim leaves_no_rival_idle(start, after)
+
+  prove every it: Invention {
+    is_taken_since(start.registry, before, it) == is_taken_since(start.registry, after, it)
+  }
+
+  prove every rival: Workshop {
+    has_begun(start.registry, before, rival) == has_begun(start.registry, after, rival)
   }
 }
