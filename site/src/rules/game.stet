@@ -443,7 +443,6 @@ fn Game.end_year(edit self) {
   @finish_experiments()
   prove asks_about_discoveries(old self, self)
   @follow_habits()
-  prove keeps_owners(picked.registry, @registry)
   prove leaves_no_rival_idle(old self, @registry) by {
     year_rules.turns_outlast_the_year(old self, picked.registry, @registry)
   }
@@ -459,7 +458,6 @@ fn Game.skip_ahead(edit self) {
   passed_over = @concerns()
   for skipped in 0..longest_skip {
     invariant @year == old @year + skipped
-    invariant keeps_your_secrets(old @registry, @registry)
 
     // The skip only goes on while none of the player's experiments has finished.
     invariant every it: Invention {
@@ -571,7 +569,6 @@ fn Game.finish_experiments(edit self) {
 
   for invention in Invention.all {
     invariant keeps_owners(old @registry, @registry)
-    invariant keeps_your_secrets(old @registry, @registry)
     invariant every it in at_work {
       is_on_your_bench(@registry, it) or @registry.is_secret_of(:you, it)
     }

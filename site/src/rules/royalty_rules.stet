@@ -156,7 +156,6 @@ pub proof fn joining_makers(
   prove inventors.filter(is_towns_royalty).is_empty()
   prove copiers.filter(is_towns_royalty).is_empty()
   prove towns.filter(is_towns_royalty) == towns
-  prove account.filter(is_towns_royalty) == towns
   prove every workshop: Workshop {
     account.filter(it => is_makers(workshop, device, it))
       == if workshop == work.owner {
