@@ -151,7 +151,22 @@ test "the audited games reach the cases that are easy to get wrong" {
 
   expect games.any(game => game.premises == :institute)
 
-  expect games.any(game => game.registry.works.any((_, it) => it.second_maker() == :you))
+  // The player copies and is copied, rivals copy each other, and a copy outlasts a publication.
+  copied = games.flat_map(game => game.registry.works.values()).filter(it => it.replica is not none)
+  expect copied.any(it => it.second_maker() == :you) and copied.any(it => it.owner == :you)
+  expect copied.any(it => it.owner != :you and it.second_maker() != :you)
+  expect copied.any(it => it.owner == :you and it.stage is :published(_))
+
+  // A copier pays a royalty to someone who has bought a quarter.
+  expect games.any(game => {
+    works = game.registry.works
+    game.books.payments.any(it => {
+      it.reason is :royalty(patented, device)
+        and works[device].second_maker() is some(copier)
+        and it.payer == :workshop(copier)
+        and it.payee != :workshop(works[patented].owner)
+    })
+  })
 
   // The player buys a quarter of a rival's patent.
   expect games.any(game => {
