@@ -168,6 +168,12 @@ test "nothing spills off the side of the screen" {
   }
 }
 
+test "the workshop's list of threatened secrets fits on the narrowest phone" {
+  tab = resume(history_until(1845, :secretive))
+  tab.resize(320, 700)
+  expect tab.is_visible(css(".threats")) and not tab.overflows_horizontally(css(".laboratory"))
+}
+
 test "clicking about at random breaks nothing" {
   set_time_limit(120s)
   resume(history_until(each(1821, 1845, 1869))).run_random_steps(40)

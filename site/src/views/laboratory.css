@@ -43,4 +43,4 @@ h2 { margin: 0; font-size: 1.1rem; }
   text-underline-offset: 3px;
 }
 
-#expand { justify-content: space-between; }
+#expand { flex-wrap: wrap; justify-content: space-between; row-gap: 0; height: auto; }
