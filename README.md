@@ -2,8 +2,8 @@
 
 A strategy game on one page of HTML and SVG. It's 1821, and you own a wire that circles a magnet.
 You have fifty years to grow a laboratory beside five rival workshops, and for each discovery you
-choose to **keep it secret**, **sell licences** or **publish it**. In 1871 the lit town and a family
-tree of ideas show who profited from whom.
+choose to **keep it secret**, **sell licences** or **publish it**. A secret can be **copied**, by you
+or by them. In 1871 the lit town and a family tree of ideas show who profited from whom.
 
 Choose a bright card in the web of inventions, fund it, and press *Skip ahead*. *How to play* has
 the numbers. The town number is the seed, which decides each invention's prerequisites, price and
@@ -41,37 +41,62 @@ copied only once.
   pressed it. It stops as soon as a rival has begun copying your secret, in your last year to publish
   that secret, and when your own copy finishes.
 
+A rival's secret is copied from its card, which says when it will come out, and Undo works as for
+funding. Your secret's card and question say who could copy it, or who is. The web marks what's at
+risk, being copied or out, and what you could copy now. Copies also show in your workshop, the
+Gazette, the Rivals tab, the Accounts and the family tree. Games that were saved before there was
+copying can't be continued.
+
 ## The rules that it keeps
 
 **Nobody develops an invention without access to all its prerequisites.** You have access to what
-you've found, and to what anyone has patented or published.
+you've found, and to whatever is patented, published or out.
 
-- Proved: whoever has begun or finished an invention has access to each prerequisite. This is a
-  claim on the type that records all work, so no move can break it (`rules/registry.stet`).
+- Proved: whoever has begun or finished an invention, or a copy of one, has access to each
+  prerequisite. This is a claim on the type that records all work, so no move can break it
+  (`rules/registry.stet`).
 - Proved: you can fund an experiment just when nobody has begun it and you have that access, a free
-  bench, the time and the money. Whoever begins one pays its full price, with a licence fee for each
-  patent in force that another workshop invented (`rules/game.stet`, `rules/prospects.stet`).
-- Proved: no workshop has more experiments than benches, which is one for a rival, and one to four
-  for you. Nothing is discovered before its stated years have passed. These are claims on the game's
-  and the registry's types.
-- Proved: your secret stays one until you let it out, and it's then patented or published in that
-  year, as you chose. Expanding moves you up one step, for its listed price (`rules/game.stet`).
+  bench, the time and the money. The same goes for a copy of a rival's secret that nobody has copied.
+  Whoever begins either pays the experiment's full price, with a licence fee for each patent in force
+  that another workshop invented (`rules/game.stet`, `rules/prospects.stet`).
+- Proved: no workshop has more experiments and copies than benches, which is one for a rival, and one
+  to four for you. Nothing is discovered before its stated years have passed. These are claims on the
+  game's and the registry's types.
+- Proved: expanding moves you up one step, for its listed price (`rules/game.stet`).
 - Only tested: that a discovery doesn't arrive late, and the list of the premises' prices.
+
+**A secret opens only when its inventor lets it out or in its copy's stated year, and nothing is ever
+both copied and patented.**
+
+- Proved: nothing that has a copy, begun or finished, is patented. A copy is due twice the
+  experiment's years after it's begun, and is never called off, replaced or moved. Nothing is out
+  without a finished copy, nothing with one is still a secret, and what's out stays out
+  (`rules/registry.stet`).
+- Proved: a copy is finished in its stated year, neither sooner nor later, and by 1871. A rival's
+  patent or publication dates from its usual year. These are claims on the game's type.
+- Proved: unless a copy puts it out, your secret stays one until you let it out, and it's then
+  patented or published in that year, as you chose. Before 1871 you can always publish it, even while
+  it's being copied (`play` in `rules/game.stet`).
+- Proved: the rivals who put your secret at risk are just those with the bench, access, time and
+  money to begin a copy now (`would_be_copiers` in `rules/game.stet`).
+- Only tested: that a rival does let its secret out when its year comes, and in which way. So are
+  where Skip ahead stops, and that a copy brings no question or renown.
 
 **Rivals pursue the affordable project with the best return they can see.** A return is what the
 invention would add to this year's income on the rival's usual terms, for each pound of its price.
-Returns are compared exactly, though the Rivals tab shows whole percentages. Rivals don't look ahead
-or wait for something better, so they foresee no new customer, craze or expiry.
+A project is an experiment or a copy. Returns are compared exactly, though the Rivals tab shows whole
+percentages. Rivals don't look ahead or wait for something better, so they foresee no new customer,
+craze or expiry.
 
 - Proved: ending a year gives each of the five rivals one turn. In its turn, a rival with a free
-  bench begins a project that it can afford, and none that it can afford has a better return,
-  however slightly. An exact tie goes to the earlier invention. It only waits if it can afford none
-  (`rules/rivals.stet`, and `end_year` and `take_turn` in `rules/game.stet`).
+  bench begins a project that it can afford, and none of either kind that it can afford has a better
+  return, however slightly. An exact tie goes to the earlier invention. It only waits if it can
+  afford none (`rules/rivals.stet`, and `end_year` and `take_turn` in `rules/game.stet`).
 - Proved: what each project costs a rival, which ones it can afford, and whether it weighs one as a
-  secret, a patent or a publication. A rival that had a free bench never ends a year without a new
-  project, unless the others took all that it could afford (`rules/year_rules.stet`).
-- Only tested: what an invention would add to a rival's income, which those claims share with the
-  code, who picks first, and what a rival later does with its discovery.
+  secret, a patent, a publication or a copy. A rival that had a free bench never ends a year without
+  a new project, unless the others took all that it could afford (`rules/year_rules.stet`).
+- Only tested: what an invention or a copy would add to a rival's income, which those claims share
+  with the code, and who picks first.
 
 **Royalties split exactly among the rights holders, and stop on the stated turn.** A patent of 1830
 says "until 1844". It pays for 1843, and not for 1844. Each royalty and licence fee is split in whole
@@ -82,11 +107,11 @@ nothing again and so on, whatever is sold. That fraction is left at the end, and
 - Proved: a patent expires 14 years after it's granted, and no change to the registry moves that
   year, even when a quarter is sold. The books never have a royalty or a licence fee for that year
   or a later one. That's a claim on the game's type, so no move can break it.
-- Proved: before that year, a licence costs 40% of the patented experiment, the maker of a device
-  that's built on the patent owes 30% of its sales and orders, and the town owes 25% of the patented
-  device's demand. Only the inventor is excused, even after selling quarters, and a workshop that
-  has bought one isn't. There are no other royalties (`rules/royalty_rules.stet`,
-  `rules/prospects.stet`).
+- Proved: before that year, a licence costs 40% of the patented experiment, each maker of a device
+  that's built on the patent owes 30% of its own sales and orders, and the town owes 25% of the
+  patented device's demand. A copier is a maker once its copy is finished. Only the patent's inventor
+  is excused, even after selling quarters, and a workshop that has bought one isn't. There are no
+  other royalties (`rules/royalty_rules.stet`, `rules/prospects.stet`).
 - Proved: each of those sums is paid out to the last pound, to the patent's holders alone, and each
   gets less than a pound more or less than its exact share. The odd pounds go round as above, so
   over any four years running with the same sum and holders, each gets exactly its share
@@ -97,9 +122,9 @@ nothing again and so on, whatever is sold. That fraction is left at the end, and
 - Proved: a bid for a quarter comes from the richest rival, and an offer from the poorest that has
   one to spare (`rules/broker.stet`). A deal moves one quarter and books its price, and the
   inventor's first quarter never moves.
-- Only tested: a device's demand, sales and orders, from which the royalties are worked out. So are
-  lectures and the trade, a quarter's price, when there's a deal to be had, and that no quarter
-  moves without one.
+- Only tested: a device's demand and each maker's sales and orders, from which the royalties are
+  worked out. So are lectures and the trade, a quarter's price, when there's a deal to be had, and
+  that no quarter moves without one.
 
 **You get the choice for every discovery, even one that arrives in 1871.** Those last answers are all
 that can be done in that year, and the ending waits for them and counts them. Undo asks again, but
@@ -130,11 +155,11 @@ over, which leaves only Undo, and that each workshop's cash is the sum of its re
 a payer has the money is checked on every payment, so cash is never negative. The proofs are about
 calls that return, and don't rule out a panic.
 
-Simulated players play whole games in generated towns, and trade quarters as they go. After each
-move, the game is compared with a plain model that calls none of its rules (`rules/audit.tests`,
-`rules/model.tests`). That checks which moves are refused, every payment, and that each rival took
-the affordable project with the best return. The model does share the seeded web, which has its own
-tests.
+Simulated players play whole games in generated towns, and copy and trade quarters as they go. After
+each move, the game is compared with a plain model that calls none of its rules (`rules/audit.tests`,
+`rules/model.tests`). That checks which moves are refused, every payment, where a skip stops, and
+that each rival took the affordable project with the best return. The model does share the seeded
+web, which has its own tests.
 
 Everything that the page draws is only tested, as are the honours and who profited from whom. Page
 tests read its figures, lists and drawings back, and compare them with sums worked by hand. They
@@ -157,6 +182,10 @@ within two pixels, at eight widths.
 
 - An invention belongs to the first workshop to begin it, and you pick before the rivals each year.
   A secret leaks only by a copy, and each rival lets its own out after a set number of years.
+- *At risk* goes by the money that a rival has now. A licence fee that it's paid as the year ends,
+  before its own turn, can still let it copy a secret that wasn't marked.
+- In the family tree, an idea's size and its lines count its copier's takings and royalties too. The
+  copier's mark appears in the year that the copy is finished.
 - To sell a discovery is to patent it. Anyone may then buy a licence, and three of the patent's four
   quarters can be sold outright.
 - A rival takes its best project even if the return is nil. Nobody may begin one that would end

@@ -16,7 +16,8 @@ pub view Handbook(on.close) {
       <dt>"Secrets"</dt>
       <dd>
         "You get all of a secret device's demand, and nobody else can build on it, but it can be copied. "
-        "It's at risk when a rival has the bench, access, time and money to begin a copy now."
+        "It's at risk when a rival has the bench, access, time and money to begin a copy now. "
+        "Its card names those rivals, and the web marks what's at risk, being copied or out."
       </dd>
       <dt>"Copying"</dt>
       <dd>
@@ -62,7 +63,8 @@ pub view Handbook(on.close) {
       </dd>
       <dt>"In 1871"</dt>
       <dd>
-        "There are three honours: for the greatest fortune, which is cash plus {goodwill_years} years of sales and lectures; for the greatest renown; and for a town in which someone has invented Town lighting."
+        "There are three honours: for the greatest fortune, which is cash plus {goodwill_years} years of sales and lectures; for the greatest renown; and for a town in which someone has invented Town lighting. "
+        "The family tree marks each copy, and all that a copier took counts as made from the inventor."
       </dd>
     </dl>
     <button class="primary" on.click={on.close()}>"Back to the bench"</button>
