@@ -47,6 +47,26 @@ risk, being copied or out, and what you could copy now. Copies also show in your
 Gazette, the Rivals tab, the Accounts and the family tree. Games that were saved before there was
 copying can't be continued.
 
+## Letting rivals use your patent free
+
+The card of a patent that you invented has *Let rivals use it free*, while the patent is in force and
+before 1871, and says how much of this year's income you'd give up. It asks no question. Undo takes
+it back in that year, and after that it's for good. Rivals never do it with their own patents.
+
+- **From that moment** no rival pays you a licence fee or a royalty under the patent, for that year
+  or a later one, even on the devices and copies that it already makes. Its prices are that much
+  lower, and it chooses by the new prices and gains.
+- **It's still a patent.** You keep 60% of the demand, the town's makers pay their 25%, and it wins no
+  renown. Nothing is paid back, and a device that's built on two patents pays in full under the other.
+- **You give up only your own share.** Each fee and royalty is split as ever, and your part is then
+  left unpaid. So a rival that holds a quarter is still paid its part, whether it bought that before
+  or after, and a quarter's price doesn't change. A quarter that you buy back earns you only the
+  town's royalties. The ticket didn't mention quarters, and the brief has royalties split exactly
+  among the rights holders.
+
+While the patent lasts, its card says since when you've let rivals off, and the web marks it. The
+Gazette reports it. Games that were saved before there was such a button go on as they were.
+
 ## The rules that it keeps
 
 **Nobody develops an invention without access to all its prerequisites.** You have access to what
