@@ -2,6 +2,7 @@
 import ./books { Payment }
 import ./calendar { closing_year }
 import ./game { Game }
+import ./income
 import ./inventions { Invention }
 import ./patent
 import ./workshops { Workshop }
@@ -15,17 +16,25 @@ pub data Deal { seller: Workshop, buyer: Workshop, pounds: Int }
 
 // The royalties that a patent's holders get this year.
 pub fn royalties_due(game: Game, patented: Invention) -> List<Payment> {
-  game.payments_due().filter(it => it.reason is :royalty(under, _) and under == patented)
+  royalties_under(patented, game.payments_due())
+}
+
+fn royalties_under(patented: Invention, payments: [Payment]) -> List<Payment> {
+  payments.filter(it => it.reason is :royalty(under, _) and under == patented)
 }
 
 pub fn yearly_royalties(game: Game, patented: Invention) -> Int {
   royalties_due(game, patented).sum(payment => payment.pounds)
 }
 
+// A quarter pays a rival in full even where the player has let rivals off, so that changes no
+// price.
 fn quarter_price(game: Game, patented: Invention, percent: Int) -> Int? {
   rights = try game.registry.patent(patented)
   years_left = min(rights.expires, closing_year) - game.year
-  pounds = yearly_royalties(game, patented) * years_left * percent / (100 * patent.quarters)
+  in_full = income.before_waivers(game.registry, game.premises, game.year)
+  yearly = royalties_under(patented, in_full).sum(payment => payment.pounds)
+  pounds = yearly * years_left * percent / (100 * patent.quarters)
   if pounds > 0 { pounds } else { none }
 }
 

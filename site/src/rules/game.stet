@@ -30,6 +30,7 @@ pub type Move =
   | expand
   | sell_quarter(Invention)
   | buy_quarter(Invention)
+  | waive(Invention)
   | end_year
   | skip_ahead
 
@@ -277,6 +278,7 @@ pub fn Game.play(edit self, move: Move) {
     }
     :sell_quarter(patented) => @trade(patented, broker.bid(self, patented))
     :buy_quarter(patented) => @trade(patented, broker.offer(self, patented))
+    :waive(patented) => if not @registry.waive(patented, @year) { fail Refusal.not_possible }
     :end_year => @end_year()
     :skip_ahead => @skip_ahead()
   }

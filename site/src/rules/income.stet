@@ -58,6 +58,13 @@ pub fn renown(registry: Registry, workshop: Workshop) -> Int {
 // All that's paid for one year, with each workshop's takings before the royalties that it owes on
 // them. `premises` are the player's.
 pub fn payments(registry: Registry, premises: Premises, year: Int) -> List<Payment> {
+  var paid = before_waivers(registry, premises, year)
+  paid.retain(payment => not royalties.is_waived(registry, payment))
+  paid
+}
+
+// What would be paid if the player had let rivals off nothing.
+pub fn before_waivers(registry: Registry, premises: Premises, year: Int) -> List<Payment> {
   claim every payment in result { respects_patents(registry, payment) }
   claim every payment in result { payment.year == year and not books.is_bill(payment) }
   claim pays_royalties(result, registry, year)

@@ -10,6 +10,8 @@ pub type Patent {
   pub readonly granted: Int,
   pub readonly expires: Int,
   pub readonly holders: List<Workshop>,
+  // The year from which the inventor has given up its own part of what rivals owe.
+  pub readonly waived: Int? = none,
 }
   claim @holders.size == quarters
   claim @expires == @granted + term_years
@@ -25,6 +27,8 @@ pub fn Patent.new(inventor: Workshop, year: Int) -> Patent {
 pub fn Patent.inventor(self) -> Workshop { @holders[0] }
 
 pub fn Patent.is_in_force(self, year: Int) -> Bool { year < @expires }
+
+pub fn Patent.waive(edit self, year: Int) { @waived = year }
 
 pub fn Patent.quarters_of(self, workshop: Workshop) -> Int {
   @holders.count(holder => holder == workshop)

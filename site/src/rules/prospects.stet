@@ -62,6 +62,7 @@ pub fn bill(
 
     fee = royalties.licence_fee(registry, need)
     shares = royalties.to_holders(registry, need, cost.payer, fee, :licence(need, invention), year)
+      .filter(share => not royalties.is_waived(registry, share))
     proof books.adding(paid, shares, :licence(need, invention))
     prove not needed[..at].has(need)
     paid.extend(shares)

@@ -285,6 +285,23 @@ pub fn Registry.hand_over(
   true
 }
 
+// Only the player ever lets rivals use a patent free.
+pub fn Registry.can_waive(self, invention: Invention, year: Int) -> Bool {
+  @patent(invention) is some(patent)
+    and patent.inventor() == :you
+    and patent.is_in_force(year)
+    and patent.waived is none
+}
+
+// Returns false unless it's the player's patent, which is in force and hasn't been waived.
+pub fn Registry.waive(edit self, invention: Invention, year: Int) -> Bool {
+  if not @can_waive(invention, year) { return false }
+  var patent = @patent(invention) else panic("only a patent can be waived")
+  patent.waive(year)
+  @works[invention].stage = :patented(patent)
+  true
+}
+
 // Once a patent's expiry has been stated, nothing moves it.
 spec fn keeps_expiry_dates(before: Registry, after: Registry) -> Bool {
   every invention: Invention {

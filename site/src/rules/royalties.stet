@@ -80,6 +80,18 @@ pub fn to_holders(
   })
 }
 
+// The patent under which a rival pays this to the player, if it's such a fee or royalty.
+pub fn rivals_dues_under(payment: Payment) -> Invention? {
+  if payment.payee != :workshop(:you) or payment.payer == :town { return none }
+  if payment.reason is :royalty(patented, _) | :licence(patented, _) { patented } else { none }
+}
+
+// The player has let the payer off this. The parts of a patent's other holders aren't the player's
+// to give up.
+pub fn is_waived(registry: Registry, payment: Payment) -> Bool {
+  rivals_dues_under(payment) is some(patented) and registry.patent(patented)?.waived is not none
+}
+
 // The payment goes to one of the patent's holders, in a year before it expires.
 pub spec fn is_due_under(registry: Registry, patented: Invention, payment: Payment) -> Bool {
   registry.patent(patented) is some(patent)

@@ -14,7 +14,8 @@ const saved = """
   \{"seed": 1821, "rules": 4, "moves": [
     \{"disclose": ["wire", "patent"]}, \{"sell_quarter": "wire"}, \{"fund": "cell"}, "end_year",
     "skip_ahead", \{"keep_secret": "cell"}, "expand", \{"buy_quarter": "wire"},
-    \{"disclose": ["cell", "publish"]}, "end_year", \{"fund_copy": "electromagnet"}
+    \{"disclose": ["cell", "publish"]}, "end_year", \{"fund_copy": "electromagnet"},
+    \{"waive": "wire"}
   ]}
   """
 
