@@ -10,8 +10,8 @@ import ./web { Seed, Web }
 import ./workshops { Workshop }
 
 // A simple player never copies, deals in quarters or gives up an old secret, so this one has whims
-// too. They may be refused.
-fn whimsical_move(game: Game, style: Style, edit rng: random.Rng) -> Move {
+// too. They may be refused. Only one who's generous ever lets rivals use a patent free.
+fn whimsical_move(game: Game, style: Style, is_generous: Bool, edit rng: random.Rng) -> Move {
   patented = Invention.all.filter(it => game.registry.patent(it) is not none)
   owned = game.registry.discoveries_of(:you)
   whims: List<Move> = match rng.below(10) {
@@ -25,6 +25,7 @@ fn whimsical_move(game: Game, style: Style, edit rng: random.Rng) -> Move {
     4 => Invention.all.map(it => Move.fund(it)) + [Move.expand]
     5 => Invention.all.map(it => Move.fund_copy(it))
     6 => game.ready_to_copy().map(it => Move.fund_copy(it))
+    7 if is_generous => (patented + owned).map(it => Move.waive(it))
     else => []
   }
 
@@ -72,10 +73,10 @@ fn audit_turn(edit model: Model, rival: Workshop, after: Game, edit seen: Set<Tu
   model.begin(rival, best[0])
 }
 
-fn audited_game(seed: Seed, style: Style, edit seen: Set<Turn>) -> Game {
+fn audited_game(seed: Seed, style: Style, edit seen: Set<Turn>, is_generous: Bool = false) -> Game {
   var game = Game(Web(seed)), rng = random.new(seed)
   while not game.is_over() {
-    move = whimsical_move(game, style, edit rng)
+    move = whimsical_move(game, style, is_generous, edit rng)
     var model = Model.of(game)
     is_accepted = accepts(edit game, move)
     if move == :end_year {
@@ -93,7 +94,20 @@ fn audited_game(seed: Seed, style: Style, edit seen: Set<Turn>) -> Game {
 
   expect Workshop.all.all(it => game.fortune(it) == Model.of(game).fortune(it))
   audit_reckoning(game)
+  audit_waivers(game)
   game
+}
+
+// From the year in which the player lets rivals off, only the town pays the player under that
+// patent.
+fn audit_waivers(game: Game) {
+  for payment in game.books.payments {
+    if payment.reason is :royalty(patented, _) | :licence(patented, _)
+        and game.registry.patent(patented)?.waived is some(year)
+        and payment.year >= year {
+      expect payment.payer == :town or payment.payee != :workshop(:you)
+    }
+  }
 }
 
 // Whatever a payment was for, the reckoning and the receipts neither miss it nor count it twice.
@@ -132,10 +146,11 @@ fn accepts(edit game: Game, move: Move) -> Bool {
 test "in any town, every move and every rival's turn keeps the plain rules" (
   seed: Seed,
   style: Style,
+  is_generous: Bool,
 ) {
   set_time_limit(120s)
   var seen = Set<Turn>()
-  expect audited_game(seed, style, edit seen).year == 1871
+  expect audited_game(seed, style, edit seen, is_generous: is_generous).year == 1871
 }
 
 test "the audited games reach the cases that are easy to get wrong" {
@@ -192,11 +207,33 @@ test "the audited games reach the cases that are easy to get wrong" {
   })
 }
 
+test "the audited games reach waived patents whose quarters are held and traded" {
+  set_time_limit(120s)
+  var games = List<Game>(), seen = Set<Turn>()
+  for seed in [1, 2, 1821] {
+    for style in [Style.patenting, :shrewd] {
+      games.push(audited_game(seed, style, edit seen, is_generous: true))
+    }
+  }
+
+  since_waivers = games.flat_map(game => game.books.payments.filter(it => {
+    it.reason is :royalty(patented, _) | :licence(patented, _) | :quarter(patented)
+      and game.registry.patent(patented)?.waived is some(year)
+      and it.year > year
+      and it.payer != :town
+  }))
+
+  expect since_waivers.any(it => it.reason is :licence(_, _))
+  expect since_waivers.any(it => it.reason is :royalty(_, _))
+  expect since_waivers.any(it => it.reason is :quarter(_) and it.payee == :workshop(:you))
+  expect since_waivers.any(it => it.reason is :quarter(_) and it.payer == :workshop(:you))
+}
+
 // `seen` gets each cause that was ever the only one for a skip to stop.
-fn audit_skips(seed: Seed, style: Style, edit seen: Set<Stop>) {
+fn audit_skips(seed: Seed, style: Style, edit seen: Set<Stop>, is_generous: Bool = false) {
   var game = Game(Web(seed)), rng = random.new(seed)
   while not game.is_over() {
-    move = whimsical_move(game, style, edit rng)
+    move = whimsical_move(game, style, is_generous, edit rng)
     if move != :end_year {
       _ = accepts(edit game, move)
       continue
@@ -219,10 +256,11 @@ fn audit_skips(seed: Seed, style: Style, edit seen: Set<Stop>) {
 test "skipping ahead is ending each year in turn, up to the first cause to stop" (
   seed: Seed,
   style: Style,
+  is_generous: Bool,
 ) {
   set_time_limit(120s)
   var seen = Set<Stop>()
-  audit_skips(seed, style, edit seen)
+  audit_skips(seed, style, edit seen, is_generous: is_generous)
 }
 
 test "the audited skips stop for each cause by itself" {

@@ -15,6 +15,8 @@ pub data Idea {
   way: Disclosure? = none,
   disclosed: Int? = none,
   holders: List<Workshop> = [],
+  // The year in which the player let rivals use its patent free.
+  let_off: Int? = none,
   // Who has begun a copy, and the year in which it's due.
   copied: (Workshop, Int)? = none,
 }
@@ -37,7 +39,13 @@ pub fn Model.of(game: Game) -> Model {
     ideas[invention] = match work.stage {
       :underway | :secret | :out => idea
       :published(year) => Idea { ..idea, way: :publish, disclosed: year }
-      :patented(it) => Idea { ..idea, way: :patent, disclosed: it.granted, holders: it.holders }
+      :patented(it) => Idea {
+        ..idea,
+        way: :patent,
+        disclosed: it.granted,
+        holders: it.holders,
+        let_off: it.waived,
+      }
     }
   }
 
@@ -78,7 +86,8 @@ fn Model.patents_to_pay(self, workshop: Workshop, invention: Invention) -> List<
 }
 
 // The running total is rounded down at each workshop, which is how odd pounds are passed on. It
-// starts from 0, ¼, ½ or ¾ of a pound, by turns from the year of the grant.
+// starts from 0, ¼, ½ or ¾ of a pound, by turns from the year of the grant. A rival that has been
+// let off pays every holder but the player.
 fn Model.share_out(
   self,
   patented: Invention,
@@ -88,7 +97,8 @@ fn Model.share_out(
 ) -> List<Payment> {
   holders = @ideas[patented].holders
   in_hand = (14 - @patent_years_left(patented)) % 4
-  Workshop.all.map(holder => {
+  is_let_off = @ideas[patented].let_off is not none and payer is :workshop(_)
+  Workshop.all[if is_let_off { 1 } else { 0 }..].map(holder => {
     before = holders.count(other => Int(other) < Int(holder))
     after = holders.count(other => Int(other) <= Int(holder))
     pounds = (in_hand + owed * after) / 4 - (in_hand + owed * before) / 4
@@ -355,6 +365,9 @@ pub fn Model.play(edit self, move: Move) -> Bool {
     :expand => return @expand()
     :sell_quarter(it) => return @sell_quarter(it)
     :buy_quarter(it) => return @buy_quarter(it)
+    :waive(it)
+      if @patent_years_left(it) > 0 and @ideas[it].owner == :you and @ideas[it].let_off is none =>
+        @ideas[it].let_off = @year
     else => return false
   }
 
@@ -395,7 +408,10 @@ fn Model.trade(
   buyer: Workshop,
   percent: Int,
 ) -> Bool {
-  royalties = @income().filter(it => it.reason is :royalty(under, _) and under == patented)
+  // A rival's quarter earns just as much where the player has let rivals off.
+  var in_full = copy self
+  if edit in_full.ideas.get(patented) is some(idea) { idea.let_off = none }
+  royalties = in_full.income().filter(it => it.reason is :royalty(under, _) and under == patented)
   years = min(@patent_years_left(patented), 1871 - @year)
   pounds = royalties.sum(it => it.pounds) * years * percent / 400
   if pounds == 0 or pounds > @cash[Int(buyer)] { return false }
