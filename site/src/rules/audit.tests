@@ -78,6 +78,7 @@ fn audited_game(seed: Seed, style: Style, edit seen: Set<Turn>, is_generous: Boo
   while not game.is_over() {
     move = whimsical_move(game, style, is_generous, edit rng)
     var model = Model.of(game)
+    if move is :waive(patented) { audit_offer(game, patented) }
     is_accepted = accepts(edit game, move)
     if move == :end_year {
       expect is_accepted
@@ -96,6 +97,16 @@ fn audited_game(seed: Seed, style: Style, edit seen: Set<Turn>, is_generous: Boo
   audit_reckoning(game)
   audit_waivers(game)
   game
+}
+
+// The card has its button just when the move is allowed, and says how far the income would fall.
+fn audit_offer(game: Game, patented: Invention) {
+  var after = Model.of(game)
+  expect game.can_waive(patented) == after.play(:waive(patented))
+  if game.can_waive(patented) {
+    expect game.royalties_from_rivals(patented)
+      == Model.of(game).net_income(:you) - after.net_income(:you)
+  }
 }
 
 // From the year in which the player lets rivals off, only the town pays the player under that

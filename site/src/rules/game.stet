@@ -183,6 +183,16 @@ pub fn Game.would_be_copiers(self, secret: Invention) -> List<Workshop> {
 
 pub fn Game.is_at_risk(self, secret: Invention) -> Bool { not @would_be_copiers(secret).is_empty() }
 
+// Whether the player can let rivals use this patent free now.
+pub fn Game.can_waive(self, patented: Invention) -> Bool {
+  not @is_time_up() and @registry.can_waive(patented, @year)
+}
+
+// What rivals will pay the player under a patent for this year, which waiving it would give up.
+pub fn Game.royalties_from_rivals(self, patented: Invention) -> Int {
+  @payments_due().filter(it => royalties.rivals_dues_under(it) == patented).sum(it => it.pounds)
+}
+
 pub fn Game.play(edit self, move: Move) {
   claim if fails { identical(self, old self) }
   claim if (old self).is_over() { fails }

@@ -295,7 +295,7 @@ fn Model.follow_habits(edit self) {
   }
 }
 
-fn Model.net_income(self, workshop: Workshop) -> Int {
+pub fn Model.net_income(self, workshop: Workshop) -> Int {
   paid = @income()
   paid.filter(it => it.payee == :workshop(workshop)).sum(it => it.pounds)
     - paid.filter(it => it.payer == :workshop(workshop)).sum(it => it.pounds)

@@ -14,6 +14,7 @@ import ./emblems { emblem }
 import ./lore
 import ./rights { Rights }
 import ./risk { Risk }
+import ./waiver { Waiver }
 import ./words { pounds, short_name }
 
 pub view InventionCard(invention: Invention) {
@@ -150,6 +151,7 @@ view Progress(invention: Invention, work: Work) {
   }
   if work.stage is :patented(patent) and patent.is_in_force(@game.year) {
     <Rights invention={invention} patent={patent}/>
+    <Waiver invention={invention} patent={patent}/>
   }
   if @game.registry.is_secret_of(:you, invention) and not @game.is_time_up() {
     <button on.click={session.reconsider(invention)}>
