@@ -1,8 +1,9 @@
 // Letting rivals use a patent free, as the player sees it. These games are in the first town.
 import test_tabs { BrowserTab, css, open_tab }
-import ./helpers { before_late_lamp, figure, fund, go_to, new_tab, resume }
+import ./helpers { before_late_lamp, figure, fund, go_to, history_until, new_tab, resume }
 import ./rules/game { Move }
 import ./rules/history { History }
+import ./rules/inventions { Invention }
 
 with test_tabs
 
@@ -148,4 +149,55 @@ test "the player gives up only their own part, and the card says who is still pa
   tab.click(css("#buy"))
   expect tab.texts(css(".rights li")) == ["You all £3"]
   expect tab.is_visible("If you sell a quarter, they'll pay the part that goes to its buyer.")
+}
+
+fn wires_marks(tab: BrowserTab) -> List<Text> {
+  tab.texts(css(".node[data-invention=wire] .caption, .node[data-invention=wire] .mark"))
+}
+
+test "the web marks it while the patent lasts" {
+  tab = licensed_until(1833)
+  expect wires_marks(tab) == ["You · until 1835"]
+  tab.click(let_off)
+  expect wires_marks(tab) == ["You · until 1835", "Free to rivals"]
+  expect tab.attribute("Twitching wire", "aria-description") == "You · until 1835 · Free to rivals"
+
+  tab.click(css("#sell"))
+  go_to(tab, 1834)
+  expect wires_marks(tab) == ["You · until 1835", "Your part is free"]
+  go_to(tab, 1835)
+  expect wires_marks(tab) == ["You · expired"]
+}
+
+test "the Gazette has the decision under its year, unless it's undone" {
+  story = "1824 You let rivals use your patent on Twitching wire free."
+  tab = licensed_until(1824)
+  tab.click(let_off)
+  expect tab.texts(css(".gazette li"))[0] == story
+  tab.click("Undo")
+  expect not tab.texts(css(".gazette li")).has(story)
+
+  tab.click(let_off)
+  go_to(tab, 1825)
+  expect tab.texts(css(".gazette li")).filter(it => it.starts_with("1824"))[..3] == [
+    "1824 Okoro began work on Iron magnet, building on your Twitching wire.",
+    "1824 Quill began a copy of Thorne's Constant cell, due in 1828.",
+    story,
+  ]
+}
+
+test "a patent that's let off in 1870 still says so in 1871" {
+  var history = history_until(1870, :patenting)
+  game = history.replay()
+  patented = Invention.all.last_where(
+    it => game.can_waive(it) and game.registry.patent(it)?.is_in_force(1871) == true
+  ) else panic("the player has no patent that outlasts the game")
+  history.add(:waive(patented))
+  history.add(:end_year)
+  for found in history.replay().undecided { history.add(:keep_secret(found)) }
+
+  tab = resume(history)
+  tab.click(patented.label)
+  expect figure(tab, "waived") == "You've let rivals use it free since 1870."
+  expect tab.texts(css(".node .mark")) == ["Free to rivals"] and not tab.is_visible(css(".others"))
 }

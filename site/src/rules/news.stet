@@ -9,6 +9,7 @@ pub type Event =
   | began(Invention)
   | found(Invention)
   | patented(Invention, expires: Int)
+  | waived(Invention)
   | published(Invention)
   | expired(Invention)
   | began_copy(Invention, Replica)
@@ -28,11 +29,13 @@ pub fn stories(game: Game) -> List<Story> {
   all.reversed()
 }
 
-// Copies finish first thing in a year, and rivals begin their projects last thing.
+// Copies finish first thing in a year, and rivals begin their projects last thing. The player lets
+// rivals off before that, having heard of the year's discoveries.
 fn time_of_year(event: Event) -> Int {
   match event {
     :finished_copy(_, _) => 0
-    :began(_) | :began_copy(_, _) => 2
+    :waived(_) => 2
+    :began(_) | :began_copy(_, _) => 3
     else => 1
   }
 }
@@ -45,6 +48,7 @@ fn stories_of(game: Game, invention: Invention, work: Work) -> List<Story> {
   match work.stage {
     :patented(patent) => {
       events.push((patent.granted, :patented(invention, patent.expires)))
+      if patent.waived is some(year) { events.push((year, :waived(invention))) }
       events.push((patent.expires, :expired(invention)))
     }
     :published(year) => events.push((year, :published(invention)))

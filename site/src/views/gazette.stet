@@ -33,6 +33,7 @@ fn report(game: Game, event: Event) -> Text {
     :began(it) => "{owner(game, it)} began work on {it.label}{debt_to_you(game, it)}."
     :found(it) => "{owner(game, it)} discovered {it.label}."
     :patented(it, expires) => "{owner(game, it)} patented {it.label}, until {expires}."
+    :waived(it) => "You let rivals use your patent on {it.label} free."
     :published(it) => "{owner(game, it)} published {it.label}."
     :expired(it) => "The patent on {it.label} expired, and its royalties stopped."
     :began_copy(it, replica) =>

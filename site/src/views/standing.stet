@@ -56,12 +56,16 @@ pub fn caption(game: Game, invention: Invention) -> Text {
   "{words.short_name(work.owner)} · {terms}"
 }
 
-// What copying means for an invention now, whatever its standing. A copy goes on even once the
-// invention has been published.
-pub type Mark = at_risk | being_copied(by: Workshop) | can_copy
+// What copying means for an invention now, whatever its standing, or that the player has let rivals
+// off its patent. A copy goes on even once the invention has been published.
+pub type Mark = at_risk | being_copied(by: Workshop) | can_copy | waived(has_other_holders: Bool)
 
 pub fn mark(game: Game, invention: Invention) -> Mark? {
   work = try game.registry.works.get(invention)
+  if work.stage is :patented(patent) and patent.is_in_force(game.year) and patent.waived is not none {
+    return :waived(patent.holders.any(holder => holder != :you))
+  }
+
   if work.copy_underway() is some(replica) { return :being_copied(replica.copier) }
   if game.is_at_risk(invention) { return :at_risk }
   if game.obstacle_to_copy(invention) is none { :can_copy } else { none }
@@ -72,5 +76,6 @@ pub fn Mark.label(self) -> Text {
     :at_risk => "At risk"
     :being_copied(copier) => words.is_copying(copier)
     :can_copy => "You can copy it"
+    :waived(has_other_holders) => if has_other_holders { "Your part is free" } else { "Free to rivals" }
   }
 }
