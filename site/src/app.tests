@@ -154,6 +154,8 @@ test "the rules can be read in the middle of a game" {
   expect tab.has_text(css("dialog"), "Rivals don't look ahead, or wait for something better.")
   expect tab.has_text(css("dialog"), "It takes twice the experiment's years, must finish by 1871")
   expect tab.has_text(css("dialog"), "From then on the copier takes 40% of the demand")
+  expect tab.has_text(css("dialog"), "They then pay you no licence fee or royalty under it")
+  expect tab.has_text(css("dialog"), "you keep 60% of the demand, the town's makers pay their 25%")
   tab.click("Back to the bench")
   expect not tab.is_visible(css("dialog"))
 }

@@ -40,6 +40,15 @@ pub view Handbook(on.close) {
         "An inventor uses its own patent free, even after selling quarters. "
         "Each sum is split in whole pounds, and the odd pound goes round the holders from year to year."
       </dd>
+      <dt>"Letting rivals off"</dt>
+      <dd>
+        "Before 1871, the card of your own patent can let rivals use it free, while it's in force. They then pay you no licence fee or royalty under it, from that year on, even for what they already make, and they choose by the new prices. "
+        "Undo takes that back in the same year, and after that it's for good. Rivals never do it."
+      </dd>
+      <dd>
+        "It's still a patent: you keep {income.patented_percent}% of the demand, the town's makers pay their {income.copying_percent}%, and it wins no renown. Nothing is paid back, and other patents are still paid in full. "
+        "You give up only your own part, so a rival that holds a quarter, now or later, is still paid for it."
+      </dd>
       <dt>"Publishing"</dt>
       <dd>
         "You keep {income.open_percent}% of the demand, as you do when a patent expires, and win renown, which your lectures pay for every year. "
