@@ -10,6 +10,7 @@ import ./prospects
 import ./registry { Disclosure, Registry }
 import ./rivals
 import ./royalties { is_within_term }
+import ./waiver_rules { has_same_waivers, honours_waivers, waives }
 import ./web { Web }
 import ./workshops { Premises, Workshop }
 import ./year_rules {
@@ -74,9 +75,15 @@ pub type Game {
   }
   // The books never have a royalty or a licence fee for a year in which its patent had expired.
   claim every payment in @books.payments { is_within_term(@registry, payment) }
+  // Once the player has let rivals use a patent free, none pays them a fee or a royalty under it
+  // again.
+  claim every method { honours_waivers(old self, self) }
+  claim every method except [play, waive] { has_same_waivers(old @registry, @registry) }
 
 // The player begins with the twitching wire, and nobody else knows of it.
 pub fn Game.new(take web: Web) -> Game {
+  claim every it: Invention { result.registry.waived_in(it) is none }
+
   registry = prospects.supposing(Registry(web), :you, :wire, none, first_year)
   var game = Game { registry, undecided: [:wire] }
   for workshop in Workshop.all {
@@ -114,7 +121,11 @@ pub fn Game.price(self, workshop: Workshop, invention: Invention) -> Int {
 }
 
 // What will be paid when this year ends, if nothing changes before then.
-pub fn Game.payments_due(self) -> List<Payment> { income.payments(@registry, @premises, @year) }
+pub fn Game.payments_due(self) -> List<Payment> {
+  claim every payment in result { is_within_term(@registry, payment) }
+
+  income.payments(@registry, @premises, @year)
+}
 
 pub fn Game.fortune(self, workshop: Workshop) -> Int {
   lasting = @payments_due().filter(it => it.reason is :lectures | :sales(_) | :orders(_, _))
@@ -185,6 +196,14 @@ pub fn Game.is_at_risk(self, secret: Invention) -> Bool { not @would_be_copiers(
 
 // Whether the player can let rivals use this patent free now.
 pub fn Game.can_waive(self, patented: Invention) -> Bool {
+  claim result
+    == (@year < 1871
+      and @registry.works.get(patented) is some(work)
+      and work.owner == :you
+      and work.stage is :patented(patent)
+      and @year < patent.expires
+      and patent.waived is none)
+
   not @is_time_up() and @registry.can_waive(patented, @year)
 }
 
@@ -252,6 +271,17 @@ pub fn Game.play(edit self, move: Move) {
     makes_the_deal(old self, self, it, broker.offer(old self, it))
   }
 
+  // Only the player's own move lets rivals off, and it pays nothing back.
+  claim if move is :waive(it) {
+    succeeds == (old self).can_waive(it)
+  } else {
+    has_same_waivers(old @registry, @registry)
+  }
+
+  claim if succeeds and move is :waive(it) {
+    waives(old @registry, @registry, it, @year) and identical(@books, old @books)
+  }
+
   claim if succeeds and move is :expand {
     Int(@premises) == Int(old @premises) + 1 and @cash(:you) == old @cash(:you) - @premises.price
   }
@@ -288,7 +318,7 @@ pub fn Game.play(edit self, move: Move) {
     }
     :sell_quarter(patented) => @trade(patented, broker.bid(self, patented))
     :buy_quarter(patented) => @trade(patented, broker.offer(self, patented))
-    :waive(patented) => if not @registry.waive(patented, @year) { fail Refusal.not_possible }
+    :waive(patented) => @waive(patented)
     :end_year => @end_year()
     :skip_ahead => @skip_ahead()
   }
@@ -423,6 +453,18 @@ fn Game.trade(edit self, patented: Invention, proposed: broker.Deal?) {
   @pay(:workshop(deal.buyer), :workshop(deal.seller), deal.pounds, :quarter(patented))
 }
 
+fn Game.waive(edit self, patented: Invention) {
+  proved require not @is_time_up()
+  claim succeeds == (old self).can_waive(patented)
+  claim if fails { identical(self, old self) }
+  claim if succeeds { waives(old @registry, @registry, patented, @year) }
+  claim identical(self, Game { ..old self, registry: @registry })
+  claim keeps_your_secrets(old @registry, @registry)
+  claim asks_about_discoveries(old self, self)
+
+  if not @registry.waive(patented, @year) { fail Refusal.not_possible }
+}
+
 // The player has had first pick of the year's projects, and the rivals take turns to pick next.
 fn Game.end_year(edit self) {
   claim keeps_your_secrets(old @registry, @registry)
@@ -440,7 +482,10 @@ fn Game.end_year(edit self) {
   @take_turns()
   spec picked = self
   spec bills = entered_since(old @books, @books)
-  prove every payment in due { is_within_term(@registry, payment) }
+  prove every payment in due { is_within_term(@registry, payment) } by {
+    year_rules.still_within_term(old @registry, @registry, payment)
+  }
+
   @books.pay_all(due)
   proof year_rules.bills_then_income(bills, due)
   @year += 1
@@ -506,7 +551,7 @@ fn Game.take_turns(edit self) {
   proved require @undecided.is_empty()
   claim every it: Workshop { it == :you or Game.take_turn(rival: it) called }
   claim Game.take_turn.calls.size == 5
-  claim leaves_no_rival_idle(old self, @registry)
+  claim leaves_no_rival_idle(old self, @registry) and only_begins(old @registry, @registry)
   claim keeps_your_work(old @registry, @registry)
   claim @year == old @year and adds_only_bills(old @books, @books)
 

@@ -7,6 +7,7 @@ import ./royalty_rules {
   account_of, is_about, is_makers, pays_as_maker, pays_for_use, pays_royalties, pays_royalties_on,
   sales_and_orders,
 }
+import ./waiver_rules { is_let_off }
 import ./workshops { Premises, Workshop }
 
 // An invention's makers spend this share of its market on the device that it buys.
@@ -58,6 +59,15 @@ pub fn renown(registry: Registry, workshop: Workshop) -> Int {
 // All that's paid for one year, with each workshop's takings before the royalties that it owes on
 // them. `premises` are the player's.
 pub fn payments(registry: Registry, premises: Premises, year: Int) -> List<Payment> {
+  claim result
+    == before_waivers(registry, premises, year).filter(it => not is_let_off(registry, it))
+  claim every payment in result {
+    respects_patents(registry, payment) and not is_let_off(registry, payment)
+  }
+
+  claim every payment in result { payment.year == year and not books.is_bill(payment) }
+  claim every payment in result { royalties.is_within_term(registry, payment) }
+
   var paid = before_waivers(registry, premises, year)
   paid.retain(payment => not royalties.is_waived(registry, payment))
   paid

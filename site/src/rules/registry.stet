@@ -1,6 +1,7 @@
 // Who has worked on each invention, and on what terms the others may use it.
 import ./inventions { Invention }
 import ./patent { Patent }
+import ./waiver_rules { has_same_waivers, waives }
 import ./web { Web }
 import ./workshops { Workshop }
 
@@ -72,10 +73,15 @@ pub type Registry { pub readonly web: Web, pub readonly works: Map<Invention, Wo
   claim every _, work in @works {
     if work.stage is :patented(patent) { patent.holders[0] == work.owner }
   }
+  // Rivals never let anyone use their patents free.
+  claim every _, work in @works {
+    if work.stage is :patented(patent) { patent.waived is none or work.owner == :you }
+  }
   // An experiment is due just when its plan says.
   claim every invention, work in @works { work.found == work.begun + @web.plan(invention).years }
   claim every method { keeps_expiry_dates(old self, self) }
   claim every method { keeps_copies(old self, self) }
+  claim every method except [waive] { has_same_waivers(old self, self) }
   claim every method except [begin, begin_copy] {
     every workshop: Workshop {
       @benches_in_use(workshop) <= (old self).benches_in_use(workshop)
@@ -97,6 +103,9 @@ pub fn Registry.patent(self, invention: Invention) -> Patent? {
     none
   }
 }
+
+// The year in which the player let rivals use this patent free, if they have.
+pub fn Registry.waived_in(self, invention: Invention) -> Int? { @patent(invention)?.waived }
 
 // A patent is open to anyone who pays for a licence, which is part of an experiment's price.
 pub fn Registry.has_access(self, workshop: Workshop, invention: Invention) -> Bool {
@@ -295,6 +304,9 @@ pub fn Registry.can_waive(self, invention: Invention, year: Int) -> Bool {
 
 // Returns false unless it's the player's patent, which is in force and hasn't been waived.
 pub fn Registry.waive(edit self, invention: Invention, year: Int) -> Bool {
+  claim result == (old self).can_waive(invention, year)
+  claim if result { waives(old self, self, invention, year) } else { identical(self, old self) }
+
   if not @can_waive(invention, year) { return false }
   var patent = @patent(invention) else panic("only a patent can be waived")
   patent.waive(year)

@@ -3,6 +3,7 @@ import ./books { Party, Payment, Reason }
 import ./inventions { Invention }
 import ./patent { Patent }
 import ./registry { Registry }
+import ./waiver_rules { is_let_off }
 import ./workshops { Workshop }
 
 // This is a share of the patented experiment's cost.
@@ -89,7 +90,9 @@ pub fn rivals_dues_under(payment: Payment) -> Invention? {
 // The player has let the payer off this. The parts of a patent's other holders aren't the player's
 // to give up.
 pub fn is_waived(registry: Registry, payment: Payment) -> Bool {
-  rivals_dues_under(payment) is some(patented) and registry.patent(patented)?.waived is not none
+  claim result == is_let_off(registry, payment)
+
+  rivals_dues_under(payment) is some(patented) and registry.waived_in(patented) is not none
 }
 
 // The payment goes to one of the patent's holders, in a year before it expires.
@@ -117,6 +120,41 @@ pub spec fn is_split(
     and every holder: Workshop {
       received_by(holder, payments) == patent.part_for(holder, owed, year)
     }
+}
+
+// The same, but that the player's part is left unpaid.
+pub spec fn is_split_but_for_you(
+  payments: [Payment],
+  payer: Party,
+  patent: Patent,
+  owed: Int,
+  year: Int,
+) -> Bool {
+  opaque
+
+  payments.all(payment => payment.payer == payer and payment.payee != :workshop(:you))
+    and payments.sum(payment => payment.pounds) == owed - patent.part_for(:you, owed, year)
+    and every holder: Workshop {
+      holder == :you or received_by(holder, payments) == patent.part_for(holder, owed, year)
+    }
+}
+
+// Leaving out the player's part of a split leaves each other holder's as it was.
+pub proof fn leaving_you_out(
+  shares: [Payment],
+  payer: Party,
+  patent: Patent,
+  owed: Int,
+  year: Int,
+) {
+  require is_split(shares, payer, patent, owed, year)
+  claim is_split_but_for_you(
+    shares.filter(it => it.payee != :workshop(:you)),
+    payer,
+    patent,
+    owed,
+    year,
+  )
 }
 
 spec fn received_by(workshop: Workshop, payments: [Payment]) -> Int {

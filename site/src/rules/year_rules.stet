@@ -2,24 +2,29 @@
 // this runs.
 import ./books { Books, Payment, is_bill }
 import ./game { Game }
+import ./income
 import ./inventions { Invention }
 import ./prospects
 import ./registry { Registry, Work }
 import ./rivals { is_within_reach }
 import ./royalties
-import ./royalty_rules { account_of, pays_royalties }
+import ./royalty_rules { pays_royalties }
+import ./waiver_rules { is_let_off }
 import ./workshops { Workshop }
 
 // One year passes. The rivals' bills go into the books, and after them all that was due for that
-// year, with each of its royalties. Nothing else does, and no earlier entry changes.
+// year, with each of its royalties but the parts that the player has waived. Nothing else does, and
+// no earlier entry changes.
 pub spec fn books_the_year(before: Game, after: Game) -> Bool {
   opaque
 
   entered = entered_since(before.books, after.books)
   bills = entered.filter(is_bill)
+  in_full = income.before_waivers(before.registry, before.premises, before.year)
   after.year == before.year + 1
     and after.books.payments == before.books.payments + bills + before.payments_due()
-    and pays_royalties(entered, before.registry, before.year)
+    and before.payments_due() == in_full.filter(it => not is_let_off(before.registry, it))
+    and pays_royalties(in_full, before.registry, before.year)
 }
 
 // The workshop pays an experiment's full price, even for a copy, and each licence fee in it goes to
@@ -54,9 +59,6 @@ pub spec fn entered_since(before: Books, after: Books) -> [Payment] {
 pub proof fn bills_then_income(bills: [Payment], due: [Payment]) {
   require bills.all(is_bill), not due.any(is_bill)
   claim (bills + due).filter(is_bill) == bills
-  claim every device: Invention { account_of(device, bills + due) == account_of(device, due) }
-
-  prove every device: Invention { account_of(device, bills).is_empty() }
 }
 
 pub spec fn leaves_no_rival_idle(before: Game, after: Registry) -> Bool {
@@ -197,4 +199,10 @@ pub proof fn turns_outlast_the_year(start: Game, before: Registry, after: Regist
   prove every rival: Workshop {
     has_begun(start.registry, before, rival) == has_begun(start.registry, after, rival)
   }
+}
+
+// What rivals begin changes no patent.
+pub proof fn still_within_term(before: Registry, after: Registry, payment: Payment) {
+  require only_begins(before, after), royalties.is_within_term(before, payment)
+  claim royalties.is_within_term(after, payment)
 }

@@ -62,7 +62,9 @@ pub type Mark = at_risk | being_copied(by: Workshop) | can_copy | waived(has_oth
 
 pub fn mark(game: Game, invention: Invention) -> Mark? {
   work = try game.registry.works.get(invention)
-  if work.stage is :patented(patent) and patent.is_in_force(game.year) and patent.waived is not none {
+  if work.stage is :patented(patent)
+      and patent.is_in_force(game.year)
+      and patent.waived is not none {
     return :waived(patent.holders.any(holder => holder != :you))
   }
 
@@ -76,6 +78,10 @@ pub fn Mark.label(self) -> Text {
     :at_risk => "At risk"
     :being_copied(copier) => words.is_copying(copier)
     :can_copy => "You can copy it"
-    :waived(has_other_holders) => if has_other_holders { "Your part is free" } else { "Free to rivals" }
+    :waived(has_other_holders) => if has_other_holders {
+      "Your part is free"
+    } else {
+      "Free to rivals"
+    }
   }
 }

@@ -33,7 +33,9 @@ pub view Waiver(invention: Invention, patent: Patent) {
       </p>
     </div>
     if not @other_holders.is_empty() {
-      <p class="others">"Rivals would still pay the part that goes to {words.listed(@other_holders)}."</p>
+      <p class="others">
+        "Rivals would still pay the part that goes to {words.listed(@other_holders)}."
+      </p>
     }
   }
 }
