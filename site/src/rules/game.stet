@@ -568,17 +568,12 @@ fn Game.take_turns(edit self) {
 
     prove not order[..at].has(rival) and rival != :you
     spec before = self
-    proof year_rules.still_within_reach(
-      old @registry,
-      @registry,
-      rival,
-      old @cash(rival),
-      @cash(rival),
-      @year,
-    )
     prove if is_idle(old @registry, rival) { is_idle(@registry, rival) }
     @take_turn(rival)
-    prove has_had_its_turn(old self, @registry, rival)
+    prove has_had_its_turn(old self, @registry, rival) by {
+      year_rules.turn_counts_from_the_start(old self, before, @registry, rival)
+    }
+
     prove every other: Workshop {
       if has_had_its_turn(old self, before.registry, other) {
         has_had_its_turn(old self, @registry, other)

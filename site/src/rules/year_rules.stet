@@ -147,7 +147,7 @@ pub spec fn was_let_out_on_time(invention: Invention, work: Work, year: Int) -> 
 }
 
 // What one rival begins changes neither another's prices nor its access.
-pub proof fn still_within_reach(
+proof fn still_within_reach(
   before: Registry,
   after: Registry,
   rival: Workshop,
@@ -170,6 +170,32 @@ pub proof fn still_within_reach(
 
   prove every it: Invention {
     prospects.full_price(after, rival, it, year) == prospects.full_price(before, rival, it, year)
+  }
+}
+
+// A rival's turn counts for the whole year, whatever earlier rivals began.
+pub proof fn turn_counts_from_the_start(
+  start: Game,
+  before: Game,
+  after: Registry,
+  rival: Workshop,
+) {
+  require only_begins(start.registry, before.registry), only_begins(before.registry, after)
+  require before.year == start.year, before.cash(rival) >= start.cash(rival)
+  require if is_idle(start.registry, rival) { is_idle(before.registry, rival) }
+  require has_had_its_turn(before, after, rival)
+  claim has_had_its_turn(start, after, rival)
+
+  still_within_reach(
+    start.registry,
+    before.registry,
+    rival,
+    start.cash(rival),
+    before.cash(rival),
+    start.year,
+  )
+  prove every it: Invention {
+    if takes_up(before.registry, after, rival, it) { takes_up(start.registry, after, rival, it) }
   }
 }
 
