@@ -568,7 +568,7 @@ fn Game.take_turns(edit self) {
 
     prove not order[..at].has(rival) and rival != :you
     spec before = self
-    prove if is_idle(old @registry, rival) { is_idle(@registry, rival) }
+    proof year_rules.still_idle(old @registry, @registry, rival)
     @take_turn(rival)
     prove has_had_its_turn(old self, @registry, rival) by {
       year_rules.turn_counts_from_the_start(old self, before, @registry, rival)

@@ -141,6 +141,8 @@ pub proof fn evens_out(patent: Patent, holder: Workshop, owed: Int, from: Int) {
   spec age = from - patent.granted
   spec before = owed * patent.holders.count(it => Int(it) < Int(holder))
   spec share = owed * patent.quarters_of(holder)
+
+  // Each year's part is the difference between two rounded running totals.
   prove every year in from..from + 4 {
     paid_to(patent.split(owed, year), holder)
       == rounded(before + share, year - patent.granted) - rounded(before, year - patent.granted)

@@ -173,6 +173,12 @@ proof fn still_within_reach(
   }
 }
 
+// What other rivals begin takes up none of this one's bench.
+pub proof fn still_idle(before: Registry, after: Registry, rival: Workshop) {
+  require only_begins(before, after), not has_begun(before, after, rival)
+  claim if is_idle(before, rival) { is_idle(after, rival) }
+}
+
 // A rival's turn counts for the whole year, whatever earlier rivals began.
 pub proof fn turn_counts_from_the_start(
   start: Game,
