@@ -64,8 +64,9 @@ it back in that year, and after that it's for good. Rivals never do it with thei
   town's royalties. The ticket didn't mention quarters, and the brief has royalties split exactly
   among the rights holders.
 
-While the patent lasts, its card says since when you've let rivals off, and the web marks it. The
-Gazette reports it. Games that were saved before there was such a button go on as they were.
+The code calls this *waiving* the patent. While the patent lasts, its card says since when you've let
+rivals off, and the web marks it *Free to rivals*, or *Your part is free* if a rival holds a quarter.
+The Gazette reports it. Games that were saved before there was such a button go on as they were.
 
 ## The rules that it keeps
 
@@ -78,7 +79,8 @@ you've found, and to whatever is patented, published or out.
 - Proved: you can fund an experiment just when nobody has begun it and you have that access, a free
   bench, the time and the money. The same goes for a copy of a rival's secret that nobody has copied.
   Whoever begins either pays the experiment's full price, with a licence fee for each patent in force
-  that another workshop invented (`rules/game.stet`, `rules/prospects.stet`).
+  that another workshop invented, less your part of it if you've let rivals off (`rules/game.stet`,
+  `rules/prospects.stet`).
 - Proved: no workshop has more experiments and copies than benches, which is one for a rival, and one
   to four for you. Nothing is discovered before its stated years have passed. These are claims on the
   game's and the registry's types.
@@ -122,7 +124,8 @@ craze or expiry.
 says "until 1844". It pays for 1843, and not for 1844. Each royalty and licence fee is split in whole
 pounds, in the order you, Quill, Thorne, Bellamy, Voss, Okoro, and each passes its leftover fraction
 to the next. The split begins with nothing in hand in the year of the grant, then ¼ of a pound, ½, ¾,
-nothing again and so on, whatever is sold. That fraction is left at the end, and isn't paid.
+nothing again and so on, whatever is sold. That fraction is left at the end, and isn't paid. Letting
+rivals use a patent free changes no split, and only leaves your own part of a rival's sum unpaid.
 
 - Proved: a patent expires 14 years after it's granted, and no change to the registry moves that
   year, even when a quarter is sold. The books never have a royalty or a licence fee for that year
@@ -132,19 +135,34 @@ nothing again and so on, whatever is sold. That fraction is left at the end, and
   patented device's demand. A copier is a maker once its copy is finished. Only the patent's inventor
   is excused, even after selling quarters, and a workshop that has bought one isn't. There are no
   other royalties (`rules/royalty_rules.stet`, `rules/prospects.stet`).
-- Proved: each of those sums is paid out to the last pound, to the patent's holders alone, and each
-  gets less than a pound more or less than its exact share. The odd pounds go round as above, so
-  over any four years running with the same sum and holders, each gets exactly its share
+- Proved: each of those sums is split to the last pound, among the patent's holders alone, and each
+  part is less than a pound more or less than its exact share. The odd pounds go round as above, so
+  over any four years running with the same sum and holders, each part comes to exactly its share
   (`rules/patent.stet`).
-- Proved: ending a year puts all those royalties into the books, with the rest of the income that
-  was due. Skipping ahead passes no year without ending it in that way. Before 1871 neither is
-  refused, and each passes at least a year (`rules/game.stet`).
+- Proved: ending a year puts all those royalties into the books, but for any part that you've let
+  rivals off, with the rest of the income that was due. Skipping ahead passes no year without ending
+  it in that way. Before 1871 neither is refused, and each passes at least a year (`rules/game.stet`).
 - Proved: a bid for a quarter comes from the richest rival, and an offer from the poorest that has
   one to spare (`rules/broker.stet`). A deal moves one quarter and books its price, and the
   inventor's first quarter never moves.
 - Only tested: a device's demand and each maker's sales and orders, from which the royalties are
   worked out. So are lectures and the trade, a quarter's price, when there's a deal to be had, and
   that no quarter moves without one.
+
+**Once you've let rivals use a patent free, none pays you a licence fee or a royalty under it again.
+A game in which you never do so plays as it did before there was such a button.**
+
+- Proved: no move takes that back, or adds such a payment to the books. That's a claim on the game's
+  type, so it holds whoever has the quarters (`rules/waiver_rules.stet`).
+- Proved: nothing else is left unpaid. The town's royalties, the other holders' parts and the sums
+  under other patents are all paid, and a rival's price falls by just your part of the fee
+  (`rules/income.stet`, `rules/prospects.stet`).
+- Proved: you can do it just when it's your own patent, in force, before 1871, and you haven't done so
+  yet. It moves no money, and changes neither the patent's term nor its holders. A new game has no
+  such patent, no other move makes one, and a rival's patent never is one (`rules/game.stet`,
+  `rules/registry.stet`).
+- Only tested: the sum that the card says you'd give up, that your 60% and a quarter's price stay as
+  they were, and Undo. So is that a game without it plays as before, by the recorded games.
 
 **You get the choice for every discovery, even one that arrives in 1871.** Those last answers are all
 that can be done in that year, and the ending waits for them and counts them. Undo asks again, but
@@ -175,11 +193,11 @@ over, which leaves only Undo, and that each workshop's cash is the sum of its re
 a payer has the money is checked on every payment, so cash is never negative. The proofs are about
 calls that return, and don't rule out a panic.
 
-Simulated players play whole games in generated towns, and copy and trade quarters as they go. After
-each move, the game is compared with a plain model that calls none of its rules (`rules/audit.tests`,
-`rules/model.tests`). That checks which moves are refused, every payment, where a skip stops, and
-that each rival took the affordable project with the best return. The model does share the seeded
-web, which has its own tests.
+Simulated players play whole games in generated towns, and copy, trade quarters and let rivals off as
+they go. After each move, the game is compared with a plain model that calls none of its rules
+(`rules/audit.tests`, `rules/model.tests`). That checks which moves are refused, every payment, where
+a skip stops, and that each rival took the affordable project with the best return. The model does
+share the seeded web, which has its own tests.
 
 Everything that the page draws is only tested, as are the honours and who profited from whom. Page
 tests read its figures, lists and drawings back, and compare them with sums worked by hand. They
