@@ -70,6 +70,9 @@ The Gazette reports it. Games that were saved before there was such a button go 
 
 ## The rules that it keeps
 
+The proofs are about the game's rules, and don't rule out a panic. Every figure and drawing on the
+page is only tested, as are the honours and who profited from whom.
+
 **Nobody develops an invention without access to all its prerequisites.** You have access to what
 you've found, and to whatever is patented, published or out.
 
@@ -77,15 +80,17 @@ you've found, and to whatever is patented, published or out.
   prerequisite. This is a claim on the type that records all work, so no move can break it
   (`rules/registry.stet`).
 - Proved: you can fund an experiment just when nobody has begun it and you have that access, a free
-  bench, the time and the money. The same goes for a copy of a rival's secret that nobody has copied.
-  Whoever begins either pays the experiment's full price, with a licence fee for each patent in force
-  that another workshop invented, less your part of it if you've let rivals off (`rules/game.stet`,
-  `rules/prospects.stet`).
+  bench, the time and the money. The same goes for a copy of a rival's secret that nobody has copied
+  (`rules/game.stet`).
+- Proved: whoever begins either pays the experiment's full price. That includes a licence fee for each
+  prerequisite that's under another inventor's patent, less any part that you've let rivals off
+  (`rules/prospects.stet`).
 - Proved: no workshop has more experiments and copies than benches, which is one for a rival, and one
   to four for you. Nothing is discovered before its stated years have passed. These are claims on the
   game's and the registry's types.
 - Proved: expanding moves you up one step, for its listed price (`rules/game.stet`).
-- Only tested: that a discovery doesn't arrive late, and the list of the premises' prices.
+- Only tested: that a discovery doesn't arrive late, that you can expand whenever you can afford to,
+  and the list of the premises' prices.
 
 **A secret opens only when its inventor lets it out or in its copy's stated year, and nothing is ever
 both copied and patented.**
@@ -100,9 +105,11 @@ both copied and patented.**
   patented or published in that year, as you chose. Before 1871 you can always publish it, even while
   it's being copied (`play` in `rules/game.stet`).
 - Proved: the rivals who put your secret at risk are just those with the bench, access, time and
-  money to begin a copy now (`would_be_copiers` in `rules/game.stet`).
+  money to begin a copy now (`would_be_copiers` in `rules/game.stet`). That doesn't make an unmarked
+  secret safe. A licence fee that a rival is paid as the year ends can still let it begin a copy.
 - Only tested: that a rival does let its secret out when its year comes, and in which way. So are
-  where Skip ahead stops, and that a copy brings no question or renown.
+  that you can still patent an older secret that nobody has copied, where Skip ahead stops, and that
+  a copy brings no question or renown.
 
 **Rivals pursue the affordable project with the best return they can see.** A return is what the
 invention would add to this year's income on the rival's usual terms, for each pound of its price.
@@ -136,9 +143,8 @@ rivals use a patent free changes no split, and only leaves your own part of a ri
   is excused, even after selling quarters, and a workshop that has bought one isn't. There are no
   other royalties (`rules/royalty_rules.stet`, `rules/prospects.stet`).
 - Proved: each of those sums is split to the last pound, among the patent's holders alone, and each
-  part is less than a pound more or less than its exact share. The odd pounds go round as above, so
-  over any four years running with the same sum and holders, each part comes to exactly its share
-  (`rules/patent.stet`).
+  part is within a pound of its exact share. The odd pounds go round as above, so over any four years
+  running with the same sum and holders, each part comes to exactly its share (`rules/patent.stet`).
 - Proved: ending a year puts all those royalties into the books, but for any part that you've let
   rivals off, with the rest of the income that was due. Skipping ahead passes no year without ending
   it in that way. Before 1871 neither is refused, and each passes at least a year (`rules/game.stet`).
@@ -152,17 +158,19 @@ rivals use a patent free changes no split, and only leaves your own part of a ri
 **Once you've let rivals use a patent free, none pays you a licence fee or a royalty under it again.
 A game in which you never do so plays as it did before there was such a button.**
 
-- Proved: no move takes that back, or adds such a payment to the books. That's a claim on the game's
-  type, so it holds whoever has the quarters (`rules/waiver_rules.stet`).
+- Proved: no move takes that back, or has a rival pay you such a fee or royalty
+  (`rules/waiver_rules.stet`). That covers only your own part. Rivals still pay for every quarter
+  that a rival holds, even one that you sell afterwards.
 - Proved: nothing else is left unpaid. The town's royalties, the other holders' parts and the sums
   under other patents are all paid, and a rival's price falls by just your part of the fee
   (`rules/income.stet`, `rules/prospects.stet`).
 - Proved: you can do it just when it's your own patent, in force, before 1871, and you haven't done so
-  yet. It moves no money, and changes neither the patent's term nor its holders. A new game has no
-  such patent, no other move makes one, and a rival's patent never is one (`rules/game.stet`,
+  yet. It moves no money, and changes neither the patent's term nor its holders. Only your pressing
+  the button lets rivals off, and never under a rival's patent (`rules/game.stet`,
   `rules/registry.stet`).
-- Only tested: the sum that the card says you'd give up, that your 60% and a quarter's price stay as
-  they were, and Undo. So is that a game without it plays as before, by the recorded games.
+- Only tested: the sum that the card says you'd give up, Undo, and that your 60%, your renown and a
+  quarter's price stay as they were. Recorded games test that a game plays as before if you never
+  press the button.
 
 **You get the choice for every discovery, even one that arrives in 1871.** Those last answers are all
 that can be done in that year, and the ending waits for them and counts them. Undo asks again, but
@@ -174,24 +182,24 @@ Accounts then say.
   of the three answers. The question stays until you answer it or end the year, and the game isn't
   over while one is open. In 1871 every other move is refused, nobody's cash changes, and no
   invention changes unless you were being asked about it (`play` in `rules/game.stet`).
-- Only tested: that the page puts each open question to you, that those of 1871 are just that year's
-  discoveries, that the honours count the answers, and Undo and reloading.
+- Only tested: that the page puts each open question to you, what it says each answer would earn,
+  that the questions of 1871 are just that year's discoveries, that the honours count the answers,
+  and Undo and reloading.
 
 **A saved game continues exactly as you left it, or you're told that it can't.** A save names its
 rules. If it has moves, it can't be continued when it names other rules or none, or when a move is
 refused or can't be read. The title then says so and why, and fills in the town's number. The save
 stays as it is until you open the laboratory.
 
-- Proved: a replay only gives a game if the save has no moves or names today's rules, and as many
-  moves were played as it has, with none refused. It fails for no other cause. Neither a move nor
-  Undo changes a save that fails to replay (`rules/history.stet`).
+- Proved: a save with moves is continued just when it names today's rules and its replay refuses no
+  move. The replay plays as many moves as were saved. Neither a move nor Undo changes a save that
+  fails to replay (`rules/history.stet`).
 - Only tested: that the replay is the game that you left, saves that can't be read, and all that the
   title does. Nothing proves that a change of rules was given a new number.
 
 It's also proved that a refused move changes nothing, that every move is refused once the game is
 over, which leaves only Undo, and that each workshop's cash is the sum of its recorded payments. That
-a payer has the money is checked on every payment, so cash is never negative. The proofs are about
-calls that return, and don't rule out a panic.
+a payer has the money is checked on every payment, so cash is never negative.
 
 Simulated players play whole games in generated towns, and copy, trade quarters and let rivals off as
 they go. After each move, the game is compared with a plain model that calls none of its rules
@@ -199,9 +207,8 @@ they go. After each move, the game is compared with a plain model that calls non
 a skip stops, and that each rival took the affordable project with the best return. The model does
 share the seeded web, which has its own tests.
 
-Everything that the page draws is only tested, as are the honours and who profited from whom. Page
-tests read its figures, lists and drawings back, and compare them with sums worked by hand. They
-also undo each move of two games, and check that Tab reaches whatever has a tooltip.
+Page tests read the page's figures, lists and drawings back, and compare them with sums worked by
+hand. They also undo each move of two games, and check that Tab reaches whatever has a tooltip.
 
 A card or a family-tree idea that Tab reaches comes into view, however the chart is zoomed. That's
 tested by measuring each stop in Chromium, on four screens.
@@ -220,8 +227,7 @@ within two pixels, at eight widths.
 
 - An invention belongs to the first workshop to begin it, and you pick before the rivals each year.
   A secret leaks only by a copy, and each rival lets its own out after a set number of years.
-- *At risk* goes by the money that a rival has now. A licence fee that it's paid as the year ends,
-  before its own turn, can still let it copy a secret that wasn't marked.
+- *At risk* goes by the money that a rival has now, and not by what it may have when its turn comes.
 - In the family tree, an idea's size and its lines count its copier's takings and royalties too. The
   copier's mark appears in the year that the copy is finished.
 - To sell a discovery is to patent it. Anyone may then buy a licence, and three of the patent's four
