@@ -1,5 +1,6 @@
-import test_tabs { css, open_tab }
+import test_tabs { BrowserTab, css, open_tab }
 import ../helpers { figure, fund, go_to, history_until, new_tab, resume, started_tab }
+import ../rules/history { History }
 
 with test_tabs
 
@@ -18,6 +19,66 @@ test "the income becomes what the choice promised" {
   (choice, expected) =
     each(("Keep it secret", "£155"), ("Sell licences", "£152"), ("Publish it", "£176"))
   expect figure(new_tab(choice), "income") == expected
+}
+
+const answers: List<Text> = ["Keep it secret", "Sell licences", "Publish it"]
+
+// In town 94, the Rocking engine is built on two rivals' patents. The player buys these quarters of
+// them, and is asked about the engine in 1828.
+fn asked_about_the_engine(of_wheel: Int, of_wire: Int) -> BrowserTab {
+  tab = resume(History(94, [:disclose(:wire, :publish)]))
+  go_to(tab, 1825)
+  for (patented, quarters) in [("Spur wheel", of_wheel), ("Silk-covered wire", of_wire)] {
+    tab.click(patented)
+    for _ in 0..quarters { tab.click(css("#buy")) }
+  }
+
+  fund(tab, "Rocking engine")
+  go_to(tab, 1828)
+  tab
+}
+
+test "the royalties owed in a question leave out the player's own quarters" {
+  tab = asked_about_the_engine(3, 3)
+  expect tab.texts(css(".choice .parts")) == [
+    "£60 sales · −£9 royalties owed",
+    "£36 sales · £15 royalties · −£5 royalties owed",
+    "£24 sales · £20 lectures · −£3 royalties owed",
+  ]
+}
+
+test "a question's figures differ as the incomes do, however many quarters the player holds" {
+  (of_wheel, of_wire, figures, incomes) = each(
+    (3, 3, ["£51", "£46", "£41"], ["£325", "£320", "£315"]),
+    (0, 1, ["£29", "£34", "£32"], ["£297", "£302", "£300"]),
+    (0, 0, ["£24", "£31", "£30"], ["£290", "£297", "£296"]),
+  )
+  tab = asked_about_the_engine(of_wheel, of_wire)
+  expect tab.texts(css(".choice strong")) == figures.map(it => Text(it))
+  for at, answer in answers {
+    tab.click(answer)
+    expect figure(tab, "income") == incomes[at]
+    tab.click("Undo")
+  }
+}
+
+test "so do the figures for an older secret" {
+  (answer, income) = each((answers[0], "£326"), (answers[1], "£321"), (answers[2], "£311"))
+  tab = asked_about_the_engine(3, 3)
+  tab.click("Keep it secret")
+  go_to(tab, 1830)
+  tab.click("License or publish it…")
+  expect tab.texts(css(".choice strong")) == ["£51", "£46", "£36"]
+  tab.click(answer)
+  expect figure(tab, "income") == income
+}
+
+test "the accounts show what the player pays to their own quarters going out and coming in" {
+  tab = asked_about_the_engine(3, 3)
+  for button in ["Keep it secret", "Accounts"] { tab.click(button) }
+  expect tab.texts(css("tr:has([aria-label='Show Rocking engine']) .amount"))
+    == ["£60", "£0", "£0", "£0", "−£36", "£24"]
+  expect tab.is_visible("With £140 from making instruments, that's £325 a year.")
 }
 
 test "rivals only begin experiments once the wire is out" {
