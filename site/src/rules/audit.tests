@@ -6,6 +6,7 @@ import ./helpers { Style, next_move }
 import ./inventions { Invention }
 import ./legacy
 import ./model { Model, Stop }
+import ./registry { Disclosure }
 import ./web { Seed, Web }
 import ./workshops { Workshop }
 
@@ -281,4 +282,65 @@ test "the audited skips stop for each cause by itself" {
   }
 
   expect Stop.all.filter(stop => not seen.has(stop)).is_empty()
+}
+
+// Something that bore on a question's figures.
+type Circumstance = owed_to_others | owed_to_yourself | had_orders | was_being_copied | was_in_1871
+
+// Each answer's figure is as far from the secret's as the player's income would then be.
+fn audit_question(game: Game, secret: Invention, edit seen: Set<Circumstance>) {
+  figure_for = earnings.earnings_on_terms(game.registry, game.premises, secret, _, game.year)
+  kept = figure_for(none)
+  before = Model.of(game)
+  for way in Disclosure.all {
+    var after = copy before
+    if after.play(:disclose(secret, way)) {
+      expect figure_for(way).total() - kept.total()
+        == after.net_income(:you) - before.net_income(:you)
+      if game.is_time_up() { seen.add(:was_in_1871) }
+    }
+  }
+
+  for payment in game.payments_due() {
+    if payment.payer == :workshop(:you) and payment.reason is :royalty(_, it) and it == secret {
+      seen.add(if payment.payee == payment.payer { :owed_to_yourself } else { :owed_to_others })
+    }
+  }
+
+  if kept.orders > 0 { seen.add(:had_orders) }
+  if game.registry.is_copied(secret) { seen.add(:was_being_copied) }
+}
+
+// A secret is tried whenever it's asked about, and again in each year that it's kept.
+fn audit_questions(seed: Seed, style: Style, edit seen: Set<Circumstance>) {
+  var game = Game(Web(seed)), rng = random.new(seed)
+  while not game.is_over() {
+    move = whimsical_move(game, style, true, edit rng)
+    for it in Invention.all {
+      if game.undecided.has(it) or (move == :end_year and game.registry.is_secret_of(:you, it)) {
+        audit_question(game, it, edit seen)
+      }
+    }
+
+    _ = accepts(edit game, move)
+  }
+}
+
+test "in any town, a question's figures differ by just what the player's income would" (
+  seed: Seed,
+  style: Style,
+) {
+  set_time_limit(120s)
+  var seen = Set<Circumstance>()
+  audit_questions(seed, style, edit seen)
+}
+
+test "the audited questions meet each circumstance that bears on their figures" {
+  set_time_limit(120s)
+  var seen = Set<Circumstance>()
+  for seed in [1, 2, 3, 94, 1821] {
+    for style in Style.all { audit_questions(seed, style, edit seen) }
+  }
+
+  expect Circumstance.all.filter(it => not seen.has(it)).is_empty()
 }

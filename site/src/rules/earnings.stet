@@ -3,7 +3,8 @@ import ./books { Payment, Reason }
 import ./calendar
 import ./income
 import ./inventions { Invention }
-import ./registry { Registry }
+import ./prospects
+import ./registry { Disclosure, Registry }
 import ./workshops { Premises }
 
 // `owed` is what's paid in royalties under the patents that the invention builds on.
@@ -32,6 +33,18 @@ pub fn earnings(
     },
     owed: sum_for(paid, it => it is :royalty(_, used_in) and used_in == invention),
   }
+}
+
+// What one of the player's secrets would bring on these terms, as its question says. None stands
+// for keeping it secret.
+pub fn earnings_on_terms(
+  registry: Registry,
+  premises: Premises,
+  secret: Invention,
+  terms: Disclosure?,
+  year: Int,
+) -> Earnings {
+  earnings(prospects.supposing(registry, :you, secret, terms, year), premises, secret, year)
 }
 
 fn sum_for(payments: [Payment], is_wanted: fn(Reason) -> Bool) -> Int {

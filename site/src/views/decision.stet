@@ -2,7 +2,7 @@
 // it.
 import icons { Icon }
 import widgets/dialog
-import ../rules/earnings { earnings }
+import ../rules/earnings { earnings_on_terms }
 import ../rules/game { goodwill_years }
 import ../rules/income
 import ../rules/inventions { Invention }
@@ -117,8 +117,7 @@ view Choice(
   children: view(),
 ) {
   live game = session.game
-  live imagined = prospects.supposing(@game.registry, :you, invention, terms, @game.year)
-  live earned = earnings(@imagined, @game.premises, invention, @game.year)
+  live earned = earnings_on_terms(@game.registry, @game.premises, invention, terms, @game.year)
   live parts = [
     ("sales", @earned.sales + @earned.orders),
     ("royalties", @earned.royalties),
