@@ -186,6 +186,13 @@ Accounts then say.
   that the questions of 1871 are just that year's discoveries, that the honours count the answers,
   and Undo and reloading.
 
+**A question's figures differ from each other by exactly what your income would.** Its *royalties
+owed* are only what goes to other holders. The Accounts also show what you pay to your own quarters,
+as going out under the device and coming in under the patent.
+
+- Only tested: for each secret in each year of generated games, against the plain model's income
+  after each answer (`rules/audit.tests`).
+
 **A saved game continues exactly as you left it, or you're told that it can't.** A save names its
 rules. If it has moves, it can't be continued when it names other rules or none, or when a move is
 refused or can't be read. The title then says so and why, and fills in the town's number. The save

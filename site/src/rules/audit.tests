@@ -338,7 +338,7 @@ test "in any town, a question's figures differ by just what the player's income 
 test "the audited questions meet each circumstance that bears on their figures" {
   set_time_limit(120s)
   var seen = Set<Circumstance>()
-  for seed in [1, 2, 3, 94, 1821] {
+  for seed in 1..=20 {
     for style in Style.all { audit_questions(seed, style, edit seen) }
   }
 

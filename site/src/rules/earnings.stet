@@ -12,13 +12,38 @@ pub data Earnings { sales: Int, orders: Int, royalties: Int, lectures: Int, owed
 
 pub fn Earnings.total(self) -> Int { @sales + @orders + @royalties + @lectures - @owed }
 
+// What the player pays to their own quarters is both owed by the device and among the royalties of
+// the patent, as the Accounts show it.
 pub fn earnings(
   registry: Registry,
   premises: Premises,
   invention: Invention,
   year: Int,
 ) -> Earnings {
-  payments = income.payments(registry, premises, year)
+  earnings_among(income.payments(registry, premises, year), registry, premises, invention)
+}
+
+// What one of the player's secrets would bring on these terms, as its question says. None stands
+// for keeping it secret. What they'd pay to their own quarters comes straight back, so it isn't
+// owed.
+pub fn earnings_on_terms(
+  registry: Registry,
+  premises: Premises,
+  secret: Invention,
+  terms: Disclosure?,
+  year: Int,
+) -> Earnings {
+  imagined = prospects.supposing(registry, :you, secret, terms, year)
+  changing_hands = income.payments(imagined, premises, year).filter(it => it.payer != it.payee)
+  earnings_among(changing_hands, imagined, premises, secret)
+}
+
+fn earnings_among(
+  payments: [Payment],
+  registry: Registry,
+  premises: Premises,
+  invention: Invention,
+) -> Earnings {
   received = payments.filter(payment => payment.payee == :workshop(:you))
   paid = payments.filter(payment => payment.payer == :workshop(:you))
   is_yours = registry.discovery(invention)?.owner == :you
@@ -33,18 +58,6 @@ pub fn earnings(
     },
     owed: sum_for(paid, it => it is :royalty(_, used_in) and used_in == invention),
   }
-}
-
-// What one of the player's secrets would bring on these terms, as its question says. None stands
-// for keeping it secret.
-pub fn earnings_on_terms(
-  registry: Registry,
-  premises: Premises,
-  secret: Invention,
-  terms: Disclosure?,
-  year: Int,
-) -> Earnings {
-  earnings(prospects.supposing(registry, :you, secret, terms, year), premises, secret, year)
 }
 
 fn sum_for(payments: [Payment], is_wanted: fn(Reason) -> Bool) -> Int {
