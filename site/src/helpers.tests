@@ -1,5 +1,5 @@
 import json
-import test_tabs { BrowserTab, css, open_tab, role, wait }
+import test_tabs { BrowserTab, css, open_blank_tab, open_tab, role, wait }
 import ./rules/game { Game, Move }
 import ./rules/helpers as players
 import ./rules/history { History }
@@ -57,6 +57,15 @@ pub fn resume(history: History) -> BrowserTab {
   tab = open_tab("/")
   tab.store(:local, "twitching-wire", json.encode(history))
   tab.reload()
+  tab
+}
+
+pub fn resume_on_touch_screen(history: History, width: Int, height: Int) -> BrowserTab {
+  tab = open_blank_tab()
+  tab.add_touch_screen()
+  tab.resize(width, height)
+  tab.store(:local, "twitching-wire", json.encode(history))
+  tab.visit("/")
   tab
 }
 
