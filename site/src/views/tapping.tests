@@ -1,6 +1,6 @@
 // Someone who goes on tapping Next year or Skip ahead, and hasn't noticed that a question has come.
-import test_tabs { BrowserTab, css, wait }
-import ../helpers { figure, resume_on_touch_screen }
+import test_tabs { BoundingBox, BrowserTab, css, wait }
+import ../helpers { figure, history_until, resume_on_touch_screen, screens }
 import ../rules/history { History }
 
 with test_tabs
@@ -53,4 +53,37 @@ test "each answer takes one tap on a phone, and can be undone" {
     tab.tap("Undo")
     expect figure(tab, "discovery") == "Constant cell"
   }
+}
+
+// A browser gives a tap to a control that's a little way off, if there's none under the finger.
+fn with_room_for_a_finger(box: BoundingBox) -> BoundingBox {
+  BoundingBox { ..box, y: box.y - 16.0, height: box.height + 32.0 }
+}
+
+test "on any screen, no part of a question is where the buttons that brought it up were" {
+  set_time_limit(120s)
+
+  // The top bar's figures are at their shortest, at their longest, and about to say "the end".
+  history = each(
+    History(1821, [:disclose(:wire, :patent), :fund(:cell), :end_year]),
+    history_until(1869),
+    history_until(1870, :secretive, seed: 81),
+  )
+  tab = resume_on_touch_screen(history, 390, 664)
+  var places = List<List<BoundingBox>>()
+  for (width, height) in screens {
+    tab.resize(width, height)
+    places.push(["Next year", "Skip ahead"].map(it => with_room_for_a_finger(tab.bounding_box(it))))
+  }
+
+  tab.tap("Next year")
+  var covered = List<(Int, Int)>()
+  for at, (width, height) in screens {
+    tab.resize(width, height)
+    question = tab.bounding_box(css("dialog"))
+    expect 0.0 <= question.y and question.y + question.height <= F64(height)
+    if places[at].any(place => place.overlaps(question)) { covered.push((width, height)) }
+  }
+
+  expect covered == []
 }
