@@ -193,6 +193,12 @@ as going out under the device and coming in under the patent.
 - Only tested: for each secret in each year of generated games, against the plain model's income
   after each answer (`rules/audit.tests`).
 
+**Tapping where Next year or Skip ahead is never answers a question that it brought up.** A question
+opens clear of their bar, and scrolls if it doesn't fit in the rest of the screen.
+
+- Only tested: by tapping in Chromium's emulation of phones, and by measuring there on 18 screens
+  from 320 by 568 up, upright and on their sides (`views/tapping.tests`).
+
 **A saved game continues exactly as you left it, or you're told that it can't.** A save names its
 rules. If it has moves, it can't be continued when it names other rules or none, or when a move is
 refused or can't be read. The title then says so and why, and fills in the town's number. The save

@@ -26,6 +26,14 @@
   --popover: var(--panel);
 }
 
+/* Next year and Skip ahead stay on the screen, in a top bar of up to two rows or a phone's bottom
+   bar. This much of each edge holds that bar and a finger's breadth more. */
+:root { --top-bar-room: 7.5rem; --bottom-bar-room: 0.75rem; }
+
+@media (max-width: 46rem) {
+  :root { --top-bar-room: 0.75rem; --bottom-bar-room: 4.5rem; }
+}
+
 [data-owner="you"] { --owner: #f2c14e; }
 [data-owner="quill"] { --owner: #7db8ff; }
 [data-owner="thorne"] { --owner: #f58497; }

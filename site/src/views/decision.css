@@ -1,6 +1,9 @@
+/* A question keeps off the buttons that bring it up, so that one tap too many can't answer it. */
 .decision {
+  inset-block: var(--top-bar-room) var(--bottom-bar-room);
   width: min(52rem, 100vw - 1.5rem);
   max-width: none;
+  max-height: calc(100% - var(--top-bar-room) - var(--bottom-bar-room));
   padding: 1.5rem;
   border: 1px solid #6b5a2c;
   background: radial-gradient(circle at 50% 0, #3a3320, transparent 45%), var(--panel);
@@ -82,7 +85,12 @@ h2 { margin: 0; font-size: 2.1rem; line-height: 1.1; }
 .reckoning { font-size: 0.88rem; text-align: center; }
 .back { display: flex; margin: 0.5rem auto 0; }
 
-@media (max-width: 46rem) {
+/* A laptop's top bar has one row, and its screen has no height to spare. */
+@media (width > 79rem) and (pointer: fine) {
+  .decision { --top-bar-room: 4rem; }
+}
+
+@media (max-width: 46rem), (max-height: 30rem) {
   .decision { padding: 0.9rem; }
   .halo { display: none; }
   h2 { font-size: 1.6rem; }

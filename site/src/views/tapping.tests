@@ -1,6 +1,6 @@
 // Someone who goes on tapping Next year or Skip ahead, and hasn't noticed that a question has come.
 import test_tabs { BoundingBox, BrowserTab, css, wait }
-import ../helpers { figure, history_until, resume_on_touch_screen, screens }
+import ../helpers { figure, history_until, resume, resume_on_touch_screen, screens }
 import ../rules/history { History }
 
 with test_tabs
@@ -69,7 +69,7 @@ test "on any screen, no part of a question is where the buttons that brought it 
     history_until(1869),
     history_until(1870, :secretive, seed: 81),
   )
-  tab = resume_on_touch_screen(history, 390, 664)
+  tab = if each(true, false) { resume_on_touch_screen(history, 390, 664) } else { resume(history) }
   var places = List<List<BoundingBox>>()
   for (width, height) in screens {
     tab.resize(width, height)
