@@ -1,8 +1,9 @@
 // What the page says about how long a secret can still be licensed or published.
 import test_tabs { BrowserTab, css }
-import ../helpers { figure, fund, go_to, resume }
-import ../rules/game { Move }
+import ../helpers { figure, fund, go_to, history_until, resume }
+import ../rules/game { Game, Move }
 import ../rules/history { History }
+import ../rules/inventions { Invention }
 
 with test_tabs
 
@@ -48,4 +49,51 @@ test "How to play names the last year" {
   tab = resume(History(1, [:keep_secret(:wire)]))
   tab.click("How to play")
   expect tab.has_text(css("dialog"), "1870 is the last year to license or publish an older secret")
+}
+
+fn allows(take game: Game, move: Move) -> Bool {
+  game.play(move) catch _ { return false }
+  true
+}
+
+// The last year in which the rules let the player publish this, found by waiting until they don't.
+fn last_chance(take game: Game, secret: Invention) -> Int {
+  while allows(game, :disclose(secret, :publish)) { game.play(:end_year) }
+  game.year - 1
+}
+
+test "what a secret's card and question say of the time that's left is what the rules allow" {
+  set_time_limit(120s)
+
+  // In 1870 this player has secrets that nobody has copied, and one that's being copied.
+  history = history_until(each(1822, 1850, 1868, 1869, 1870), :secretive, seed: each(35, 44))
+  game = history.replay()
+  tab = resume(history)
+  secrets = Invention.all.filter(it => game.registry.is_secret_of(:you, it))
+  expect not secrets.is_empty()
+  if game.year == 1870 {
+    expect Set.of(secrets.map(it => game.registry.is_copied(it))).size == 2
+  }
+
+  for secret in secrets {
+    last = last_chance(game, secret)
+    can_license = allows(game, :disclose(secret, :patent))
+    ways = if can_license { "license or publish" } else { "publish" }
+    tab.press_in(secret.label, "enter")
+    tab.click(css("#card > button"))
+    question = tab.texts(css("dialog")).join("")
+    tab.press("escape")
+    for said in [question, figure(tab, "card")] {
+      expect said.contains("This is the last year to {ways} it.") == (game.year == 1870)
+      if said.contains("later") {
+        expect game.year < 1870 and said.contains("The last year for either is 1870.")
+      }
+
+      if game.year == 1870 {
+        expect last == 1870
+      } else if not can_license {
+        expect said.contains("Your last year to publish it is {last}.")
+      }
+    }
+  }
 }
