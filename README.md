@@ -186,6 +186,13 @@ Accounts then say.
   that the questions of 1871 are just that year's discoveries, that the honours count the answers,
   and Undo and reloading.
 
+**1870 is the last year to license or publish an older secret, and the page says so.** An earlier
+question names that year, as does *How to play*. In 1870 the question and each secret's card say that
+this is the last year. A secret that's being copied names its own last year, which may be sooner.
+Skip ahead doesn't stop just because it's 1870.
+
+- Only tested: those words, against what the rules go on to allow (`views/last_year.tests`).
+
 **A question's figures differ from each other by exactly what your income would.** Its *royalties
 owed* are only what goes to other holders. The Accounts also show what you pay to your own quarters,
 as going out under the device and coming in under the patent.

@@ -123,7 +123,7 @@ test "a question in 1870 still looks ahead" {
   expect ["year", "discovery"].map(id => figure(tab, id)) == ["1870", "Line transformer"]
 
   // That's £920 of sales, less 30% under Bellamy's patent.
-  for promise in ["£644 a year now", "publish it later", "stop in 1884", "lectures for life"] {
+  for promise in ["£644 a year now", "the last year to", "stop in 1884", "lectures for life"] {
     expect tab.has_text(css("dialog"), promise)
   }
 

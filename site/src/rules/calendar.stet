@@ -2,5 +2,6 @@
 pub const first_year = 1821
 pub const turns = 50
 pub const closing_year = first_year + turns
+pub const last_year = closing_year - 1
 
 pub type Year = Int where first_year <= it <= closing_year

@@ -2,6 +2,7 @@
 // it.
 import icons { Icon }
 import widgets/dialog
+import ../rules/calendar { last_year }
 import ../rules/earnings { earnings_on_terms }
 import ../rules/game { goodwill_years }
 import ../rules/income
@@ -44,8 +45,11 @@ pub view Decision(invention: Invention) {
           "The whole market is yours, and it stays a secret for good."
         } else if @replica is some(replica) {
           "The whole market is yours until {replica.due}. Then you keep {income.open_percent}% of it, with no renown, and anyone builds on it for free."
+        } else if @game.year == last_year {
+          "The whole market is yours, and once this year ends it stays a secret for good."
         } else {
-          "The whole market is yours, and no rival can build on it, unless one copies it. You can still publish it later, or license it if no copy has been begun."
+          "The whole market is yours, and no rival can build on it, unless one copies it. You can still publish it later, or license it if no copy has been begun. "
+          "The last year for either is {last_year}."
         }
       </Choice>
       if @replica is some(replica) {

@@ -1,5 +1,6 @@
 // The rules in full. Their numbers come from the code that applies them.
 import widgets/dialog
+import ../rules/calendar { closing_year, last_year }
 import ../rules/game { goodwill_years, longest_skip }
 import ../rules/income
 import ../rules/patent
@@ -18,6 +19,10 @@ pub view Handbook(on.close) {
         "You get all of a secret device's demand, and nobody else can build on it, but it can be copied. "
         "It's at risk when a rival has the bench, access, time and money to begin a copy now. "
         "Its card names those rivals, and the web marks what's at risk, being copied or out."
+      </dd>
+      <dd>
+        "You can let a secret out later, from its card, but {last_year} is the last year to license or publish an older secret, and Skip ahead may pass it by. "
+        "In {closing_year} you choose only for that year's discoveries."
       </dd>
       <dt>"Copying"</dt>
       <dd>

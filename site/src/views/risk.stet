@@ -1,5 +1,6 @@
-// Whether one of the player's secrets could be copied, or is being. Its card and its question both
-// say so.
+// Whether one of the player's secrets could be copied, or is being, and whether the time to let it
+// out is running short. Its card and its question both say so.
+import ../rules/calendar { last_year }
 import ../rules/game { Game }
 import ../rules/inventions { Invention }
 import ../rules/workshops
@@ -12,13 +13,18 @@ pub view Risk(secret: Invention) {
   <p class="risk" class.threatened={@game.is_at_risk(secret) or @game.registry.is_copied(secret)}>
     {warning(@game, secret)}
   </p>
+  if @game.year == last_year {
+    ways = if @game.registry.is_copied(secret) { "publish" } else { "license or publish" }
+    <p class="risk threatened">"This is the last year to {ways} it."</p>
+  }
 }
 
 fn warning(game: Game, secret: Invention) -> Text {
   if game.registry.works.get(secret)?.replica is some(replica) {
-    return "{words.is_copying(replica.copier)} it until {replica.due}, when it will be out. "
-      + "You can't sell licences, since nothing can be patented once a copy is begun. "
-      + "Your last year to publish it is {replica.due - 1}."
+    copying = "{words.is_copying(replica.copier)} it until {replica.due}, when it will be out. "
+      + "You can't sell licences, since nothing can be patented once a copy is begun."
+    if game.year == last_year { return copying }
+    return "{copying} Your last year to publish it is {replica.due - 1}."
   }
 
   names = game.would_be_copiers(secret).map(rival => Text(short_name(rival)))
