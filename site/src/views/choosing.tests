@@ -1,6 +1,6 @@
 // Choosing an invention, and then being able to see which one the card is about.
 import test_tabs { BrowserTab, css }
-import ../helpers { resume_on_touch_screen }
+import ../helpers { history_until, resume_on_touch_screen, screens }
 import ../rules/history { History }
 
 with test_tabs
@@ -28,4 +28,32 @@ test "on a phone, a link in the accounts shows its card's name, though that card
   tab = after_licensing_the_wire(390, 664)
   for control in ["Accounts", "Show Twitching wire"] { tab.tap(control) }
   expect shows_name(tab, "Twitching wire", 664)
+}
+
+test "on any screen, each kind of link shows its card's name, wherever the page was scrolled to" {
+  set_time_limit(120s)
+  (paper, link) = each(
+    ("Inventions", ".node[data-invention=cell]"),
+    ("Accounts", ".accounts tbody tr:last-child button"),
+    ("Inventions", "#card .links dd:last-child button:last-child"),
+    ("Inventions", ".threats li:last-child button"),
+  )
+  tab = resume_on_touch_screen(history_until(1845, :secretive), 390, 664)
+  tab.tap(paper)
+  var hidden_on = List<(Int, Int)>()
+  for (width, height) in screens {
+    tab.resize(width, height)
+    for distance in [-9000.0, 9000.0] {
+      tab.scroll_by(css(".turn"), 0.0, distance)
+      label = tab.name_of(css(link))
+
+      // A tap would scroll to the link first.
+      tab.fire_event(css(link), "click")
+      name = tab.texts(css("#card h2"))[0]
+      expect label.ends_with(name)
+      if not shows_name(tab, name, height) { hidden_on.push((width, height)) }
+    }
+  }
+
+  expect hidden_on == []
 }
