@@ -203,7 +203,7 @@ as going out under the device and coming in under the patent.
 **Tapping where Next year or Skip ahead is never answers a question that it brought up.** A question
 opens clear of their bar, and scrolls if it doesn't fit in the rest of the screen.
 
-- Only tested: by tapping in Chromium's emulation of phones, and by measuring there on 18 screens
+- Only tested: by tapping in Chromium's emulation of phones, and by measuring there on 19 screens
   from 320 by 568 up, upright and on their sides (`views/tapping.tests`).
 
 **A saved game continues exactly as you left it, or you're told that it can't.** A save names its
@@ -229,6 +229,9 @@ share the seeded web, which has its own tests.
 
 Page tests read the page's figures, lists and drawings back, and compare them with sums worked by
 hand. They also undo each move of two games, and check that Tab reaches whatever has a tooltip.
+
+Choosing an invention, in the web or by any link, leaves its card's name wholly in view and clear of
+the bars. That's tested by measuring it in Chromium, for each kind of link on 19 screens.
 
 A card or a family-tree idea that Tab reaches comes into view, however the chart is zoomed. That's
 tested by measuring each stop in Chromium, on four screens.

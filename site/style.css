@@ -30,6 +30,10 @@
    bar. This much of each edge holds that bar and a finger's breadth more. */
 :root { --top-bar-room: 7.5rem; --bottom-bar-room: 0.75rem; }
 
+@media (width > 84rem) {
+  :root { --top-bar-room: 4.5rem; }
+}
+
 @media (max-width: 46rem) {
   :root { --top-bar-room: 0.75rem; --bottom-bar-room: 4.5rem; }
 }

@@ -60,13 +60,13 @@ pub fn resume(history: History) -> BrowserTab {
   tab
 }
 
-// Phones from the smallest up, upright and on their sides, then both sides of each width at which
-// the layout changes, and then larger screens.
+// Phones from the smallest up, upright and on their sides, then the widths at which the layout
+// changes, and then larger screens.
 pub const screens: List<(Int, Int)> = [
   (320, 568), (360, 740), (390, 664), (412, 915), (430, 932),
   (568, 320), (667, 375), (740, 360), (844, 390), (932, 430),
   (736, 414), (737, 320), (1056, 500), (1057, 500), (1264, 600), (1265, 600),
-  (820, 1180), (1920, 1080),
+  (1345, 600), (820, 1180), (1920, 1080),
 ]
 
 pub fn resume_on_touch_screen(history: History, width: Int, height: Int) -> BrowserTab {

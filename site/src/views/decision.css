@@ -85,7 +85,7 @@ h2 { margin: 0; font-size: 2.1rem; line-height: 1.1; }
 .reckoning { font-size: 0.88rem; text-align: center; }
 .back { display: flex; margin: 0.5rem auto 0; }
 
-/* A laptop's top bar has one row, and its screen has no height to spare. */
+/* A laptop has no height to spare. If its top bar did wrap, only the header would lie over it. */
 @media (width > 79rem) and (pointer: fine) {
   .decision { --top-bar-room: 4rem; }
 }

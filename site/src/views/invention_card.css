@@ -3,8 +3,10 @@
   gap: 0.6rem;
   align-content: start;
   outline: none;
-  scroll-margin: 4.5rem;
 }
+
+/* Choosing an invention scrolls to these, and stops clear of the bars. */
+.invention, h2 { scroll-margin-block: var(--top-bar-room) var(--bottom-bar-room); }
 
 p, dl { margin: 0; }
 

@@ -23,7 +23,7 @@ pub view InventionCard(invention: Invention) {
   <section id="card" class="invention" tabindex="-1" aria-label="Selected invention">
     <header>
       <Icon name={emblem(invention)}/>
-      <h2>{invention.label}</h2>
+      <h2 id="card-name">{invention.label}</h2>
       <small>"{invention.branch.label} {invention.kind.name}"</small>
     </header>
     <p class="blurb">{lore.blurb(invention)}</p>

@@ -97,12 +97,6 @@ view Node(invention: Invention) {
   live marked = mark(session.game, invention)
   live lines = invention.label.cut_last(' ')
 
-  // On a narrow screen the invention's card is below the web, and may be out of sight.
-  fn choose() {
-    session.select(invention)
-    if Window.matches_media("(max-width: 66rem)") { Window.scroll_into_view("card") }
-  }
-
   <g
     class="node"
     role="button"
@@ -116,9 +110,9 @@ view Node(invention: Invention) {
     data-standing={@now.name}
     data-owner={@work?.owner.name}
     transform="translate({left(invention)} {top(invention)})"
-    on.click={choose()}
-    on.keydown.enter={choose()}
-    on.keydown.space.prevent={choose()}
+    on.click={session.select(invention)}
+    on.keydown.enter={session.select(invention)}
+    on.keydown.space.prevent={session.select(invention)}
   >
     <rect class="plate" width={card_width} height={card_height} rx="7"/>
     <Icon name={emblem(invention)} x="8" y="11"/>
