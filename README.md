@@ -236,6 +236,10 @@ the bars. That's tested by measuring it in Chromium, for each kind of link on 19
 A card or a family-tree idea that Tab reaches comes into view, however the chart is zoomed. That's
 tested by measuring each stop in Chromium, on four screens.
 
+In the family tree, no idea's words overlap another's. The wire's are beside it, and a copier's mark
+is narrowed if the next idea is close. That's tested by measuring 40 endings in Chromium, in the one
+font that the tests have.
+
 *Deals in quarters* are one of the four parts of *Who profited from whom*. They are a quarter's price,
 which the seller made from the buyer, and the town's royalties to any holder but the inventor, which
 that holder made from the inventor. What a workshop pays under a patent counts as licences and

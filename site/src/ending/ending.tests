@@ -49,7 +49,7 @@ test "looking back winds back the town and the tree" {
 test "the tree places an idea by its year, in its inventor's colour" {
   tab = after_one_patent()
   expect tab.attribute("Trace Constant cell", "transform")
-    == "translate({46 + 2 * 25} {58 + 5 * 110})"
+    == "translate({46 + 2 * 25} {68 + 5 * 110})"
   expect tab.attribute("Trace Constant cell", "data-owner") == "thorne"
   expect tab.attribute(css(".descent[data-link='wire cell']"), "data-owner") == "you"
 }

@@ -25,5 +25,7 @@
   text-anchor: middle;
 }
 
+.idea.root text { text-anchor: end; }
+
 .copier circle { fill: none; stroke: var(--owner); stroke-width: 2; stroke-dasharray: 4 2; }
 .idea .copier text { fill: var(--owner); font-size: 11px; font-style: italic; }

@@ -13,16 +13,32 @@ import ../views/words { pounds, short_name }
 const margin = 46
 const year_width = 25
 
+// The wire sits between two lanes, so its words go beside it, in this much more room on the left.
+const gutter = 74
+
 // The largest idea's name clears the copier's name above the largest idea in the next lane.
 const lane_height = 110
-const tree_width = 2 * margin + turns * year_width
+const tree_width = gutter + 2 * margin + turns * year_width
 const tree_height = Branch.all.size * lane_height + 70
 
 fn x_in(year: Int) -> Int { margin + (year - first_year) * year_width }
 
 fn place(game: Game, invention: Invention) -> (Int, Int) {
   half_lanes = if invention == :wire { Branch.all.size - 1 } else { 2 * Int(invention.branch) }
-  (x_in(game.registry.works[invention].found), 58 + half_lanes * lane_height / 2)
+  (x_in(game.registry.works[invention].found), 68 + half_lanes * lane_height / 2)
+}
+
+// "Copied by" is drawn at this width in any font, and is narrower if a neighbour in its lane is
+// close.
+fn credit_width(game: Game, invention: Invention, credit: Str) -> Int {
+  (x, y) = place(game, invention)
+  var width = 5 * credit.size
+  for other in lighting.found_by(game.registry, closing_year) {
+    (other_x, other_y) = place(game, other)
+    if other != invention and other_y == y { width = min(width, (other_x - x).abs() - 5) }
+  }
+
+  width
 }
 
 fn copier_by(game: Game, invention: Invention, year: Int) -> Workshop? {
@@ -53,7 +69,7 @@ pub view FamilyTree(game: Game, year: Int) {
     }
   </p>
   <ChartFrame label="Family tree of ideas" width={tree_width} height={tree_height} focus_x={0}>
-    <svg class="tree" data-chart viewBox="0 0 {tree_width} {tree_height}">
+    <svg class="tree" data-chart viewBox="{-gutter} 0 {tree_width} {tree_height}">
       for mark in 1825..closing_year by 5 {
         <path class="rule" d="M {x_in(mark)} 20 V {tree_height}"/>
         <text class="mark" x={x_in(mark)} y="13">{mark}</text>
@@ -101,9 +117,16 @@ view Idea(game: Game, invention: Invention, copier: Workshop?, is_chosen: Bool, 
 
   (x, y) = place(game, invention)
   credit = copier.map(it => "Copied by {short_name(it)}")
+  is_root = invention == :wire
+  (words_x, name_y, credit_y) = if is_root {
+    (-@radius - 8.0, -2.0, -18.0)
+  } else {
+    (0.0, @radius + 14.0, -@radius - 8.0)
+  }
 
   <g
     class="idea"
+    class.root={is_root}
     role="button"
     tabindex="0"
     aria-label="Trace {invention.label}"
@@ -117,12 +140,19 @@ view Idea(game: Game, invention: Invention, copier: Workshop?, is_chosen: Bool, 
   >
     <circle r={@radius}/>
     <g transform="scale(0.72) translate(-12 -12)"><Icon name={emblem(invention)}/></g>
-    <text y={@radius + 14.0}>{@lines.0}</text>
-    <text y={@radius + 27.0}>{@lines.1 else ""}</text>
+    <text x={words_x} y={name_y}>{@lines.0}</text>
+    <text x={words_x} y={name_y + 13.0}>{@lines.1 else ""}</text>
     if credit is some(label) {
       <g class="copier" data-owner={copier?.name}>
         <circle r={@radius + 3.5}/>
-        <text y={-@radius - 8.0}>{label}</text>
+        <text
+          x={words_x}
+          y={credit_y}
+          textLength={credit_width(game, invention, label)}
+          lengthAdjust="spacingAndGlyphs"
+        >
+          {label}
+        </text>
       </g>
     }
   </g>

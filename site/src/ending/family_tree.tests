@@ -39,8 +39,9 @@ test "no words overlap in the family tree, in any of these endings" {
   var crowded = List<Text>()
 
   // A secretive player has the most copies. In town 11 the wire's is just beside the Spur wheel,
-  // and in towns 17 and 29 two copied ideas of one branch are only three years apart.
-  seeds: List<Seed> = [1, 2, 3, 4, 7, 11, 12, 17, 29, 1821]
+  // and in towns 17 and 29 two copied ideas of one branch are only three years apart. In town 81
+  // a shrewd player's large copied idea is just under a year's mark.
+  seeds: List<Seed> = [1, 2, 3, 4, 7, 11, 12, 17, 29, 81]
   for seed in seeds {
     tab.store(:local, "twitching-wire", json.encode(history_until(1871, style, seed: seed)))
     expect tab.is_visible("Town number {seed}")
