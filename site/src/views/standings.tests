@@ -94,3 +94,9 @@ test "the player's row has both their experiments and their copies" {
   tab.click("Rivals")
   expect row(tab, "you")[0] == "At work on Iron magnet. Copying Thorne's Constant cell"
 }
+
+test "a return of 11% reads properly" {
+  tab = new_tab("Sell licences")
+  tab.click("Rivals")
+  expect row(tab, "thorne")[0] == "Wants Constant cell, for a return of 11%"
+}
