@@ -146,6 +146,19 @@ test "the keyboard can reach whatever has a tooltip, on every screen" {
   }
 }
 
+// Which of the two is right depends on how the figure is said, as in "a 9" but "an 8".
+test "no screen puts \"a\" or \"an\" just before a figure" {
+  tab = resume(history_until(each(1821, 1845, 1871)))
+  for control in ["Inventions", "Accounts", "Rivals", "How to play"] {
+    tab.click(control)
+    words = tab.screen().lower_ascii().words().list().map(word => Text(word))
+    for at in 1..words.size {
+      bare = words[at].strip_prefix("£") else words[at]
+      if bare.bytes.first()?.is_digit() == true { expect words[at - 1] is not "a" | "an" }
+    }
+  }
+}
+
 test "the rules can be read in the middle of a game" {
   tab = new_tab()
   tab.click("How to play")
