@@ -84,7 +84,7 @@ fn plans_of(game: Game, workshop: Workshop) -> Text {
       best.label
     }
 
-    return "Wants {project}, for a {percent}% return"
+    return "Wants {project}, for a return of {percent}%"
   }
 
   has_options = rivals.choose(registry, workshop, Int.max_value(), game.year) is not none

@@ -26,7 +26,7 @@ test "a rival says what it wants and why, and then does it" {
 
   // Thorne would get the cell's whole £30 market, for three quarters of £210.
   expect tab.texts(css("tr:has([data-owner=thorne]) .plans"))
-    == ["Wants Constant cell, for a 19% return"]
+    == ["Wants Constant cell, for a return of 19%"]
   tab.click("Next year")
   expect tab.texts(css("tr:has([data-owner=thorne]) .plans")) == ["At work on Constant cell"]
 }
@@ -36,7 +36,8 @@ test "while the wire is a secret, one rival can copy it and the rest have nothin
   tab.click("Rivals")
 
   // Each would get £6 a year for £55.
-  expect tab.count(css(".plans", text: "Wants to copy your Twitching wire, for a 10% return")) == 5
+  expect tab.count(css(".plans", text: "Wants to copy your Twitching wire, for a return of 10%"))
+    == 5
   tab.click("Next year")
   expect row(tab, "thorne") == ["Copying your Twitching wire", "£255"]
   expect tab.count(css(".plans", text: "Has nothing to pursue")) == 4
@@ -52,7 +53,7 @@ test "a rival that can't afford what's open is saving up" {
 test "a rival takes the better of two returns that show as the same percentage" {
   tab = resume(History(1, [:disclose(:wire, :publish)]))
   tab.click("Rivals")
-  expect row(tab, "okoro") == ["Wants Constant cell, for a 20% return", "£220"]
+  expect row(tab, "okoro") == ["Wants Constant cell, for a return of 20%", "£220"]
 
   // Thorne takes the cell first. The magnet gives Okoro £30 for £187, and the gauge £24 for £150.
   tab.click("Next year")
@@ -70,8 +71,8 @@ test "rivals weigh a copy against an experiment, each at its own price" {
   tab.click("Rivals")
 
   // The copy gives £16 a year, for Okoro's £165 or Voss's £220. The wheel gives £22 for £230.
-  expect row(tab, "okoro")[0] == "Wants to copy Thorne's Iron magnet, for a 9% return"
-  expect row(tab, "voss")[0] == "Wants Spur wheel, for a 9% return"
+  expect row(tab, "okoro")[0] == "Wants to copy Thorne's Iron magnet, for a return of 9%"
+  expect row(tab, "voss")[0] == "Wants Spur wheel, for a return of 9%"
   tab.click("Next year")
   expect row(tab, "okoro")[0] == "Copying Thorne's Iron magnet"
   expect row(tab, "bellamy")[0] == "At work on Spur wheel"
