@@ -86,8 +86,8 @@ h2 { margin: 0; font-size: 2.1rem; line-height: 1.1; }
 .back { display: flex; margin: 0.5rem auto 0; }
 
 /* A laptop has no height to spare. If its top bar did wrap, only the header would lie over it. */
-@media (width > 79rem) and (pointer: fine) {
-  .decision { --top-bar-room: 4rem; }
+@media (width > 79rem) {
+  .decision { --top-bar-room: 4.5rem; }
 }
 
 @media (max-width: 46rem), (max-height: 30rem) {
