@@ -240,3 +240,36 @@ test "a game that's reloaded in the middle of a copy goes on exactly as it was" 
   expect figure(tabs[0], "copier")
     .starts_with(if is_yours { "You finished" } else { "Quill finished" })
 }
+
+test "a copy's price includes a licence, and its card says for what and until when" {
+  tab = resume(History(5, [:disclose(:wire, :publish)]))
+  go_to(tab, 1833)
+  tab.click("Rocking engine")
+  expect marks(tab, "engine") == ["Thorne · secret", "You can copy it"]
+  expect figure(tab, "copy-gain") == "At today's demand, a copy would add £21 a year."
+  expect tab.texts(css(".licence")) == [
+    "That includes £96 for a licence to use Silk-covered wire. Its holders get 30% of your takings until 1838.",
+  ]
+  expect figure(tab, "cash") == "£3,486"
+
+  tab.click("Copy it for £906 · 6 years")
+  expect figure(tab, "cash") == "£2,580" and benches(tab) == ["Copy of Rocking engine due 1839"]
+}
+
+// Thorne can't afford the copy until it's paid its quarter of a licence fee, as the year ends.
+test "a secret that no rival could copy now may still be copied as the year ends" {
+  tab = resume(History(189, [:disclose(:wire, :patent)]))
+  fund(tab, "Silk-covered wire")
+  tab.click("Twitching wire")
+  tab.click(css("#sell"))
+  go_to(tab, 1823)
+  tab.click("Keep it secret")
+  go_to(tab, 1824)
+  expect risk(tab) == "No rival could copy it now."
+
+  go_to(tab, 1825)
+  expect risk(tab)
+    == "Thorne is copying it until 1828, when it will be out. "
+      + "You can't sell licences, since nothing can be patented once a copy is begun. "
+      + "Your last year to publish it is 1827."
+}

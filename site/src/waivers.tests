@@ -1,4 +1,5 @@
-// Letting rivals use a patent free, as the player sees it. These games are in the first town.
+// Letting rivals use a patent free, as the player sees it. These games are in the first town,
+// unless they name another.
 import test_tabs { BrowserTab, css, open_tab }
 import ./helpers { before_late_lamp, figure, fund, go_to, history_until, new_tab, resume }
 import ./rules/game { Move }
@@ -149,6 +150,32 @@ test "the player gives up only their own part, and the card says who is still pa
   tab.click(css("#buy"))
   expect tab.texts(css(".rights li")) == ["You all £3"]
   expect tab.is_visible("If you sell a quarter, they'll pay the part that goes to its buyer.")
+}
+
+test "quarters that are sold afterwards fetch their full price, and rivals pay for them again" {
+  tab = licensed_until(1824)
+  tab.click(let_off)
+  for buyer in ["Quill", "Thorne", "Okoro"] { tab.click("Sell ¼ to {buyer} for £40") }
+  expect purse(tab) == ("£1,295", "£150")
+  expect tab.is_visible("Royalties of £13 this year. They stop in 1835.")
+  expect tab.texts(css(".rights li")) == ["You ¼ £1", "Quill ¼ £4", "Thorne ¼ £5", "Okoro ¼ £3"]
+  expect figure(tab, "buy") == "Buy ¼ from Okoro for £63"
+}
+
+test "a cheaper copy can put a secret at risk, which the button doesn't say" {
+  tab = resume(History(1, [:disclose(:wire, :patent)]))
+  fund(tab, "Constant cell")
+  go_to(tab, 1823)
+  for button in ["Keep it secret", "Twitching wire"] { tab.click(button) }
+  expect figure(tab, "forgone") == gives_up(3) and not tab.is_visible(css(".threats"))
+
+  tab.click(let_off)
+  expect tab.texts(css(".threats li")) == ["Constant cell At risk"]
+  tab.click("Undo")
+  expect not tab.is_visible(css(".threats"))
+
+  for button in [let_off, "Next year"] { tab.click(button) }
+  expect tab.texts(css(".threats li")) == ["Constant cell Bellamy is copying it until 1827"]
 }
 
 fn wires_marks(tab: BrowserTab) -> List<Text> {

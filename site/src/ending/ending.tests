@@ -2,6 +2,7 @@ import json
 import test_tabs { BrowserTab, css }
 import ../helpers { after_idle_years, figure, history_until, new_tab, resume }
 import ../rules/game { Move }
+import ../rules/helpers as players
 import ../rules/history { History }
 
 with test_tabs
@@ -36,6 +37,22 @@ test "a shrewd player wins every honour" {
 test "a secretive player leaves the town dark, and may or may not be the richest in it" {
   (seed, epitaph) = each((3, "The Miser in the Dark"), (1821, "A Footnote in the Proceedings"))
   expect figure(resume(history_until(1871, :secretive, seed: seed)), "epitaph") == epitaph
+}
+
+test "the other five epitaphs each go with their own honours" {
+  set_time_limit(120s)
+  (seed, style, epitaph, fortune, renown) = each(
+    (1, players.Style.shrewd, "The Lion of an Unlit Town", "£106,878", 112),
+    (1, :patenting, "The Baron of the Bright Town", "£75,859", 0),
+    (2, :publishing, "The Prophet by Candlelight", "£41,299", 242),
+    (3, :publishing, "The Teacher Who Lit the Town", "£28,420", 222),
+    (3, :shrewd, "The Spark That Others Fanned", "£35,990", 123),
+  )
+  tab = resume(history_until(1871, style, seed: seed))
+  expect figure(tab, "epitaph") == epitaph
+  honours = tab.texts(css(".honours p"))
+  expect honours[0].starts_with("Yours is {fortune}. ")
+  expect honours[1].starts_with("Yours is {renown}. ")
 }
 
 test "looking back winds back the town and the tree" {

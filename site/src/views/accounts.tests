@@ -92,3 +92,17 @@ test "the player's copy has a row once it's finished, and is in the year's sum" 
   expect tab.is_visible("Thorne · out · your copy")
   expect tab.is_visible("With £140 from making instruments, that's {figure(tab, "income")} a year.")
 }
+
+test "a licence fee that's paid to the player's own quarters is in the price and the receipts" {
+  tab = resume(History(94, [:disclose(:wire, :publish)]))
+  go_to(tab, 1825)
+  for patented in ["Spur wheel", "Silk-covered wire"] {
+    tab.click(patented)
+    for _ in 0..3 { tab.click(css("#buy")) }
+  }
+
+  for control in ["Rocking engine", "Accounts"] { tab.click(control) }
+  expect figure(tab, "cash") == "£1,292" and tab.is_visible("Licences and royalties £0")
+  tab.click("Fund it for £948 · 3 years")
+  expect figure(tab, "cash") == "£463" and tab.is_visible("Licences and royalties £119")
+}

@@ -101,3 +101,18 @@ test "a return of 11% reads properly" {
   tab.click("Rivals")
   expect row(tab, "thorne")[0] == "Wants Constant cell, for a return of 11%"
 }
+
+test "in 1871 the table counts each workshop's discoveries, and can be sorted by renown" {
+  set_time_limit(120s)
+  tab = new_tab("Publish it")
+  tab.click("Rivals")
+  expect tab.texts(css("thead th"))[1] == "This year"
+  go_to(tab, 1871)
+  expect tab.texts(css("thead th"))[1] == "Discoveries"
+
+  for _ in 0..2 { tab.click("Renown") }
+  expect tab.texts(css(".who strong"))
+    == ["Quill Institute", "Thorne & Sons", "Okoro Foundry", "You", "Madame Voss", "Bellamy & Co."]
+  expect tab.texts(css(".renown")) == ["192", "54", "53", "24", "15", "0"]
+  expect tab.texts(css(".plans")) == ["7", "8", "5", "1", "4", "8"]
+}
