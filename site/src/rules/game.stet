@@ -9,14 +9,15 @@ import ./patent { moves_a_quarter }
 import ./prospects
 import ./registry { Disclosure, Registry }
 import ./rivals
-import ./royalties { is_within_term }
-import ./waiver_rules { has_same_waivers, honours_waivers, waives }
-import ./web { Web }
-import ./workshops { Premises, Workshop }
-import ./year_rules {
+import ./royalties
+import ./specs/royalty_rules { is_within_term }
+import ./specs/waiver_rules { has_same_waivers, honours_waivers, waives }
+import ./specs/year_rules {
   adds_only_bills, books_the_year, entered_since, has_begun, has_had_its_turn, is_idle, takes_up,
   was_let_out_on_time, keeps_owners, leaves_no_rival_idle, only_begins, pays_its_bill,
 }
+import ./web { Web }
+import ./workshops { Premises, Workshop }
 
 // A fortune counts this many years of sales and lectures, as a buyer of the business would.
 pub const goodwill_years = 5

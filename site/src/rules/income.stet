@@ -1,21 +1,17 @@
 // What each workshop earns in a year, from lectures, products and patents.
-import ./books { Party, Payment, Reason, made_for }
+import ./books { Payment, Reason, made_for }
 import ./inventions { Invention }
 import ./registry { Registry, Stage }
-import ./royalties { is_due_under, to_holders }
-import ./royalty_rules {
-  account_of, is_about, is_makers, pays_as_maker, pays_for_use, pays_royalties, pays_royalties_on,
-  sales_and_orders,
+import ./royalties { to_holders }
+import ./specs/royalty_rules {
+  account_of, is_about, is_makers, is_within_term, pays_as_maker, pays_for_use, pays_royalties,
+  pays_royalties_on, respects_patents, sales_and_orders,
 }
-import ./waiver_rules { is_let_off }
+import ./specs/waiver_rules { is_let_off }
 import ./workshops { Premises, Workshop }
 
 // An invention's makers spend this share of its market on the device that it buys.
 pub const orders_percent = 50
-
-// The town's other makers pay this share of a patented device's whole demand for the right to copy
-// it.
-pub const copying_percent = 25
 
 // An inventor keeps this much of the demand while a patent is in force, and once anyone may copy
 // it.
@@ -66,7 +62,7 @@ pub fn payments(registry: Registry, premises: Premises, year: Int) -> List<Payme
   }
 
   claim every payment in result { payment.year == year and not books.is_bill(payment) }
-  claim every payment in result { royalties.is_within_term(registry, payment) }
+  claim every payment in result { is_within_term(registry, payment) }
 
   var paid = before_waivers(registry, premises, year)
   paid.retain(payment => not royalties.is_waived(registry, payment))
@@ -108,15 +104,6 @@ pub fn before_waivers(registry: Registry, premises: Premises, year: Int) -> List
   all
 }
 
-// No royalty is paid in or after the year that its patent expires, or to anyone but a holder.
-spec fn respects_patents(registry: Registry, payment: Payment) -> Bool {
-  if payment.reason is :royalty(patented, _) {
-    is_due_under(registry, patented, payment)
-  } else {
-    true
-  }
-}
-
 fn payments_for_device(registry: Registry, device: Invention, year: Int) -> List<Payment> {
   claim every payment in result {
     respects_patents(registry, payment) and is_about(device, payment) and payment.year == year
@@ -132,7 +119,7 @@ fn payments_for_device(registry: Registry, device: Invention, year: Int) -> List
     none => []
   }
 
-  copying = demand_for(registry, device, year) * copying_percent / 100
+  copying = royalties.towns_royalty(demand_for(registry, device, year))
   towns = to_holders(registry, device, :town, copying, :royalty(device, device), year)
   proof royalty_rules.joining_makers(inventors, copiers, towns, registry, device, work, year)
   inventors + copiers + towns
@@ -156,7 +143,7 @@ fn payments_for_maker(
 
   var paid = takings(registry, device, maker, percent, year)
   taken = paid.sum(payment => payment.pounds)
-  royalty = taken * royalties.royalty_percent / 100
+  royalty = royalties.makers_royalty(taken)
   needed = royalties.licences_needed(registry, maker, device, year)
   for at, need in needed {
     invariant sales_and_orders(paid) == taken

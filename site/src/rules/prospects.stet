@@ -4,10 +4,10 @@ import ./books { Payment, is_bill, made_for }
 import ./calendar { closing_year }
 import ./income
 import ./inventions { Invention }
-import ./patent { Patent }
 import ./registry { Disclosure, Registry }
 import ./royalties
-import ./waiver_rules { is_let_off }
+import ./specs/royalty_rules { fee_to_pay, is_within_term, must_pay_for, pays_for_licence }
+import ./specs/waiver_rules { is_let_off }
 import ./workshops { Premises, Workshop }
 
 // A workshop pays this much of the usual cost for an experiment in its own specialty.
@@ -29,7 +29,7 @@ pub fn bill(
     is_bill(payment) and payment.payer == :workshop(workshop) and payment.year == year
   }
 
-  claim every payment in result { royalties.is_within_term(registry, payment) }
+  claim every payment in result { is_within_term(registry, payment) }
   claim every payment in result { not is_let_off(registry, payment) }
   claim result.sum(payment => payment.pounds) == full_price(registry, workshop, invention, year)
   claim every need: Invention {
@@ -52,7 +52,7 @@ pub fn bill(
       is_bill(payment) and payment.payer == :workshop(workshop) and payment.year == year
     }
 
-    invariant every payment in paid { royalties.is_within_term(registry, payment) }
+    invariant every payment in paid { is_within_term(registry, payment) }
     invariant paid.sum(payment => payment.pounds)
       == pounds + needed[..at].sum(it => fee_to_pay(registry, it, year))
     invariant every it: Invention {
@@ -63,48 +63,10 @@ pub fn bill(
       }
     }
 
-    shares = licence_payments(registry, workshop, need, invention, year)
+    shares = royalties.licence_payments(registry, workshop, need, invention, year)
     proof books.adding(paid, shares, :licence(need, invention))
     prove not needed[..at].has(need)
     paid.extend(shares)
-  }
-
-  paid
-}
-
-// What each of a patent's holders gets for one licence.
-fn licence_payments(
-  registry: Registry,
-  workshop: Workshop,
-  need: Invention,
-  invention: Invention,
-  year: Int,
-) -> List<Payment> {
-  proved require royalties.must_pay_for(registry, workshop, need, year)
-  claim every payment in result {
-    payment.payer == :workshop(workshop)
-      and payment.reason == :licence(need, invention)
-      and payment.year == year
-      and not is_let_off(registry, payment)
-  }
-
-  claim result.sum(payment => payment.pounds) == fee_to_pay(registry, need, year)
-  claim registry.patent(need) is some(patent)
-    and shares_fee(result, workshop, patent, fee_for(registry, need), year)
-
-  fee = royalties.licence_fee(registry, need)
-  shares =
-    royalties.to_holders(registry, need, :workshop(workshop), fee, :licence(need, invention), year)
-  paid = shares.filter(share => not royalties.is_waived(registry, share))
-  prove paid
-    == if registry.waived_in(need) is none {
-      shares
-    } else {
-      shares.filter(it => it.payee != :workshop(:you))
-    }
-
-  proof if registry.patent(need) is some(patent) {
-    royalties.leaving_you_out(shares, :workshop(workshop), patent, fee, year)
   }
 
   paid
@@ -119,51 +81,8 @@ pub spec fn full_price(
 ) -> Int {
   plan = registry.web.plan(invention)
   cost = if workshop.specialty == invention.branch { plan.cost * 75 / 100 } else { plan.cost }
-  needed = plan.needs.filter(need => royalties.must_pay_for(registry, workshop, need, year))
+  needed = plan.needs.filter(need => must_pay_for(registry, workshop, need, year))
   cost + needed.sum(need => fee_to_pay(registry, need, year))
-}
-
-// A licence costs 40% of what the patented experiment did.
-spec fn fee_for(registry: Registry, patented: Invention) -> Int {
-  registry.web.plan(patented).cost * 40 / 100
-}
-
-// That's less the player's part, once they have let rivals off.
-spec fn fee_to_pay(registry: Registry, patented: Invention, year: Int) -> Int {
-  fee = fee_for(registry, patented)
-  if registry.patent(patented) is some(patent) and patent.waived is not none {
-    fee - patent.part_for(:you, fee, year)
-  } else {
-    fee
-  }
-}
-
-// A patent's holders share the fee for a licence, but for a part that the player has waived.
-// Nothing is paid for one that isn't needed.
-pub spec fn pays_for_licence(
-  payments: [Payment],
-  registry: Registry,
-  workshop: Workshop,
-  need: Invention,
-  invention: Invention,
-  year: Int,
-) -> Bool {
-  fees = made_for(:licence(need, invention), payments)
-  if registry.web.plan(invention).needs.has(need)
-      and royalties.must_pay_for(registry, workshop, need, year)
-      and registry.patent(need) is some(patent) {
-    shares_fee(fees, workshop, patent, fee_for(registry, need), year)
-  } else {
-    fees.is_empty()
-  }
-}
-
-spec fn shares_fee(fees: [Payment], payer: Workshop, patent: Patent, fee: Int, year: Int) -> Bool {
-  if patent.waived is none {
-    royalties.is_split(fees, :workshop(payer), patent, fee, year)
-  } else {
-    royalties.is_split_but_for_you(fees, :workshop(payer), patent, fee, year)
-  }
 }
 
 pub fn price(registry: Registry, workshop: Workshop, invention: Invention, year: Int) -> Int {

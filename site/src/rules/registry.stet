@@ -1,7 +1,7 @@
 // Who has worked on each invention, and on what terms the others may use it.
 import ./inventions { Invention }
 import ./patent { Patent }
-import ./waiver_rules { has_same_waivers, waives }
+import ./specs/waiver_rules { has_same_waivers, waives }
 import ./web { Web }
 import ./workshops { Workshop }
 

@@ -1,9 +1,12 @@
 // What's paid under patents: a fee for a licence, and a royalty on each year's sales.
+// This works the sums out, and specs/royalty_rules.stet says what they must be.
 import ./books { Party, Payment, Reason }
 import ./inventions { Invention }
-import ./patent { Patent }
 import ./registry { Registry }
-import ./waiver_rules { is_let_off }
+import ./specs/royalty_rules {
+  fee_for, fee_to_pay, is_due_under, is_split, must_pay_for, shares_fee,
+}
+import ./specs/waiver_rules { is_let_off }
 import ./workshops { Workshop }
 
 // This is a share of the patented experiment's cost.
@@ -11,6 +14,10 @@ pub const licence_percent = 40
 
 // This is a share of the takings from a device that's built directly on the patent.
 pub const royalty_percent = 30
+
+// The town's other makers pay this share of a patented device's whole demand for the right to copy
+// it.
+pub const copying_percent = 25
 
 // The prerequisites that a workshop has to pay to use. An inventor needs no licence from itself.
 pub fn licences_needed(
@@ -32,23 +39,51 @@ pub fn licences_needed(
   })
 }
 
-// Until a patent expires, everyone pays to use it but the workshop that made the discovery. It
-// makes no difference who holds its quarters.
-pub spec fn must_pay_for(
-  registry: Registry,
-  workshop: Workshop,
-  patented: Invention,
-  year: Int,
-) -> Bool {
-  registry.works.get(patented) is some(work)
-    and work.stage is :patented(patent)
-    and year < patent.expires
-    and work.owner != workshop
-}
-
 pub fn licence_fee(registry: Registry, patented: Invention) -> Int {
   registry.web.plan(patented).cost * licence_percent / 100
 }
+
+// What each of a patent's holders gets for one licence.
+pub fn licence_payments(
+  registry: Registry,
+  workshop: Workshop,
+  need: Invention,
+  invention: Invention,
+  year: Int,
+) -> List<Payment> {
+  proved require must_pay_for(registry, workshop, need, year)
+  claim every payment in result {
+    payment.payer == :workshop(workshop)
+      and payment.reason == :licence(need, invention)
+      and payment.year == year
+      and not is_let_off(registry, payment)
+  }
+
+  claim result.sum(payment => payment.pounds) == fee_to_pay(registry, need, year)
+  claim registry.patent(need) is some(patent)
+    and shares_fee(result, workshop, patent, fee_for(registry, need), year)
+
+  fee = licence_fee(registry, need)
+  shares = to_holders(registry, need, :workshop(workshop), fee, :licence(need, invention), year)
+  paid = shares.filter(share => not is_waived(registry, share))
+  prove paid
+    == if registry.waived_in(need) is none {
+      shares
+    } else {
+      shares.filter(it => it.payee != :workshop(:you))
+    }
+
+  proof if registry.patent(need) is some(patent) {
+    royalty_rules.leaving_you_out(shares, :workshop(workshop), patent, fee, year)
+  }
+
+  paid
+}
+
+// What a maker owes on its takings, under each patent that its device is built on.
+pub fn makers_royalty(taken: Int) -> Int { taken * royalty_percent / 100 }
+
+pub fn towns_royalty(demand: Int) -> Int { demand * copying_percent / 100 }
 
 // Turns a sum that's owed under a patent into a payment to each of its holders.
 pub fn to_holders(
@@ -93,79 +128,4 @@ pub fn is_waived(registry: Registry, payment: Payment) -> Bool {
   claim result == is_let_off(registry, payment)
 
   rivals_dues_under(payment) is some(patented) and registry.waived_in(patented) is not none
-}
-
-// The payment goes to one of the patent's holders, in a year before it expires.
-pub spec fn is_due_under(registry: Registry, patented: Invention, payment: Payment) -> Bool {
-  registry.patent(patented) is some(patent)
-    and payment.year < patent.expires
-    and payment.payee is :workshop(holder)
-    and patent.holders.has(holder)
-}
-
-// These payments are all from the payer and add up to what it owes, and each holder gets its share,
-// with the odd pounds where that year's round puts them.
-pub spec fn is_split(
-  payments: [Payment],
-  payer: Party,
-  patent: Patent,
-  owed: Int,
-  year: Int,
-) -> Bool {
-  opaque
-
-  payments.all(payment => payment.payer == payer)
-    and payments.sum(payment => payment.pounds) == owed
-    and every holder: Workshop { patent.is_share(holder, owed, received_by(holder, payments)) }
-    and every holder: Workshop {
-      received_by(holder, payments) == patent.part_for(holder, owed, year)
-    }
-}
-
-// The same, but that the player's part is left unpaid.
-pub spec fn is_split_but_for_you(
-  payments: [Payment],
-  payer: Party,
-  patent: Patent,
-  owed: Int,
-  year: Int,
-) -> Bool {
-  opaque
-
-  payments.all(payment => payment.payer == payer and payment.payee != :workshop(:you))
-    and payments.sum(payment => payment.pounds) == owed - patent.part_for(:you, owed, year)
-    and every holder: Workshop {
-      holder == :you or received_by(holder, payments) == patent.part_for(holder, owed, year)
-    }
-}
-
-// Leaving out the player's part of a split leaves each other holder's as it was.
-pub proof fn leaving_you_out(
-  shares: [Payment],
-  payer: Party,
-  patent: Patent,
-  owed: Int,
-  year: Int,
-) {
-  require is_split(shares, payer, patent, owed, year)
-  claim is_split_but_for_you(
-    shares.filter(it => it.payee != :workshop(:you)),
-    payer,
-    patent,
-    owed,
-    year,
-  )
-}
-
-spec fn received_by(workshop: Workshop, payments: [Payment]) -> Int {
-  payments.sum(payment => if payment.payee == :workshop(workshop) { payment.pounds } else { 0 })
-}
-
-// If it's a royalty or a licence fee, it's for a year before its patent expires.
-pub spec fn is_within_term(registry: Registry, payment: Payment) -> Bool {
-  if payment.reason is :royalty(patented, _) | :licence(patented, _) {
-    registry.patent(patented) is some(patent) and payment.year < patent.expires
-  } else {
-    true
-  }
 }

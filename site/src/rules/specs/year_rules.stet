@@ -1,16 +1,15 @@
 // What must happen when a year ends or a project begins, for the claims in game.stet. None of
 // this runs.
-import ./books { Books, Payment, is_bill }
-import ./game { Game }
-import ./income
-import ./inventions { Invention }
-import ./prospects
-import ./registry { Registry, Work }
-import ./rivals { is_within_reach }
-import ./royalties
-import ./royalty_rules { pays_royalties }
+import ../books { Books, Payment, is_bill }
+import ../game { Game }
+import ../income
+import ../inventions { Invention }
+import ../prospects
+import ../registry { Registry, Work }
+import ../rivals { is_within_reach }
+import ./royalty_rules { is_within_term, must_pay_for, pays_for_licence, pays_royalties }
 import ./waiver_rules { is_let_off }
-import ./workshops { Workshop }
+import ../workshops { Workshop }
 
 // One year passes. The rivals' bills go into the books, and after them all that was due for that
 // year, with each of its royalties but the parts that the player has waived. Nothing else does, and
@@ -42,7 +41,7 @@ pub spec fn pays_its_bill(
   entered.all(it => it.payer == :workshop(workshop))
     and entered.sum(it => it.pounds) == price
     and every need: Invention {
-      prospects.pays_for_licence(entered, before.registry, workshop, need, invention, before.year)
+      pays_for_licence(entered, before.registry, workshop, need, invention, before.year)
     }
 }
 
@@ -164,8 +163,7 @@ proof fn still_within_reach(
   }
 
   prove every it: Invention {
-    royalties.must_pay_for(after, rival, it, year)
-      == royalties.must_pay_for(before, rival, it, year)
+    must_pay_for(after, rival, it, year) == must_pay_for(before, rival, it, year)
   }
 
   prove every it: Invention {
@@ -235,6 +233,6 @@ pub proof fn turns_outlast_the_year(start: Game, before: Registry, after: Regist
 
 // What rivals begin changes no patent.
 pub proof fn still_within_term(before: Registry, after: Registry, payment: Payment) {
-  require only_begins(before, after), royalties.is_within_term(before, payment)
-  claim royalties.is_within_term(after, payment)
+  require only_begins(before, after), is_within_term(before, payment)
+  claim is_within_term(after, payment)
 }

@@ -1,9 +1,9 @@
 // What it means to let rivals use a patent free, for the claims in the other rules. None of this
 // runs.
-import ./books { Books, Payment }
-import ./game { Game }
-import ./inventions { Invention }
-import ./registry { Registry }
+import ../books { Books, Payment }
+import ../game { Game }
+import ../inventions { Invention }
+import ../registry { Registry }
 
 // A workshop, and not the town, pays this to the player under the patent.
 pub spec fn is_paid_to_you_under(patented: Invention, payment: Payment) -> Bool {
