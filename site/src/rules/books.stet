@@ -95,6 +95,16 @@ pub fn Books.pay_all(edit self, payments: [Payment]) {
   }
 }
 
+// The payments that have been added to the books.
+pub spec fn entered_since(before: Books, after: Books) -> [Payment] {
+  after.payments[min(before.payments.size, after.payments.size)..]
+}
+
+pub spec fn adds_only_bills(before: Books, after: Books) -> Bool {
+  entered = entered_since(before, after)
+  after.payments == before.payments + entered and entered.all(is_bill)
+}
+
 test "a payment between workshops moves cash from one to the other" {
   var books = Books()
   books.pay(Payment {

@@ -1,21 +1,25 @@
 // A whole game: the player's moves, and what happens when a year ends.
 import json { Json }
-import ./books { Books, Party, Payment, Reason }
+import ./books { Books, Party, Payment, Reason, adds_only_bills, entered_since }
 import ./broker
 import ./calendar { Year, closing_year, first_year }
 import ./income
 import ./inventions { Invention }
-import ./patent { moves_a_quarter }
 import ./prospects
 import ./registry { Disclosure, Registry }
 import ./rivals
 import ./royalties
+import ./specs/discovery_rules {
+  asks_about_discoveries, awaits_choice, is_on_your_bench, is_untold, keeps_owners,
+  keeps_your_secrets, keeps_your_work, was_let_out_on_time,
+}
+import ./specs/move_rules { answers, makes_the_deal, only_answers }
+import ./specs/project_rules {
+  can_take_up, has_begun, is_idle, is_within_reach, only_begins, pays_its_bill, takes_up,
+}
 import ./specs/royalty_rules { is_within_term }
 import ./specs/waiver_rules { has_same_waivers, honours_waivers, waives }
-import ./specs/year_rules {
-  adds_only_bills, books_the_year, entered_since, has_begun, has_had_its_turn, is_idle, takes_up,
-  was_let_out_on_time, keeps_owners, leaves_no_rival_idle, only_begins, pays_its_bill,
-}
+import ./specs/year_rules { books_the_year, has_had_its_turn, leaves_no_rival_idle }
 import ./web { Web }
 import ./workshops { Premises, Workshop }
 
@@ -155,12 +159,6 @@ pub fn Game.obstacle_to_copy(self, invention: Invention) -> Refusal? {
   @shortfall_for(invention)
 }
 
-spec fn can_take_up(game: Game, invention: Invention) -> Bool {
-  game.year < closing_year
-    and game.free_benches(:you) > 0
-    and rivals.is_within_reach(game.registry, :you, game.cash(:you), invention, game.year)
-}
-
 // An experiment and a copy both take time, a bench and money.
 fn Game.shortfall_for(self, invention: Invention) -> Refusal? {
   if not prospects.would_finish_in_time(@registry, invention, @year) { return :too_late }
@@ -184,7 +182,7 @@ pub fn Game.would_be_copiers(self, secret: Invention) -> List<Workshop> {
     result.has(rival)
       == (@registry.is_secret_of(:you, secret)
         and is_idle(@registry, rival)
-        and rivals.is_within_reach(@registry, rival, @cash(rival), secret, @year))
+        and is_within_reach(@registry, rival, @cash(rival), secret, @year))
   }
 
   if not @registry.is_secret_of(:you, secret) { return [] }
@@ -325,59 +323,6 @@ pub fn Game.play(edit self, move: Move) {
   }
 }
 
-// Each of the player's experiments is either still on its bench, or waiting for their choice.
-spec fn asks_about_discoveries(before: Game, after: Game) -> Bool {
-  every invention: Invention {
-    if is_on_your_bench(before.registry, invention) {
-      is_on_your_bench(after.registry, invention) or awaits_choice(after, invention)
-    }
-  }
-}
-
-spec fn awaits_choice(game: Game, invention: Invention) -> Bool {
-  game.undecided.has(invention) and game.registry.is_secret_of(:you, invention)
-}
-
-spec fn answers(move: Move, invention: Invention) -> Bool {
-  move is :keep_secret(it) | :disclose(it, _) and it == invention
-}
-
-// No money or time passes, and no work changes unless the player was being asked about it.
-spec fn only_answers(before: Game, after: Game) -> Bool {
-  identical(after.books, before.books)
-    and (after.year, after.premises) == (before.year, before.premises)
-    and every invention: Invention {
-      before.undecided.has(invention)
-        or after.registry.works.get(invention) == before.registry.works.get(invention)
-    }
-}
-
-spec fn keeps_your_work(before: Registry, after: Registry) -> Bool {
-  every invention: Invention {
-    if before.works.get(invention)?.owner == :you {
-      after.works.get(invention)?.owner == :you
-        and after.works.get(invention)?.stage == before.works.get(invention)?.stage
-    }
-  }
-}
-
-spec fn keeps_your_secrets(before: Registry, after: Registry) -> Bool {
-  every it: Invention {
-    if is_untold(before, it) { is_untold(after, it) }
-  }
-}
-
-// It's the player's secret, or was until a copy of it was finished.
-spec fn is_untold(registry: Registry, invention: Invention) -> Bool {
-  registry.works.get(invention) is some(work)
-    and work.owner == :you
-    and work.stage is :secret | :out
-}
-
-spec fn is_on_your_bench(registry: Registry, invention: Invention) -> Bool {
-  registry.works.get(invention) is some(work) and work.owner == :you and work.stage is :underway
-}
-
 fn Game.is_answer(self, move: Move) -> Bool {
   match move {
     :keep_secret(invention) | :disclose(invention, _) => @undecided.has(invention)
@@ -419,29 +364,6 @@ fn Game.begin(edit self, workshop: Workshop, invention: Invention) {
   }
 
   if not is_begun { panic("this project can't begin") }
-}
-
-// The seller gives up one quarter, and is paid the price for it.
-spec fn makes_the_deal(
-  before: Game,
-  after: Game,
-  patented: Invention,
-  proposed: broker.Deal?,
-) -> Bool {
-  proposed is some(deal)
-    and before.registry.patent(patented) is some(held)
-    and after.registry.patent(patented) is some(dealt)
-    and moves_a_quarter(held, dealt, deal.seller, deal.buyer)
-    and after.books.payments
-      == before.books.payments + [
-        Payment {
-          year: after.year,
-          payer: :workshop(deal.buyer),
-          payee: :workshop(deal.seller),
-          pounds: deal.pounds,
-          reason: :quarter(patented),
-        },
-      ]
 }
 
 fn Game.trade(edit self, patented: Invention, proposed: broker.Deal?) {

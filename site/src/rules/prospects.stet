@@ -6,7 +6,8 @@ import ./income
 import ./inventions { Invention }
 import ./registry { Disclosure, Registry }
 import ./royalties
-import ./specs/royalty_rules { fee_to_pay, is_within_term, must_pay_for, pays_for_licence }
+import ./specs/project_rules { full_price }
+import ./specs/royalty_rules { fee_to_pay, is_within_term, pays_for_licence }
 import ./specs/waiver_rules { is_let_off }
 import ./workshops { Premises, Workshop }
 
@@ -70,19 +71,6 @@ pub fn bill(
   }
 
   paid
-}
-
-// An experiment costs a quarter less in a workshop's own specialty, and its licences are extra.
-pub spec fn full_price(
-  registry: Registry,
-  workshop: Workshop,
-  invention: Invention,
-  year: Int,
-) -> Int {
-  plan = registry.web.plan(invention)
-  cost = if workshop.specialty == invention.branch { plan.cost * 75 / 100 } else { plan.cost }
-  needed = plan.needs.filter(need => must_pay_for(registry, workshop, need, year))
-  cost + needed.sum(need => fee_to_pay(registry, need, year))
 }
 
 pub fn price(registry: Registry, workshop: Workshop, invention: Invention, year: Int) -> Int {

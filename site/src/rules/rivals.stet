@@ -3,6 +3,7 @@
 import ./inventions { Invention, Kind }
 import ./prospects
 import ./registry { Disclosure, Registry }
+import ./specs/project_rules { is_within_reach }
 import ./workshops { Workshop }
 
 // A rival keeps a discovery secret for some years, which may be none, and then discloses it.
@@ -41,33 +42,6 @@ pub fn is_affordable(
   (registry.can_begin(rival, invention) or registry.can_copy(rival, invention))
     and prospects.would_finish_in_time(registry, invention, year)
     and prospects.price(registry, rival, invention, year) <= cash
-}
-
-// Nobody has begun it, or it's another's secret that nobody has copied. The workshop has access to
-// all that it needs, the time and the money.
-pub spec fn is_within_reach(
-  registry: Registry,
-  workshop: Workshop,
-  cash: Int,
-  invention: Invention,
-  year: Int,
-) -> Bool {
-  plan = registry.web.plan(invention)
-  is_open = match registry.works.get(invention) {
-    none => year + plan.years <= 1871
-    some(work) => work.owner != workshop
-      and work.stage is :secret
-      and work.replica is none
-      and year + 2 * plan.years <= 1871
-  }
-
-  is_open
-    and prospects.full_price(registry, workshop, invention, year) <= cash
-    and every need in plan.needs {
-      registry.works.get(need) is some(source)
-        and source.stage is not :underway
-        and (source.owner == workshop or source.stage is not :secret)
-    }
 }
 
 // So much a year, for this price.
