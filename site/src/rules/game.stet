@@ -10,10 +10,13 @@ import ./registry { Disclosure, Registry }
 import ./rivals
 import ./royalties
 import ./specs/discovery_rules {
-  asks_about_discoveries, awaits_choice, is_on_your_bench, is_untold, keeps_owners,
-  keeps_your_secrets, keeps_your_work, was_let_out_on_time,
+  asks_about_discoveries, is_on_your_bench, keeps_owners, keeps_your_secrets, keeps_your_work,
+  was_let_out_on_time,
 }
-import ./specs/move_rules { answers, makes_the_deal, only_answers }
+import ./specs/move_rules {
+  carries_out, leaves_questions_open, leaves_secrets_untold, makes_the_deal, must_accept,
+  must_refuse, only_answers,
+}
 import ./specs/project_rules {
   can_take_up, has_begun, is_idle, is_within_reach, only_begins, pays_its_bill, takes_up,
 }
@@ -212,82 +215,23 @@ pub fn Game.royalties_from_rivals(self, patented: Invention) -> Int {
 }
 
 pub fn Game.play(edit self, move: Move) {
+  // The rules say which moves are allowed, and one that's refused changes nothing.
+  claim if must_accept(old self, move) { succeeds }
+  claim if must_refuse(old self, move) { fails }
   claim if fails { identical(self, old self) }
-  claim if (old self).is_over() { fails }
-  claim asks_about_discoveries(old self, self)
-  claim every it: Invention {
-    if awaits_choice(old self, it) and answers(move, it) { succeeds }
-  }
 
-  claim every it in old @undecided {
-    @undecided.has(it) or answers(move, it) or (succeeds and move is :end_year | :skip_ahead)
-  }
-
-  claim if old @year == closing_year {
-    only_answers(old self, self) and (fails or any it in old @undecided { answers(move, it) })
-  }
-
-  claim if succeeds and move is :end_year {
-    books_the_year(old self, self) and leaves_no_rival_idle(old self, @registry)
-  }
-
+  // A move that's accepted does what it says, and no year passes without being ended.
+  claim if succeeds { carries_out(old self, self, move) }
   claim @year == old @year + Game.end_year.calls.size
-  claim if succeeds and move is :fund(it) | :fund_copy(it) {
-    pays_its_bill(old self, self, :you, it) and takes_up(old @registry, @registry, :you, it)
-  }
 
-  claim if succeeds and move is :fund_copy(it) { @registry.works.get(it)?.replica?.begun == @year }
-  claim if move is :fund(it) | :fund_copy(it) {
-    succeeds
-      == ((old @registry).works.has(it) == (move is :fund_copy(_)) and can_take_up(old self, it))
-  }
+  // The player is asked about each discovery, and no move makes a choice for them.
+  claim asks_about_discoveries(old self, self)
+  claim leaves_questions_open(old self, self, move)
+  claim leaves_secrets_untold(old @registry, @registry, move)
+  claim move is :waive(_) or has_same_waivers(old @registry, @registry)
 
-  // A secret opens only by a finished copy, or when the player lets it, on the terms that they
-  // chose.
-  claim every it: Invention {
-    if (old @registry).is_secret_of(:you, it) and not (move is :disclose(told, _) and told == it) {
-      is_untold(@registry, it)
-    }
-  }
-
-  // Until then they can always publish it, even while it's being copied.
-  claim if move is :disclose(it, :publish) and (old @registry).is_secret_of(:you, it) {
-    succeeds or old @year == closing_year
-  }
-
-  claim if succeeds and move is :disclose(it, way) {
-    match way {
-      :patent => @registry.patent(it)?.expires == @year + 14
-      :publish => @registry.works.get(it)?.stage == :published(@year)
-    }
-  }
-
-  claim if succeeds and move is :sell_quarter(it) {
-    makes_the_deal(old self, self, it, broker.bid(old self, it))
-  }
-
-  claim if succeeds and move is :buy_quarter(it) {
-    makes_the_deal(old self, self, it, broker.offer(old self, it))
-  }
-
-  // Only the player's own move lets rivals off, and it pays nothing back.
-  claim if move is :waive(it) {
-    succeeds == (old self).can_waive(it)
-  } else {
-    has_same_waivers(old @registry, @registry)
-  }
-
-  claim if succeeds and move is :waive(it) {
-    waives(old @registry, @registry, it, @year) and identical(@books, old @books)
-  }
-
-  claim if succeeds and move is :expand {
-    Int(@premises) == Int(old @premises) + 1 and @cash(:you) == old @cash(:you) - @premises.price
-  }
-
-  claim if old @year < closing_year and move is :end_year | :skip_ahead {
-    succeeds and @year > old @year
-  }
+  // In 1871 nothing changes but what the player is being asked about.
+  claim if old @year == closing_year { only_answers(old self, self) }
 
   if @is_time_up() and not @is_answer(move) { fail Refusal.game_over }
   match move {
