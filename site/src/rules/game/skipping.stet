@@ -3,7 +3,8 @@ part of game
 
 pub const longest_skip = 5
 
-// Ends years until the player has something new to decide, or there's news of a copy.
+// Ends years until there's a concern that the player hadn't already passed over. No skip passes a
+// question or the end.
 fn Game.skip_ahead(edit self) {
   claim keeps_your_secrets(old @registry, @registry)
   claim asks_about_discoveries(old self, self)
@@ -20,27 +21,34 @@ fn Game.skip_ahead(edit self) {
     }
 
     @end_year()
-    has_new_choice = @concerns().any(concern => not passed_over.has(concern))
-    if @is_time_up() or has_new_choice or not @undecided.is_empty() or @has_copy_news() { return }
+    if @is_time_up() or not @undecided.is_empty() { return }
+    if @concerns().any(concern => not passed_over.has(concern)) { return }
   }
 }
 
-// Something that the player could act on now.
-type Concern = can_fund(Invention) | can_copy(Invention) | at_risk(Invention)
+// Something that the player would want a skip to stop for. The last three each hold for one year
+// only, so they're always new when they come.
+type Concern =
+  | can_fund(Invention)
+  | can_copy(Invention)
+  | at_risk(Invention)
+  | rival_began_copy(Invention)
+  | last_year_to_publish(Invention)
+  | your_copy_finished(Invention)
 
 fn Game.concerns(self) -> List<Concern> {
-  @ready_to_fund().map(it => Concern.can_fund(it))
-    + @ready_to_copy().map(it => Concern.can_copy(it))
-    + Invention.all.filter(it => @is_at_risk(it)).map(it => Concern.at_risk(it))
-}
+  var found = List<Concern>()
+  for it in Invention.all {
+    if @obstacle_to(it) is none { found.push(:can_fund(it)) }
+    if @obstacle_to_copy(it) is none { found.push(:can_copy(it)) }
+    if @is_at_risk(it) { found.push(:at_risk(it)) }
 
-// The player's copy has just finished, a rival has just begun to copy their secret, or it's their
-// last year to publish such a secret.
-fn Game.has_copy_news(self) -> Bool {
-  @registry.works.any((invention, work) => {
-    replica = work.replica else return false
-    if replica.copier == :you { return replica.due == @year }
-    @registry.is_secret_of(:you, invention)
-      and (replica.begun == @year - 1 or replica.due == @year + 1)
-  })
+    replica = @registry.works.get(it)?.replica else continue
+    is_your_secret = @registry.is_secret_of(:you, it)
+    if is_your_secret and replica.begun == @year - 1 { found.push(:rival_began_copy(it)) }
+    if is_your_secret and replica.due == @year + 1 { found.push(:last_year_to_publish(it)) }
+    if replica.copier == :you and replica.due == @year { found.push(:your_copy_finished(it)) }
+  }
+
+  found
 }
