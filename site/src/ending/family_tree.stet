@@ -4,7 +4,6 @@ import ../rules/calendar { closing_year, first_year, turns }
 import ../rules/game { Game }
 import ../rules/inventions { Branch, Invention }
 import ../rules/legacy
-import ../rules/lighting
 import ../rules/workshops { Workshop }
 import ../views/chart_frame { ChartFrame }
 import ../views/emblems { emblem }
@@ -33,7 +32,7 @@ fn place(game: Game, invention: Invention) -> (Int, Int) {
 fn credit_width(game: Game, invention: Invention, credit: Str) -> Int {
   (x, y) = place(game, invention)
   var width = 5 * credit.size
-  for other in lighting.found_by(game.registry, closing_year) {
+  for other in game.registry.discoveries_up_to(closing_year) {
     (other_x, other_y) = place(game, other)
     if other != invention and other_y == y { width = min(width, (other_x - x).abs() - 5) }
   }
@@ -49,10 +48,10 @@ fn copier_by(game: Game, invention: Invention, year: Int) -> Workshop? {
 // Discoveries and copies after `year` aren't drawn yet.
 pub view FamilyTree(game: Game, year: Int) {
   var chosen: Invention? = none
-  live found = lighting.found_by(game.registry, year)
+  live found = game.registry.discoveries_up_to(year)
 
   // Another tab may have put a game in this one's place, in which the chosen idea was never found.
-  live traced = lighting.found_by(game.registry, closing_year).first_where(it => @chosen == it)
+  live traced = game.registry.discoveries_up_to(closing_year).first_where(it => @chosen == it)
 
   fn is_faded(invention: Invention) -> Bool {
     focus = @traced else return false
@@ -162,7 +161,7 @@ fn lineage(game: Game, invention: Invention) -> Text {
   work = game.registry.works[invention]
   takings = legacy.lifetime_takings(game, invention)
   paid = game.registry.web.plan(invention).needs.sum(need => legacy.tribute(game, need, invention))
-  descendants = lighting.found_by(game.registry, closing_year)
+  descendants = game.registry.discoveries_up_to(closing_year)
     .count(other => legacy.descends_from(game, other, invention))
   copied: Text = match work.replica {
     some(replica) => {

@@ -253,9 +253,9 @@ fn audit_skips(seed: Seed, style: Style, edit seen: Set<Stop>, is_generous: Bool
 
     var stepped = copy game
     for _ in 0..5 {
-      last_year = Model.of(stepped)
+      year_before = Model.of(stepped)
       stepped.play(:end_year)
-      stops = Model.of(stepped).stops(Model.of(game), last_year)
+      stops = Model.of(stepped).stops(Model.of(game), year_before)
       if stops is [only] { seen.add(only) }
       if not stops.is_empty() { break }
     }

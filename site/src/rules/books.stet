@@ -5,7 +5,7 @@ import ./workshops { Workshop }
 pub type Party = town | workshop(Workshop)
 
 // A royalty or a licence is paid under one invention's patent, for the use of it in another. The
-// two are the same when the town's makers copy the patented device itself.
+// two are the same in the town's royalty, which its makers pay on the patented device itself.
 pub type Reason =
   | savings
   | trade

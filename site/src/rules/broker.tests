@@ -39,7 +39,7 @@ test "the poorest rival that holds a quarter is the one that offers it" {
 }
 
 test "there's no bid unless the richest rival can pay it" {
-  // A market of £428 brings £107 from copies and a bid of £262, and Thorne has £260.
+  // A market of £428 brings £107 from the town and a bid of £262, and Thorne has £260.
   for (market, expected) in [(424, some(259)), (428, none)] {
     var web = round_web()
     web.plans[Int(Invention.wire)].market = market
@@ -91,10 +91,10 @@ test "the sold wire's odd pounds go round until its patent expires" {
   for _ in 0..3 { game.play(:sell_quarter(:wire)) }
   pass_years(edit game, 15)
 
-  copies = game.books.payments.filter(it => it.reason == :royalty(:wire, :wire))
+  from_town = game.books.payments.filter(it => it.reason == :royalty(:wire, :wire))
   for (holder, expected) in [(Workshop.you, [0, 1, 1, 1, 0]), (:thorne, [3, 2, 2, 2, 3])] {
     expect [1821, 1822, 1823, 1824, 1825].map(year => {
-      copies.filter(it => it.year == year).sum(it => it.gain_for(holder))
+      from_town.filter(it => it.year == year).sum(it => it.gain_for(holder))
     }) == expected
   }
 

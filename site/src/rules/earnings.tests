@@ -11,7 +11,7 @@ test "the inventions' earnings and the trade add up to the year's income" {
 }
 
 test "a year's receipts add up the player's payments of each kind" {
-  // Five rivals buy licences for £40 in 1821, and copies pay £25 in each year.
+  // Five rivals buy licences for £40 in 1821, and the town pays £25 in each year.
   var game = Game(round_web())
   game.play(:disclose(:wire, :patent))
   pass_years(edit game, 2)

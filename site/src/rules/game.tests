@@ -85,7 +85,7 @@ test "each rival that builds on a patent buys a licence" {
   game.play(:disclose(:wire, :patent))
   game.play(:end_year)
 
-  // There are five licences at £40, and then the trade, the sales and the royalty on copies.
+  // There are five licences at £40, and then the trade, the sales and the town's royalty.
   expect game.cash(:you) == 600 + 200 + 140 + 60 + 25
 }
 

@@ -13,8 +13,8 @@ import ./workshops { Premises, Workshop }
 // An invention's makers spend this share of its market on the device that it buys.
 pub const orders_percent = 50
 
-// An inventor keeps this much of the demand while a patent is in force, and once anyone may copy
-// it.
+// An inventor keeps this much of the demand while a patent is in force, and once anyone may make
+// the device free.
 pub const patented_percent = 60
 pub const open_percent = 40
 
@@ -119,8 +119,8 @@ fn payments_for_device(registry: Registry, device: Invention, year: Int) -> List
     none => []
   }
 
-  copying = royalties.towns_royalty(demand_for(registry, device, year))
-  towns = to_holders(registry, device, :town, copying, :royalty(device, device), year)
+  towns_royalty = royalties.towns_royalty(demand_for(registry, device, year))
+  towns = to_holders(registry, device, :town, towns_royalty, :royalty(device, device), year)
   proof royalty_rules.joining_makers(inventors, copiers, towns, registry, device, work, year)
   inventors + copiers + towns
 }

@@ -32,7 +32,7 @@ test "a secret keeps the whole market, and earns nothing else" {
     == [(:trade, Workshop.you.trade), (:sales(:wire), 100)]
 }
 
-test "a patent keeps most of the market and a royalty on copies, until it expires" {
+test "a patent keeps most of the market and a royalty from the town, until it expires" {
   registry = with_wire(:patent)
   expect [1834, 1835].map(year => gain(registry, :you, :sales(:wire), year)) == [60, 40]
   expect [1834, 1835].map(year => gain(registry, :you, :royalty(:wire, :wire), year)) == [25, 0]

@@ -65,7 +65,7 @@ test "a miser with no renown ties for it, and so wins only the fortune" {
 expect Profit { royalties: 1, orders: 20, sales: 300, quarters: 4000 }.total() == 4321
 
 test "a patent's takings count its licences and royalties as well as its sales" {
-  // In 1821 the wire sells £60, copies pay £25, and five rivals buy a licence for £40.
+  // In 1821 the wire sells £60, the town pays £25, and five rivals buy a licence for £40.
   expect lifetime_takings(small_story(until: 1822), :wire) == 60 + 25 + 200
 }
 

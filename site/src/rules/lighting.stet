@@ -15,14 +15,8 @@ pub table percent_lit_by(invention: Invention) -> Int {
   else                                 => 0
 }
 
-pub fn found_by(registry: Registry, year: Int) -> List<Invention> {
-  Invention.all.filter(
-    invention => registry.discovery(invention) is some(work) and work.found <= year
-  )
-}
-
 pub fn percent_lit(registry: Registry, year: Int) -> Int {
-  found_by(registry, year).sum(percent_lit_by)
+  registry.discoveries_up_to(year).sum(percent_lit_by)
 }
 
 expect Invention.all.sum(percent_lit_by) == 100

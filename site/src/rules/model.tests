@@ -232,7 +232,7 @@ pub fn Model.rivals_who_could_copy(self, invention: Invention) -> List<Workshop>
   Workshop.all[1..].filter(rival => @is_your_secret(invention) and @could_begin(rival, invention))
 }
 
-// Why a skip that was pressed in `start` would stop here, a year after `last_year`.
+// A cause for a skip to stop.
 pub type Stop =
   | time_up
   | question
@@ -243,7 +243,8 @@ pub type Stop =
   | last_chance
   | copy_done
 
-pub fn Model.stops(self, start: Model, last_year: Model) -> List<Stop> {
+// Why a skip that was pressed in `start` would stop here.
+pub fn Model.stops(self, start: Model, year_before: Model) -> List<Stop> {
   var stops = List<Stop>()
   if @year == 1871 { stops.push(:time_up) }
   if not @questions.is_empty() { stops.push(:question) }
@@ -259,7 +260,7 @@ pub fn Model.stops(self, start: Model, last_year: Model) -> List<Stop> {
     }
 
     (copier, due) = @ideas.get(it)?.copied else continue
-    if @is_your_secret(it) and last_year.ideas[it].copied is none { stops.push(:copy_begun) }
+    if @is_your_secret(it) and year_before.ideas[it].copied is none { stops.push(:copy_begun) }
     if @is_your_secret(it) and @year == due - 1 { stops.push(:last_chance) }
     if copier == :you and @year == due { stops.push(:copy_done) }
   }
@@ -267,7 +268,7 @@ pub fn Model.stops(self, start: Model, last_year: Model) -> List<Stop> {
   stops
 }
 
-// How long a rival keeps a discovery secret and what it does then, as the standings describe it.
+// How long a rival keeps a discovery secret and what it does then, as the Rivals tab describes it.
 fn habit(rival: Workshop, invention: Invention) -> (Int, Disclosure) {
   is_device = invention.kind == :device
   match rival {

@@ -157,6 +157,11 @@ pub fn Registry.discoveries_of(self, workshop: Workshop) -> List<Invention> {
   Invention.all.filter(invention => @discovery(invention)?.owner == workshop)
 }
 
+// All that had been discovered by this year, by anyone.
+pub fn Registry.discoveries_up_to(self, year: Int) -> List<Invention> {
+  Invention.all.filter(invention => @discovery(invention) is some(work) and work.found <= year)
+}
+
 // Returns false if the invention is taken, or the workshop lacks one of its prerequisites.
 pub fn Registry.begin(edit self, workshop: Workshop, invention: Invention, year: Int) -> Bool {
   claim result == (old self).can_begin(workshop, invention)

@@ -76,7 +76,7 @@ pub fn return_on(registry: Registry, rival: Workshop, invention: Invention, year
   Return { gain, price: prospects.price(registry, rival, invention, year) }
 }
 
-// What a rival does on the day of a discovery, as the standings describe it. None stands for
+// What a rival does on the day of a discovery, as the Rivals tab describes it. None stands for
 // keeping it secret.
 spec fn first_terms(rival: Workshop, kind: Kind) -> Disclosure? {
   match rival {

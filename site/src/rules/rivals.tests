@@ -27,7 +27,7 @@ test "a return is a year's gain on the rival's own terms, over its own price" {
 }
 
 test "a rival that patents at once weighs a project as a patent" {
-  // That's 60% of the £200 market and 25% from copies, where a secret would keep all of it.
+  // That's 60% of the £200 market and 25% from the town, where a secret would keep all of it.
   registry = after_wire(round_web(), :publish)
   expect return_on(registry, :bellamy, :cell, 1821).percent() == 170
   expect return_on(registry, :voss, :cell, 1821).percent() == 170

@@ -15,9 +15,8 @@ pub const licence_percent = 40
 // This is a share of the takings from a device that's built directly on the patent.
 pub const royalty_percent = 30
 
-// The town's other makers pay this share of a patented device's whole demand for the right to copy
-// it.
-pub const copying_percent = 25
+// The town's other makers pay this share of a patented device's whole demand.
+pub const towns_royalty_percent = 25
 
 // The prerequisites that a workshop has to pay to use. An inventor needs no licence from itself.
 pub fn licences_needed(
@@ -83,7 +82,7 @@ pub fn licence_payments(
 // What a maker owes on its takings, under each patent that its device is built on.
 pub fn makers_royalty(taken: Int) -> Int { taken * royalty_percent / 100 }
 
-pub fn towns_royalty(demand: Int) -> Int { demand * copying_percent / 100 }
+pub fn towns_royalty(demand: Int) -> Int { demand * towns_royalty_percent / 100 }
 
 // Turns a sum that's owed under a patent into a payment to each of its holders.
 pub fn to_holders(

@@ -9,7 +9,7 @@ import ./skyline { Terrace, height, street, width }
 
 pub view Town(registry: Registry, year: Int) {
   live seed = registry.web.seed
-  live found = lighting.found_by(registry, year)
+  live found = registry.discoveries_up_to(year)
   live percent = lighting.percent_lit(registry, year)
   live far = skyline.terrace(@seed, 170, 1200, 5)
   live near = skyline.terrace(@seed, -10, 1270, 2)

@@ -39,7 +39,7 @@ pub view Handbook(on.close) {
       </dd>
       <dt>"Licences"</dt>
       <dd>
-        "A patent lasts {patent.term_years} years. You keep {income.patented_percent}% of the demand, and the town's other makers pay its holders {royalties.copying_percent}% of it. "
+        "A patent lasts {patent.term_years} years. You keep {income.patented_percent}% of the demand, and the town's other makers pay its holders {royalties.towns_royalty_percent}% of it. "
         "A rival who builds on it pays {royalties.licence_percent}% of what it cost, and then {royalties.royalty_percent}% of the new device's takings. "
         "The rights come in quarters, which you can sell and buy on a patent's card. "
         "An inventor uses its own patent free, even after selling quarters. "
@@ -51,7 +51,7 @@ pub view Handbook(on.close) {
         "Undo takes that back in the same year, and after that it's for good. Rivals never do it."
       </dd>
       <dd>
-        "It's still a patent: you keep {income.patented_percent}% of the demand, the town's makers pay their {royalties.copying_percent}%, and it wins no renown. Nothing is paid back, and other patents are still paid in full. "
+        "It's still a patent: you keep {income.patented_percent}% of the demand, the town's makers pay their {royalties.towns_royalty_percent}%, and it wins no renown. Nothing is paid back, and other patents are still paid in full. "
         "You give up only your own part, so a rival that holds a quarter, now or later, is still paid for it."
       </dd>
       <dt>"Publishing"</dt>

@@ -1,7 +1,7 @@
 // The left side of the desk, which shows one paper at a time.
 import widgets/tabs
 import ./accounts { Accounts }
-import ./standings { Standings }
+import ./rivals_tab { RivalsTab }
 import ./web_chart { WebChart }
 
 table Paper  | label: Str {
@@ -26,7 +26,7 @@ pub view Papers() {
     match @shown {
       :inventions => <WebChart/>
       :accounts => <Accounts/>
-      :rivals => <Standings/>
+      :rivals => <RivalsTab/>
     }
   </tabs.Panel>
 }

@@ -50,8 +50,8 @@ pub spec fn keeps_owners(before: Registry, after: Registry) -> Bool {
   }
 }
 
-// If it's a rival's patent or publication, it dates from the year that the standings give for that
-// rival, and that year has come.
+// If it's a rival's patent or publication, it dates from the year that the Rivals tab gives for
+// that rival, and that year has come.
 pub spec fn was_let_out_on_time(invention: Invention, work: Work, year: Int) -> Bool {
   years_secret = match work.owner {
     :thorne if invention.kind != :theory => 7

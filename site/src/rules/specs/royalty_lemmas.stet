@@ -51,7 +51,7 @@ pub proof fn joining_makers(
   }
 
   require towns.all(it => it.payer == :town and it.reason == :royalty(device, device))
-  require pays_for_copies(towns, registry, device, year)
+  require pays_towns_royalty(towns, registry, device, year)
   claim pays_royalties_on(device, inventors + copiers + towns, registry, year)
 
   spec account = inventors + copiers + towns

@@ -165,7 +165,7 @@ pub spec fn pays_royalties_on(
 
   towns = account.filter(is_towns_royalty)
   towns.all(it => it.reason == :royalty(device, device))
-    and pays_for_copies(towns, registry, device, year)
+    and pays_towns_royalty(towns, registry, device, year)
     and every workshop: Workshop {
       own = account.filter(it => is_makers(workshop, device, it))
       if makes(registry, workshop, device) {
@@ -213,7 +213,7 @@ pub spec fn pays_as_maker(
 }
 
 // While a device's patent lasts, the town's makers pay 25% of its demand.
-pub spec fn pays_for_copies(
+pub spec fn pays_towns_royalty(
   paid: [Payment],
   registry: Registry,
   device: Invention,

@@ -1,4 +1,4 @@
-// How the six workshops compare, and what each rival is up to.
+// The Rivals tab: how the six workshops compare, and what each rival is up to.
 import fields
 import extra/data_table { column }
 import ../rules/game { Game, goodwill_years }
@@ -11,7 +11,7 @@ import ./words { pounds }
 data Row { workshop: Workshop, plans: Text, cash: Int, renown: Int, fortune: Int }
 Row is fields.Fields
 
-pub view Standings() {
+pub view RivalsTab() {
   live game = session.game
   live rows = Workshop.all.map(workshop => Row {
     workshop,
