@@ -7,7 +7,7 @@ import ./calendar { Year, closing_year, first_year }
 import ./income
 import ./inventions { Invention }
 import ./prospects
-import ./registry { Disclosure, Registry }
+import ./registry { Disclosure, Registry, Replica }
 import ./rivals
 import ./royalties
 import ./specs/discovery_rules {

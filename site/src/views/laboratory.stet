@@ -53,13 +53,11 @@ pub view Laboratory() {
 // The player's secrets that are at risk or being copied.
 view Threats() {
   live game = session.game
-  live secrets = Invention.all.filter(it => {
-    @game.registry.is_secret_of(:you, it) and (@game.registry.is_copied(it) or @game.is_at_risk(it))
-  })
+  live threats = Invention.all.filter_map(secret => (secret, try @game.threat_to(secret)))
 
-  if @secrets.is_empty() { return }
+  if @threats.is_empty() { return }
   <ul class="threats" aria-label="Secrets at risk or being copied">
-    for secret in @secrets {
+    for (secret, threat) in @threats key secret {
       <li>
         <button
           class="link"
@@ -70,10 +68,9 @@ view Threats() {
         </button>
         " "
         <span>
-          if @game.registry.works[secret].replica is some(replica) {
-            "{words.is_copying(replica.copier)} it until {replica.due}"
-          } else {
-            "At risk"
+          match threat {
+            :at_risk(_) => "At risk"
+            :being_copied(replica) => "{words.is_copying(replica.copier)} it until {replica.due}"
           }
         </span>
       </li>

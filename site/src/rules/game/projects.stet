@@ -62,6 +62,19 @@ pub fn Game.would_be_copiers(self, secret: Invention) -> List<Workshop> {
 
 pub fn Game.is_at_risk(self, secret: Invention) -> Bool { not @would_be_copiers(secret).is_empty() }
 
+pub type Threat = at_risk(copiers: List<Workshop>) | being_copied(Replica)
+
+// What threatens this, if it's one of the player's secrets.
+pub fn Game.threat_to(self, secret: Invention) -> Threat? {
+  // A copy takes two years at least, so none can be begun in the last year.
+  claim if result is some(:at_risk(_)) { @year < calendar.last_year }
+
+  if not @registry.is_secret_of(:you, secret) { return none }
+  if @registry.works[secret].replica is some(replica) { return :being_copied(replica) }
+  copiers = @would_be_copiers(secret)
+  if copiers.is_empty() { none } else { :at_risk(copiers) }
+}
+
 // Begins an experiment, or a copy if someone has taken the invention.
 fn Game.begin(edit self, workshop: Workshop, invention: Invention) {
   proved require @free_benches(workshop) > 0
