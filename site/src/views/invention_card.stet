@@ -1,5 +1,6 @@
 // All that the player knows about one invention, and what they can do with it.
 import icons { Icon }
+import ../rules/books { Payment }
 import ../rules/calendar { closing_year }
 import ../rules/game { Game, Refusal }
 import ../rules/income
@@ -27,10 +28,10 @@ pub view InventionCard(invention: Invention) {
       <small>"{invention.branch.label} {invention.kind.name}"</small>
     </header>
     <p class="blurb">{lore.blurb(invention)}</p>
-    if session.game.registry.works.get(invention) is some(work) {
-      <Progress invention={invention} work={work}/>
-    } else {
-      <Proposal invention={invention}/>
+    match session.game.registry.works.get(invention) {
+      none => <Proposal invention={invention}/>
+      some(work) if work.stage is :underway => <Story work={work}/>
+      some(work) => <Discovery invention={invention} work={work}/>
     }
     <dl class="links">
       <Links title="Builds on" others={@plan.needs} shows_access/>
@@ -68,7 +69,6 @@ fn access_to(game: Game, need: Invention) -> Text {
 view Proposal(invention: Invention) {
   live game = session.game
   live plan = @game.registry.web.plan(invention)
-  live obstacle = @game.obstacle_to(invention)
 
   fn gain(terms: Disclosure?) -> Text {
     pounds(
@@ -92,21 +92,25 @@ view Proposal(invention: Invention) {
       <div><dt>"Renown if published"</dt><dd>{@plan.renown}</dd></div>
     </dl>
   }
-  <button
+  <Funding
     id="fund"
-    class="primary"
-    disabled={@obstacle is not none}
-    on.click={session.play(:fund(invention))}
-  >
-    "Fund it for {pounds(@game.price(:you, invention))} · {words.years(@plan.years)}"
-  </button>
-  if @obstacle is some(refusal) { <p class="obstacle">{words.refusal(refusal)}</p> }
-  <Licences invention={invention}/>
+    invention={invention}
+    verb="Fund"
+    years={@plan.years}
+    obstacle={@game.obstacle_to(invention).map(refusal => Text(words.refusal(refusal)))}
+    on.fund={session.play(:fund(invention))}
+  />
 }
 
-view Licences(invention: Invention) {
+// The button that begins an experiment or a copy, what stands in its way, and the licences that its
+// price includes.
+view Funding(id: Literal, invention: Invention, verb: Str, years: Int, obstacle: Text?, on.fund) {
   live game = session.game
 
+  <button id={id} class="primary" disabled={obstacle is not none} on.click={on.fund()}>
+    "{verb} it for {pounds(@game.price(:you, invention))} · {words.years(years)}"
+  </button>
+  if obstacle is some(reason) { <p class="obstacle">{reason}</p> }
   for need in royalties.licences_needed(@game.registry, :you, invention, @game.year) {
     patent = @game.registry.patent(need) else continue
     <p class="licence">
@@ -116,48 +120,78 @@ view Licences(invention: Invention) {
   }
 }
 
-// An experiment that's on someone's bench, or has become a discovery.
-view Progress(invention: Invention, work: Work) {
+view Story(work: Work) {
+  <p class="story" data-owner={work.owner.name}>{story(work, session.game.year)}</p>
+}
+
+fn story(work: Work, year: Int) -> Text {
+  found = "{work.owner.label} found it in {work.found}"
+  match work.stage {
+    :underway => "{work.owner.label} began it in {work.begun}, and it's due in {work.found}."
+    :secret => "{found}. It's a secret, so nobody else can build on it."
+    :patented(patent) if patent.is_in_force(year) => "{found}, and patented it in {patent.granted}."
+    :patented(patent) => "{found}. Its patent expired in {patent.expires}, so it's free to use."
+    :published(printed) => "{found}, and published it in {printed}."
+    :out => "{found}. The secret is out, so it's free to use, and can never be published."
+  }
+}
+
+// An experiment that has finished.
+view Discovery(invention: Invention, work: Work) {
   live game = session.game
   live sold = @game.payments_due().filter(it => it.reason.device() == invention)
 
-  fn part_of(maker: Workshop) -> Text { pounds(@sold.sum(it => it.gain_for(maker))) }
+  <Story work={work}/>
+  <dl class="figures">
+    <div>
+      <dt>"Demand a year"</dt>
+      <dd>{pounds(income.demand_for(@game.registry, invention, @game.year))}</dd>
+    </div>
+    <div><dt>"Inventor's part"</dt><dd>{part_of(work.owner, @sold)}</dd></div>
+    <div><dt>"Renown"</dt><dd>{income.renown_from(@game.registry, invention)}</dd></div>
+  </dl>
+  match work.stage {
+    :secret if work.owner == :you => <YourSecret invention={invention} work={work}/>
+    :secret => {
+      <Copier work={work} sold={@sold}/>
+      <RivalsSecret invention={invention} work={work}/>
+    }
+    :patented(patent) if patent.is_in_force(@game.year) => {
+      <Rights invention={invention} patent={patent}/>
+      <Waiver invention={invention} patent={patent}/>
+    }
+    :published(_) | :out => <Copier work={work} sold={@sold}/>
+    :patented(_) | :underway => {}
+  }
+}
 
-  <p class="story" data-owner={work.owner.name}>{story(work, @game.year)}</p>
-  if work.stage is not :underway {
-    <dl class="figures">
-      <div>
-        <dt>"Demand a year"</dt>
-        <dd>{pounds(income.demand_for(@game.registry, invention, @game.year))}</dd>
-      </div>
-      <div><dt>"Inventor's part"</dt><dd>{part_of(work.owner)}</dd></div>
-      <div><dt>"Renown"</dt><dd>{income.renown_from(@game.registry, invention)}</dd></div>
-    </dl>
-  }
-  if @game.registry.is_secret_of(:you, invention) {
-    <Risk secret={invention}/>
-  } else if work.replica is some(replica) {
-    <p id="copier" class="story" data-owner={replica.copier.name}>
-      if replica.is_finished {
-        "{short_name(replica.copier)} finished a copy in {replica.due}, which takes {part_of(replica.copier)} a year."
-      } else {
-        "{words.is_copying(replica.copier)} it until {replica.due}."
-      }
-    </p>
-  }
-  if work.stage is :secret and work.owner != :you {
-    <p id="coming-out">{coming_out(@game, invention, work)}</p>
-    if work.replica?.copier != :you { <CopyOffer invention={invention}/> }
-  }
-  if work.stage is :patented(patent) and patent.is_in_force(@game.year) {
-    <Rights invention={invention} patent={patent}/>
-    <Waiver invention={invention} patent={patent}/>
-  }
-  if @game.registry.is_secret_of(:you, invention) and not @game.is_time_up() {
+fn part_of(maker: Workshop, sold: [Payment]) -> Text { pounds(sold.sum(it => it.gain_for(maker))) }
+
+// Who is copying the invention, or has done, if anyone.
+view Copier(work: Work, sold: [Payment]) {
+  replica = work.replica else return
+
+  <p id="copier" class="story" data-owner={replica.copier.name}>
+    if replica.is_finished {
+      "{short_name(replica.copier)} finished a copy in {replica.due}, which takes {part_of(replica.copier, sold)} a year."
+    } else {
+      "{words.is_copying(replica.copier)} it until {replica.due}."
+    }
+  </p>
+}
+
+view YourSecret(invention: Invention, work: Work) {
+  <Risk secret={invention}/>
+  if not session.game.is_time_up() {
     <button on.click={session.reconsider(invention)}>
       if work.replica is none { "License or publish it…" } else { "Publish it…" }
     </button>
   }
+}
+
+view RivalsSecret(invention: Invention, work: Work) {
+  <p id="coming-out">{coming_out(session.game, invention, work)}</p>
+  if work.replica?.copier != :you { <CopyOffer invention={invention}/> }
 }
 
 // When a rival's secret will open, as things stand.
@@ -178,24 +212,19 @@ fn coming_out(game: Game, invention: Invention, work: Work) -> Text {
 view CopyOffer(invention: Invention) {
   live game = session.game
   live obstacle = @game.obstacle_to_copy(invention)
-  live years = words.years(@game.registry.years_to_copy(invention))
 
   if @game.registry.can_copy(:you, invention) and @obstacle is not some(:too_late | :game_over) {
     gain = prospects.copy_gain(@game.registry, @game.premises, :you, invention, @game.year)
     <p id="copy-gain">"At today's demand, a copy would add {pounds(gain)} a year."</p>
   }
-  <button
+  <Funding
     id="copy"
-    class="primary"
-    disabled={@obstacle is not none}
-    on.click={session.play(:fund_copy(invention))}
-  >
-    "Copy it for {pounds(@game.price(:you, invention))} · {@years}"
-  </button>
-  if @obstacle is some(refusal) {
-    <p class="obstacle">{why_not_copy(@game, invention, refusal)}</p>
-  }
-  <Licences invention={invention}/>
+    invention={invention}
+    verb="Copy"
+    years={@game.registry.years_to_copy(invention)}
+    obstacle={@obstacle.map(refusal => why_not_copy(@game, invention, refusal))}
+    on.fund={session.play(:fund_copy(invention))}
+  />
 }
 
 fn why_not_copy(game: Game, invention: Invention, refusal: Refusal) -> Text {
@@ -210,17 +239,5 @@ fn why_not_copy(game: Game, invention: Invention, refusal: Refusal) -> Text {
     }
     :too_late => "It's too late to copy it, since that would take {words.years(registry.years_to_copy(invention))}."
     else => words.refusal(refusal)
-  }
-}
-
-fn story(work: Work, year: Int) -> Text {
-  found = "{work.owner.label} found it in {work.found}"
-  match work.stage {
-    :underway => "{work.owner.label} began it in {work.begun}, and it's due in {work.found}."
-    :secret => "{found}. It's a secret, so nobody else can build on it."
-    :patented(patent) if patent.is_in_force(year) => "{found}, and patented it in {patent.granted}."
-    :patented(patent) => "{found}. Its patent expired in {patent.expires}, so it's free to use."
-    :published(printed) => "{found}, and published it in {printed}."
-    :out => "{found}. The secret is out, so it's free to use, and can never be published."
   }
 }
