@@ -2,7 +2,7 @@
 import random
 import ./earnings
 import ./game { Game, Move }
-import ./helpers { Style, next_move }
+import ./helpers { Style, next_move, try_to_play }
 import ./inventions { Invention }
 import ./legacy
 import ./model { Model, Stop }
@@ -31,6 +31,17 @@ fn whimsical_move(game: Game, style: Style, is_generous: Bool, edit rng: random.
   }
 
   if whims.is_empty() { next_move(game, style) } else { whims[rng.below(whims.size)] }
+}
+
+// Plays a whole game. `step` is given each move that the player thinks of, and has to play it.
+fn whimsical_game(seed: Seed, style: Style, is_generous: Bool, step: fn(edit Game, Move)) -> Game {
+  var game = Game(Web(seed)), rng = random.new(seed)
+  while not game.is_over() {
+    move = whimsical_move(game, style, is_generous, edit rng)
+    step(edit game, move)
+  }
+
+  game
 }
 
 // Something that happened in a rival's turn. Games that had none of these would test very little.
@@ -74,30 +85,33 @@ fn audit_turn(edit model: Model, rival: Workshop, after: Game, edit seen: Set<Tu
   model.begin(rival, best[0])
 }
 
-fn audited_game(seed: Seed, style: Style, edit seen: Set<Turn>, is_generous: Bool = false) -> Game {
-  var game = Game(Web(seed)), rng = random.new(seed)
-  while not game.is_over() {
-    move = whimsical_move(game, style, is_generous, edit rng)
-    var model = Model.of(game)
-    if move is :waive(patented) { audit_offer(game, patented) }
-    is_accepted = accepts(edit game, move)
-    if move == :end_year {
-      expect is_accepted
-      for rival in model.turn_order() { audit_turn(edit model, rival, game, edit seen) }
-      model.close_year()
-    } else {
-      expect is_accepted == model.play(move)
-    }
-
-    expect Model.of(game) == model
-    expect game.registry.works.all((it, work) => (work.stage is :secret) == model.is_secret(it))
-    expect Invention.all.all(it => game.would_be_copiers(it) == model.rivals_who_could_copy(it))
+// Tries a move on both the game and the model, and sees that they agree.
+fn audit_move(edit game: Game, move: Move, edit seen: Set<Turn>) {
+  var model = Model.of(game)
+  if move is :waive(patented) { audit_offer(game, patented) }
+  is_accepted = try_to_play(edit game, move)
+  if move == :end_year {
+    expect is_accepted
+    for rival in model.turn_order() { audit_turn(edit model, rival, game, edit seen) }
+    model.close_year()
+  } else {
+    expect is_accepted == model.play(move)
   }
 
-  expect Workshop.all.all(it => game.fortune(it) == Model.of(game).fortune(it))
-  audit_reckoning(game)
-  audit_waivers(game)
-  game
+  expect Model.of(game) == model
+  expect game.registry.works.all((it, work) => (work.stage is :secret) == model.is_secret(it))
+  expect Invention.all.all(it => game.would_be_copiers(it) == model.rivals_who_could_copy(it))
+}
+
+fn audited_game(seed: Seed, style: Style, edit seen: Set<Turn>, is_generous: Bool = false) -> Game {
+  ended = whimsical_game(seed, style, is_generous, (edit game, move) => {
+    audit_move(edit game, move, edit seen)
+  })
+
+  expect Workshop.all.all(it => ended.fortune(it) == Model.of(ended).fortune(it))
+  audit_reckoning(ended)
+  audit_waivers(ended)
+  ended
 }
 
 // The card has its button just when the move is allowed, and says how far the income would fall.
@@ -148,11 +162,6 @@ fn audit_reckoning(game: Game) {
   for turn, receipts in earnings.receipts_by_year(game.books.payments) {
     expect receipts.sum() == yours.filter(it => it.year == 1821 + turn).sum(it => it.pounds)
   }
-}
-
-fn accepts(edit game: Game, move: Move) -> Bool {
-  game.play(move) catch _ { return false }
-  true
 }
 
 test "in any town, every move and every rival's turn keeps the plain rules" (
@@ -241,28 +250,30 @@ test "the audited games reach waived patents whose quarters are held and traded"
   expect since_waivers.any(it => it.reason is :quarter(_) and it.payer == :workshop(:you))
 }
 
-// `seen` gets each cause that was ever the only one for a skip to stop.
-fn audit_skips(seed: Seed, style: Style, edit seen: Set<Stop>, is_generous: Bool = false) {
-  var game = Game(Web(seed)), rng = random.new(seed)
-  while not game.is_over() {
-    move = whimsical_move(game, style, is_generous, edit rng)
-    if move != :end_year {
-      _ = accepts(edit game, move)
-      continue
-    }
-
-    var stepped = copy game
-    for _ in 0..5 {
-      year_before = Model.of(stepped)
-      stepped.play(:end_year)
-      stops = Model.of(stepped).stops(Model.of(game), year_before)
-      if stops is [only] { seen.add(only) }
-      if not stops.is_empty() { break }
-    }
-
-    game.play(:skip_ahead)
-    expect game == stepped
+// Skips ahead. `seen` gets the cause to stop, if there was only one.
+fn audit_skip(edit game: Game, edit seen: Set<Stop>) {
+  var stepped = copy game
+  for _ in 0..5 {
+    year_before = Model.of(stepped)
+    stepped.play(:end_year)
+    stops = Model.of(stepped).stops(Model.of(game), year_before)
+    if stops is [only] { seen.add(only) }
+    if not stops.is_empty() { break }
   }
+
+  game.play(:skip_ahead)
+  expect game == stepped
+}
+
+// The player skips ahead wherever they would have ended the year.
+fn audit_skips(seed: Seed, style: Style, edit seen: Set<Stop>, is_generous: Bool = false) {
+  _ = whimsical_game(seed, style, is_generous, (edit game, move) => {
+    if move == :end_year {
+      audit_skip(edit game, edit seen)
+    } else {
+      _ = try_to_play(edit game, move)
+    }
+  })
 }
 
 test "skipping ahead is ending each year in turn, up to the first cause to stop" (
@@ -313,17 +324,15 @@ fn audit_question(game: Game, secret: Invention, edit seen: Set<Circumstance>) {
 
 // A secret is tried whenever it's asked about, and again in each year that it's kept.
 fn audit_questions(seed: Seed, style: Style, edit seen: Set<Circumstance>) {
-  var game = Game(Web(seed)), rng = random.new(seed)
-  while not game.is_over() {
-    move = whimsical_move(game, style, true, edit rng)
+  _ = whimsical_game(seed, style, is_generous: true, step: (edit game, move) => {
     for it in Invention.all {
       if game.undecided.has(it) or (move == :end_year and game.registry.is_secret_of(:you, it)) {
         audit_question(game, it, edit seen)
       }
     }
 
-    _ = accepts(edit game, move)
-  }
+    _ = try_to_play(edit game, move)
+  })
 }
 
 test "in any town, a question's figures differ by just what the player's income would" (

@@ -1,4 +1,4 @@
-import ./helpers { Style, next_move, pass_years, play_out, round_web, web_with_busy_rivals }
+import ./helpers { Style, allows, next_move, pass_years, play_out, round_web, web_with_busy_rivals }
 import ./web { Seed }
 
 // No rival can afford to copy the wire, so they're all idle for as long as it's a secret.
@@ -202,11 +202,6 @@ test "in 1871 the player can answer the open questions, and do nothing else" {
     expect answers.all(move => allows(game, move) == (it is :cell | :silk_wire))
     expect not others.any(move => allows(game, move))
   }
-}
-
-fn allows(take game: Game, move: Move) -> Bool {
-  game.play(move) catch _ { return false }
-  true
 }
 
 test "an answer of 1871 is final, and the last one ends the game" {

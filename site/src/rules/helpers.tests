@@ -47,6 +47,32 @@ pub fn web_with_busy_rivals() -> Web {
   web
 }
 
+// Of the inventions after the first era, the rivals can afford only the telegraph, which buys
+// cells.
+pub fn web_up_to_the_telegraph() -> Web {
+  var web = round_web()
+  for it in Invention.all {
+    if it.era > 1 and it != :telegraph { web.plans[Int(it)].cost = 1_000_000 }
+  }
+
+  web
+}
+
+// The player has found the wire, and disclosed it in 1821 if a way is given.
+pub fn with_wire(way: Disclosure?, take web: Web = round_web()) -> Registry {
+  var registry = Registry(web)
+  discover(edit registry, :you, :wire, 1821, way)
+  registry
+}
+
+// Returns false if the move is refused.
+pub fn try_to_play(edit game: Game, move: Move) -> Bool {
+  game.play(move) catch _ { return false }
+  true
+}
+
+pub fn allows(take game: Game, move: Move) -> Bool { try_to_play(edit game, move) }
+
 pub fn pass_years(edit game: Game, years: Int) {
   for _ in 0..years { game.play(:end_year) }
 }

@@ -1,17 +1,10 @@
-import ./helpers { discover, imitate, round_web }
-import ./registry { Disclosure }
+import ./helpers { discover, imitate, round_web, with_wire }
 
 // What a workshop gains in a year for one reason.
 fn gain(registry: Registry, workshop: Workshop, reason: Reason, year: Int) -> Int {
   payments(registry, :garret, year)
     .filter(it => it.reason == reason)
     .sum(it => it.gain_for(workshop))
-}
-
-fn with_wire(way: Disclosure?) -> Registry {
-  var registry = Registry(round_web())
-  discover(edit registry, :you, :wire, 1821, way)
-  registry
 }
 
 // The player has patented silk-covered wire and Thorne the needle gauge. The player's cell is a
@@ -116,8 +109,7 @@ test "a royalty is charged on a device's orders as well as its sales" {
 test "a single pound is paid, and a payment of nothing is left out" {
   var web = round_web()
   web.plans[Int(Invention.wire)].market = 3
-  var registry = Registry(web)
-  discover(edit registry, :you, :wire, 1821, way: :patent)
+  registry = with_wire(:patent, web)
   mine = payments(registry, :garret, 1821).filter(it => it.payee == :workshop(:you))
   expect mine.map(it => (it.reason, it.pounds)) == [(:trade, 140), (:sales(:wire), 1)]
 }

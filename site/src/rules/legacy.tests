@@ -1,14 +1,9 @@
-import ./helpers { pass_years, round_web }
+import ./helpers { pass_years, round_web, web_up_to_the_telegraph }
 
 // The player patents the wire and publishes the cell, and the rivals take the rest of the first
-// era. Of the later inventions they can only afford the telegraph, which buys cells.
+// era.
 fn small_story(until: Int) -> Game {
-  var web = round_web()
-  for invention in Invention.all {
-    if invention.era > 1 and invention != :telegraph { web.plans[Int(invention)].cost = 1_000_000 }
-  }
-
-  var game = Game(web)
+  var game = Game(web_up_to_the_telegraph())
   game.play(:disclose(:wire, :patent))
   game.play(:fund(:cell))
   while game.year < until {
@@ -96,12 +91,7 @@ test "the greatest renown has to beat every rival's" {
 
 test "all a copier's takings are made from the inventor alone, orders included" {
   // The player copies Thorne's cell, which is built on their own wire. The telegraph buys cells.
-  var web = round_web()
-  for invention in Invention.all {
-    if invention.era > 1 and invention != :telegraph { web.plans[Int(invention)].cost = 1_000_000 }
-  }
-
-  var game = Game(web)
+  var game = Game(web_up_to_the_telegraph())
   game.play(:disclose(:wire, :publish))
   pass_years(edit game, 2)
   game.play(:fund_copy(:cell))

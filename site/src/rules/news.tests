@@ -1,13 +1,8 @@
-import ./helpers { pass_years, round_web }
+import ./helpers { pass_years, web_up_to_the_telegraph }
 
 test "orders are reported in the year that their customer is found, and not before" {
-  // The rivals can afford only the first era and the telegraph, which buys the player's cell.
-  var web = round_web()
-  for invention in Invention.all {
-    if invention.era > 1 and invention != :telegraph { web.plans[Int(invention)].cost = 1_000_000 }
-  }
-
-  var game = Game(web)
+  // The telegraph buys the player's cell.
+  var game = Game(web_up_to_the_telegraph())
   game.play(:disclose(:wire, :publish))
   game.play(:fund(:cell))
   while game.registry.discovery(:telegraph) is none {

@@ -1,10 +1,9 @@
 import ./books { Party }
-import ./helpers { discover, round_web }
+import ./helpers { with_wire }
 
 // The player has patented the wire, whose licence costs £40, and sold a quarter to each buyer.
 fn with_quarters_sold(buyers: [Workshop]) -> Registry {
-  var registry = Registry(round_web())
-  discover(edit registry, :you, :wire, 1821, way: :patent)
+  var registry = with_wire(:patent)
   for buyer in buyers { expect registry.hand_over(:wire, :you, buyer) }
   registry
 }

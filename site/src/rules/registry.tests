@@ -1,4 +1,4 @@
-import ./helpers { discover, round_web }
+import ./helpers { discover, round_web, with_wire }
 
 test "only its owner can build on a secret" {
   var registry = Registry(Web(1))
@@ -42,8 +42,7 @@ test "a discovery is disclosed once, and only by its owner" {
 
 // Voss has begun to copy the player's wire, which takes four years.
 fn with_copy_begun() -> Registry {
-  var registry = Registry(round_web())
-  discover(edit registry, :you, :wire, 1821)
+  var registry = with_wire(none)
   expect registry.begin_copy(:voss, :wire, 1821)
   registry
 }

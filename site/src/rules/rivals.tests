@@ -1,14 +1,7 @@
-import ./helpers { discover, round_web }
-import ./web { Web }
-
-fn after_wire(take web: Web, way: Disclosure?) -> Registry {
-  var registry = Registry(web)
-  discover(edit registry, :you, :wire, 1821, way)
-  registry
-}
+import ./helpers { discover, round_web, with_wire }
 
 test "while the wire is a secret, a rival can only copy it, and only if nobody else is" {
-  var registry = after_wire(round_web(), none)
+  var registry = with_wire(none)
   expect [100, 99].map(cash => choose(registry, :thorne, cash, 1821)) == [:wire, none]
   expect [1867, 1868].map(year => choose(registry, :thorne, 9999, year)) == [:wire, none]
   expect registry.begin_copy(:voss, :wire, 1821)
@@ -16,7 +9,7 @@ test "while the wire is a secret, a rival can only copy it, and only if nobody e
 }
 
 test "a return is a year's gain on the rival's own terms, over its own price" {
-  registry = after_wire(round_web(), :publish)
+  registry = with_wire(:publish)
 
   // Thorne would keep all of the £200 market, and pays £75 for chemistry.
   expect return_on(registry, :thorne, :silk_wire, 1821).percent() == 200
@@ -28,7 +21,7 @@ test "a return is a year's gain on the rival's own terms, over its own price" {
 
 test "a rival that patents at once weighs a project as a patent" {
   // That's 60% of the £200 market and 25% from the town, where a secret would keep all of it.
-  registry = after_wire(round_web(), :publish)
+  registry = with_wire(:publish)
   expect return_on(registry, :bellamy, :cell, 1821).percent() == 170
   expect return_on(registry, :voss, :cell, 1821).percent() == 170
 
@@ -38,7 +31,7 @@ test "a rival that patents at once weighs a project as a patent" {
 }
 
 test "a licence raises the price, and its royalty lowers the gain" {
-  registry = after_wire(round_web(), :patent)
+  registry = with_wire(:patent)
   expect prospects.price(registry, :thorne, :silk_wire, 1834) == 140
   expect return_on(registry, :thorne, :silk_wire, 1834).percent() == 100
   expect prospects.price(registry, :thorne, :silk_wire, 1835) == 100
@@ -48,19 +41,19 @@ test "a licence raises the price, and its royalty lowers the gain" {
 test "a rival passes over a better project that it can't afford" {
   var web = round_web()
   web.plans[Int(Invention.spur_wheel)].market = 1000
-  registry = after_wire(web, :publish)
+  registry = with_wire(:publish, web)
   expect [100, 99, 75, 74].map(cash => choose(registry, :thorne, cash, 1821))
     == [:spur_wheel, :cell, :cell, none]
 }
 
 test "a rival sees a craze once it has begun, and not before" {
-  registry = after_wire(round_web(), :publish)
+  registry = with_wire(:publish)
   expect choose(registry, :bellamy, 500, 1859) == :silk_wire
   expect choose(registry, :bellamy, 500, 1860) == :cell
 }
 
 test "a rival begins nothing that would end after 1871" {
-  registry = after_wire(round_web(), :publish)
+  registry = with_wire(:publish)
   expect choose(registry, :voss, 500, 1869) == :silk_wire
   expect choose(registry, :voss, 500, 1870) is none
 }
@@ -72,7 +65,7 @@ test "only an exact tie goes to the earlier invention" {
     web.plans[Int(Invention.cell)].cost = 9000
     web.plans[Int(Invention.spur_wheel)].cost = 2000
     web.plans[Int(Invention.spur_wheel)].market = market
-    expect choose(after_wire(web, :publish), :thorne, 2000, 1821) == expected
+    expect choose(with_wire(:publish, web), :thorne, 2000, 1821) == expected
   }
 }
 
@@ -87,7 +80,7 @@ test "a copy and an experiment are weighed together, and a tie goes to the earli
   var web = round_web()
   web.plans[Int(Invention.electromagnet)].cost = 9000
   web.plans[Int(secret)].market = market
-  var registry = after_wire(web, :publish)
+  var registry = with_wire(:publish, web)
   discover(edit registry, :thorne, secret, 1823)
   expect choose(registry, :okoro, 100, 1823) == expected
 }
@@ -95,7 +88,7 @@ test "a copy and an experiment are weighed together, and a tie goes to the earli
 test "a rival copies a theory, which earns nothing, if it has nothing better" {
   var web = round_web()
   web.plans[Int(Invention.resistance)].market = 0
-  var registry = after_wire(web, :publish)
+  var registry = with_wire(:publish, web)
   for it in Invention.all {
     if it.era == 1 { discover(edit registry, :you, it, 1823, way: :publish) }
   }

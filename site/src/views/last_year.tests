@@ -2,6 +2,7 @@
 import test_tabs { BrowserTab, css }
 import ../helpers { figure, fund, go_to, history_until, resume }
 import ../rules/game { Game, Move }
+import ../rules/helpers as players { allows }
 import ../rules/history { History }
 import ../rules/inventions { Invention }
 
@@ -49,11 +50,6 @@ test "How to play names the last year" {
   tab = resume(History(1, [:keep_secret(:wire)]))
   tab.click("How to play")
   expect tab.has_text(css("dialog"), "1870 is the last year to license or publish an older secret")
-}
-
-fn allows(take game: Game, move: Move) -> Bool {
-  game.play(move) catch _ { return false }
-  true
 }
 
 // The last year in which the rules let the player publish this, found by waiting until they don't.
