@@ -1,7 +1,6 @@
 import json
 import test_tabs { css, open_tab }
-import ./helpers { figure, fund, history_until, new_tab, resume }
-import ./rules/game { Move }
+import ./helpers { figure, fund, history_until, idle_history, new_tab, put_save, resume, save_key }
 import ./rules/helpers as players
 import ./rules/history { History }
 
@@ -86,7 +85,7 @@ test "throughout a game, the page can take back every move that ends no year" {
     moves = history_until(1871, style).moves
     for at, move in moves {
       if move is :end_year | :skip_ahead { continue }
-      tab.store(:local, "twitching-wire", json.encode(History(1821, moves[..at + 1])))
+      put_save(tab, History(1821, moves[..at + 1]))
 
       if tab.is_visible(css("dialog")) {
         tab.click("Undo the last answer")
@@ -95,7 +94,7 @@ test "throughout a game, the page can take back every move that ends no year" {
         tab.click("Undo")
       }
 
-      expect tab.stored(:local, "twitching-wire") == json.encode(History(1821, moves[..at]))
+      expect tab.stored(:local, save_key) == json.encode(History(1821, moves[..at]))
     }
   }
 
@@ -122,9 +121,8 @@ test "whatever a tab has open, it follows the save to any other game" {
   tab = resume(history_until(year, style))
   for step in steps { tab.click(step) }
 
-  first: List<Move> = [:keep_secret(:wire)]
-  other = History(each(7, 1821), first + List.filled(each(0, 50), Move.end_year))
-  tab.store(:local, "twitching-wire", json.encode(other))
+  other = idle_history(each(1821, 1871), [:keep_secret(:wire)], seed: each(7, 1821))
+  put_save(tab, other)
   fresh = open_tab("/")
   for part in [".purse", "dialog", "#lineage", ".idea", ".honours", ".gazette li"] {
     expect tab.texts(css(part)) == fresh.texts(css(part))

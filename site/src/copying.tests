@@ -1,7 +1,6 @@
 // Copies, as the player sees them. These games are in the first town, unless they name another.
 import test_tabs { BrowserTab, css, open_tab }
-import ./helpers { figure, fund, go_to, new_tab, resume, started_tab }
-import ./rules/game { Move }
+import ./helpers { figure, fund, go_to, idle_until, marks, new_tab, resume, started_tab }
 import ./rules/history { History }
 
 with test_tabs
@@ -128,10 +127,6 @@ test "only the rivals with a bench and the money are named" {
     == "It's at risk: Quill, Thorne, Bellamy and Okoro could copy it now, and it would be out in 1828."
 }
 
-fn marks(tab: BrowserTab, invention: Str) -> List<Text> {
-  tab.texts(css(".node[data-invention={invention}] :is(.caption, .mark)"))
-}
-
 test "the web and the workshop follow a secret from its risk to its copy" {
   tab = new_tab()
   fund(tab, "Constant cell")
@@ -179,15 +174,9 @@ test "a rival's copy bars the player's, and the card says whose it is" {
   expect figure(tab, "coming-out") == "It will come out in 1828, when the copy is finished."
 }
 
-// The player has published the wire, and done nothing more until this year.
-fn idle_until(year: Int) -> BrowserTab {
-  first: List<Move> = [:disclose(:wire, :publish)]
-  resume(History(1821, first + List.filled(year - 1821, Move.end_year)))
-}
-
 test "a late copy waits for its prerequisite, and finishes in 1871 with no question" {
   set_time_limit(120s)
-  tab = idle_until(1858)
+  tab = idle_until(1858, wire: :publish)
   tab.click("Pure copper")
   expect tab.is_disabled(css("#copy"))
   expect tab.is_visible("You can't copy it, since Steam dynamo is still Thorne's secret.")
@@ -213,7 +202,7 @@ test "a late copy waits for its prerequisite, and finishes in 1871 with no quest
 }
 
 test "a card doesn't promise a secret that will outlast the game" {
-  tab = idle_until(1870)
+  tab = idle_until(1870, wire: :publish)
   tab.click("Aluminium furnace")
   expect figure(tab, "coming-out")
     == "It won't come out until 1877, after the fifty years are over."

@@ -3,6 +3,7 @@ import test_tabs { BrowserTab, css, open_blank_tab, open_tab, role, wait }
 import ./rules/game { Game, Move }
 import ./rules/helpers as players
 import ./rules/history { History }
+import ./rules/registry { Disclosure }
 import ./rules/web { Seed, Web }
 
 // Starts a game in the first town, which begins with a question about the wire.
@@ -20,6 +21,11 @@ pub fn new_tab(choice: Str = "Keep it secret") -> BrowserTab {
 }
 
 pub fn figure(tab: BrowserTab, id: Str) -> Text { tab.texts(css("#{id}")).join("") }
+
+// The caption of an invention in the web, and its mark if it has one.
+pub fn marks(tab: BrowserTab, invention: Str) -> List<Text> {
+  tab.texts(css(".node[data-invention={invention}] :is(.caption, .mark)"))
+}
 
 pub fn fund(tab: BrowserTab, invention: Str) {
   tab.click(invention)
@@ -44,18 +50,33 @@ pub fn history_until(year: Int, style: players.Style = :shrewd, seed: Seed = 182
   history
 }
 
-// The player makes this choice about the wire, and does nothing more for fifty years.
-pub fn after_idle_years(choice: Move, seed: Seed = 1821) -> BrowserTab {
-  resume(History(seed, [choice] + List.filled(50, Move.end_year)))
+// The player makes these moves, and then only presses Next year until this year.
+pub fn idle_history(year: Int, take moves: List<Move>, seed: Seed = 1821) -> History {
+  reached = 1821 + moves.count(move => move == :end_year)
+  History(seed, moves + List.filled(year - reached, Move.end_year))
+}
+
+// The player answers for the wire, and does nothing more until this year. None keeps it secret.
+pub fn idle_until(year: Int, wire: Disclosure?, seed: Seed = 1821) -> BrowserTab {
+  answer: Move = if wire is some(way) { :disclose(:wire, way) } else { :keep_secret(:wire) }
+  resume(idle_history(year, [answer], seed))
 }
 
 // It's 1870 for a secretive player, whose Filament lamp arrives in 1871. The Harbour light is one
 // of their older secrets.
 pub fn before_late_lamp() -> BrowserTab { resume(history_until(1870, :secretive, seed: 81)) }
 
+// This is spelt out apart from the page's, since a change to that would lose every saved game.
+pub const save_key = "twitching-wire"
+
+// The page hears of this as if another tab had saved it.
+pub fn put_save(tab: BrowserTab, history: History) {
+  tab.store(:local, save_key, json.encode(history))
+}
+
 pub fn resume(history: History) -> BrowserTab {
   tab = open_tab("/")
-  tab.store(:local, "twitching-wire", json.encode(history))
+  put_save(tab, history)
   tab.reload()
   tab
 }
@@ -73,7 +94,7 @@ pub fn resume_on_touch_screen(history: History, width: Int, height: Int) -> Brow
   tab = open_blank_tab()
   tab.add_touch_screen()
   tab.resize(width, height)
-  tab.store(:local, "twitching-wire", json.encode(history))
+  put_save(tab, history)
   tab.visit("/")
   tab
 }

@@ -1,7 +1,10 @@
 // Letting rivals use a patent free, as the player sees it. These games are in the first town,
 // unless they name another.
 import test_tabs { BrowserTab, css, open_tab }
-import ./helpers { before_late_lamp, figure, fund, go_to, history_until, new_tab, resume }
+import ./helpers {
+  before_late_lamp, figure, fund, go_to, history_until, idle_until, marks, new_tab, resume,
+  save_key,
+}
 import ./rules/game { Move }
 import ./rules/history { History }
 import ./rules/inventions { Invention }
@@ -9,12 +12,6 @@ import ./rules/inventions { Invention }
 with test_tabs
 
 const let_off = "Let rivals use it free"
-
-// The player has sold licences to the wire, and done nothing more until this year.
-fn licensed_until(year: Int) -> BrowserTab {
-  first: List<Move> = [:disclose(:wire, :patent)]
-  resume(History(1821, first + List.filled(year - 1821, Move.end_year)))
-}
 
 fn gives_up(pounds: Int) -> Text { "You'd give up £{pounds} of this year's income." }
 
@@ -51,7 +48,7 @@ test "in 1821 it costs nothing yet, and the rivals change their plans at once" {
 }
 
 test "in 1824 this year's royalties from rivals go at once" {
-  tab = licensed_until(1824)
+  tab = idle_until(1824, wire: :patent)
   expect figure(tab, "forgone") == gives_up(18) and purse(tab) == ("£1,175", "£170")
   expect tab.texts(css(".rights li")) == ["You all £21"]
 
@@ -70,7 +67,7 @@ test "in 1824 this year's royalties from rivals go at once" {
 
 test "Undo takes it back in that year, and after that it's for good" {
   // That includes £3 from Quill's copy of the cell.
-  tab = licensed_until(1828)
+  tab = idle_until(1828, wire: :patent)
   expect figure(tab, "forgone") == gives_up(22) and figure(tab, "income") == "£174"
   tab.click(let_off)
   expect figure(tab, "income") == "£152"
@@ -99,10 +96,10 @@ test "each patent has its own button" {
 }
 
 test "there's no button on an expired patent, a rival's, a secret or a publication" {
-  expect licensed_until(1834).is_visible(let_off)
-  expect not licensed_until(1835).is_visible(let_off)
+  expect idle_until(1834, wire: :patent).is_visible(let_off)
+  expect not idle_until(1835, wire: :patent).is_visible(let_off)
 
-  tab = licensed_until(1824)
+  tab = idle_until(1824, wire: :patent)
   tab.click("Silk-covered wire")
   expect tab.is_visible(css(".rights")) and not tab.is_visible(let_off)
   tab.click(css("#buy"))
@@ -124,7 +121,7 @@ test "a game that was saved before there was such a button goes on as it was" {
   years = List.filled(9, Text(`"end_year"`)).join(",")
   tab.store(
     :local,
-    "twitching-wire",
+    save_key,
     `{"seed":1821,"rules":4,"moves":[{"disclose":["wire","patent"]},` + years + "]}",
   )
   tab.reload()
@@ -134,7 +131,7 @@ test "a game that was saved before there was such a button goes on as it was" {
 
 test "the player gives up only their own part, and the card says who is still paid" {
   // The town pays £3, and rivals £9, £6 and three of £1. Quill's parts are £2 of £9 and £1 of £6.
-  tab = licensed_until(1824)
+  tab = idle_until(1824, wire: :patent)
   tab.click(css("#sell"))
   expect tab.texts(css(".rights li")) == ["You ¾ £18", "Quill ¼ £3"]
   expect figure(tab, "forgone") == gives_up(15)
@@ -153,7 +150,7 @@ test "the player gives up only their own part, and the card says who is still pa
 }
 
 test "quarters that are sold afterwards fetch their full price, and rivals pay for them again" {
-  tab = licensed_until(1824)
+  tab = idle_until(1824, wire: :patent)
   tab.click(let_off)
   for buyer in ["Quill", "Thorne", "Okoro"] { tab.click("Sell ¼ to {buyer} for £40") }
   expect purse(tab) == ("£1,295", "£150")
@@ -178,27 +175,23 @@ test "a cheaper copy can put a secret at risk, which the button doesn't say" {
   expect tab.texts(css(".threats li")) == ["Constant cell Bellamy is copying it until 1827"]
 }
 
-fn wires_marks(tab: BrowserTab) -> List<Text> {
-  tab.texts(css(".node[data-invention=wire] .caption, .node[data-invention=wire] .mark"))
-}
-
 test "the web marks it while the patent lasts" {
-  tab = licensed_until(1833)
-  expect wires_marks(tab) == ["You · until 1835"]
+  tab = idle_until(1833, wire: :patent)
+  expect marks(tab, "wire") == ["You · until 1835"]
   tab.click(let_off)
-  expect wires_marks(tab) == ["You · until 1835", "Free to rivals"]
+  expect marks(tab, "wire") == ["You · until 1835", "Free to rivals"]
   expect tab.attribute("Twitching wire", "aria-description") == "You · until 1835 · Free to rivals"
 
   tab.click(css("#sell"))
   go_to(tab, 1834)
-  expect wires_marks(tab) == ["You · until 1835", "Your part is free"]
+  expect marks(tab, "wire") == ["You · until 1835", "Your part is free"]
   go_to(tab, 1835)
-  expect wires_marks(tab) == ["You · expired"]
+  expect marks(tab, "wire") == ["You · expired"]
 }
 
 test "the Gazette has the decision under its year, unless it's undone" {
   story = "1824 You let rivals use your patent on Twitching wire free."
-  tab = licensed_until(1824)
+  tab = idle_until(1824, wire: :patent)
   tab.click(let_off)
   expect tab.texts(css(".gazette li"))[0] == story
   tab.click("Undo")

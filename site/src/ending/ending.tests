@@ -1,13 +1,8 @@
-import json
 import test_tabs { BrowserTab, css }
-import ../helpers { after_idle_years, figure, history_until, new_tab, resume }
-import ../rules/game { Move }
+import ../helpers { figure, history_until, idle_history, idle_until, new_tab, put_save, resume }
 import ../rules/helpers as players
-import ../rules/history { History }
 
 with test_tabs
-
-fn after_one_patent() -> BrowserTab { after_idle_years(:disclose(:wire, :patent)) }
 
 test "fifty idle years end in the dark, and can't be played on" {
   tab = new_tab()
@@ -64,7 +59,7 @@ test "looking back winds back the town and the tree" {
 }
 
 test "the tree places an idea by its year, in its inventor's colour" {
-  tab = after_one_patent()
+  tab = idle_until(1871, wire: :patent)
   expect tab.attribute("Trace Constant cell", "transform")
     == "translate({46 + 2 * 25} {68 + 5 * 110})"
   expect tab.attribute("Trace Constant cell", "data-owner") == "thorne"
@@ -72,7 +67,7 @@ test "the tree places an idea by its year, in its inventor's colour" {
 }
 
 test "an idea's story adds up what it took" {
-  tab = resume(History(1821, List.filled(50, Move.end_year)))
+  tab = resume(idle_history(1871, []))
   tab.click("Trace Twitching wire")
 
   // The player took £346, and Thorne £286.
@@ -93,7 +88,7 @@ test "tracing an idea fades all but its family, until it's chosen again" {
 test "an idea's size and a line's thickness follow the money" {
   // Voss's wheel sells £4 for 47 years, and £10 more in a craze. Its licence costs £22, and it pays
   // £1 a year from 1824 to 1834.
-  tab = after_one_patent()
+  tab = idle_until(1871, wire: :patent)
   tab.click("Trace Spur wheel")
   expect tab.has_text(
     css("#lineage"),
@@ -107,14 +102,13 @@ test "an idea's size and a line's thickness follow the money" {
 test "a traced idea is let go when another tab's finished game lacks it" {
   tab = resume(history_until(1871))
   tab.click("Trace Town lighting")
-  idle = History(1821, List.filled(50, Move.end_year))
-  tab.store(:local, "twitching-wire", json.encode(idle))
+  put_save(tab, idle_history(1871, []))
   expect tab.count(css(".idea")) == 33 and tab.count(css(".faded")) == 0
   expect tab.has_text(css("#lineage"), "Choose an idea to trace its family.")
 }
 
 test "the tree marks a copied idea with its copier, from the year that the copy was finished" {
-  tab = after_one_patent()
+  tab = idle_until(1871, wire: :patent)
   mark = css("[aria-label='Trace Constant cell'] .copier")
   expect tab.texts(mark) == ["Copied by Quill"] and tab.attribute(mark, "data-owner") == "quill"
   expect tab.attribute("Trace Constant cell", "data-owner") == "thorne"

@@ -1,6 +1,5 @@
-import json
 import test_tabs { BrowserTab, css }
-import ../helpers { after_idle_years, history_until, new_tab }
+import ../helpers { history_until, idle_until, new_tab, put_save }
 import ../rules/helpers as players
 import ../rules/inventions { Invention }
 import ../rules/web { Seed }
@@ -8,7 +7,7 @@ import ../rules/web { Seed }
 with test_tabs
 
 test "the mark of the magnet's copier is clear of the wire's name" {
-  tab = after_idle_years(:disclose(:wire, :publish), seed: 11)
+  tab = idle_until(1871, wire: :publish, seed: 11)
   credit = tab.bounding_box(css("[aria-label='Trace Iron magnet'] text", text: "Copied by Thorne"))
   name = tab.bounding_boxes(css("[aria-label='Trace Twitching wire'] text"))
   expect not name.any(line => line.overlaps(credit))
@@ -43,7 +42,7 @@ test "no words overlap in the family tree, in any of these endings" {
   // a shrewd player's large copied idea is just under a year's mark.
   seeds: List<Seed> = [1, 2, 3, 4, 7, 11, 12, 17, 29, 81]
   for seed in seeds {
-    tab.store(:local, "twitching-wire", json.encode(history_until(1871, style, seed: seed)))
+    put_save(tab, history_until(1871, style, seed: seed))
     expect tab.is_visible("Town number {seed}")
     crowded.extend(crowded_words(tab))
   }

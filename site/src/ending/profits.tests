@@ -1,15 +1,10 @@
 import test_tabs { BrowserTab, css }
-import ../helpers { after_idle_years, figure, history_until, resume, tips_after }
+import ../helpers { figure, history_until, idle_history, idle_until, resume, tips_after }
 import ../rules/game { Move }
-import ../rules/history { History }
 import ../rules/workshops { Workshop }
 import ../views/words { short_name }
 
 with test_tabs
-
-fn after_patented_wire() -> BrowserTab { after_idle_years(:disclose(:wire, :patent)) }
-
-fn after_published_wire() -> BrowserTab { after_idle_years(:disclose(:wire, :publish)) }
 
 // In pixels. The side is "given" or "gained".
 fn bar_length(tab: BrowserTab, other: Str, side: Str) -> F64 {
@@ -19,7 +14,7 @@ fn bar_length(tab: BrowserTab, other: Str, side: Str) -> F64 {
 fn sums(tab: BrowserTab, other: Str) -> List<Text> { tab.texts(css("[data-other={other}] .sum")) }
 
 test "each side of a row has what that workshop made from the other" {
-  tab = after_patented_wire()
+  tab = idle_until(1871, wire: :patent)
 
   // Thorne sold £30 of cells for five years and £12 for 43, with £30 more in a craze. It paid £22
   // for a licence, and royalties of £9 for five years, £3 for six and £7 for one.
@@ -49,7 +44,7 @@ fn parts(tab: BrowserTab, other: Str, side: Str) -> List<Text> {
 
 test "a quarter's price is its seller's profit, and the town's royalties are then its buyer's" {
   sold: List<Move> = [:disclose(:wire, :patent)] + List.filled(3, Move.sell_quarter(:wire))
-  tab = resume(History(1821, sold + List.filled(50, Move.end_year)))
+  tab = resume(idle_history(1871, sold))
   expect figure(tab, "cash") == "£8,095"
   expect sums(tab, "thorne") == ["£1,268", "£63"]
   expect parts(tab, "thorne", "gained") == ["Licences and royalties: £42", "Deals in quarters: £21"]
@@ -63,8 +58,7 @@ test "a quarter's price is its seller's profit, and the town's royalties are the
 
 test "a quarter that the player buys counts the other way round" {
   first: List<Move> = [:disclose(:wire, :publish), :end_year, :end_year, :end_year]
-  bought: List<Move> = [:buy_quarter(:carbon_spark)]
-  tab = resume(History(1821, first + bought + List.filled(47, Move.end_year)))
+  tab = resume(idle_history(1871, first + [Move.buy_quarter(:carbon_spark)]))
   expect figure(tab, "cash") == "£13,654"
   expect sums(tab, "bellamy") == ["£345", "£18"]
   expect parts(tab, "bellamy", "gained") == ["Deals in quarters: £18"]
@@ -76,7 +70,7 @@ test "a quarter that the player buys counts the other way round" {
 }
 
 test "the parts of a bar can be read with the keyboard" {
-  tab = after_patented_wire()
+  tab = idle_until(1871, wire: :patent)
   expect tips_after(tab, "Follow Okoro") == [
     "Sales of devices built on the other's ideas: £282",
     "Licences and royalties: £80",
@@ -86,7 +80,7 @@ test "the parts of a bar can be read with the keyboard" {
 }
 
 test "rivals profit from a secret that's copied, and its keeper gets nothing from them" {
-  tab = after_idle_years(:keep_secret(:wire))
+  tab = idle_until(1871, wire: none)
   expect figure(tab, "cash") == "£7,946"
 
   // That's £286 from Thorne's copy of the wire, and the rest from its cell and its wheel.
@@ -96,7 +90,7 @@ test "rivals profit from a secret that's copied, and its keeper gets nothing fro
 
 test "Thorne's longest bar is what Bellamy made from it, on any screen" {
   set_time_limit(120s)
-  tab = after_published_wire()
+  tab = idle_until(1871, wire: :publish)
   tab.click("Follow Thorne")
   expect tab.texts(css(".gained .sum")) == ["£696", "£4,765", "£6,529", "£444", "£7,568"]
   expect sums(tab, "bellamy") == ["£10,464", "£6,529"]
@@ -125,7 +119,12 @@ fn measured_bars(tab: BrowserTab) -> List<(F64, F64)> {
 
 test "every bar is to one scale and every figure shows whole, whoever is followed at any width" {
   set_time_limit(120s)
-  tab = if each(true, false) { after_published_wire() } else { resume(history_until(1871)) }
+  tab = if each(true, false) {
+    idle_until(1871, wire: :publish)
+  } else {
+    resume(history_until(1871))
+  }
+
   for subject in Workshop.all {
     tab.click("Follow {short_name(subject)}")
     for width in [1440, 1000, 820, 737, 736, 540, 390, 320] {

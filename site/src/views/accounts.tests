@@ -1,5 +1,5 @@
 import test_tabs { BrowserTab, css }
-import ../helpers { figure, fund, go_to, history_until, new_tab, resume, tips_after }
+import ../helpers { figure, fund, go_to, history_until, idle_history, new_tab, resume, tips_after }
 import ../rules/game { Move }
 import ../rules/history { History }
 
@@ -83,7 +83,7 @@ test "the accounts of 1871, and no earlier ones, say that their sums aren't paid
 
 test "the player's copy has a row once it's finished, and is in the year's sum" {
   moves: List<Move> = [:disclose(:wire, :publish), :end_year, :end_year, :fund_copy(:cell)]
-  tab = resume(History(1821, moves + List.filled(3, Move.end_year)))
+  tab = resume(idle_history(1826, moves))
   tab.click("Accounts")
   expect row(tab, "Constant cell").is_empty()
 

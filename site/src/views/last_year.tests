@@ -1,6 +1,6 @@
 // What the page says about how long a secret can still be licensed or published.
 import test_tabs { BrowserTab, css }
-import ../helpers { figure, fund, go_to, history_until, resume }
+import ../helpers { figure, fund, go_to, history_until, idle_until, resume }
 import ../rules/game { Game, Move }
 import ../rules/helpers as players { allows }
 import ../rules/history { History }
@@ -12,8 +12,7 @@ const last_call = "This is the last year to license or publish it."
 
 // In town 1, the Electric lift takes five years.
 fn asked_about_the_lift(funded: Int) -> BrowserTab {
-  first: List<Move> = [:disclose(:wire, :publish)]
-  tab = resume(History(1, first + List.filled(funded - 1821, Move.end_year)))
+  tab = idle_until(funded, wire: :publish, seed: 1)
   fund(tab, "Electric lift")
   go_to(tab, funded + 5)
   tab

@@ -1,6 +1,6 @@
 import json
 import test_tabs { css, open_tab }
-import ../helpers { before_late_lamp, figure, history_until, new_tab }
+import ../helpers { before_late_lamp, figure, history_until, new_tab, save_key }
 import ../rules/history { History }
 
 with test_tabs
@@ -56,16 +56,16 @@ test "at any stage of a game, its save stays as it was until the player agrees t
 
   // An open question would cover "New game", so this tab is at the title already.
   tab = open_tab("/")
-  tab.store(:local, "twitching-wire", save)
+  tab.store(:local, save_key, save)
   tab.click("Open the laboratory")
-  expect tab.stored(:local, "twitching-wire") == save and tab.is_visible("Start again?")
+  expect tab.stored(:local, save_key) == save and tab.is_visible("Start again?")
   tab.press("escape")
-  expect tab.stored(:local, "twitching-wire") == save
+  expect tab.stored(:local, save_key) == save
 }
 
 test "a save that can't be read leaves the player at the title" {
   tab = open_tab("/")
-  tab.store(:local, "twitching-wire", `{"seed": 0, "moves": 7}`)
+  tab.store(:local, save_key, `{"seed": 0, "moves": 7}`)
   tab.reload()
   tab.click("Open the laboratory")
   expect figure(tab, "year") == "1821"
