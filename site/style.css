@@ -26,18 +26,6 @@
   --popover: var(--panel);
 }
 
-/* Next year and Skip ahead stay on the screen, in a top bar of up to two rows or a phone's bottom
-   bar. This much of each edge holds that bar and a finger's breadth more. */
-:root { --top-bar-room: 7.5rem; --bottom-bar-room: 0.75rem; }
-
-@media (width > 84rem) {
-  :root { --top-bar-room: 4.5rem; }
-}
-
-@media (max-width: 46rem) {
-  :root { --top-bar-room: 0.75rem; --bottom-bar-room: 4.5rem; }
-}
-
 [data-owner="you"] { --owner: #f2c14e; }
 [data-owner="quill"] { --owner: #7db8ff; }
 [data-owner="thorne"] { --owner: #f58497; }
@@ -103,7 +91,7 @@ h1, h2, h3 { font-family: var(--font-heading); font-weight: 500; letter-spacing:
     grid-template-columns: minmax(0, 1fr);
     grid-template-rows: none;
     gap: 0.6rem;
-    padding: 0.3rem 0.7rem 4.5rem;
+    padding: 0.3rem 0.7rem var(--room-below-desk);
   }
 
   .desk > aside {

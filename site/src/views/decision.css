@@ -1,9 +1,10 @@
-/* A question keeps off the buttons that bring it up, so that one tap too many can't answer it. */
+/* A question keeps off the buttons that bring it up, so that one tap too many can't answer it.
+   The room that it leaves for them is set in top_bar.css. */
 .decision {
-  inset-block: var(--top-bar-room) var(--bottom-bar-room);
+  inset-block: var(--room-above-question) var(--bottom-bar-room);
   width: min(52rem, 100vw - 1.5rem);
   max-width: none;
-  max-height: calc(100% - var(--top-bar-room) - var(--bottom-bar-room));
+  max-height: calc(100% - var(--room-above-question) - var(--bottom-bar-room));
   padding: 1.5rem;
   border: 1px solid #6b5a2c;
   background: radial-gradient(circle at 50% 0, #3a3320, transparent 45%), var(--panel);
@@ -84,11 +85,6 @@ h2 { margin: 0; font-size: 2.1rem; line-height: 1.1; }
 .outlook dd { margin: 0; }
 .reckoning { font-size: 0.88rem; text-align: center; }
 .back { display: flex; margin: 0.5rem auto 0; }
-
-/* A laptop has no height to spare. If its top bar did wrap, only the header would lie over it. */
-@media (width > 79rem) {
-  .decision { --top-bar-room: 4.5rem; }
-}
 
 @media (max-width: 46rem), (max-height: 30rem) {
   .decision { padding: 0.9rem; }

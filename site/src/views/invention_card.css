@@ -5,7 +5,7 @@
   outline: none;
 }
 
-/* Choosing an invention scrolls to these, and stops clear of the bars. */
+/* Choosing an invention scrolls to these, and stops clear of the bars (see top_bar.css). */
 .invention, h2 { scroll-margin-block: var(--top-bar-room) var(--bottom-bar-room); }
 
 p, dl { margin: 0; }

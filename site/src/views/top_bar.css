@@ -1,3 +1,34 @@
+/* Next year and Skip ahead stay on the screen, in a top bar of one or two rows, or in a phone's
+   bottom bar. The rest of the page keeps clear of them by the sizes below, which aren't measured. So
+   if you change a bar's height or the width at which it wraps, change these too. tapping.tests,
+   choosing.tests and chart_frame.tests measure the result. */
+:global(:root) {
+  /* Each of these holds its bar, and a finger's breadth more. */
+  --room-for-one-row: 4.5rem;
+  --room-for-two-rows: 7.5rem;
+  --room-for-no-bar: 0.75rem;
+
+  /* What the card keeps clear at each edge of the screen. A question has its own room above. */
+  --top-bar-room: var(--room-for-two-rows);
+  --bottom-bar-room: var(--room-for-no-bar);
+  --room-above-question: var(--top-bar-room);
+
+  /* These allow for the tallest top bar and for the bottom bar, whether or not they're showing. */
+  --room-around-chart-item: 7rem 4rem;
+  --room-below-desk: var(--room-for-one-row);
+}
+
+/* From this width the bar seldom wraps, and a laptop has no height to spare. If it did wrap, only a
+   question's header would lie over it. */
+@media (width > 79rem) {
+  :global(:root) { --room-above-question: var(--room-for-one-row); }
+}
+
+/* From this width it never wraps, however long its figures are. */
+@media (width > 84rem) {
+  :global(:root) { --top-bar-room: var(--room-for-one-row); }
+}
+
 .top-bar {
   position: sticky;
   top: 0;
@@ -29,6 +60,11 @@ h1 { margin: 0; font-size: 1.35rem; font-style: italic; color: var(--brass); whi
 
 /* On a phone the figures scroll away, and the buttons that move time on stay under the thumb. */
 @media (max-width: 46rem) {
+  :global(:root) {
+    --top-bar-room: var(--room-for-no-bar);
+    --bottom-bar-room: var(--room-for-one-row);
+  }
+
   .top-bar {
     position: static;
     justify-content: space-between;
