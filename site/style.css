@@ -39,33 +39,7 @@ h1, h2, h3 { font-family: var(--font-heading); font-weight: 500; letter-spacing:
 /* The window onto the town crops the sky, and on a narrow screen the outskirts. */
 .window { position: relative; height: max(8rem, 14.2vw); }
 
-/* The web and the other papers are on the left of the desk, and the selected card on the right. */
-.desk {
-  display: grid;
-  grid-template-columns: minmax(0, 1fr) 23.5rem;
-  grid-template-rows: auto 1fr;
-  gap: 0.4rem 1rem;
-  align-items: start;
-  max-width: 110rem;
-  margin: 0 auto;
-  padding: 0.5rem 1.2rem 1.2rem;
-}
-
-.desk > aside { grid-row: span 2; display: grid; gap: 0.6rem; }
-
-.desk > aside > section {
-  padding: 0.8rem 1rem;
-  border: 1px solid var(--border);
-  border-radius: 10px;
-  background: var(--panel);
-}
-
-.papers { display: grid; grid-template-columns: minmax(0, 1fr); gap: 0.4rem; }
-.papers [role="tabpanel"] { margin: 0; padding: 0; }
 .footnote { margin: 0.5rem 0; font-size: 0.85rem; color: var(--muted-foreground); }
-
-/* The web has room for these under the wire, where they cover no card. */
-.papers .zoomable-buttons { inset: auto auto 0.8rem 0; }
 
 /* A row of a few labelled numbers. */
 .figures { display: flex; gap: 0.4rem; margin: 0; }
@@ -85,21 +59,6 @@ h1, h2, h3 { font-family: var(--font-heading); font-weight: 500; letter-spacing:
 }
 
 .figures dd { margin: 0; font: 1.2rem/1.2 var(--font-heading); font-variant-numeric: lining-nums; }
-
-@media (max-width: 66rem) {
-  .desk {
-    grid-template-columns: minmax(0, 1fr);
-    grid-template-rows: none;
-    gap: 0.6rem;
-    padding: 0.3rem 0.7rem var(--room-below-desk);
-  }
-
-  .desk > aside {
-    grid-row: auto;
-    grid-template-columns: repeat(auto-fit, minmax(min(20rem, 100%), 1fr));
-    align-items: start;
-  }
-}
 
 @media (prefers-reduced-motion: reduce) {
   *, ::before, ::after { animation: none !important; transition: none !important; }

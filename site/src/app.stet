@@ -6,12 +6,9 @@ import ./ending/ending { Ending }
 import ./session
 import ./town/town { Town }
 import ./views/decision { Decision }
-import ./views/gazette { Gazette }
-import ./views/invention_card { InventionCard }
-import ./views/laboratory { Laboratory }
+import ./views/desk { Desk }
 import ./views/title { Title }
 import ./views/top_bar { TopBar }
-import ./views/papers { Papers }
 
 view Page() {
   <div class="game dark">
@@ -32,14 +29,7 @@ view Playing() {
     } else {
       <div class="window"><Town registry={@game.registry} year={@game.year}/></div>
     }
-    <div class="desk">
-      <div class="papers"><Papers/></div>
-      <aside>
-        <InventionCard invention={session.selected}/>
-        if not @game.is_time_up() { <Laboratory/> }
-      </aside>
-      <Gazette/>
-    </div>
+    <Desk/>
   </main>
   if session.deciding is some(discovery) { <Decision key={discovery} invention={discovery}/> }
 }

@@ -72,13 +72,7 @@ pub fn decide(invention: Invention, terms: Disclosure?) {
   }
 }
 
-// Shows an invention's card. On a narrow screen that's below the papers, so as much of it as fits
-// is brought into view. Its name is on any screen, even if the card is too tall for it.
-pub fn select(invention: Invention) {
-  @selected = invention
-  if Window.matches_media("(max-width: 66rem)") { Window.scroll_into_view("card") }
-  Window.scroll_into_view("card-name")
-}
+pub fn select(invention: Invention) { @selected = invention }
 
 // The page only offers moves that are allowed, but another tab may have moved first.
 pub fn play(move: Move) {

@@ -6,6 +6,7 @@ import ../rules/game { Game }
 import ../rules/inventions { Invention }
 import ../rules/workshops { Workshop }
 import ../session
+import ./invention_card { show_card }
 import ./receipts_chart { ReceiptsChart }
 import ./standing { caption }
 import ./words { pounds }
@@ -73,7 +74,7 @@ pub view Accounts() {
           <button
             class="link"
             aria-label="Show {row.invention.label}"
-            on.click={session.select(row.invention)}
+            on.click={show_card(row.invention)}
           >
             {row.invention.label}
           </button>

@@ -11,12 +11,21 @@ import ../rules/rivals
 import ../rules/royalties
 import ../rules/workshops { Workshop }
 import ../session
+import ./desk
 import ./emblems { emblem }
 import ./lore
 import ./rights { Rights }
 import ./risk { Risk }
 import ./waiver { Waiver }
 import ./words { pounds, short_name }
+
+// Selects an invention and scrolls to its card. Below the papers, as much of the card as fits is
+// brought into view. Its name is on any screen, even if the card is too tall for it.
+pub fn show_card(invention: Invention) {
+  session.select(invention)
+  if desk.is_stacked() { Window.scroll_into_view("card") }
+  Window.scroll_into_view("card-name")
+}
 
 pub view InventionCard(invention: Invention) {
   live plan = session.game.registry.web.plan(invention)
@@ -47,7 +56,7 @@ view Links(title: Str, others: [Invention], shows_access: Bool = false) {
   <dt>{title}</dt>
   <dd data-links={title}>
     for other in others {
-      <button class="link" aria-label="Show {other.label}" on.click={session.select(other)}>
+      <button class="link" aria-label="Show {other.label}" on.click={show_card(other)}>
         {other.label}
         if shows_access { " ({access_to(session.game, other)})" }
       </button>

@@ -3,6 +3,7 @@ import icons { Icon }
 import ../rules/inventions { Invention }
 import ../session
 import ./emblems { emblem }
+import ./invention_card { show_card }
 import ./words { pounds }
 
 pub view Laboratory() {
@@ -62,7 +63,7 @@ view Threats() {
         <button
           class="link"
           aria-label="Show your secret {secret.label}"
-          on.click={session.select(secret)}
+          on.click={show_card(secret)}
         >
           {secret.label}
         </button>

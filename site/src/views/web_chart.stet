@@ -4,6 +4,7 @@ import ../rules/inventions { Branch, Invention }
 import ../session
 import ./chart_frame { ChartFrame }
 import ./emblems { emblem }
+import ./invention_card { show_card }
 import ./standing { Mark, caption, mark, standing }
 
 const card_width = 136
@@ -110,9 +111,9 @@ view Node(invention: Invention) {
     data-standing={@now.name}
     data-owner={@work?.owner.name}
     transform="translate({left(invention)} {top(invention)})"
-    on.click={session.select(invention)}
-    on.keydown.enter={session.select(invention)}
-    on.keydown.space.prevent={session.select(invention)}
+    on.click={show_card(invention)}
+    on.keydown.enter={show_card(invention)}
+    on.keydown.space.prevent={show_card(invention)}
   >
     <rect class="plate" width={card_width} height={card_height} rx="7"/>
     <Icon name={emblem(invention)} x="8" y="11"/>
