@@ -15,6 +15,7 @@
   stroke-width: 3;
 }
 
+/* family_tree.stet spaces the words for these sizes of type. */
 .idea text {
   fill: var(--foreground);
   stroke: var(--background);
@@ -25,7 +26,7 @@
   text-anchor: middle;
 }
 
-.idea.root text { text-anchor: end; }
+.idea.words-beside text { text-anchor: end; }
 
 .copier circle { fill: none; stroke: var(--owner); stroke-width: 2; stroke-dasharray: 4 2; }
 .idea .copier text { fill: var(--owner); font-size: 11px; font-style: italic; }
