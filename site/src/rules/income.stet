@@ -57,10 +57,7 @@ pub fn renown(registry: Registry, workshop: Workshop) -> Int {
 pub fn payments(registry: Registry, premises: Premises, year: Int) -> List<Payment> {
   claim result
     == before_waivers(registry, premises, year).filter(it => not is_let_off(registry, it))
-  claim every payment in result {
-    respects_patents(registry, payment) and not is_let_off(registry, payment)
-  }
-
+  claim every payment in result { respects_patents(registry, payment) }
   claim every payment in result { payment.year == year and not books.is_bill(payment) }
   claim every payment in result { is_within_term(registry, payment) }
 

@@ -34,13 +34,6 @@ pub fn Patent.quarters_of(self, workshop: Workshop) -> Int {
   @holders.count(holder => holder == workshop)
 }
 
-spec fn Patent.is_fair(self, payout: Payout, owed: Int) -> Bool {
-  exact_quarters = owed * @holders.count(holder => holder == payout.holder)
-  payout.pounds > 0
-    and @holders.has(payout.holder)
-    and (payout.pounds * quarters - exact_quarters).abs() < quarters
-}
-
 // It's less than a pound from the workshop's exact share, so it's nothing if that holds no quarter.
 pub spec fn Patent.is_share(self, workshop: Workshop, owed: Int, pounds: Int) -> Bool {
   (pounds * 4 - owed * @holders.count(holder => holder == workshop)).abs() < 4
@@ -74,24 +67,18 @@ pub fn Patent.split(self, owed: Int, year: Int) -> List<Payout> {
     result.is_empty()
   }
 
-  // Only holders are paid, each just once, and each less than a pound from its exact share.
-  claim every payout in result { @is_fair(payout, owed) }
-
+  // Nobody is paid twice, and no payout is of nothing.
+  claim every payout in result { payout.pounds > 0 }
   claim every later in 0..result.size {
     every earlier in 0..later { result[earlier].holder != result[later].holder }
   }
 
-  // No holder whose exact share comes to a pound is left out.
-  claim every holder: Workshop {
-    if year < @expires and owed * @quarters_of(holder) >= quarters {
-      any payout in result { payout.holder == holder }
-    }
-  }
-
+  // Each workshop gets its exact share to within a pound, so only holders are paid.
   claim every workshop: Workshop {
     if year < @expires { @is_share(workshop, owed, paid_to(result, workshop)) }
   }
 
+  // The odd pounds go where that year's round puts them.
   claim every workshop: Workshop {
     if year < @expires { paid_to(result, workshop) == @part_for(workshop, owed, year) }
   }
@@ -103,13 +90,7 @@ pub fn Patent.split(self, owed: Int, year: Int) -> List<Payout> {
     invariant 0 <= carried < quarters
     invariant payouts.sum(payout => payout.pounds) * quarters + carried
       == in_hand + owed * @holders.count(other => Int(other) < at)
-    invariant every payout in payouts { Int(payout.holder) < at and @is_fair(payout, owed) }
-    invariant every other: Workshop {
-      if Int(other) < at and owed * @quarters_of(other) >= quarters {
-        any payout in payouts { payout.holder == other }
-      }
-    }
-
+    invariant every payout in payouts { Int(payout.holder) < at and payout.pounds > 0 }
     invariant every other: Workshop {
       if Int(other) < at {
         @is_share(other, owed, paid_to(payouts, other))

@@ -91,29 +91,22 @@ spec fn first_terms(rival: Workshop, kind: Kind) -> Disclosure? {
 // Of two with exactly the same return, this picks the earlier invention.
 pub fn choose(registry: Registry, rival: Workshop, cash: Int, year: Int) -> Invention? {
   claim is_best_choice(result, registry, rival, cash, year)
-  claim if result is none {
-    every it: Invention { not is_within_reach(registry, rival, cash, it, year) }
-  }
 
   var best: Invention? = none, best_return = Return { gain: 0, price: 1 }
   for at, invention in Invention.all {
     invariant if best is some(chosen) {
       Int(chosen) < at
-        and is_affordable(registry, rival, cash, chosen, year)
+        and is_within_reach(registry, rival, cash, chosen, year)
         and best_return.gain == usual_gain(registry, rival, chosen, year)
         and best_return.price == prospects.price(registry, rival, chosen, year)
     }
 
     invariant every other: Invention {
-      if Int(other) < at and is_affordable(registry, rival, cash, other, year) {
+      if Int(other) < at and is_within_reach(registry, rival, cash, other, year) {
         prospects.price(registry, rival, other, year) > 0
           and best is some(chosen)
           and is_preferred(registry, rival, chosen, other, year)
       }
-    }
-
-    invariant every it: Invention {
-      if best is none and Int(it) < at { not is_within_reach(registry, rival, cash, it, year) }
     }
 
     if not is_affordable(registry, rival, cash, invention, year) { continue }
@@ -135,12 +128,13 @@ pub spec fn is_best_choice(
   year: Int,
 ) -> Bool {
   match choice {
-    none => every other: Invention { not is_affordable(registry, rival, cash, other, year) }
-    some(chosen) => is_affordable(registry, rival, cash, chosen, year) and every other: Invention {
-      if is_affordable(registry, rival, cash, other, year) {
-        is_preferred(registry, rival, chosen, other, year)
+    none => every other: Invention { not is_within_reach(registry, rival, cash, other, year) }
+    some(chosen) => is_within_reach(registry, rival, cash, chosen, year)
+      and every other: Invention {
+        if is_within_reach(registry, rival, cash, other, year) {
+          is_preferred(registry, rival, chosen, other, year)
+        }
       }
-    }
   }
 }
 
