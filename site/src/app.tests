@@ -9,6 +9,29 @@ with test_tabs
 // In the first town, the wire's market is £15 and its renown is 6. The cell costs £210, takes two
 // years, and has a market of £30 and a renown of 2.
 
+test "the opening in README.md plays as it's shown" {
+  tab = open_tab("/")
+  expect tab.value("Town number") == "1821"
+  tab.click("Open the laboratory")
+  expect figure(tab, "cash") == "£600" and tab.texts(css(".choice strong")) == ["£15", "£12", "£36"]
+  expect tab.has_text(css("dialog"), "A rival who builds on it pays £22,")
+  tab.click("Sell licences")
+  expect figure(tab, "income") == "£152" and tab.count(css(".node[data-standing=ready]")) == 6
+
+  for button in ["Constant cell", "Fund it for £210 · 2 years"] { tab.click(button) }
+  expect figure(tab, "cash") == "£390"
+  tab.click("Skip ahead")
+  expect ["year", "discovery", "cash"].map(id => figure(tab, id))
+    == ["1823", "Constant cell", "£804"]
+  expect tab.texts(css(".choice strong")) == ["£30", "£25", "£22"]
+  tab.click("Sell licences")
+  expect figure(tab, "income") == "£177"
+
+  tab.click("Skip ahead")
+  expect ["year", "cash", "lit"].map(id => figure(tab, id)) == ["1824", "£981", "1%"]
+  expect tab.is_visible("1 free bench: 4 experiments and 1 copy are ready to fund")
+}
+
 test "the web begins with the wire, and six experiments that are ready" {
   tab = new_tab()
   expect tab.count(css(".node")) == 37
